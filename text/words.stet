@@ -1,0 +1,117 @@
+// Finds the words of a text. Sources and quotations are both read this way.
+//
+// A word is the smallest thing that can be kept or cut, so it takes in whatever would change its
+// meaning if it were left behind: "can't", "non-violent", "-3.5%" and "[T]he" are one word each.
+import unicode
+
+// A part of a text, in UTF-8 bytes, from `start` up to but not including `end`.
+pub data Span { start: Size, end: Size }
+
+// Returns this part of `text`, which has to be the text that the span was made for.
+pub fn Span.text_in(self, text: Str) -> Str { text[@start..@end] }
+
+pub fn find_words(text: Str) -> List<Span> {
+  var words = List<Span>(), at = 0
+
+  // Brackets before this offset are known to touch no word. Without it, a long row of them would be
+  // scanned again from each one.
+  var loose_until = 0
+  while char_at(text, at) is some(c) {
+    (end, has_bare_part) = scan_word(text, at, takes_brackets: at >= loose_until)
+    if has_bare_part {
+      words.push(Span { start: at, end })
+      at = end
+    } else {
+      loose_until = max(loose_until, end)
+      at += c.utf8_size()
+    }
+  }
+
+  words
+}
+
+// Returns where a word that began at `start` would end, and whether any of it is outside brackets.
+fn scan_word(text: Str, start: Int, takes_brackets: Bool) -> (Int, Bool) {
+  var end = start, has_bare_part = false
+  while char_at(text, end) is some(c) {
+    at = if end > start and is_joiner(text, end, c) { end + c.utf8_size() } else { end }
+    next = char_at(text, at) else break
+    if is_word_char(next) or begins_number(text, at) {
+      end = at + next.utf8_size()
+      has_bare_part = true
+    } else if takes_brackets and bracketed_letters_end(text, at) is some(after) {
+      end = after
+    } else {
+      break
+    }
+  }
+
+  (end, has_bare_part)
+}
+
+// Whether `c`, which is at `at`, stays in a word that goes on after it.
+fn is_joiner(text: Str, at: Int, c: Char) -> Bool {
+  if c is ',' | ':' | '/' {
+    return has_digit_at(text, at - 1) and has_digit_at(text, at + 1)
+  }
+
+  c == '.' or is_hyphen(c) or is_apostrophe(c)
+}
+
+// Whether this is the sign of "-5" or the point of ".5", and not the end of "--" or "...".
+fn begins_number(text: Str, at: Int) -> Bool {
+  if text.get(at - 1) == text.get(at) { return false }
+  match text[at] {
+    '.' => has_digit_at(text, at + 1)
+    '-' => has_digit_at(text, if text.get(at + 1) is some('.' | '$') { at + 2 } else { at + 1 })
+    else => false
+  }
+}
+
+// If brackets that hold nothing but letters begin at `at`, returns where they end.
+fn bracketed_letters_end(text: Str, at: Int) -> Int? {
+  if text[at] != '[' { return none }
+  var end = at + 1
+  while char_at(text, end) is some(c) and (unicode.is_letter(c) or is_accent(c)) {
+    end += c.utf8_size()
+  }
+
+  if text.get(end) == ']' { end + 1 } else { none }
+}
+
+fn has_digit_at(text: Str, at: Int) -> Bool { text.get(at) is some(byte) and byte.is_digit() }
+
+pub fn is_word_char(c: Char) -> Bool { is_alphanumeric(c) or is_symbol(c) }
+
+pub fn is_alphanumeric(c: Char) -> Bool {
+  if Int(c) < 128 { return c is 'a'..='z' | 'A'..='Z' | '0'..='9' }
+  unicode.is_letter(c)
+    or is_accent(c)
+    or unicode.category(c) is :decimal_number | :letter_number | :other_number
+}
+
+// Symbols count as words, since dropping one changes what was said.
+fn is_symbol(c: Char) -> Bool {
+  c is '%' | '‰' | '&' | '#' | '@' | '§' | '¶'
+    or unicode.category(c) is :math_symbol | :currency_symbol | :other_symbol
+}
+
+pub fn is_accent(c: Char) -> Bool {
+  unicode.category(c) is :nonspacing_mark | :spacing_mark | :enclosing_mark
+}
+
+pub const soft_hyphen: Char = '\u{ad}'
+
+pub fn is_hyphen(c: Char) -> Bool { c is '-' | '\u{2010}' | '\u{2011}' or c == soft_hyphen }
+
+pub fn is_apostrophe(c: Char) -> Bool { c is '\'' | '’' | '‘' }
+
+pub fn char_at(text: Str, at: Int) -> Char? {
+  var rest = text[at..]
+  rest.next_char()
+}
+
+pub fn char_before(text: Str, at: Int) -> Char? {
+  var before = text[..at]
+  before.next_back()
+}
