@@ -1,0 +1,182 @@
+// Works out what each character between the words is doing, and which ones are pairs.
+import unicode
+import ./words { Span, char_at, char_before, is_word_char }
+
+pub type Pair = double_quote | single_quote | square | round | guillemet
+
+pub fn Pair.is_quote(self) -> Bool { self is :double_quote | :single_quote }
+
+pub type Role =
+  | space
+  | opens(Pair)
+  | closes(Pair)
+  | reopens   // The quotation mark that begins each further paragraph of a long speech.
+  | stop      // A period, a question mark or an exclamation mark.
+  | pause     // A semicolon or a colon.
+  | ellipsis  // The character, or each of three or more dots.
+  | prefix    // It belongs to the next word, like the apostrophe of 'tis.
+  | suffix    // It belongs to the word before, like the dot of Dr.
+  | other
+
+// A character outside any word. `gap` counts the words before it, so a pair encloses the words from
+// its opener's gap up to its closer's.
+pub data Mark { at: Size, char: Char, gap: Size, role: Role, partner_gap: Size? = none }
+
+pub fn Mark.end(self) -> Size { @at + @char.utf8_size() }
+
+pub fn Mark.opens_pair(self) -> Bool { @role is :opens(_) and @partner_gap is not none }
+
+pub fn Mark.closes_pair(self) -> Bool { @role is :closes(_) and @partner_gap is not none }
+
+// Returns a Mark for every character of `text` that's outside `words`.
+pub fn find_marks(text: Str, words: [Span], abbreviations: [Text]) -> List<Mark> {
+  var marks = List<Mark>()
+  for gap in 0..words.size + 1 {
+    first = marks.size
+    span = gap_span(text, words, gap)
+    for (offset, char) in unicode.char_indices(span.text_in(text)) {
+      at = span.start + offset
+      marks.push(Mark { at, char, gap, role: likely_role(text, at, char) })
+    }
+
+    find_dotted_ellipses(edit marks[first..])
+    if gap > 0 and edit marks.get(first) is some(dot) and dot.char == '.' and dot.role is :stop {
+      if is_abbreviation(words[gap - 1].text_in(text), abbreviations) { dot.role = :suffix }
+    }
+  }
+
+  for pair in Pair.all { match_pairs(text, edit marks, pair) }
+  for edit mark in marks {
+    if mark.partner_gap is none { mark.role = role_when_alone(text, words, mark) }
+  }
+
+  marks
+}
+
+// Returns the text between word `gap - 1` and word `gap`.
+pub fn gap_span(text: Str, words: [Span], gap: Int) -> Span {
+  Span { start: words.get(gap - 1)?.end else 0, end: words.get(gap)?.start else text.size }
+}
+
+fn likely_role(text: Str, at: Int, char: Char) -> Role {
+  match char {
+    '.' | '?' | '!' => :stop
+    ';' | ':' => :pause
+    '…' => :ellipsis
+    '[' => :opens(:square)
+    ']' => :closes(:square)
+    '(' => :opens(:round)
+    ')' => :closes(:round)
+    '«' => :opens(:guillemet)
+    '»' => :closes(:guillemet)
+    '"' | '“' | '”' | '„' => {
+      if faces_forward(text, at, char) { :opens(:double_quote) } else { :closes(:double_quote) }
+    }
+    '\'' | '‘' | '’' => {
+      if begins_elision(text, at, char) { return :prefix }
+      if faces_forward(text, at, char) { :opens(:single_quote) } else { :closes(:single_quote) }
+    }
+    else => if char.is_space() { :space } else { :other }
+  }
+}
+
+// Whether a quotation mark opens. A straight one can only be judged by its neighbors.
+fn faces_forward(text: Str, at: Int, char: Char) -> Bool {
+  next = char_at(text, at + char.utf8_size()) else return false
+  previous = char_before(text, at) else ' '
+  if char is '”' | '’' or is_word_char(previous) { return false }
+  follows_opening = previous.is_space() or previous is '(' | '[' | '“' | '‘'
+  if char is '“' | '‘' | '„' { return follows_opening or not next.is_space() }
+  if next.is_space() { return false }
+
+  follows_opening or is_word_char(next) or next is '(' | '['
+}
+
+const elisions: List<Text> = ["tis", "twas", "twere", "twill", "em", "til", "cause", "bout", "n"]
+
+// Whether this is the apostrophe of 'tis or '90s, which would otherwise open a quotation.
+fn begins_elision(text: Str, at: Int, char: Char) -> Bool {
+  (word, _) = unicode.split_prefix_where(text[at + char.utf8_size()..], is_word_char)
+  if char == '’' { return not word.is_empty() }
+
+  char == '\'' and (elisions.has(word.lower_ascii()) or word.bytes is ['0'..='9', '0', 's'])
+}
+
+fn find_dotted_ellipses(edit gap: [Mark]) {
+  var start = 0
+  for end in 0..gap.size + 1 {
+    if gap.get(end) is some(mark) and (mark.char == '.' or mark.role is :space) { continue }
+    if gap[start..end].count(mark => mark.char == '.') >= 3 {
+      for edit mark in gap[start..end] {
+        if mark.char == '.' { mark.role = :ellipsis }
+      }
+    }
+
+    start = end + 1
+  }
+}
+
+// Initials and words with no vowel, such as "Sgt", needn't be listed.
+fn is_abbreviation(word: Str, listed: [Text]) -> Bool {
+  last_part = word.cut_last('.').1 else word
+  is_initial = last_part.char_list() is [letter] and unicode.is_letter(letter)
+  has_no_vowel = word.bytes.all(byte => byte.is_letter() and not "aeiouy".has(byte.lower_ascii()))
+
+  is_initial
+    or (has_no_vowel and word != word.upper_ascii())
+    or listed.any(entry => unicode.equals_no_case(entry.trim_suffix("."), word))
+}
+
+// Each kind is matched on its own, so that a stray quotation mark can't upset the brackets.
+fn match_pairs(text: Str, edit marks: [Mark], pair: Pair) {
+  var open = List<Int>()
+
+  // The last pair, while its closer may yet turn out to be the apostrophe in ‘the dogs’ bowl’.
+  var doubtful: (Int, Int)? = none
+  for index in 0..marks.size {
+    if marks[index].role == :opens(pair) {
+      doubtful = none
+      if pair.is_quote() and not open.is_empty() and begins_line(text, marks[index].at) {
+        marks[index].role = :reopens
+      } else {
+        open.push(index)
+      }
+    } else if marks[index].role == :closes(pair) {
+      is_doubtful = may_be_suffix(text, marks[index])
+      if open.is_empty() and not is_doubtful and doubtful is some((opener, closer)) {
+        marks[closer].partner_gap = none
+        open.push(opener)
+      }
+
+      opener = open.pop() else continue
+      marks[opener].partner_gap = marks[index].gap
+      marks[index].partner_gap = marks[opener].gap
+      doubtful = if is_doubtful { (opener, index) } else { none }
+    }
+  }
+}
+
+const indentation = ascii_set(" \t")
+
+fn begins_line(text: Str, at: Int) -> Bool {
+  text[..at].trim_end_chars(indentation).ends_with("\n")
+}
+
+// Whether a closing mark could just as well be the end of dogs', goin' or 5".
+fn may_be_suffix(text: Str, mark: Mark) -> Bool {
+  before = text[..mark.at]
+  match mark.role {
+    :closes(:single_quote) => before.ends_with("s") or before.ends_with("in")
+    :closes(:double_quote) => before.bytes.last() is some('0'..='9')
+    else => false
+  }
+}
+
+// A single quotation mark with no partner is an apostrophe, and a double one may stand for inches.
+fn role_when_alone(text: Str, words: [Span], mark: Mark) -> Role {
+  is_single = mark.role is :opens(:single_quote) | :closes(:single_quote)
+  if not is_single and not may_be_suffix(text, mark) { return mark.role }
+  gap = gap_span(text, words, mark.gap)
+
+  if mark.at == gap.start { :suffix } else if mark.end() == gap.end { :prefix } else { :other }
+}
