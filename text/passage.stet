@@ -1,0 +1,101 @@
+// A text that has been divided into words, punctuation and sentences.
+import unicode
+import ./punctuation { Mark, find_marks }
+import ./words { Span, char_at, find_words }
+
+// Some consecutive words, by their numbers, from `first` up to but not including `end`.
+pub data Run { first: Size, end: Size }
+
+pub data Passage {
+  text: Str,
+  words: List<Span>,
+  marks: List<Mark>,
+
+  // Where each gap's marks begin, and then the number of marks.
+  gap_starts: List<Size>,
+}
+
+pub fn Passage.new(text: Str, abbreviations: [Text]) -> Passage {
+  words = find_words(text)
+  marks = find_marks(text, words, abbreviations)
+  var gap_starts = List<Size>()
+  for index, mark in marks { gap_starts.grow_to(mark.gap + 1, index) }
+  gap_starts.grow_to(words.size + 2, marks.size)
+
+  Passage { text, words, marks, gap_starts }
+}
+
+pub fn Passage.word(self, index: Int) -> Str { @words[index].text_in(@text) }
+
+pub fn Passage.span(self, run: Run) -> Span {
+  require run.first < run.end
+
+  Span { start: @words[run.first].start, end: @words[run.end - 1].end }
+}
+
+// Returns the marks just before a word. The gap numbered `words.size` follows the last word.
+pub fn Passage.gap(self, index: Int) -> [Mark] { @gaps(index, index) }
+
+pub fn Passage.gaps(self, first: Int, last: Int) -> [Mark] {
+  @marks[@gap_starts[first]..@gap_starts[last + 1]]
+}
+
+// Whether a word comes after a stop and a space, and could be the first of a sentence.
+pub fn Passage.begins_sentence(self, index: Int) -> Bool {
+  if index == 0 { return true }
+  gap = @gap(index)
+  stop = gap.find_last_where(mark => mark.role is :stop) else return false
+  initial = char_at(@word(index).trim_prefix("["), 0) else return false
+
+  unicode.is_letter(initial)
+    and not unicode.is_lower(initial)
+    and gap[stop..].any(mark => mark.role is :space)
+    and not gap[stop..].any(mark => mark.role is :pause or mark.char == ',')
+}
+
+// Divides the words into sentences. A false break could hide a negation from the rest of its
+// sentence, while a missed one only costs a needless warning, so doubtful breaks are left out.
+pub fn Passage.sentences(self) -> List<Run> {
+  claim divides(result, @words.size)
+
+  var sentences = List<Run>(), first: Size = 0
+
+  // A quotation or an aside that opens partway through a sentence is all part of that sentence.
+  var enclosed_until = 0
+  for index in 1..@words.size {
+    invariant first < index and divides(sentences, first)
+
+    if index >= enclosed_until and @begins_sentence(index) and not may_run_on(@gap(index)) {
+      sentences.push(Run { first, end: index })
+      first = index
+    } else {
+      enclosed_until = max(enclosed_until, furthest_closer(@gap(index)))
+    }
+  }
+
+  if first < @words.size { sentences.push(Run { first, end: @words.size }) }
+  sentences
+}
+
+// Each of the first `count` words is in one of the runs, and no run goes past them.
+pub spec fn divides(runs: [Run], count: Int) -> Bool {
+  (every run in runs { run.first < run.end <= count })
+    and (every word in 0..count {
+      any run in runs { run.first <= word < run.end }
+    })
+}
+
+// A sentence often goes on after ?” or !”, as in “Guilty!” Smith never said.
+fn may_run_on(gap: [Mark]) -> Bool {
+  stop = gap.find_last_where(mark => mark.role is :stop) else return false
+  gap[stop].char != '.' and gap[stop..].any(mark => mark.role is :closes(_))
+}
+
+fn furthest_closer(gap: [Mark]) -> Int {
+  var furthest = 0
+  for mark in gap {
+    if mark.partner_gap is some(partner) { furthest = max(furthest, partner) }
+  }
+
+  furthest
+}

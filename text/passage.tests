@@ -1,0 +1,36 @@
+fn split(text: Str) -> Text {
+  passage = Passage(text, ["Capt"])
+  passage.sentences().map(sentence => passage.span(sentence).text_in(text)).join("|")
+}
+
+test "a stop, a space and a capital begin a sentence" {
+  expect split("I came. Did I see? “Yes. [W]e won.” So be it!")
+    == "I came|Did I see|Yes|[W]e won|So be it"
+  expect split("") == "" and split("One") == "One"
+}
+
+test "a doubtful break is no break" {
+  text = each(
+    "I did not see Capt. J. Smith of the U.S. Army",
+    "It is not approx. five, or No. 5",
+    "I never... Well",
+    "I do not\n\nLove thee",
+    "“Guilty!” Smith never said",
+    "He never said “Go home. Stay there” to me",
+    "It is not (see Smith. Also Jones) true",
+  )
+
+  passage = Passage(text, ["Capt"])
+  expect passage.sentences() == [Run { first: 0, end: passage.words.size }]
+}
+
+test "the gaps and the words add up to the text" (text: Text) {
+  passage = Passage(text, [])
+  var rebuilt = ""
+  for index in 0..=passage.words.size {
+    for mark in passage.gap(index) { rebuilt.push_char(mark.char) }
+    if index < passage.words.size { rebuilt.add(passage.word(index)) }
+  }
+
+  expect rebuilt == text
+}
