@@ -1,0 +1,86 @@
+// Says when a quoted word is the same as a word of the source.
+import unicode
+import ./words { is_apostrophe, is_hyphen, soft_hyphen }
+
+// Returns a word without the differences that typesetting makes, which are the shapes of its
+// apostrophes and hyphens, and how its accents are encoded. Case is kept.
+pub fn plain_spelling(word: Str) -> Text {
+  if word.bytes.is_ascii() { return word }
+  var plain = ""
+  for c in word.chars {
+    if c == soft_hyphen { continue }
+    plain.push_char(
+      if is_apostrophe(c) or c == 'ʼ' { '\'' } else if is_hyphen(c) { '-' } else { c }
+    )
+  }
+
+  unicode.nfc(plain)
+}
+
+// Whether `quoted` is `original`, or is a change to it that brackets show. Both are plain
+// spellings.
+pub fn stands_for(quoted: Str, original: Str) -> Bool {
+  claim if not quoted.has('[') { result == (quoted == original) }
+
+  quoted == original or (quoted.has('[') and is_alteration(quoted, original))
+}
+
+fn is_alteration(quoted: Str, original: Str) -> Bool {
+  // Readers take one bracketed first letter for a change of case, so "[n]one" can't quote "one".
+  if quoted.strip_prefix("[") is some(inside) and inside.cut(']') is (letter, some(rest)) {
+    if unicode.grapheme_count(letter) == 1 {
+      initial = unicode.first_graphemes(original, 1)
+      return differs_only_in_case(letter, initial) and fits_pattern(rest, original[initial.size..])
+    }
+  }
+
+  fits_pattern(quoted, original)
+}
+
+// Folding alone would keep the dotless ı apart from its capital.
+pub fn differs_only_in_case(a: Str, b: Str) -> Bool {
+  unicode.equals_no_case(unicode.nfd(unicode.upper(a)), unicode.nfd(unicode.upper(b)))
+}
+
+// Each pair of brackets in `pattern` stands for any letters, or for none.
+fn fits_pattern(pattern: Str, original: Str) -> Bool {
+  parts = pattern.split('[').map(part => part.cut(']').1 else part)
+  if parts.size == 1 { return pattern == original }
+  after_first = original.strip_prefix(parts[0]) else return false
+  var rest = after_first.strip_suffix(parts[parts.size - 1]) else return false
+  for part in parts[1..parts.size - 1] {
+    if not part.is_empty() { rest = rest.cut_text(part).1 else return false }
+  }
+
+  true
+}
+
+expect plain_spelling("cafe\u{301}’s\u{2011}do\u{ad}or") == "café's-door"
+
+test "brackets stand for changed letters" {
+  (quoted, original) = each(
+    ("[T]he", "the"),
+    ("[é]lan", "Élan"),
+    ("walk[ed]", "walks"),
+    ("walk[]", "walking"),
+    ("[W]alk[ed]", "walk"),
+    ("[un]able", "able"),
+    ("s[a]n[]g", "sing"),
+    ("[T]he", "[T]he"),
+  )
+
+  expect stands_for(quoted, original)
+}
+
+test "the letters outside brackets have to be the source's" {
+  (quoted, original) = each(
+    ("The", "the"),
+    ("[T]he", "she"),
+    ("[n]one", "one"),
+    ("[T]he", "then"),
+    ("walk[ed]", "talked"),
+    ("ab[]ba", "aba"),
+  )
+
+  expect not stands_for(quoted, original)
+}
