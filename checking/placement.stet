@@ -1,0 +1,218 @@
+// Finds where the words of a quotation stand among the words of a source.
+import /text/spelling { stands_for }
+
+// What a quotation shows between a word and the one before it.
+pub type Link = unmarked | bracket | ellipsis
+
+// A word that a quotation attributes to its source, in its plain spelling.
+pub data Term { spelling: Text, link: Link }
+
+// This is what it means to be faithful. Term i is word `places[i]` of the source, the places are in
+// order, and words are skipped only where the quotation has a mark.
+pub spec fn is_placement(words: [Text], terms: [Term], places: [Int]) -> Bool {
+  places.size == terms.size and begins_placement(words, terms, places)
+}
+
+spec fn begins_placement(words: [Text], terms: [Term], places: [Int]) -> Bool {
+  places.size <= terms.size
+    and (every i in 0..places.size {
+      0 <= places[i] < words.size and stands_for(terms[i].spelling, words[places[i]])
+    })
+    and (every i in 1..places.size {
+      places[i - 1] < places[i] and (terms[i].link != :unmarked or places[i] == places[i - 1] + 1)
+    })
+}
+
+pub fn fits_at(words: [Text], terms: [Term], places: [Int]) -> Bool {
+  claim result == is_placement(words, terms, places)
+
+  if places.size != terms.size { return false }
+  for i in 0..places.size {
+    invariant every k in 0..i {
+      0 <= places[k] < words.size and stands_for(terms[k].spelling, words[places[k]])
+    }
+
+    if not (0 <= places[i] < words.size) { return false }
+    if not stands_for(terms[i].spelling, words[places[i]]) { return false }
+  }
+
+  for i in 1..places.size {
+    if places[i] <= places[i - 1] { return false }
+    if terms[i].link is :unmarked and places[i] != places[i - 1] + 1 { return false }
+  }
+
+  true
+}
+
+// Returns the placement that covers the fewest words, and the first of them if there's a tie. In a
+// long source, the earliest one would often begin pages before the passage that was quoted.
+pub fn tightest(words: [Text], terms: [Term]) -> List<Int>? {
+  require not terms.is_empty()
+  claim if result is some(places) { is_placement(words, terms, places) }
+  claim if result is none {
+    every other: List<Int> { not is_placement(words, terms, other) }
+  }
+
+  var best = try earliest(words, terms, 0)
+  var from: Size = best[0]
+  while width(best) > terms.size {
+    decreases words.size - from
+    invariant is_placement(words, terms, best)
+
+    var candidate = earliest(words, terms, from) else break
+    close_up(words, terms, edit candidate, [:bracket, :ellipsis])
+    from = candidate[0] + 1
+    if width(candidate) < width(best) { best = candidate }
+  }
+
+  // Within that window, an ellipsis is likelier than a bracket to stand for many words.
+  var places = try earliest(words, terms, best[0])
+  close_up(words, terms, edit places, [:bracket])
+  places
+}
+
+fn width(places: [Int]) -> Int { places[places.size - 1] - places[0] + 1 }
+
+// Moves each phrase that comes before one of `links` as near to the next phrase as it can go.
+fn close_up(words: [Text], terms: [Term], edit places: List<Int>, links: [Link]) {
+  proved require is_placement(words, terms, places)
+  claim is_placement(words, terms, places)
+  claim every i in 0..places.size { (old places)[i] <= places[i] }
+
+  for first in reverse 0..terms.size {
+    invariant is_placement(words, terms, places)
+    invariant every i in 0..places.size { (old places)[i] <= places[i] }
+
+    if first > 0 and terms[first].link is :unmarked { continue }
+    end = phrase_end(terms, first)
+    if end == terms.size or not links.has(terms[end].link) { continue }
+    start = find_last_phrase(words, terms, first, end, places[first], places[end]) else continue
+    places.replace_range(first, end, List.filled_by(end - first, i => start + i))
+  }
+}
+
+// Puts each term as early as it can go, at or after word `from`.
+pub fn earliest(words: [Text], terms: [Term], from: Size) -> List<Int>? {
+  claim if result is some(places) { is_placement(words, terms, places) }
+  claim if result is some(places) {
+    every place in places { from <= place }
+  }
+
+  claim if result is none {
+    every other: List<Int> { not (is_placement(words, terms, other) and from <= other[0]) }
+  }
+
+  var places = List<Int>(), next: Size = from
+  while places.size < terms.size {
+    decreases terms.size - places.size
+    invariant begins_placement(words, terms, places)
+    invariant from <= next and every place in places { from <= place }
+    invariant next == if places.is_empty() { from } else { places[places.size - 1] + 1 }
+    invariant if 0 < places.size < terms.size { terms[places.size].link != :unmarked }
+    invariant if places.size < terms.size {
+      every other: List<Int> {
+        if is_placement(words, terms, other) and from <= other[0] { next <= other[places.size] }
+      }
+    }
+
+    first = places.size
+    end = phrase_end(terms, first)
+    start = try find_phrase(words, terms, first, end, next)
+    places.append(List.filled_by(end - first, i => start + i))
+    next = start + end - first
+  }
+
+  places
+}
+
+// A phrase is a row of terms with no mark between them. Returns the end of the one at `first`.
+fn phrase_end(terms: [Term], first: Size) -> Size {
+  require first < terms.size
+  claim first < result <= terms.size and is_phrase(terms, first, result)
+  claim if result < terms.size { terms[result].link != :unmarked }
+
+  var end = first + 1
+  while end < terms.size and terms[end].link is :unmarked { end += 1 }
+  end
+}
+
+spec fn is_phrase(terms: [Term], first: Int, end: Int) -> Bool {
+  0 <= first < end <= terms.size and every i in first + 1..end { terms[i].link == :unmarked }
+}
+
+fn find_phrase(words: [Text], terms: [Term], first: Size, end: Size, from: Size) -> Size? {
+  proved require is_phrase(terms, first, end)
+  claim if result is some(start) {
+    from <= start and phrase_fits(words, terms, first, end, start)
+  }
+
+  claim every other: List<Int> {
+    if is_placement(words, terms, other) and from <= other[first] {
+      result is some(start) and start <= other[first] and start + end - first <= other[end - 1] + 1
+    }
+  }
+
+  prove every other: List<Int> {
+    if is_placement(words, terms, other) {
+      phrase_fits(words, terms, first, end, other[first])
+        and other[end - 1] == other[first] + end - 1 - first
+    }
+  } by {
+    phrase_stays_together(words, terms, other, first, end)
+  }
+
+  for start in from..words.size {
+    invariant every earlier in from..start { not phrase_fits(words, terms, first, end, earlier) }
+
+    if has_phrase_at(words, terms, first, end, start) { return start }
+  }
+
+  none
+}
+
+fn find_last_phrase(
+  words: [Text],
+  terms: [Term],
+  first: Size,
+  end: Size,
+  from: Size,
+  until: Size,
+) -> Size? {
+  require first <= end <= terms.size
+  claim if result is some(start) {
+    from <= start <= until - (end - first) and phrase_fits(words, terms, first, end, start)
+  }
+
+  for start in reverse from..until - (end - first) + 1 {
+    if has_phrase_at(words, terms, first, end, start) { return start }
+  }
+
+  none
+}
+
+spec fn phrase_fits(words: [Text], terms: [Term], first: Int, end: Int, start: Int) -> Bool {
+  0 <= first <= end <= terms.size
+    and 0 <= start <= words.size - (end - first)
+    and every i in first..end { stands_for(terms[i].spelling, words[start + i - first]) }
+}
+
+fn has_phrase_at(words: [Text], terms: [Term], first: Size, end: Size, start: Size) -> Bool {
+  require first <= end <= terms.size
+  claim result == phrase_fits(words, terms, first, end, start)
+
+  if start > words.size - (end - first) { return false }
+  for i in first..end {
+    if not stands_for(terms[i].spelling, words[start + i - first]) { return false }
+  }
+
+  true
+}
+
+proof fn phrase_stays_together(words: [Text], terms: [Term], places: [Int], first: Int, end: Int) {
+  require is_phrase(terms, first, end)
+  claim if is_placement(words, terms, places) {
+    every i in first..end { places[i] == places[first] + i - first }
+  }
+
+  if end > first + 1 { phrase_stays_together(words, terms, places, first, end - 1) }
+}
