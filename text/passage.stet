@@ -1,6 +1,7 @@
 // A text that has been divided into words, punctuation and sentences.
 import unicode
 import ./punctuation { Mark, find_marks }
+import ./spelling { plain_spelling }
 import ./words { Span, char_at, find_words }
 
 // Some consecutive words, by their numbers, from `first` up to but not including `end`.
@@ -26,6 +27,10 @@ pub fn Passage.new(text: Str, abbreviations: [Text]) -> Passage {
 }
 
 pub fn Passage.word(self, index: Int) -> Str { @words[index].text_in(@text) }
+
+pub fn Passage.spellings(self) -> List<Text> {
+  @words.map(word => plain_spelling(word.text_in(@text)))
+}
 
 pub fn Passage.span(self, run: Run) -> Span {
   require run.first < run.end

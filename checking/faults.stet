@@ -1,0 +1,76 @@
+// Explains why a quotation doesn't fit its source.
+import unicode
+import /text/passage { Passage, Run }
+import /text/spelling { stands_for }
+import /text/words { Span }
+import ./placement { Term, earliest, tightest }
+import ./reading { Reading }
+
+// A word of the quotation, and where in the quotation it is.
+pub data QuotedWord { text: Text, span: Span }
+
+pub data Omission {
+  // The word of the quotation that should have had a mark before it.
+  before: QuotedWord,
+
+  // What was left out, as a span of the source.
+  omitted: Span,
+}
+
+pub type Fault =
+  | nothing_quoted  // It has no words outside brackets.
+  | not_in_source(QuotedWord)
+  | out_of_order(QuotedWord)
+  | unmarked_omission(Omission)
+  | unmarked_capital(QuotedWord)
+
+Fault is Shown {
+  fn text(self) -> Text {
+    match self {
+      :nothing_quoted => "the quotation has no words outside brackets"
+      :not_in_source(word) => "“{word.text}” isn't in the source"
+      :out_of_order(word) => "“{word.text}” isn't at this point in the source"
+      :unmarked_omission(gap) => "words are left out before “{gap.before.text}”, with no mark"
+      :unmarked_capital(word) => "the case of “{word.text}” was changed, with no brackets"
+    }
+  }
+}
+
+// Returns one fault of a quotation that has no placement among `spellings`, the source's words.
+pub fn find_fault(source: Passage, spellings: [Text], reading: Reading) -> Fault {
+  words = spellings.map(spelling => unicode.fold_simple(spelling))
+  var terms =
+    reading.terms.map(term => Term { ..term, spelling: unicode.fold_simple(term.spelling) })
+  if tightest(words, terms) is some(places) {
+    for index, term in reading.terms {
+      if not stands_for(term.spelling, spellings[places[index]]) {
+        return :unmarked_capital(quoted_word(reading, index))
+      }
+    }
+
+    panic("the quotation fits its source")
+  }
+
+  misfit = first_misfit(words, terms)
+  word = quoted_word(reading, misfit)
+  if not words.any(each_word => stands_for(terms[misfit].spelling, each_word)) {
+    return :not_in_source(word)
+  }
+
+  terms[misfit].link = :bracket
+  places = tightest(words, terms[..misfit + 1]) else return :out_of_order(word)
+  omitted = source.span(Run { first: places[misfit - 1] + 1, end: places[misfit] })
+
+  :unmarked_omission(Omission { before: word, omitted })
+}
+
+// Returns the first term that can't be placed along with those before it.
+fn first_misfit(words: [Text], terms: [Term]) -> Int {
+  indexes = List.filled_by(terms.size, index => index)
+  indexes.partition_point(index => earliest(words, terms[..index + 1], 0) is not none)
+}
+
+fn quoted_word(reading: Reading, term: Int) -> QuotedWord {
+  span = reading.span_of(term)
+  QuotedWord { text: span.text_in(reading.passage.text), span }
+}

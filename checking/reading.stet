@@ -1,0 +1,66 @@
+// Reads a quotation as its reader would, and separates the source's words from the editor's marks.
+import /text/passage { Passage }
+import /text/spelling { plain_spelling }
+import /text/words { Span }
+import ./placement { Link, Term }
+
+// A mark of the editor's. A bracket's span is what it holds, and "[...]" is an ellipsis.
+pub type Note = ellipsis | bracket(Span)
+
+pub data Reading {
+  passage: Passage,
+
+  // The words outside brackets.
+  terms: List<Term>,
+
+  // Each term's number among all the words of `passage`.
+  word_numbers: List<Size>,
+
+  // The notes before each term, and then those after the last one.
+  notes: List<List<Note>>,
+}
+
+pub fn Reading.new(quotation: Str, abbreviations: [Text]) -> Reading {
+  passage = Passage(quotation, abbreviations)
+  var terms = List<Term>(), word_numbers = List<Size>(), notes = List<List<Note>>()
+  var pending = List<Note>(), depth = 0, bracket_start: Size = 0, has_ellipsis = false
+  for gap in 0..passage.words.size + 1 {
+    for mark in passage.gap(gap) {
+      match mark.role {
+        :opens(:square) if mark.opens_pair() => {
+          if depth == 0 {
+            bracket_start = mark.end()
+            has_ellipsis = false
+          }
+
+          depth += 1
+        }
+        :closes(:square) if mark.closes_pair() => {
+          depth -= 1
+          if depth > 0 { continue }
+          is_ellipsis = has_ellipsis and mark.partner_gap == gap
+          inside = Span { start: bracket_start, end: mark.at }
+          pending.push(if is_ellipsis { :ellipsis } else { :bracket(inside) })
+        }
+        :ellipsis => if depth == 0 { pending.push(:ellipsis) } else { has_ellipsis = true }
+        else => {}
+      }
+    }
+
+    if depth == 0 and gap < passage.words.size {
+      terms.push(Term { spelling: plain_spelling(passage.word(gap)), link: link_of(pending) })
+      word_numbers.push(gap)
+      notes.push(pending.take())
+    }
+  }
+
+  notes.push(pending)
+  Reading { passage, terms, word_numbers, notes }
+}
+
+fn link_of(notes: [Note]) -> Link {
+  if notes.is_empty() { :unmarked } else if notes.has(:ellipsis) { :ellipsis } else { :bracket }
+}
+
+// Returns where a term is in the quotation.
+pub fn Reading.span_of(self, term: Int) -> Span { @passage.words[@word_numbers[term]] }

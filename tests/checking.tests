@@ -1,0 +1,47 @@
+import quotetrim { check }
+
+const source = "The plan, which he drafted, isn’t cheap. It saves $5 a day."
+
+fn verdict(quotation: Str) -> Text {
+  match check(source, quotation) {
+    :faithful(_) => "faithful"
+    :unfaithful(fault) => "{fault}"
+  }
+}
+
+test "a quotation may use any style of mark" {
+  quotation = each(
+    source,
+    "“The plan . . . isn't cheap.”",
+    "'The plan...isn’t cheap'",
+    "The plan…saves $5",
+    "The plan [...] saves",
+    "[t]he plan, which [Ortiz] draft[s]",
+    "… isn’t cheap. . . . [A] day [sic] …",
+  )
+
+  expect verdict(quotation) == "faithful"
+}
+
+test "a misquotation is refused, with the word at fault" {
+  expect verdict("The plan . . . is cheap") == "“is” isn't in the source"
+  expect verdict("It saves 5 a day") == "“5” isn't in the source"
+  expect verdict("It saves . . . the plan") == "“the” isn't at this point in the source"
+  expect verdict("plan . . . plan") == "“plan” isn't at this point in the source"
+  expect verdict("The plan saves") == "words are left out before “saves”, with no mark"
+  expect verdict("Saves $5") == "the case of “Saves” was changed, with no brackets"
+  expect verdict(each("", "“…”", "[It is free]")) == "the quotation has no words outside brackets"
+}
+
+test "only an ellipsis or a whole bracket marks an omission" {
+  mark = each(". ", ".. ", " — ", " [ ", " ] ", " () ")
+  expect verdict("plan{mark}saves") == "words are left out before “saves”, with no mark"
+  expect verdict("plan [S]aves") == "words are left out before “[S]aves”, with no mark"
+}
+
+test "an unmarked omission says where it is in both texts" {
+  quotation = "“The plan isn’t cheap”"
+  :unfaithful(:unmarked_omission(gap)) = check(source, quotation) else panic("it was passed")
+  expect gap.before.span.text_in(quotation) == "isn’t"
+  expect gap.omitted.text_in(source) == "which he drafted"
+}
