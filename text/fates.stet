@@ -1,0 +1,60 @@
+// Records what a quotation does with each word of its source.
+import ./passage { Run }
+
+pub type Fate = omitted | kept | replaced
+
+// Keeps the words in `runs`, which may overlap and come in any order, and omits the rest.
+pub fn keep_only(runs: [Run], word_count: Size) -> List<Fate> {
+  require every run in runs { run.end <= word_count }
+  claim result.size == word_count
+  claim every word, fate in result {
+    fate == if covers(runs, word) { :kept } else { :omitted }
+  }
+
+  var fates = List.filled(word_count, Fate.omitted)
+  for done, run in runs {
+    invariant fates.size == word_count
+    invariant every word, fate in fates {
+      fate == if covers(runs[..done], word) { :kept } else { :omitted }
+    }
+
+    if run.first < run.end { fates[run.first..run.end].fill(:kept) }
+  }
+
+  fates
+}
+
+// Returns the unbroken runs of words that weren't omitted.
+pub fn stretches(fates: [Fate]) -> List<Run> {
+  claim every word, fate in fates { covers(result, word) == (fate != :omitted) }
+  claim are_apart(result, fates.size)
+
+  var runs = List<Run>(), first: Size = 0
+  for end in 0..fates.size + 1 {
+    invariant first <= end and are_apart(runs, first - 1)
+    invariant every word in 0..min(first, fates.size) {
+      covers(runs, word) == (fates[word] != :omitted)
+    }
+
+    invariant every word in first..end { word < fates.size and fates[word] != :omitted }
+
+    if end < fates.size and fates[end] != :omitted { continue }
+    if first < end { runs.push(Run { first, end }) }
+    first = end + 1
+  }
+
+  runs
+}
+
+pub spec fn covers(runs: [Run], word: Int) -> Bool {
+  any run in runs { run.first <= word < run.end }
+}
+
+// The runs are in order, with at least one word between each and the next.
+pub spec fn are_apart(runs: [Run], word_count: Int) -> Bool {
+  (every run in runs { run.first < run.end <= word_count })
+    and (every i in 1..runs.size { runs[i - 1].end < runs[i].first })
+}
+
+expect stretches([:kept, :replaced, :omitted, :kept])
+  == [Run { first: 0, end: 2 }, Run { first: 3, end: 4 }]
