@@ -4,19 +4,65 @@
 pub module
 
 import ./checking/faults { find_fault }
-import ./checking/placement { is_placement, tightest }
+import ./checking/placement { fits_at, is_placement, tightest }
 import ./checking/reading { Reading }
+import ./quoting/problems
+import ./quoting/selection { find_whole, select }
+import ./quoting/writer
 import ./style as styles
 import ./text/passage { Passage, Run }
 import ./text/words
 
 pub type Span = words.Span
 pub type Style = styles.Style
+pub type Marks = styles.Marks
+pub type Ellipsis = styles.Ellipsis
+pub type Problem = problems.Problem
 pub type Fault = faults.Fault
 pub type QuotedWord = faults.QuotedWord
 pub type Omission = faults.Omission
 
 pub const english_abbreviations: List<Text> = styles.english_abbreviations
+
+pub data Quotation { text: Text }
+
+// Quotes the words of `source` that are in the spans of `keep`. Spans may overlap, and the words
+// come out in the source's order. Punctuation at the ends of a span makes no difference.
+pub fn quote(source: Str, keep: [Span], style: Style = Style {}) -> Quotation fails Problem {
+  claim if succeeds {
+    if check(source, result.text, style) returns verdict { verdict is :faithful(_) }
+  }
+
+  passage = Passage(source, style.abbreviations)
+  chosen = select(passage, keep)
+  draft = writer.write(passage, chosen, style)
+  if draft.places.is_empty() { fail :nothing_quoted }
+
+  // The finished text is read back, so that a slip in writing it can never pass for a quotation.
+  reading = Reading(draft.text, style.abbreviations)
+  if not fits_at(passage.spellings(), reading.terms, draft.places) {
+    panic("the quotation doesn't read back as the words that were chosen")
+  }
+
+  Quotation { text: draft.text }
+}
+
+// Returns the first copy of `phrase`, at or after byte `from`, that doesn't split a word.
+pub fn span_of(source: Str, phrase: Str, from: Size = 0) -> Span fails Problem {
+  find_whole(source, words.find_words(source), phrase, from) else fail :not_found(phrase)
+}
+
+// Finds each phrase as `span_of` does, looking for each one after the one before it.
+pub fn spans_of(source: Str, phrases: [Str]) -> List<Span> fails Problem {
+  source_words = words.find_words(source)
+  var spans = List<Span>()
+  for phrase in phrases {
+    from = spans.last()?.end else 0
+    spans.push(find_whole(source, source_words, phrase, from) else fail :not_found(phrase))
+  }
+
+  spans
+}
 
 // A faithful quotation comes with the part of the source that it was drawn from.
 pub type Verdict = faithful(Span) | unfaithful(Fault)

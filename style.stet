@@ -1,6 +1,26 @@
 // A publisher's conventions for quotations.
 
+// The outermost quotation marks. Those inside them alternate between the inner and the outer pair.
+pub table Marks | open: Str | close: Str | inner_open: Str | inner_close: Str {
+  double        | "“"       | "”"        | "‘"             | "’"
+  single        | "‘"       | "’"        | "“"             | "”"
+  straight      | "\""      | "\""       | "'"             | "'"
+}
+
+pub table Ellipsis | written: Str {
+  spaced           | ". . ."
+  dots             | "..."
+  character        | "…"
+  bracketed        | "[…]"
+}
+
 pub data Style {
+  marks: Marks = :double,
+  ellipsis: Ellipsis = :spaced,
+
+  // A block quotation has no marks around it, and keeps the source's line breaks.
+  is_block: Bool = false,
+
   // A dot after one of these doesn't end a sentence.
   abbreviations: List<Text> = english_abbreviations,
 }

@@ -2,6 +2,7 @@
 import /text/words { Span }
 
 pub type Problem =
+  | not_found(Text)
   | bad_span(Span)
   | splits_word(Span)  // It could turn "can't" into "can", which the source never said.
   | has_no_words(Span)
@@ -10,6 +11,7 @@ pub type Problem =
 Problem is Shown {
   fn text(self) -> Text {
     match self {
+      :not_found(phrase) => "“{phrase}” wasn't found as whole words"
       :bad_span(span) => "{name(span)} is backward, splits a character or is outside the source"
       :splits_word(span) => "{name(span)} begins or ends inside a word"
       :has_no_words(span) => "{name(span)} has no words"

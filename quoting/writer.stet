@@ -1,0 +1,138 @@
+// Writes out the chosen words, with their punctuation renested and every cut marked.
+
+part cuts
+
+import /style { Style }
+import /text/fates { stretches }
+import /text/passage { Passage, Run }
+import /text/punctuation { Mark }
+import /text/words { char_at, char_before, is_apostrophe }
+import ./selection { Selection }
+
+// `places` has the number in the source of each word that's outside brackets in `text`.
+pub data Draft { text: Text, places: List<Int> }
+
+type Writer {
+  source: read Passage,
+  selection: read Selection,
+  style: read Style,
+
+  // For each gap, how many of the words before it aren't omitted.
+  shown_before: List<Int>,
+  text: Text = "",
+  places: List<Int> = [],
+  quote_depth: Int = 0,
+  bracket_depth: Int = 0,
+}
+
+pub fn write(source: Passage, selection: Selection, style: Style) -> Draft {
+  var shown_before: List<Int> = [0]
+  for index, fate in selection.fates {
+    shown_before.push(shown_before[index] + if fate is :omitted { 0 } else { 1 })
+  }
+
+  var writer = Writer { source, selection, style, shown_before }
+  runs = stretches(selection.fates)
+  writer.begin(runs[0].first)
+  for index, run in runs {
+    if index > 0 {
+      writer.cut(Run { first: runs[index - 1].end, end: run.first })
+    }
+
+    writer.add_run(run)
+  }
+
+  writer.finish(runs[runs.size - 1].end)
+  Draft { text: writer.text, places: writer.places }
+}
+
+fn Writer.add_run(edit self, run: Run) {
+  for index in run.first..run.end {
+    if index > run.first { @add_gap(index) }
+    @add_word(index)
+  }
+}
+
+fn Writer.add_word(edit self, index: Int) {
+  @text.add(@source.word(index))
+  if @bracket_depth == 0 { @places.push(index) }
+}
+
+// Copies what's between two words that are both shown.
+fn Writer.add_gap(edit self, index: Int) {
+  gap = @source.gap(index)
+  first_space = gap.find_where(mark => mark.role is :space) else gap.size
+  last_space = gap.find_last_where(mark => mark.role is :space) else -1
+  for at, mark in gap {
+    // Trimming "walk[ed and ran]" to "walk[ed]" would turn the source's aside into part of a word.
+    is_trimmed = mark.role is :opens(:square) | :closes(:square) and @is_trimmed(mark)
+    if is_trimmed and mark.opens_pair() and at < first_space { @add_space() }
+    @add_mark(mark)
+    if is_trimmed and mark.closes_pair() and at > last_space { @add_space() }
+  }
+}
+
+fn Writer.add_mark(edit self, mark: Mark) {
+  match mark.role {
+    :space if not @style.is_block and mark.char != '\u{a0}' => @add_space()
+    :opens(pair) | :closes(pair) if pair.is_quote() => @add_quotation_mark(mark)
+    :reopens => {}
+    else => @text.push_char(mark.char)
+  }
+
+  if mark.role is :opens(:square) and mark.opens_pair() { @bracket_depth += 1 }
+  if mark.role is :closes(:square) and mark.closes_pair() { @bracket_depth -= 1 }
+}
+
+fn Writer.add_space(edit self) {
+  if not @text.ends_with(" ") { @text.push(' ') }
+}
+
+// A mark's shape comes from how deep it is in the quotation, whatever shape it had in the source.
+fn Writer.add_quotation_mark(edit self, mark: Mark) {
+  if mark.closes_pair() { @quote_depth -= 1 }
+  level = if @style.is_block { @quote_depth } else { @quote_depth + 1 }
+  marks = @style.marks
+  (open, close) = if level % 2 == 0 {
+    (marks.open, marks.close)
+  } else {
+    (marks.inner_open, marks.inner_close)
+  }
+
+  // Between two words, a single mark would read as an apostrophe, and join them.
+  needs_space = close.char_list().all(is_apostrophe) and @is_wedged(mark)
+  if mark.role is :opens(_) {
+    @text.add(if needs_space { " {open}" } else { open })
+  } else {
+    @text.add(if needs_space { "{close} " } else { close })
+  }
+
+  if mark.opens_pair() { @quote_depth += 1 }
+}
+
+// Whether a mark has a word or the outside of a bracket on both sides of it.
+fn Writer.is_wedged(self, mark: Mark) -> Bool {
+  touches_before =
+    @source.words.get(mark.gap - 1)?.end == mark.at or char_before(@source.text, mark.at) == ']'
+  touches_after =
+    @source.words.get(mark.gap)?.start == mark.end() or char_at(@source.text, mark.end()) == '['
+  fates = @selection.fates.slice(mark.gap - 1, mark.gap + 1) else return false
+
+  touches_before and touches_after and not fates.has(:omitted)
+}
+
+// Returns how many of the words that a mark's pair encloses are shown, and how many are omitted.
+fn Writer.enclosed(self, mark: Mark) -> (Int, Int) {
+  partner = mark.partner_gap else return (0, 0)
+  shown = (@shown_before[partner] - @shown_before[mark.gap]).abs()
+
+  (shown, (partner - mark.gap).abs() - shown)
+}
+
+fn Writer.is_trimmed(self, mark: Mark) -> Bool { @enclosed(mark).1 > 0 }
+
+// A pair outlives a cut if it still sets some of the quotation apart from the rest. Both of its
+// marks get the same answer, which is what keeps the quotation balanced.
+fn Writer.survives(self, mark: Mark) -> Bool {
+  0 < @enclosed(mark).0 < @shown_before[@source.words.size]
+}

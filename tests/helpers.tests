@@ -1,0 +1,20 @@
+import quotetrim { Span, Style, quote }
+
+// A request that's written out by hand. The parts to keep are between bars, as in "a |b| c".
+pub data Request { source: Text = "", keep: List<Span> = [] }
+
+pub fn Request.new(marked: Str) -> Request {
+  var request = Request {}
+  for index, part in marked.split('|').list() {
+    start = request.source.size
+    request.source.add(part)
+    if index % 2 == 1 { request.keep.push(Span { start, end: request.source.size }) }
+  }
+
+  request
+}
+
+pub fn trim(marked: Str, style: Style = Style { ellipsis: :character }) -> Text {
+  request = Request(marked)
+  quote(request.source, request.keep, style: style).text
+}
