@@ -14,9 +14,21 @@ pub table Ellipsis | written: Str {
   bracketed        | "[…]"
 }
 
+pub type Ending =
+  | as_written  // It ends with a stop only if the source has one there.
+  | full_stop   // It stands alone, so it always ends with a stop.
+  | run_on      // The writer's sentence goes on after it, so it loses a period, but not a ? or a !.
+
 pub data Style {
   marks: Marks = :double,
   ellipsis: Ellipsis = :spaced,
+  ending: Ending = :as_written,
+
+  // Whether an ellipsis also shows that the quotation begins or ends partway through a sentence.
+  marks_ends: Bool = false,
+
+  // Whether a period that's added at a cut goes inside closing quotation marks, as in American use.
+  periods_inside: Bool = true,
 
   // A block quotation has no marks around it, and keeps the source's line breaks.
   is_block: Bool = false,

@@ -4,23 +4,77 @@ part of writer
 
 fn Writer.begin(edit self, first: Size) {
   if not @style.is_block { @text.add(@style.marks.open) }
+  if @style.marks_ends and not @source.is_between_sentences(first) {
+    @text.add("{@style.ellipsis.written} ")
+  }
+
   for mark in @remnants(Run { first: 0, end: first }) {
     if leans_right(mark) { @add_mark(mark) }
   }
 }
 
 fn Writer.cut(edit self, omitted: Run) {
-  remnants = @remnants(omitted)
+  var marks = @remnants(omitted)
+  has_stop = marks.any(mark => mark.role is :stop)
+  enters_pair = marks.any(mark => mark.gap == omitted.first and mark.opens_pair())
+  needs_stop = @source.is_between_sentences(omitted.end) and not has_stop and not enters_pair
+  if needs_stop {
+    @restore_stop(edit marks, omitted.first, after: 0)
+  } else if not has_stop and @divider(omitted, enters_pair) is some(divider) {
+    marks.insert(marks.count(mark => mark.at < divider.at), divider)
+  }
 
-  // The ellipsis stands where the first omitted word did, inside whatever enclosed that word.
-  ellipsis_at = remnants.count(mark => mark.gap == omitted.first)
-  if not @add_remnants(remnants, ellipsis_at) { @add_space() }
+  // Unless it follows a restored stop, the ellipsis stands where the first omitted word did.
+  ellipsis_at =
+    marks.count(mark => if needs_stop { not leans_right(mark) } else { mark.gap == omitted.first })
+  if not @add_remnants(marks, ellipsis_at) { @add_space() }
+}
+
+// A semicolon or a colon beside a cut still divides what's left. A comma is only needed if it leads
+// into a quotation or an aside.
+fn Writer.divider(self, omitted: Run, enters_pair: Bool) -> Mark? {
+  for mark in @source.gap(omitted.first) {
+    if mark.role is :pause or (enters_pair and mark.char == ',') { return mark }
+  }
+
+  if enters_pair {
+    none
+  } else {
+    @source.gap(omitted.end).first_where(mark => mark.role is :pause)
+  }
 }
 
 fn Writer.finish(edit self, end: Size) {
-  remnants = @remnants(Run { first: end, end: @source.words.size })
-  _ = @add_remnants(remnants.filter(mark => not leans_right(mark)), none)
-  if not @style.is_block { @text.add(@style.marks.close) }
+  var marks = @remnants(Run { first: end, end: @source.words.size })
+  marks.retain(mark => not leans_right(mark) and not (@style.ending is :run_on and is_period(mark)))
+  has_stop = marks.any(mark => mark.role is :stop)
+  is_marked = @style.marks_ends and not @source.is_between_sentences(end)
+  ellipsis_at: Int? = if is_marked { marks.count(mark => mark.gap == end) } else { none }
+
+  var after_close = ""
+  if @style.ending is :full_stop and not has_stop {
+    @restore_stop(edit marks, end, after: ellipsis_at else 0)
+    goes_outside = not @style.periods_inside and not @style.is_block
+    if goes_outside and is_period(marks[marks.size - 1]) {
+      marks.pop()
+      after_close = "."
+    }
+  }
+
+  _ = @add_remnants(marks, ellipsis_at)
+  if not @style.is_block { @text.add(@style.marks.close + after_close) }
+}
+
+// Ends a sentence that was cut off at `gap` with its own stop, so that a question stays a question.
+// The stop goes somewhere after the first `after` marks.
+fn Writer.restore_stop(self, edit marks: List<Mark>, gap: Size, after: Int) {
+  stop = @source.next_stop(gap) else Mark { at: @source.text.size, char: '.', gap, role: :stop }
+  var at = max(after, marks.count(mark => mark.at < stop.at and not leans_right(mark)))
+  if is_period(stop) and @style.periods_inside {
+    while at > after and marks[at - 1].role is :closes(pair) and pair.is_quote() { at -= 1 }
+  }
+
+  marks.insert(at, stop)
 }
 
 // Returns the punctuation around and among the omitted words that the rest still needs.
@@ -45,6 +99,12 @@ fn Writer.add_remnants(edit self, marks: [Mark], ellipsis_at: Int?) -> Bool {
     }
 
     mark = marks.get(at) else break
+    if ellipsis_at == at {
+      if @style.ellipsis is :spaced and mark.role is :stop | :pause { @add_space() }
+    } else if is_period(mark) and @text.ends_with(".") {
+      continue  // An abbreviation's dot serves as the period too.
+    }
+
     if leans_right(mark) and not is_leaning { @add_space() }
     @add_mark(mark)
     is_leaning = leans_right(mark)
@@ -54,3 +114,5 @@ fn Writer.add_remnants(edit self, marks: [Mark], ellipsis_at: Int?) -> Bool {
 }
 
 fn leans_right(mark: Mark) -> Bool { mark.role is :opens(_) | :prefix }
+
+fn is_period(mark: Mark) -> Bool { mark.role is :stop and mark.char == '.' }

@@ -45,9 +45,9 @@ pub fn Passage.gaps(self, first: Int, last: Int) -> [Mark] {
   @marks[@gap_starts[first]..@gap_starts[last + 1]]
 }
 
-// Whether a word comes after a stop and a space, and could be the first of a sentence.
-pub fn Passage.begins_sentence(self, index: Int) -> Bool {
-  if index == 0 { return true }
+// Whether a gap is at an end of the text, or has a stop and a space before a likely first word.
+pub fn Passage.is_between_sentences(self, index: Int) -> Bool {
+  if index == 0 or index == @words.size { return true }
   gap = @gap(index)
   stop = gap.find_last_where(mark => mark.role is :stop) else return false
   initial = char_at(@word(index).trim_prefix("["), 0) else return false
@@ -56,6 +56,24 @@ pub fn Passage.begins_sentence(self, index: Int) -> Bool {
     and not unicode.is_lower(initial)
     and gap[stop..].any(mark => mark.role is :space)
     and not gap[stop..].any(mark => mark.role is :pause or mark.char == ',')
+}
+
+// Returns the stop that a sentence would have come to, if it were cut off at a gap. Those inside a
+// later quotation or aside don't count, since "He left and asked “Why?”" isn't a question.
+pub fn Passage.next_stop(self, gap: Int) -> Mark? {
+  var depth = 0
+  for index in gap..@words.size + 1 {
+    for mark in @gap(index) {
+      if mark.role is :stop and depth == 0 { return mark }
+      if mark.partner_gap is some(partner) and partner >= gap {
+        depth += if mark.opens_pair() { 1 } else { -1 }
+      }
+    }
+
+    if @is_between_sentences(index) { break }
+  }
+
+  none
 }
 
 // Divides the words into sentences. A false break could hide a negation from the rest of its
@@ -70,7 +88,7 @@ pub fn Passage.sentences(self) -> List<Run> {
   for index in 1..@words.size {
     invariant first < index and divides(sentences, first)
 
-    if index >= enclosed_until and @begins_sentence(index) and not may_run_on(@gap(index)) {
+    if index >= enclosed_until and @is_between_sentences(index) and not may_run_on(@gap(index)) {
       sentences.push(Run { first, end: index })
       first = index
     } else {
