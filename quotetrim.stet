@@ -13,6 +13,8 @@ import ./style as styles
 import ./text/passage { Passage, Run }
 import ./text/words
 
+pub type Opening = styles.Opening
+
 pub type Ending = styles.Ending
 
 pub type Span = words.Span

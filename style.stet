@@ -14,6 +14,9 @@ pub table Ellipsis | written: Str {
   bracketed        | "[…]"
 }
 
+// The case of a quotation's first letter. `lowercase` only undoes a capital that began a sentence.
+pub type Opening = as_written | capital | lowercase
+
 pub type Ending =
   | as_written  // It ends with a stop only if the source has one there.
   | full_stop   // It stands alone, so it always ends with a stop.
@@ -22,6 +25,7 @@ pub type Ending =
 pub data Style {
   marks: Marks = :double,
   ellipsis: Ellipsis = :spaced,
+  opening: Opening = :as_written,
   ending: Ending = :as_written,
 
   // Whether an ellipsis also shows that the quotation begins or ends partway through a sentence.

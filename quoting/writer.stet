@@ -2,11 +2,12 @@
 
 part cuts
 
-import /style { Style }
+import /style { Opening, Style }
 import /text/fates { stretches }
 import /text/passage { Passage, Run }
 import /text/punctuation { Mark }
 import /text/words { char_at, char_before, is_apostrophe }
+import ./capitals { recased }
 import ./selection { Selection }
 
 // `places` has the number in the source of each word that's outside brackets in `text`.
@@ -34,28 +35,42 @@ pub fn write(source: Passage, selection: Selection, style: Style) -> Draft {
   var writer = Writer { source, selection, style, shown_before }
   runs = stretches(selection.fates)
   writer.begin(runs[0].first)
-  for index, run in runs {
-    if index > 0 {
-      writer.cut(Run { first: runs[index - 1].end, end: run.first })
-    }
-
-    writer.add_run(run)
+  writer.add_run(runs[0], opening_case(source, runs[0].first, style.opening))
+  for index in 1..runs.size {
+    omitted = Run { first: runs[index - 1].end, end: runs[index].first }
+    writer.cut(omitted)
+    follows_sentence = source.is_between_sentences(omitted.first)
+    writer.add_run(runs[index], if follows_sentence { :capital } else { :as_written })
   }
 
   writer.finish(runs[runs.size - 1].end)
   Draft { text: writer.text, places: writer.places }
 }
 
-fn Writer.add_run(edit self, run: Run) {
+// A capital in the middle of a sentence is a name's, unless it begins someone's speech.
+fn opening_case(source: Passage, first: Int, opening: Opening) -> Opening {
+  begins_speech = source.gap(first).any(mark => mark.char is ',' | ':')
+    and source.gap(first).any(mark => mark.role is :opens(pair) and pair.is_quote())
+  is_name = not source.is_between_sentences(first) and not begins_speech
+
+  if opening is :lowercase and is_name { :as_written } else { opening }
+}
+
+fn Writer.add_run(edit self, run: Run, opening: Opening) {
   for index in run.first..run.end {
     if index > run.first { @add_gap(index) }
-    @add_word(index)
+    @add_word(index, if index == run.first { opening } else { :as_written })
   }
 }
 
-fn Writer.add_word(edit self, index: Int) {
-  @text.add(@source.word(index))
-  if @bracket_depth == 0 { @places.push(index) }
+fn Writer.add_word(edit self, index: Int, opening: Opening) {
+  word = recased(@source.word(index), opening)
+  @text.add(word)
+
+  // "[A]" has no letter left outside its brackets.
+  if @bracket_depth == 0 and (word == @source.word(index) or not word.ends_with("]")) {
+    @places.push(index)
+  }
 }
 
 // Copies what's between two words that are both shown.

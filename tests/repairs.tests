@@ -51,3 +51,20 @@ test "a style may mark the ends, where they fall inside a sentence" {
   expect trim("So |we won| at last.", style) == "“. . . we won . . . .”"
   expect trim("It rained. |We won|. They left.", style) == "“We won.”"
 }
+
+test "a word that now begins a sentence gets a bracketed capital" {
+  expect trim("|We won|. After that, |they left|.") == "“We won. … [T]hey left.”"
+  expect trim("So |élan won|", Style { opening: :capital }) == "“[É]lan won”"
+  expect trim("So |e\u{301}lan won|", Style { opening: :capital }) == "“[E\u{301}]lan won”"
+  expect trim("So |a dog won|", Style { opening: :capital }) == "“[A] dog won”"
+  expect trim("So |iPhones won|", Style { opening: :capital }) == "“iPhones won”"
+}
+
+test "only a capital that began a sentence is lowered" {
+  style = Style { opening: :lowercase }
+  expect trim("|We won|", style) == "“[w]e won”"
+  expect trim("He said, “|We won|”", style) == "“[w]e won”"
+  expect trim("So |Paris won|", style) == "“Paris won”"
+  word = each("I", "I’ve", "NASA", "McCoy", "[W]e", "5")
+  expect trim("|{word} won|", style) == "“{word} won”"
+}

@@ -1,6 +1,6 @@
 // Says when a quoted word is the same as a word of the source.
 import unicode
-import ./words { is_apostrophe, is_hyphen, soft_hyphen }
+import ./words { is_apostrophe, is_hyphen, soft_hyphen, split_initial }
 
 // Returns a word without the differences that typesetting makes, which are the shapes of its
 // apostrophes and hyphens, and how its accents are encoded. Case is kept.
@@ -28,9 +28,9 @@ pub fn stands_for(quoted: Str, original: Str) -> Bool {
 fn is_alteration(quoted: Str, original: Str) -> Bool {
   // Readers take one bracketed first letter for a change of case, so "[n]one" can't quote "one".
   if quoted.strip_prefix("[") is some(inside) and inside.cut(']') is (letter, some(rest)) {
-    if unicode.grapheme_count(letter) == 1 {
-      initial = unicode.first_graphemes(original, 1)
-      return differs_only_in_case(letter, initial) and fits_pattern(rest, original[initial.size..])
+    if not letter.is_empty() and split_initial(letter).0 == letter {
+      (initial, original_rest) = split_initial(original)
+      return differs_only_in_case(letter, initial) and fits_pattern(rest, original_rest)
     }
   }
 
@@ -39,7 +39,7 @@ fn is_alteration(quoted: Str, original: Str) -> Bool {
 
 // Folding alone would keep the dotless ı apart from its capital.
 pub fn differs_only_in_case(a: Str, b: Str) -> Bool {
-  unicode.equals_no_case(unicode.nfd(unicode.upper(a)), unicode.nfd(unicode.upper(b)))
+  unicode.equals_no_case(unicode.upper(unicode.nfd(a)), unicode.upper(unicode.nfd(b)))
 }
 
 // Each pair of brackets in `pattern` stands for any letters, or for none.

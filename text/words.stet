@@ -55,7 +55,9 @@ fn is_joiner(text: Str, at: Int, c: Char) -> Bool {
     return has_digit_at(text, at - 1) and has_digit_at(text, at + 1)
   }
 
-  c == '.' or is_hyphen(c) or is_apostrophe(c)
+  is_invisible = c is '\u{200c}' | '\u{200d}' | '\u{2060}'
+
+  c == '.' or is_hyphen(c) or is_apostrophe(c) or is_invisible
 }
 
 // Whether this is the sign of "-5" or the point of ".5", and not the end of "--" or "...".
@@ -93,6 +95,7 @@ pub fn is_alphanumeric(c: Char) -> Bool {
 // Symbols count as words, since dropping one changes what was said.
 fn is_symbol(c: Char) -> Bool {
   c is '%' | '‰' | '&' | '#' | '@' | '§' | '¶'
+    or c is '\u{1f3fb}'..='\u{1f3ff}'  // These are the skin tones of emoji.
     or unicode.category(c) is :math_symbol | :currency_symbol | :other_symbol
 }
 
@@ -105,6 +108,15 @@ pub const soft_hyphen: Char = '\u{ad}'
 pub fn is_hyphen(c: Char) -> Bool { c is '-' | '\u{2010}' | '\u{2011}' or c == soft_hyphen }
 
 pub fn is_apostrophe(c: Char) -> Bool { c is '\'' | '’' | '‘' }
+
+// Returns a word's first character along with its accents, and then the rest of the word.
+pub fn split_initial(word: Str) -> (Str, Str) {
+  var after_first = word
+  _ = after_first.next_char()
+  (_, rest) = unicode.split_prefix_where(after_first, is_accent)
+
+  (word[..word.size - rest.size], rest)
+}
 
 pub fn char_at(text: Str, at: Int) -> Char? {
   var rest = text[at..]

@@ -1,0 +1,37 @@
+// Changes the case of a word's first letter.
+import unicode
+import /style { Opening }
+import /text/spelling { differs_only_in_case }
+import /text/words { split_initial }
+
+// Returns the word with its first letter in brackets if that has to change.
+pub fn recased(word: Str, opening: Opening) -> Text {
+  if opening is :as_written { return word }
+  (initial, rest) = split_initial(word)
+  changed = with_first_case(initial, opening)
+
+  // Lowering the Turkish İ would also lose its dot.
+  is_new_case = changed != initial and differs_only_in_case(changed, initial)
+  if is_new_case and not has_fixed_case(initial, rest) { "[{changed}]{rest}" } else { word }
+}
+
+fn with_first_case(text: Str, opening: Opening) -> Text {
+  var rest = text
+  first = rest.next_char() else return text
+  if not unicode.is_letter(first) { return text }
+
+  match opening {
+    :as_written => text
+    :capital => "{unicode.title_char(first)}{rest}"
+    :lowercase => "{unicode.lower_char(first)}{rest}"
+  }
+}
+
+// "I", "I'm", "NASA" and "iPhone" are spelled the same anywhere in a sentence. A word that already
+// has brackets is left as its earlier editor wrote it.
+fn has_fixed_case(initial: Str, rest: Str) -> Bool {
+  letters = rest.char_list()
+  is_pronoun = initial == "I" and not (letters.first() is some(next) and unicode.is_letter(next))
+
+  is_pronoun or letters.any(unicode.is_upper) or rest.has('[')
+}
