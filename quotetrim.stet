@@ -13,14 +13,13 @@ import ./style as styles
 import ./text/passage { Passage, Run }
 import ./text/words
 
-pub type Opening = styles.Opening
-
-pub type Ending = styles.Ending
-
 pub type Span = words.Span
 pub type Style = styles.Style
 pub type Marks = styles.Marks
 pub type Ellipsis = styles.Ellipsis
+pub type Opening = styles.Opening
+pub type Ending = styles.Ending
+pub type Substitution = selection.Substitution
 pub type Problem = problems.Problem
 pub type Fault = faults.Fault
 pub type QuotedWord = faults.QuotedWord
@@ -32,13 +31,18 @@ pub data Quotation { text: Text }
 
 // Quotes the words of `source` that are in the spans of `keep`. Spans may overlap, and the words
 // come out in the source's order. Punctuation at the ends of a span makes no difference.
-pub fn quote(source: Str, keep: [Span], style: Style = Style {}) -> Quotation fails Problem {
+pub fn quote(
+  source: Str,
+  keep: [Span],
+  substitutions: [Substitution] = [],
+  style: Style = Style {},
+) -> Quotation fails Problem {
   claim if succeeds {
     if check(source, result.text, style) returns verdict { verdict is :faithful(_) }
   }
 
   passage = Passage(source, style.abbreviations)
-  chosen = select(passage, keep)
+  chosen = select(passage, keep, substitutions)
   draft = writer.write(passage, chosen, style)
   if draft.places.is_empty() { fail :nothing_quoted }
 

@@ -15,7 +15,7 @@ pub fn recased(word: Str, opening: Opening) -> Text {
   if is_new_case and not has_fixed_case(initial, rest) { "[{changed}]{rest}" } else { word }
 }
 
-fn with_first_case(text: Str, opening: Opening) -> Text {
+pub fn with_first_case(text: Str, opening: Opening) -> Text {
   var rest = text
   first = rest.next_char() else return text
   if not unicode.is_letter(first) { return text }

@@ -1,14 +1,75 @@
 // Turns a caller's spans into a decision about each word.
+import unicode
 import /text/fates { Fate, keep_only }
 import /text/passage { Passage, Run }
-import /text/words { Span }
+import /text/punctuation { Mark }
+import /text/words { Span, find_words }
 import ./problems { Problem }
 
-pub data Selection { fates: List<Fate> }
+// The editor's own `text`, which is shown in brackets in place of the kept words in `span`. With
+// `keeps_original` it follows them instead, as in "he [Ortiz]" or "teh [sic]".
+pub data Substitution { span: Span, text: Text, keeps_original: Bool = false }
 
-pub fn select(source: Passage, keep: [Span]) -> Selection fails Problem {
+pub data Bracket { run: Run, text: Text, keeps_original: Bool }
+
+pub data Selection {
+  fates: List<Fate>,
+
+  // The substitutions, by the number of their first word.
+  brackets: Map<Int, Bracket> = Map(),
+
+  // The offsets of the marks that go with a substitution's words, such as the dot of "Dr."
+  absorbed: Set<Int> = Set(),
+}
+
+pub fn select(source: Passage, keep: [Span], substitutions: [Substitution] = []) -> Selection
+    fails Problem {
   if keep.is_empty() { fail :nothing_quoted }
-  Selection { fates: keep_only(keep.map(span => words_in(source, span)), source.words.size) }
+  fates = keep_only(keep.map(span => words_in(source, span)), source.words.size)
+  var selection = Selection { fates }, taken_until = 0
+  for substitution in substitutions.sorted_by(each_one => words_in(source, each_one.span).first) {
+    run = words_in(source, substitution.span)
+    if run.first < taken_until { fail :overlaps(substitution.span) }
+    selection.substitute(source, substitution, run)
+    taken_until = run.end
+  }
+
+  selection
+}
+
+fn Selection.substitute(edit self, source: Passage, substitution: Substitution, run: Run)
+    fails Problem {
+  Substitution { span, text, keeps_original } = substitution
+  if text.has('[') or text.has(']') or find_words(text).is_empty() { fail :bad_wording(text) }
+  if @fates[run.first..run.end].has(:omitted) { fail :not_kept(span) }
+
+  if keeps_original {
+    if source.suffix(run.end - 1) is some(mark) { @absorbed.add(mark.at) }
+  } else {
+    @absorbed.extend(replaced_marks(source, span, run))
+    @fates[run.first..run.end].fill(:replaced)
+  }
+
+  @brackets[run.first] = Bracket { run, text: unicode.trim(text), keeps_original }
+}
+
+// Returns the offsets of the whole pairs, prefixes and suffixes that a span covers.
+fn replaced_marks(source: Passage, span: Span, run: Run) -> List<Int> fails Problem {
+  var offsets = List<Int>(), open = List<Mark>(), unopened = List<Mark>()
+  for mark in source.gaps(run.first, run.end) {
+    if not (span.start <= mark.at < span.end) { continue }
+    if mark.role is :prefix | :suffix { offsets.push(mark.at) }
+    if mark.opens_pair() { open.push(mark) }
+    if mark.closes_pair() and mark.role is :closes(pair) {
+      match open.find_last_where(opener => opener.role == :opens(pair)) {
+        some(index) => offsets.extend([open.remove(index).at, mark.at])
+        none => unopened.push(mark)
+      }
+    }
+  }
+
+  if (open + unopened).any(mark => run.first < mark.gap < run.end) { fail :splits_pair(span) }
+  offsets
 }
 
 fn words_in(source: Passage, span: Span) -> Run fails Problem {

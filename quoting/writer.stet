@@ -3,12 +3,12 @@
 part cuts
 
 import /style { Opening, Style }
-import /text/fates { stretches }
+import /text/fates { Fate, stretches }
 import /text/passage { Passage, Run }
 import /text/punctuation { Mark }
 import /text/words { char_at, char_before, is_apostrophe }
-import ./capitals { recased }
-import ./selection { Selection }
+import ./capitals { recased, with_first_case }
+import ./selection { Bracket, Selection }
 
 // `places` has the number in the source of each word that's outside brackets in `text`.
 pub data Draft { text: Text, places: List<Int> }
@@ -26,13 +26,17 @@ type Writer {
   bracket_depth: Int = 0,
 }
 
-pub fn write(source: Passage, selection: Selection, style: Style) -> Draft {
+fn Writer.new(source: Passage, selection: Selection, style: Style) -> Writer {
   var shown_before: List<Int> = [0]
   for index, fate in selection.fates {
     shown_before.push(shown_before[index] + if fate is :omitted { 0 } else { 1 })
   }
 
-  var writer = Writer { source, selection, style, shown_before }
+  Writer { source, selection, style, shown_before }
+}
+
+pub fn write(source: Passage, selection: Selection, style: Style) -> Draft {
+  var writer = Writer(source, selection, style)
   runs = stretches(selection.fates)
   writer.begin(runs[0].first)
   writer.add_run(runs[0], opening_case(source, runs[0].first, style.opening))
@@ -57,10 +61,53 @@ fn opening_case(source: Passage, first: Int, opening: Opening) -> Opening {
 }
 
 fn Writer.add_run(edit self, run: Run, opening: Opening) {
+  var next = run.first
   for index in run.first..run.end {
+    if index < next { continue }
     if index > run.first { @add_gap(index) }
-    @add_word(index, if index == run.first { opening } else { :as_written })
+    letter_case = if index == run.first { opening } else { Opening.as_written }
+    if @selection.brackets.get(index) is some(bracket) {
+      @add_substitution(bracket, letter_case)
+      next = bracket.run.end
+    } else {
+      @add_word(index, letter_case)
+    }
   }
+}
+
+fn Writer.add_substitution(edit self, bracket: Bracket, opening: Opening) {
+  if not bracket.keeps_original {
+    // The editor's text is never lowered, since it's so often a name.
+    @add_bracket(
+      with_first_case(bracket.text, if opening is :capital { opening } else { :as_written })
+    )
+    return
+  }
+
+  @add_word(bracket.run.first, opening)
+  for index in bracket.run.first + 1..bracket.run.end {
+    @add_gap(index)
+    @add_word(index, :as_written)
+  }
+
+  if @source.suffix(bracket.run.end - 1) is some(mark) { @text.push_char(mark.char) }
+  @add_space()
+  @add_bracket(bracket.text)
+}
+
+// The editor's text is copied as a source would be, so that its quotation marks are renested too.
+fn Writer.add_bracket(edit self, text: Str) {
+  wording = Passage(text, [])
+  everything = Selection { fates: List.filled(wording.words.size, Fate.kept) }
+  var inner = Writer(wording, everything, @style)
+  inner.quote_depth = @quote_depth
+  inner.add_gap(0)
+  for index in 0..wording.words.size {
+    inner.add_word(index, :as_written)
+    inner.add_gap(index + 1)
+  }
+
+  @text.add("[{inner.text}]")
 }
 
 fn Writer.add_word(edit self, index: Int, opening: Opening) {
@@ -78,7 +125,11 @@ fn Writer.add_gap(edit self, index: Int) {
   gap = @source.gap(index)
   first_space = gap.find_where(mark => mark.role is :space) else gap.size
   last_space = gap.find_last_where(mark => mark.role is :space) else -1
+  is_tight = not gap.any(mark => mark.role is :space or mark.char is '—' | '–' | ',')
   for at, mark in gap {
+    // A substitution that takes the parentheses of "f(x)" mustn't become part of the "f".
+    if is_tight and @selection.absorbed.has(mark.at) { @add_space() }
+
     // Trimming "walk[ed and ran]" to "walk[ed]" would turn the source's aside into part of a word.
     is_trimmed = mark.role is :opens(:square) | :closes(:square) and @is_trimmed(mark)
     if is_trimmed and mark.opens_pair() and at < first_space { @add_space() }
@@ -88,6 +139,7 @@ fn Writer.add_gap(edit self, index: Int) {
 }
 
 fn Writer.add_mark(edit self, mark: Mark) {
+  if @selection.absorbed.has(mark.at) { return }
   match mark.role {
     :space if not @style.is_block and mark.char != '\u{a0}' => @add_space()
     :opens(pair) | :closes(pair) if pair.is_quote() => @add_quotation_mark(mark)

@@ -1,0 +1,46 @@
+import quotetrim { Style, Substitution, quote, span_of }
+import ./helpers { Request }
+
+// Each change is a phrase and its new text. Text that begins with + is added after the phrase.
+fn reword(marked: Str, changes: [(Str, Str)]) -> Text {
+  request = Request(marked)
+  substitutions = changes.map(((phrase, text)) => Substitution {
+    span: span_of(request.source, phrase),
+    text: text.trim_prefix("+"),
+    keeps_original: text.starts_with("+"),
+  })
+
+  quote(request.source, request.keep, substitutions, Style { ellipsis: :character }).text
+}
+
+test "a substitution replaces words, and leaves the punctuation around them" {
+  expect reword("|So he, too, signed that one.|", [("that one.", "the bill"), ("he", " Ortiz ")])
+    == "“So [Ortiz], too, signed [the bill].”"
+  expect reword("|We won|. Then |he left|.", [("he", "the mayor")])
+    == "“We won. … [The mayor] left.”"
+}
+
+test "a substitution may follow its words" {
+  expect reword("|I saw teh, cat|", [("teh", "+sic")]) == "“I saw teh [sic], cat”"
+  expect reword("|the U.S. Army left|", [("the U.S", "+Union")]) == "“the U.S. [Union] Army left”"
+}
+
+test "a substitution takes the marks that belong to its words" {
+  expect reword("|I read the “Act”—twice|", [("the “Act”", "it")]) == "“I read [it]—twice”"
+  expect reword("|fill the dogs' bowl|", [("the dogs'", "their")]) == "“fill [their] bowl”"
+  expect reword("|take f(x)|", [("(x)", "once")]) == "“take f [once]”"
+}
+
+test "quotation marks in a substitution are renested" {
+  expect reword("|I read it|", [("it", `"Emma"`)]) == "“I read [‘Emma’]”"
+  expect reword("|I said “read it”|", [("it", `"Emma"`)]) == "“I said ‘read [“Emma”]’”"
+}
+
+test "a substitution that can't be shown honestly is refused" {
+  marked = "Then |he said “no thanks”|"
+  expect reword(marked, [("he", each("", "…", "x] lied and [y"))]) fails :bad_wording(_)
+  expect reword(marked, [("Then he", "Ortiz")]) fails :not_kept(_)
+  expect reword(marked, [("said", "wrote"), ("he said", "it read")]) fails :overlaps(_)
+  expect reword(marked, [("said “no", "gave")]) fails :splits_pair(_)
+  expect reword(marked, [("he said “no thanks”", "he agreed")]) fails :nothing_quoted
+}
