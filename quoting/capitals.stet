@@ -1,7 +1,7 @@
 // Changes the case of a word's first letter.
 import unicode
 import /style { Opening }
-import /text/spelling { differs_only_in_case }
+import /text/spelling { plain_spelling, stands_for }
 import /text/words { split_initial }
 
 // Returns the word with its first letter in brackets if that has to change.
@@ -9,10 +9,11 @@ pub fn recased(word: Str, opening: Opening) -> Text {
   if opening is :as_written { return word }
   (initial, rest) = split_initial(word)
   changed = with_first_case(initial, opening)
+  if changed == initial or has_fixed_case(initial, rest) { return word }
+  bracketed = "[{changed}]{rest}"
 
-  // Lowering the Turkish İ would also lose its dot.
-  is_new_case = changed != initial and differs_only_in_case(changed, initial)
-  if is_new_case and not has_fixed_case(initial, rest) { "[{changed}]{rest}" } else { word }
+  // A few letters change more than their case, as the Turkish İ loses its dot.
+  if stands_for(plain_spelling(bracketed), plain_spelling(word)) { bracketed } else { word }
 }
 
 pub fn with_first_case(text: Str, opening: Opening) -> Text {

@@ -128,18 +128,23 @@ fn Writer.add_gap(edit self, index: Int) {
   is_tight = not gap.any(mark => mark.role is :space or mark.char is '—' | '–' | ',')
   for at, mark in gap {
     // A substitution that takes the parentheses of "f(x)" mustn't become part of the "f".
-    if is_tight and @selection.absorbed.has(mark.at) { @add_space() }
+    if is_tight and @is_absorbed(mark) { @add_space() }
 
     // Trimming "walk[ed and ran]" to "walk[ed]" would turn the source's aside into part of a word.
-    is_trimmed = mark.role is :opens(:square) | :closes(:square) and @is_trimmed(mark)
+    is_trimmed = @is_trimmed_bracket(mark)
     if is_trimmed and mark.opens_pair() and at < first_space { @add_space() }
     @add_mark(mark)
     if is_trimmed and mark.closes_pair() and at > last_space { @add_space() }
   }
+
+  // A dot or a dash that a substitution leaves behind mustn't become part of a number.
+  if gap.any(mark => @is_absorbed(mark)) and @text.bytes.last() is some('.' | '-') { @add_space() }
 }
 
+fn Writer.is_absorbed(self, mark: Mark) -> Bool { @selection.absorbed.has(mark.at) }
+
 fn Writer.add_mark(edit self, mark: Mark) {
-  if @selection.absorbed.has(mark.at) { return }
+  if @is_absorbed(mark) { return }
   match mark.role {
     :space if not @style.is_block and mark.char != '\u{a0}' => @add_space()
     :opens(pair) | :closes(pair) if pair.is_quote() => @add_quotation_mark(mark)
@@ -188,18 +193,27 @@ fn Writer.is_wedged(self, mark: Mark) -> Bool {
   touches_before and touches_after and not fates.has(:omitted)
 }
 
-// Returns how many of the words that a mark's pair encloses are shown, and how many are omitted.
-fn Writer.enclosed(self, mark: Mark) -> (Int, Int) {
-  partner = mark.partner_gap else return (0, 0)
-  shown = (@shown_before[partner] - @shown_before[mark.gap]).abs()
-
-  (shown, (partner - mark.gap).abs() - shown)
+// Returns how many of the words that a mark's pair encloses are shown.
+fn Writer.shown_inside(self, mark: Mark) -> Int {
+  partner = mark.partner_gap else return 0
+  (@shown_before[partner] - @shown_before[mark.gap]).abs()
 }
 
-fn Writer.is_trimmed(self, mark: Mark) -> Bool { @enclosed(mark).1 > 0 }
+// Whether this is a square bracket of the source's that now shows one word, and once held more.
+fn Writer.is_trimmed_bracket(self, mark: Mark) -> Bool {
+  partner = mark.partner_gap else return false
+  if mark.role is not :opens(:square) | :closes(:square) or @shown_inside(mark) != 1 {
+    return false
+  }
+
+  word = @source.words[min(mark.gap, partner)]
+  is_whole = char_before(@source.text, word.start) == '[' and char_at(@source.text, word.end) == ']'
+
+  (partner - mark.gap).abs() > 1 or not is_whole
+}
 
 // A pair outlives a cut if it still sets some of the quotation apart from the rest. Both of its
 // marks get the same answer, which is what keeps the quotation balanced.
 fn Writer.survives(self, mark: Mark) -> Bool {
-  0 < @enclosed(mark).0 < @shown_before[@source.words.size]
+  0 < @shown_inside(mark) < @shown_before[@source.words.size]
 }

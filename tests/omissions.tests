@@ -58,6 +58,8 @@ test "words never run together" {
   expect trim(`|the "cat"s|`) == "“the ‘cat’ s”"
   expect trim("|walk[ed| and ran] on") == "“walk [ed]”"
   expect trim("[not |un]able|") == "“[un] able”"
+  expect trim("[? |un]able|") == "“[un] able”"
+  expect trim("|freedom[1]|") == "“freedom[1]”"
 }
 
 test "something has to be left outside brackets" {

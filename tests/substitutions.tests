@@ -29,6 +29,8 @@ test "a substitution takes the marks that belong to its words" {
   expect reword("|I read the “Act”—twice|", [("the “Act”", "it")]) == "“I read [it]—twice”"
   expect reword("|fill the dogs' bowl|", [("the dogs'", "their")]) == "“fill [their] bowl”"
   expect reword("|take f(x)|", [("(x)", "once")]) == "“take f [once]”"
+  expect reword("|(a -)5|", [("(a -)", "b")]) == "“[b] - 5”"
+  expect reword("|I..5|", [("I.", "we")]) == "“[we] . 5”"
 }
 
 test "quotation marks in a substitution are renested" {

@@ -1,0 +1,81 @@
+// Quotes from sources that are made of whatever could confuse the reading of a quotation.
+import quotetrim { Ellipsis, Ending, Marks, Opening, Span, Style, Substitution, check, quote }
+import random
+import /text/words { find_words }
+
+const fragments: List<Text> = [
+  "a|b|Go|not|dogs|tis|Dr|I|5|-5|$|é|İ|ß|他|ʼ|\u{301}",
+  " | | | |\n|\u{a0}|\u{ad}|\u{200d}",
+  ".|. |,|;|:|?|!|-|—|/|...|…",
+  "[|[|]|]|[a]|[]|(|)|«|»|\"|\"|'|“|”|‘|’",
+].flat_map(row => row.split('|').map(fragment => "{fragment}"))
+
+fn pick<T: Copy>(edit rng: random.Rng, choices: [T]) -> T { choices[rng.below(choices.size)] }
+
+fn noise(edit rng: random.Rng, max_fragments: Int) -> Text {
+  List.filled_by(1 + rng.below(max_fragments), _ => pick(edit rng, fragments)).join("")
+}
+
+fn any_style(edit rng: random.Rng) -> Style {
+  Style {
+    marks: pick(edit rng, Marks.all),
+    ellipsis: pick(edit rng, Ellipsis.all),
+    opening: pick(edit rng, Opening.all),
+    ending: pick(edit rng, Ending.all),
+    marks_ends: rng.below(2) == 0,
+    periods_inside: rng.below(2) == 0,
+    is_block: rng.below(2) == 0,
+  }
+}
+
+// Returns false if the request was refused.
+fn quotes_faithfully(edit rng: random.Rng) -> Bool {
+  source = noise(edit rng, 24)
+  style = any_style(edit rng)
+  words = find_words(source)
+  var keep = List<Span>(), substitutions = List<Substitution>(), first = 0
+  while first < words.size {
+    end = min(first + 1 + rng.below(2), words.size)
+    span = Span {
+      start: if rng.below(2) == 0 { words[first].start } else { words.get(first - 1)?.end else 0 },
+      end: if rng.below(2) == 0 {
+        words[end - 1].end
+      } else {
+        words.get(end)?.start else source.size
+      },
+    }
+
+    first = end
+    if rng.below(3) == 0 { continue }
+    keep.push(span)
+    if rng.below(4) > 0 { continue }
+    text = "x" + noise(edit rng, 3).replace("[", "").replace("]", "")
+    substitutions.push(Substitution { span, text, keeps_original: rng.below(2) == 0 })
+  }
+
+  quotation = quote(source, keep, substitutions, style) catch problem {
+    expect problem is :nothing_quoted | :splits_pair(_)
+    return false
+  }
+
+  expect check(source, quotation.text, style) is :faithful(_)
+  true
+}
+
+test "every quotation passes its own check" {
+  var rng = random.new(each(0..4)), quoted = 0
+  for _ in 0..2_000 {
+    if quotes_faithfully(edit rng) { quoted += 1 }
+  }
+
+  expect quoted > 1_200
+}
+
+test "the check gives a verdict on anything" {
+  var rng = random.new(0), passed = 0
+  for _ in 0..5_000 {
+    if check(noise(edit rng, 40), noise(edit rng, 8)) is :faithful(_) { passed += 1 }
+  }
+
+  expect 0 < passed < 5_000
+}
