@@ -12,6 +12,7 @@ import ./quoting/writer
 import ./style as styles
 import ./text/passage { Passage, Run }
 import ./text/words
+import ./warning/warnings { negation_warnings }
 
 pub type Span = words.Span
 pub type Style = styles.Style
@@ -21,13 +22,16 @@ pub type Opening = styles.Opening
 pub type Ending = styles.Ending
 pub type Substitution = selection.Substitution
 pub type Problem = problems.Problem
+pub type Warning = warnings.Warning
+pub type Concern = warnings.Concern
 pub type Fault = faults.Fault
 pub type QuotedWord = faults.QuotedWord
 pub type Omission = faults.Omission
 
+pub const english_negations: List<Text> = styles.english_negations
 pub const english_abbreviations: List<Text> = styles.english_abbreviations
 
-pub data Quotation { text: Text }
+pub data Quotation { text: Text, warnings: List<Warning> }
 
 // Quotes the words of `source` that are in the spans of `keep`. Spans may overlap, and the words
 // come out in the source's order. Punctuation at the ends of a span makes no difference.
@@ -52,7 +56,10 @@ pub fn quote(
     panic("the quotation doesn't read back as the words that were chosen")
   }
 
-  Quotation { text: draft.text }
+  Quotation {
+    text: draft.text,
+    warnings: negation_warnings(passage, chosen.fates, style.negations),
+  }
 }
 
 // Returns the first copy of `phrase`, at or after byte `from`, that doesn't split a word.

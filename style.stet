@@ -37,9 +37,18 @@ pub data Style {
   // A block quotation has no marks around it, and keeps the source's line breaks.
   is_block: Bool = false,
 
+  // The words and phrases that draw a warning when they're cut.
+  negations: List<Text> = english_negations,
+
   // A dot after one of these doesn't end a sentence.
   abbreviations: List<Text> = english_abbreviations,
 }
+
+pub const english_negations: List<Text> = word_list("""
+  no not never none nobody nothing nowhere neither nor non cannot without hardly scarcely barely
+  rarely seldom ain't amn't aren't can't couldn't daren't didn't doesn't don't hadn't hasn't haven't
+  isn't mayn't mightn't mustn't needn't oughtn't shan't shouldn't wasn't weren't won't wouldn't
+  """)
 
 pub const english_abbreviations: List<Text> = word_list("""
   adm amb approx assn atty ave capt col corp dept esq etc fig gen gov hon inc lieut maj messrs mlle
