@@ -4,8 +4,9 @@
 pub module
 
 import ./checking/faults { find_fault }
-import ./checking/placement { fits_at, is_placement, tightest }
+import ./checking/placement { fits_at, has_rival, is_placement, tightest }
 import ./checking/reading { Reading }
+import ./checking/tracing { retrace }
 import ./quoting/problems
 import ./quoting/selection { find_whole, select }
 import ./quoting/writer
@@ -24,6 +25,9 @@ pub type Substitution = selection.Substitution
 pub type Problem = problems.Problem
 pub type Warning = warnings.Warning
 pub type Concern = warnings.Concern
+pub type Trace = tracing.Trace
+pub type Change = tracing.Change
+pub type ChangeKind = tracing.ChangeKind
 pub type Fault = faults.Fault
 pub type QuotedWord = faults.QuotedWord
 pub type Omission = faults.Omission
@@ -79,8 +83,7 @@ pub fn spans_of(source: Str, phrases: [Str]) -> List<Span> fails Problem {
   spans
 }
 
-// A faithful quotation comes with the part of the source that it was drawn from.
-pub type Verdict = faithful(Span) | unfaithful(Fault)
+pub type Verdict = faithful(Trace) | unfaithful(Fault)
 
 // Traces a quotation back to its source. It's faithful if the words outside its brackets are in the
 // source in the same order, with an ellipsis or a bracket wherever others are left out between
@@ -99,5 +102,5 @@ pub fn check(source: Str, quotation: Str, style: Style = Style {}) -> Verdict {
   places = tightest(spellings, reading.terms)
     else return :unfaithful(find_fault(passage, spellings, reading))
 
-  :faithful(passage.span(Run { first: places[0], end: places[places.size - 1] + 1 }))
+  :faithful(retrace(passage, reading, places, has_rival(spellings, reading.terms, places), style))
 }

@@ -71,6 +71,19 @@ pub fn tightest(words: [Text], terms: [Term]) -> List<Int>? {
   places
 }
 
+// Whether there's another placement. If one is later, then some phrase can move on its own.
+pub fn has_rival(words: [Text], terms: [Term], places: [Int]) -> Bool {
+  require not terms.is_empty()
+  proved require is_placement(words, terms, places)
+
+  var later = places.list()
+  close_up(words, terms, edit later, [:bracket, :ellipsis])
+  last_phrase = terms.find_last_where(term => term.link != :unmarked) else 0
+
+  earliest(words, terms, 0) != later
+    or earliest(words, terms[last_phrase..], places[last_phrase] + 1) is not none
+}
+
 fn width(places: [Int]) -> Int { places[places.size - 1] - places[0] + 1 }
 
 // Moves each phrase that comes before one of `links` as near to the next phrase as it can go.

@@ -34,6 +34,7 @@ test "the search agrees with trying every placement" (source: Source, quoted: Qu
   }
 
   expect all.has(places)
+  expect has_rival(words, terms, places) == (all.size > 1)
   expect all.all(other => (width(places), places[0]) <= (width(other), other[0]))
 }
 

@@ -1,4 +1,4 @@
-import quotetrim { Span, Style, quote }
+import quotetrim { Span, Style, Trace, check, quote }
 
 // A request that's written out by hand. The parts to keep are between bars, as in "a |b| c".
 pub data Request { source: Text = "", keep: List<Span> = [] }
@@ -17,4 +17,11 @@ pub fn Request.new(marked: Str) -> Request {
 pub fn trim(marked: Str, style: Style = Style { ellipsis: :character }) -> Text {
   request = Request(marked)
   quote(request.source, request.keep, style: style).text
+}
+
+pub fn trace_of(source: Str, quotation: Str) -> Trace {
+  match check(source, quotation) {
+    :faithful(found) => found
+    :unfaithful(fault) => fail fault
+  }
 }

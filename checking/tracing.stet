@@ -1,0 +1,153 @@
+// Works out what a faithful quotation did to its source.
+import /style { Style }
+import /text/fates { Fate, stretches }
+import /text/passage { Passage, Run }
+import /text/spelling { differs_only_in_case, plain_spelling }
+import /text/words { Span, find_words }
+import /warning/warnings { Warning, negation_warnings }
+import ./reading { Note, Reading }
+
+pub type ChangeKind = omission | substitution | insertion | capital
+
+// `span` is the part of the source that was changed, and is empty for an insertion. `text` is what
+// the quotation has there, and is empty for an omission.
+pub data Change { kind: ChangeKind, span: Span, text: Text = "" }
+
+pub data Trace {
+  // The parts of the source that are quoted, each from its first word to its last.
+  kept: List<Span>,
+  changes: List<Change>,
+  warnings: List<Warning>,
+
+  // Whether the quotation also fits the source in another way, which may have other warnings.
+  is_ambiguous: Bool,
+}
+
+type Tracer {
+  source: read Passage,
+  reading: read Reading,
+  places: [Int],
+  fates: List<Fate>,
+  changes: List<Change> = [],
+}
+
+pub fn retrace(
+  source: Passage,
+  reading: Reading,
+  places: [Int],
+  is_ambiguous: Bool,
+  style: Style,
+) -> Trace {
+  var tracer = Tracer {
+    source,
+    reading,
+    places,
+    fates: List.filled(source.words.size, Fate.omitted),
+  }
+
+  for term in 0..places.size {
+    tracer.explain_gap(term)
+    tracer.explain_word(reading.terms[term].spelling, places[term])
+  }
+
+  tracer.explain_gap(places.size)
+  verbatim = tracer.fates.map(fate => if fate is :replaced { Fate.omitted } else { fate })
+
+  Trace {
+    kept: stretches(verbatim).map(run => source.span(run)),
+    changes: tracer.changes.sorted_by(change => change.span.start),
+    warnings: negation_warnings(source, tracer.fates, style.negations),
+    is_ambiguous,
+  }
+}
+
+fn Tracer.explain_word(edit self, quoted: Str, place: Int) {
+  original = plain_spelling(@source.word(place))
+  is_recased = differs_only_in_case(quoted.replace("[", "").replace("]", ""), original)
+  @fates[place] = if quoted == original or is_recased { :kept } else { :replaced }
+  if quoted != original {
+    kind: ChangeKind = if is_recased { :capital } else { :substitution }
+    @changes.push(Change { kind, span: @source.words[place], text: quoted })
+  }
+}
+
+// Accounts for the notes before a term, and for the source's words that were skipped there.
+fn Tracer.explain_gap(edit self, term: Int) {
+  before = @places.get(term - 1)
+  after = @places.get(term)
+  var skipped = Run { first: (before else -1) + 1, end: after else @source.words.size }
+  var notes = @reading.notes[term][..]
+
+  // A bracket that only repeats the source is the source's own, or a changed capital, as in "[A]".
+  while before is not none and notes.first() is some(note) {
+    echo = @words_of(note)
+    if echo.size > skipped.end - skipped.first or not @explain_echo(echo, skipped.first) { break }
+    skipped.first += echo.size
+    notes = notes[1..]
+  }
+
+  while after is not none and notes.last() is some(note) {
+    echo = @words_of(note)
+    if echo.size > skipped.end - skipped.first or not @explain_echo(echo, skipped.end - echo.size) {
+      break
+    }
+
+    skipped.end -= echo.size
+    notes = notes[..notes.size - 1]
+  }
+
+  // Nothing shows how much a bracket at either end replaces, so it counts as an insertion.
+  if before is none {
+    @add_insertions(notes, @source.words[skipped.end].start)
+  } else if after is none or skipped.first == skipped.end {
+    @add_insertions(notes, @source.words[skipped.first - 1].end)
+  } else {
+    @explain_skip(notes, skipped)
+  }
+}
+
+fn Tracer.explain_skip(edit self, notes: [Note], skipped: Run) {
+  span = @source.span(skipped)
+  ellipsis = notes.find(:ellipsis)
+  if ellipsis is none and not notes.is_empty() {
+    text = notes.map(note => @text_of(note)).join(" ")
+    @fates[skipped.first..skipped.end].fill(:replaced)
+    @changes.push(Change { kind: :substitution, span, text })
+    return
+  }
+
+  @add_insertions(notes[..ellipsis else 0], span.start)
+  @changes.push(Change { kind: :omission, span })
+  @add_insertions(notes[ellipsis else 0..], span.end)
+}
+
+// Returns false, and records nothing, unless `echo` is the source's words from `first` on.
+fn Tracer.explain_echo(edit self, echo: [Text], first: Int) -> Bool {
+  for offset, word in echo {
+    if not differs_only_in_case(word, plain_spelling(@source.word(first + offset))) { return false }
+  }
+
+  for offset, word in echo { @explain_word(word, first + offset) }
+  not echo.is_empty()
+}
+
+fn Tracer.add_insertions(edit self, notes: [Note], at: Size) {
+  for note in notes {
+    if note is :bracket(_) {
+      @changes.push(Change {
+        kind: :insertion,
+        span: Span { start: at, end: at },
+        text: @text_of(note),
+      })
+    }
+  }
+}
+
+fn Tracer.text_of(self, note: Note) -> Text {
+  if note is :bracket(inside) { inside.text_in(@reading.passage.text) } else { "" }
+}
+
+fn Tracer.words_of(self, note: Note) -> List<Text> {
+  text = @text_of(note)
+  find_words(text).map(word => plain_spelling(word.text_in(text)))
+}

@@ -1,0 +1,51 @@
+import ./helpers { trace_of }
+
+const source = "The mayor says he cannot, for now, sign a bill [or two]. It is late."
+
+fn changes(quotation: Str) -> List<Text> {
+  trace_of(source, quotation).changes.map(change => {
+    "{change.kind.name} {change.span.text_in(source)}>{change.text}"
+  })
+}
+
+fn warned(quotation: Str) -> List<Text> {
+  trace_of(source, quotation).warnings.map(warning => warning.excerpt)
+}
+
+test "a trace has the parts that were kept, and each change" {
+  quotation = "“[t]he mayor [sic] sa[id] [Ortiz] cannot . . . sign”"
+  kept = trace_of(source, quotation).kept.map(span => span.text_in(source))
+  expect kept == ["The mayor", "cannot", "sign"]
+  expect changes(quotation) == [
+    "capital The>[t]he",
+    "insertion >sic",
+    "substitution says>sa[id]",
+    "substitution he>Ortiz",
+    "omission for now>",
+  ]
+}
+
+test "a bracket that repeats the source is the source's" {
+  expect changes("[A] bill [or two]") == ["capital a>A"]
+  expect changes("bill [or two]. It").is_empty()
+  expect warned("he [cannot], for now").is_empty()
+}
+
+test "a bracket at an end, or beside an ellipsis, is an insertion" {
+  expect changes("[Ortiz] cannot … [ever] sign")
+    == ["insertion >Ortiz", "omission for now>", "insertion >ever"]
+}
+
+test "a negation draws a warning however it was removed" {
+  quotation =
+    each("he … sign a bill", "sign a bill", "he can[], for now", "he [will] sign", "he [] sign")
+  expect warned(quotation) == ["cannot"]
+  expect warned(each("he cannot … sign", "It is late.")).is_empty()
+}
+
+test "a quotation that fits twice is traced to the tighter fit" {
+  twice = "It is not safe at night. It is safe by day."
+  found = trace_of(twice, "It is … safe")
+  expect found.is_ambiguous and found.kept[0].start == 25
+  expect not trace_of(twice, "It is safe … day").is_ambiguous
+}
