@@ -7,13 +7,14 @@ import ./checking/faults { find_fault }
 import ./checking/placement { fits_at, has_rival, is_placement, tightest }
 import ./checking/reading { Reading }
 import ./checking/tracing { retrace }
+import ./quoting/cautions { warnings_for }
 import ./quoting/problems
 import ./quoting/selection { find_whole, select }
 import ./quoting/writer
 import ./style as styles
 import ./text/passage { Passage, Run }
 import ./text/words
-import ./warning/warnings { negation_warnings }
+import ./warning/warnings
 
 pub type Span = words.Span
 pub type Style = styles.Style
@@ -60,10 +61,7 @@ pub fn quote(
     panic("the quotation doesn't read back as the words that were chosen")
   }
 
-  Quotation {
-    text: draft.text,
-    warnings: negation_warnings(passage, chosen.fates, style.negations),
-  }
+  Quotation { text: draft.text, warnings: warnings_for(passage, chosen, style) }
 }
 
 // Returns the first copy of `phrase`, at or after byte `from`, that doesn't split a word.

@@ -4,8 +4,9 @@ import /text/fates { Fate, stretches }
 import /text/passage { Passage, Run }
 import /text/spelling { differs_only_in_case, plain_spelling }
 import /text/words { Span, find_words }
-import /warning/warnings { Warning, negation_warnings }
+import /warning/warnings { Warning, hides_omission, negation_warnings, warning_at }
 import ./reading { Note, Reading }
+import ./repunctuation { punctuation_warnings }
 
 pub type ChangeKind = omission | substitution | insertion | capital
 
@@ -29,6 +30,7 @@ type Tracer {
   places: [Int],
   fates: List<Fate>,
   changes: List<Change> = [],
+  warnings: List<Warning> = [],
 }
 
 pub fn retrace(
@@ -52,11 +54,14 @@ pub fn retrace(
 
   tracer.explain_gap(places.size)
   verbatim = tracer.fates.map(fate => if fate is :replaced { Fate.omitted } else { fate })
+  warnings = negation_warnings(source, tracer.fates, style.negations)
+    + tracer.warnings
+    + punctuation_warnings(source, reading, places)
 
   Trace {
     kept: stretches(verbatim).map(run => source.span(run)),
     changes: tracer.changes.sorted_by(change => change.span.start),
-    warnings: negation_warnings(source, tracer.fates, style.negations),
+    warnings: warnings.sorted_by(warning => warning.span.start),
     is_ambiguous,
   }
 }
@@ -109,8 +114,12 @@ fn Tracer.explain_gap(edit self, term: Int) {
 fn Tracer.explain_skip(edit self, notes: [Note], skipped: Run) {
   span = @source.span(skipped)
   ellipsis = notes.find(:ellipsis)
+  text = notes.map(note => @text_of(note)).join(" ")
+  if ellipsis is none and (notes.is_empty() or hides_omission(@source, skipped, text)) {
+    @warnings.push(warning_at(@source, span, :hidden_omission))
+  }
+
   if ellipsis is none and not notes.is_empty() {
-    text = notes.map(note => @text_of(note)).join(" ")
     @fates[skipped.first..skipped.end].fill(:replaced)
     @changes.push(Change { kind: :substitution, span, text })
     return

@@ -1,5 +1,5 @@
 import quotetrim { Style, Substitution, english_negations, quote, span_of }
-import ./helpers { Request }
+import ./helpers { Request, trace_of }
 
 fn warned(marked: Str, style: Style = Style {}) -> List<Text> {
   request = Request(marked)
@@ -41,4 +41,37 @@ test "a negation that's replaced has been cut, even if its whole sentence is rep
   )
   expect "{quotation.warnings[0]}"
     == "a negation was cut from a sentence that's partly quoted: “No”"
+}
+
+test "the source's own ellipses and brackets are pointed out, if they're kept" {
+  request = Request("|Well... [T]he cat [a big one] sat|... on [it]")
+  warnings = quote(request.source, request.keep).warnings
+  expect warnings.map(warning => "{warning.concern.name} {warning.excerpt}")
+    == ["source_ellipsis Well... [T]he", "source_brackets [T]he", "source_brackets a big one"]
+}
+
+test "a bracket that does an ellipsis's job draws a warning" {
+  source = "Roe is almost certainly innocent. So it goes. Doe is guilty."
+  quotation = each(
+    "Roe is [surely] guilty",
+    "Roe is [sic] innocent",
+    "is [almost] innocent",
+    "innocent. [Yet] Doe",
+  )
+  expect trace_of(source, quotation).warnings.map(warning => warning.concern) == [:hidden_omission]
+
+  wide = Substitution { span: span_of(source, "innocent. So"), text: "so" }
+  expect quote(source, [span_of(source, source)], [wide]).warnings[0].concern == :hidden_omission
+  expect trace_of(source, "Roe is [surely] innocent").warnings.is_empty()
+}
+
+test "the check warns of changed punctuation, but not of a change of house style" {
+  source = "Let's eat, Grandma--\"now\". You cooked it all?"
+  changed = each("Let's eat Grandma", "Let's eat?", "You cooked it all", "You cooked it.")
+  expect trace_of(source, changed).warnings.map(warning => warning.concern)
+    == [:changed_punctuation]
+
+  restyled =
+    each("“Let’s eat, Grandma — ‘now.’ You”", "Let's eat.", "You cooked it?", "eat … it all?")
+  expect trace_of(source, restyled).warnings.is_empty()
 }
