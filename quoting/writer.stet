@@ -137,8 +137,9 @@ fn Writer.add_gap(edit self, index: Int) {
     if is_trimmed and mark.closes_pair() and at > last_space { @add_space() }
   }
 
-  // A dot or a dash that a substitution leaves behind mustn't become part of a number.
-  if gap.any(mark => @is_absorbed(mark)) and @text.bytes.last() is some('.' | '-') { @add_space() }
+  // Neither change may alter whether a dot or a dash reads as part of the next number.
+  is_changed = gap.any(mark => @is_absorbed(mark) or @is_trimmed_bracket(mark))
+  if is_changed and @text.bytes.last() is some('.' | '-' | ']') { @add_space() }
 }
 
 fn Writer.is_absorbed(self, mark: Mark) -> Bool { @selection.absorbed.has(mark.at) }

@@ -4,7 +4,7 @@ import random
 import /text/words { find_words }
 
 const fragments: List<Text> = [
-  "a|b|Go|not|dogs|tis|Dr|I|5|-5|$|é|İ|ß|他|ʼ|\u{301}",
+  "a|b|Go|not|dogs|tis|Dr|I|5|-5|¹|$|é|İ|ß|他|ʼ|\u{301}",
   " | | | |\n|\u{a0}|\u{ad}|\u{200d}",
   ".|. |,|;|:|?|!|-|—|/|...|…",
   "[|[|]|]|[a]|[]|(|)|«|»|\"|\"|'|“|”|‘|’",

@@ -59,6 +59,7 @@ test "words never run together" {
   expect trim("|walk[ed| and ran] on") == "“walk [ed]”"
   expect trim("[not |un]able|") == "“[un] able”"
   expect trim("[? |un]able|") == "“[un] able”"
+  expect trim("[a |b].5|") == "“[b] . 5”"
   expect trim("|freedom[1]|") == "“freedom[1]”"
 }
 

@@ -30,6 +30,7 @@ test "a substitution takes the marks that belong to its words" {
   expect reword("|fill the dogs' bowl|", [("the dogs'", "their")]) == "“fill [their] bowl”"
   expect reword("|take f(x)|", [("(x)", "once")]) == "“take f [once]”"
   expect reword("|(a -)5|", [("(a -)", "b")]) == "“[b] - 5”"
+  expect reword("|a ]'.5|", [("a ]'", "b")]) == "“[b] ] .5”"
   expect reword("|I..5|", [("I.", "we")]) == "“[we] . 5”"
 }
 

@@ -34,6 +34,7 @@ pub fn find_words(text: Str) -> List<Span> {
 fn scan_word(text: Str, start: Int, takes_brackets: Bool) -> (Int, Bool) {
   var end = start, has_bare_part = false
   while char_at(text, end) is some(c) {
+    if c == '.' and leads_footnote(text, end) { break }
     at = if end > start and is_joiner(text, end, c) { end + c.utf8_size() } else { end }
     next = char_at(text, at) else break
     if is_word_char(next) or begins_number(text, at) {
@@ -58,6 +59,15 @@ fn is_joiner(text: Str, at: Int, c: Char) -> Bool {
   is_invisible = c is '\u{200c}' | '\u{200d}' | '\u{2060}'
 
   c == '.' or is_hyphen(c) or is_apostrophe(c) or is_invisible
+}
+
+// Whether this is the period of "free.12", "free.¹" or "free.[a]", which is no part of a word.
+fn leads_footnote(text: Str, at: Int) -> Bool {
+  next = char_at(text, at + 1) else return false
+  previous = char_before(text, at) else return false
+  follows_word = unicode.is_letter(previous) or is_accent(previous) or previous == ']'
+
+  next == '[' or unicode.category(next) is :other_number or (next.is_digit() and follows_word)
 }
 
 // Whether this is the sign of "-5" or the point of ".5", and not the end of "--" or "...".

@@ -18,6 +18,10 @@ test "bracketed letters belong to the word that they touch" {
   expect split("[sic] freedom[1] x[a b] [a][b]") == "sic|freedom|1|x|a|b|a|b"
 }
 
+test "a footnote's marker after a period is a word of its own" {
+  expect split("free.12 free.¹ free.[a] v1.2") == "free|12|free|¹|free|a|v1.2"
+}
+
 test "words are in order, and leave no letter or digit out" (text: Text) {
   var at = 0
   for word in find_words(text) {
