@@ -134,6 +134,10 @@ fn match_pairs(text: Str, edit marks: [Mark], pair: Pair) {
   // The last pair, while its closer may yet turn out to be the apostrophe in ‘the dogs’ bowl’.
   var doubtful: (Int, Int)? = none
   for index in 0..marks.size {
+    if pair is :double_quote and open.is_empty() and is_floating(text, marks[index]) {
+      marks[index].role = :opens(pair)
+    }
+
     if marks[index].role == :opens(pair) {
       doubtful = none
       if pair.is_quote() and not open.is_empty() and begins_line(text, marks[index].at) {
@@ -154,6 +158,11 @@ fn match_pairs(text: Str, edit marks: [Mark], pair: Pair) {
       doubtful = if is_doubtful { (opener, index) } else { none }
     }
   }
+}
+
+// A straight mark between two spaces faces neither way, so it opens if there's nothing to close.
+fn is_floating(text: Str, mark: Mark) -> Bool {
+  mark.char == '"' and (char_before(text, mark.at) else ' ').is_space()
 }
 
 const indentation = ascii_set(" \t")

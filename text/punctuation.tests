@@ -26,6 +26,7 @@ test "quotation marks pair up, whatever their shape" {
     == "He said <a <b> <c>> and <d <e>> <f> <g>"
   expect roles(`"'Go,'" he said—"wait—" and left`) == "<<Go,>> he said—<wait—> and left"
   expect roles("“One.\n\n“Two.”") == "<OneS\n\nRTwoS>"
+  expect roles(`a " b " c`) == "a < b > c"
   expect roles("1) a [0, 1") == "1) a [0, 1"
 }
 
