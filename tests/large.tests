@@ -1,0 +1,15 @@
+import quotetrim { Span, check, quote, spans_of }
+import ./helpers { trace_of }
+
+test "a book can be quoted from on every line, and traced" {
+  book = "The mayor said “it is not (yet) safe,” and the council voted. ".repeat(10_000)
+  quotation = quote(book, spans_of(book, List.filled(10_000, "council voted"[..])))
+  expect quotation.warnings.size == 10_000
+  expect trace_of(book, quotation.text).kept.size == 10_000
+}
+
+test "long rows of marks take no longer than prose" {
+  source = "x " + each("[", "[a]", "(a ", "“a ", "a] ", ". ", " \"").repeat(50_000) + " y"
+  quotation = quote(source, [Span { start: 0, end: source.size }])
+  expect check(source, quotation.text) is :faithful(_)
+}
