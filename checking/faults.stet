@@ -1,8 +1,8 @@
 // Explains why a quotation doesn't fit its source.
 import unicode
-import /text/passage { Passage, Run }
-import /text/spelling { stands_for }
-import /text/words { Span }
+import ../text/passage { Passage, Run }
+import ../text/spelling { stands_for }
+import ../text/words { Span }
 import ./placement { Term, earliest, tightest }
 import ./reading { Reading }
 

@@ -1,5 +1,5 @@
 // Finds where the words of a quotation stand among the words of a source.
-import /text/spelling { stands_for }
+import ../text/spelling { stands_for }
 
 // What a quotation shows between a word and the one before it.
 pub type Link = unmarked | bracket | ellipsis

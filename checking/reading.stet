@@ -1,7 +1,7 @@
 // Reads a quotation as its reader would, and separates the source's words from the editor's marks.
-import /text/passage { Passage }
-import /text/spelling { plain_spelling }
-import /text/words { Span }
+import ../text/passage { Passage }
+import ../text/spelling { plain_spelling }
+import ../text/words { Span }
 import ./placement { Link, Term }
 
 // A mark of the editor's. A bracket's span is what it holds, and "[...]" is an ellipsis.

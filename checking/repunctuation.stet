@@ -1,8 +1,8 @@
 // Finds where a quotation has the source's words, but not its punctuation.
-import /text/passage { Passage }
-import /text/punctuation { Mark, gap_span }
-import /text/words { Span, is_apostrophe }
-import /warning/warnings { Warning, warning_at }
+import ../text/passage { Passage }
+import ../text/punctuation { Mark, gap_span }
+import ../text/words { Span, is_apostrophe }
+import ../warning/warnings { Warning, warning_at }
 import ./reading { Reading }
 
 pub fn punctuation_warnings(source: Passage, reading: Reading, places: [Int]) -> List<Warning> {

@@ -1,10 +1,10 @@
 // Works out what a faithful quotation did to its source.
-import /style { Style }
-import /text/fates { Fate, stretches }
-import /text/passage { Passage, Run }
-import /text/spelling { differs_only_in_case, plain_spelling }
-import /text/words { Span, find_words }
-import /warning/warnings { Warning, hides_omission, negation_warnings, warning_at }
+import ../style { Style }
+import ../text/fates { Fate, stretches }
+import ../text/passage { Passage, Run }
+import ../text/spelling { differs_only_in_case, plain_spelling }
+import ../text/words { Span, find_words }
+import ../warning/warnings { Warning, hides_omission, negation_warnings, warning_at }
 import ./reading { Note, Reading }
 import ./repunctuation { punctuation_warnings }
 

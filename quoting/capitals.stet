@@ -1,8 +1,8 @@
 // Changes the case of a word's first letter.
 import unicode
-import /style { Opening }
-import /text/spelling { plain_spelling, stands_for }
-import /text/words { split_initial }
+import ../style { Opening }
+import ../text/spelling { plain_spelling, stands_for }
+import ../text/words { split_initial }
 
 // Returns the word with its first letter in brackets if that has to change.
 pub fn recased(word: Str, opening: Opening) -> Text {

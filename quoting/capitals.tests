@@ -1,5 +1,5 @@
-import /text/spelling { plain_spelling, stands_for }
-import /text/words { Span, find_words }
+import ../text/spelling { plain_spelling, stands_for }
+import ../text/words { Span, find_words }
 
 test "every letter that has two cases reads back once it's changed" {
   opening = each(Opening.capital, Opening.lowercase)

@@ -1,8 +1,8 @@
 // Gathers the warnings for a quotation that's being made.
-import /style { Style }
-import /text/fates { Fate, stretches }
-import /text/passage { Passage, Run }
-import /warning/warnings { Warning, hides_omission, negation_warnings, warning_at }
+import ../style { Style }
+import ../text/fates { Fate, stretches }
+import ../text/passage { Passage, Run }
+import ../warning/warnings { Warning, hides_omission, negation_warnings, warning_at }
 import ./selection { Selection }
 
 pub fn warnings_for(source: Passage, selection: Selection, style: Style) -> List<Warning> {

@@ -1,5 +1,5 @@
 // The reasons why a request can't be turned into a quotation.
-import /text/words { Span }
+import ../text/words { Span }
 
 pub type Problem =
   | not_found(Text)

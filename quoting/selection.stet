@@ -1,9 +1,9 @@
 // Turns a caller's spans into a decision about each word.
 import unicode
-import /text/fates { Fate, keep_only }
-import /text/passage { Passage, Run }
-import /text/punctuation { Mark }
-import /text/words { Span, find_words }
+import ../text/fates { Fate, keep_only }
+import ../text/passage { Passage, Run }
+import ../text/punctuation { Mark }
+import ../text/words { Span, find_words }
 import ./problems { Problem }
 
 // The editor's own `text`, which is shown in brackets in place of the kept words in `span`. With

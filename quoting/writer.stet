@@ -2,11 +2,11 @@
 
 part cuts
 
-import /style { Opening, Style }
-import /text/fates { Fate, stretches }
-import /text/passage { Passage, Run }
-import /text/punctuation { Mark }
-import /text/words { char_at, char_before, is_apostrophe }
+import ../style { Opening, Style }
+import ../text/fates { Fate, stretches }
+import ../text/passage { Passage, Run }
+import ../text/punctuation { Mark }
+import ../text/words { char_at, char_before, is_apostrophe }
 import ./capitals { recased, with_first_case }
 import ./selection { Bracket, Selection }
 

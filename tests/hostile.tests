@@ -1,7 +1,7 @@
 // Quotes from sources that are made of whatever could confuse the reading of a quotation.
 import quotetrim { Ellipsis, Ending, Marks, Opening, Span, Style, Substitution, check, quote }
 import random
-import /text/words { find_words }
+import ../text/words { find_words }
 
 const fragments: List<Text> = [
   "a|b|Go|not|dogs|tis|Dr|I|5|-5|¹|$|é|İ|ß|他|ʼ|\u{301}",

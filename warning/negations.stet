@@ -1,9 +1,9 @@
 // Finds the negations that a quotation leaves out of the sentences that it draws on.
 import unicode
-import /text/fates { Fate }
-import /text/passage { Run }
-import /text/spelling { plain_spelling }
-import /text/words { is_alphanumeric, is_word_char }
+import ../text/fates { Fate }
+import ../text/passage { Run }
+import ../text/spelling { plain_spelling }
+import ../text/words { is_alphanumeric, is_word_char }
 
 // Returns the negations that lose a word from a sentence of which the reader is shown something.
 pub fn cut_negations(negations: [Run], sentences: [Run], fates: [Fate]) -> List<Run> {

@@ -1,7 +1,7 @@
 // Things that a faithful quotation may still mislead its reader about.
-import /text/fates { Fate }
-import /text/passage { Passage, Run }
-import /text/words { Span }
+import ../text/fates { Fate }
+import ../text/passage { Passage, Run }
+import ../text/words { Span }
 import ./negations { cut_negations, find_negations }
 
 pub table Concern     | message: Str {
