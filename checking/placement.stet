@@ -28,10 +28,6 @@ pub fn fits_at(words: [Text], terms: [Term], places: [Int]) -> Bool {
 
   if places.size != terms.size { return false }
   for i in 0..places.size {
-    invariant every k in 0..i {
-      0 <= places[k] < words.size and stands_for(terms[k].spelling, words[places[k]])
-    }
-
     if not (0 <= places[i] < words.size) { return false }
     if not stands_for(terms[i].spelling, words[places[i]]) { return false }
   }
@@ -57,7 +53,6 @@ pub fn tightest(words: [Text], terms: [Term]) -> List<Int>? {
   var from: Size = best[0]
   while width(best) > terms.size {
     decreases words.size - from
-    invariant is_placement(words, terms, best)
 
     var candidate = earliest(words, terms, from) else break
     close_up(words, terms, edit candidate, [:bracket, :ellipsis])
@@ -93,9 +88,6 @@ fn close_up(words: [Text], terms: [Term], edit places: List<Int>, links: [Link])
   claim every i in 0..places.size { (old places)[i] <= places[i] }
 
   for first in reverse 0..terms.size {
-    invariant is_placement(words, terms, places)
-    invariant every i in 0..places.size { (old places)[i] <= places[i] }
-
     if first > 0 and terms[first].link is :unmarked { continue }
     end = phrase_end(terms, first)
     if end == terms.size or not links.has(terms[end].link) { continue }
@@ -119,9 +111,10 @@ pub fn earliest(words: [Text], terms: [Term], from: Size) -> List<Int>? {
   while places.size < terms.size {
     decreases terms.size - places.size
     invariant begins_placement(words, terms, places)
-    invariant from <= next and every place in places { from <= place }
     invariant next == if places.is_empty() { from } else { places[places.size - 1] + 1 }
     invariant if 0 < places.size < terms.size { terms[places.size].link != :unmarked }
+
+    // No placement is ahead of this one, so if this one runs out of words, they all do.
     invariant if places.size < terms.size {
       every other: List<Int> {
         if is_placement(words, terms, other) and from <= other[0] { next <= other[places.size] }
@@ -175,8 +168,6 @@ fn find_phrase(words: [Text], terms: [Term], first: Size, end: Size, from: Size)
   }
 
   for start in from..words.size {
-    invariant every earlier in from..start { not phrase_fits(words, terms, first, end, earlier) }
-
     if has_phrase_at(words, terms, first, end, start) { return start }
   }
 

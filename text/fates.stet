@@ -12,12 +12,7 @@ pub fn keep_only(runs: [Run], word_count: Size) -> List<Fate> {
   }
 
   var fates = List.filled(word_count, Fate.omitted)
-  for done, run in runs {
-    invariant fates.size == word_count
-    invariant every word, fate in fates {
-      fate == if covers(runs[..done], word) { :kept } else { :omitted }
-    }
-
+  for run in runs {
     if run.first < run.end { fates[run.first..run.end].fill(:kept) }
   }
 

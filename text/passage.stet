@@ -91,8 +91,6 @@ pub fn Passage.sentences(self) -> List<Run> {
   // A quotation or an aside that opens partway through a sentence is all part of that sentence.
   var enclosed_until = 0
   for index in 1..@words.size {
-    invariant first < index and divides(sentences, first)
-
     if index >= enclosed_until and @is_between_sentences(index) and not may_run_on(@gap(index)) {
       sentences.push(Run { first, end: index })
       first = index

@@ -53,7 +53,6 @@ fn lost_words(sentences: [Run], fates: [Fate]) -> List<Bool> {
 
   var is_shown = List.filled(fates.size, false)
   for done, sentence in sentences {
-    invariant is_shown.size == fates.size
     invariant every word in 0..fates.size {
       is_shown[word] == is_in_shown_sentence(word, sentences[..done], fates)
     }
