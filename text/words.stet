@@ -8,7 +8,11 @@ import unicode
 pub data Span { start: Size, end: Size }
 
 // Returns this part of `text`, which has to be the text that the span was made for.
-pub fn Span.text_in(self, text: Str) -> Str { text[@start..@end] }
+pub fn Span.text_in(self, text: Str) -> Str {
+  require @start <= @end <= text.size, text.is_boundary(@start), text.is_boundary(@end)
+
+  text[@start..@end]
+}
 
 pub fn find_words(text: Str) -> List<Span> {
   var words = List<Span>(), at = 0
