@@ -30,6 +30,8 @@ pub fn Mark.closes_pair(self) -> Bool { @role is :closes(_) and @partner_gap is 
 
 // Returns a Mark for every character of `text` that's outside `words`.
 pub fn find_marks(text: Str, words: [Span], abbreviations: [Text]) -> List<Mark> {
+  require are_in_order_within(text, words)
+
   var marks = List<Mark>()
   for gap in 0..words.size + 1 {
     first = marks.size
@@ -51,6 +53,16 @@ pub fn find_marks(text: Str, words: [Span], abbreviations: [Text]) -> List<Mark>
   }
 
   marks
+}
+
+fn are_in_order_within(text: Str, words: [Span]) -> Bool {
+  var at = 0
+  for word in words {
+    if word.start < at or text.slice(word.start, word.end) is none { return false }
+    at = word.end
+  }
+
+  true
 }
 
 // Returns the text between word `gap - 1` and word `gap`.
