@@ -1,0 +1,52 @@
+// A period after what may be an abbreviation mustn't hide a negation from the rest of its sentence.
+import quotetrim { Style, quote }
+import ./helpers { Request, trace_of, trim }
+
+// Returns the warnings about a quotation, which have to be the same when it's made and checked.
+fn warned(marked: Str) -> List<Text> {
+  request = Request(marked)
+  quotation = quote(request.source, request.keep)
+  expect trace_of(request.source, quotation.text).warnings == quotation.warnings
+  quotation.warnings.map(warning => "{warning.concern.name} {warning.excerpt}")
+}
+
+test "a negation draws a warning from the far side of a citation" {
+  (marked, text, negation) = each(
+    (
+      "We do not hold that Fed. R. Civ. P. 56 |requires a hearing|.",
+      "“requires a hearing.”",
+      "not",
+    ),
+    (
+      "|The merger was approved| by Acme Co. Ltd. but not by the regulator.",
+      "“The merger was approved”",
+      "not",
+    ),
+    (
+      "Nothing in Smith et al. Table 2 shows that |the drug works|.",
+      "“the drug works.”",
+      "Nothing",
+    ),
+    ("We do not read State ex rel. Jones to say |fees are barred|.", "“fees are barred.”", "not"),
+    ("We do not hold that Cal. Penal Code 187 |applies|.", "“applies.”", "not"),
+    ("It is not true that Warner Bros. Discovery |agreed|.", "“agreed.”", "not"),
+  )
+
+  expect trim(marked, Style {}) == text
+  expect warned(marked) == ["cut_negation {negation}"]
+}
+
+test "a sentence that really ends in a short name draws a needless warning" {
+  (marked, text) = each(
+    ("I did not see Miller. |He left early|.", "“He left early.”"),
+    ("|I saw Smith|. He did not wave. |We left|.", "“I saw Smith. . . . We left.”"),
+  )
+
+  expect trim(marked, Style {}) == text
+  expect warned(marked) == ["cut_negation not"]
+}
+
+test "any other stop still ends a sentence" {
+  first = each("I did not see Jackson.", "It was not art.", "Did you not see Smith?")
+  expect warned("{first} |He left early|.").is_empty()
+}
