@@ -19,8 +19,8 @@ pub fn trim(marked: Str, style: Style = Style { ellipsis: :character }) -> Text 
   quote(request.source, request.keep, style: style).text
 }
 
-pub fn trace_of(source: Str, quotation: Str) -> Trace {
-  match check(source, quotation) {
+pub fn trace_of(source: Str, quotation: Str, style: Style = Style {}) -> Trace {
+  match check(source, quotation, style) {
     :faithful(found) => found
     :unfaithful(fault) => fail fault
   }

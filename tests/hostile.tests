@@ -79,3 +79,28 @@ test "the check gives a verdict on anything" {
 
   expect 0 < passed < 5_000
 }
+
+// Carrying a sentence on past a name changes which quotations and asides open partway through it.
+test "a short name draws every warning that a long one does" {
+  var rng = random.new(0), gained = 0
+  for _ in 0..2_000 {
+    long = List
+      .filled_by(8, _ => {
+        opener = pick(edit rng, ["", "", "“", "(", "\""])
+        word = pick(edit rng, ["Jackson", "Jackson", "Not", "not", "art"])
+        closer = pick(edit rng, ["", ".", ".", "?", ".”", "!”", ".)", ").", ".\""])
+        "{opener}{word}{closer}"
+      })
+      .join(" ")
+
+    // This name has six letters in seven bytes, so every word stays in its place.
+    short = long.replace("Jackson", "Müller")
+    kept = rng.below(8)
+    before = quote(long, [find_words(long)[kept]]).warnings
+    after = quote(short, [find_words(short)[kept]]).warnings
+    expect before.all(warning => after.has(warning))
+    if after.size > before.size { gained += 1 }
+  }
+
+  expect gained > 200
+}

@@ -1,6 +1,9 @@
-// Tries the package's rules on generated prose. Every word is numbered, so these tests can tell
-// what a quotation says without any of the package's own reading of words or sentences.
-import quotetrim { Ellipsis, Ending, Opening, Span, Style, Substitution, check, quote }
+// Tries the package's rules on generated prose. Every word is numbered, or is a name that goes with
+// a numbered word, so these tests can tell what a quotation says without any of the package's own
+// reading of words or sentences.
+import quotetrim {
+  Ellipsis, Ending, Opening, Span, Style, Substitution, check, english_abbreviations, quote,
+}
 import ./helpers { trace_of }
 
 type Choice = keep | cut | reword
@@ -23,33 +26,69 @@ table Wrap | open: Str | close: Str {
   aside    | "("       | ")"
 }
 
-data Pick { choice: Choice, is_negation: Bool }
+table Letter | capital: Str | small: Str {
+  plain      | "A"          | "a"
+  accented   | "É"          | "é"
+  decomposed | "E\u{301}"   | "e\u{301}"
+  cyrillic   | "Ж"          | "ж"
+}
+
+data Spelling { letters: List<Letter>, is_all_capitals: Bool } where 1 <= letters.size <= 8
+type Name = al | rel | capitalized(Spelling)
+
+fn Name.written(self) -> Text {
+  match self {
+    :al => "al"
+    :rel => "rel"
+    :capitalized(Spelling { letters, is_all_capitals }) => {
+      rest = letters[1..].map(letter => if is_all_capitals { letter.capital } else { letter.small })
+      letters[0].capital + rest.join("")
+    }
+  }
+}
+
+// Whether a sentence goes on past a period that directly follows this name.
+fn Name.is_short(self) -> Bool {
+  if self is :capitalized(spelling) { spelling.letters.size <= 6 } else { true }
+}
+
+// A name follows its numbered word, and shares its choice.
+data Pick { choice: Choice, is_negation: Bool, name: Name? }
+
+fn Pick.has_short_name(self) -> Bool { @name is some(name) and name.is_short() }
+
 data Clause { picks: List<Pick>, wrap: Wrap, divider: Divider } where 1 <= picks.size <= 4
 data Sentence { clauses: List<Clause>, stop: Stop } where 1 <= clauses.size <= 3
 type Plan = List<Sentence> where 1 <= it.size <= 4
 
-data Word { span: Span, sentence: Int, pick: Pick }
+data Word { span: Span, with_name: Span, sentence: Int, pick: Pick }
 data Prose { text: Text = "", words: List<Word> = [] }
 
 fn Prose.new(plan: Plan) -> Prose {
-  var prose = Prose {}
-  for number, sentence in plan {
+  var prose = Prose {}, number = 0
+  for sentence in plan {
+    var is_after_period = true
     for index, clause in sentence.clauses {
       if index > 0 { prose.text.add(clause.divider.text) }
       prose.text.add(clause.wrap.open)
       for at, pick in clause.picks {
         if at > 0 { prose.text.add(" ") }
-        start = prose.text.size
-        prose.text.add("{if index + at == 0 { "Wo" } else { "wo" }}{prose.words.size}")
-        if pick.is_negation { prose.text.add("-not") }
-        prose.words.push(Word {
-          span: Span { start, end: prose.text.size },
-          sentence: number,
-          pick,
-        })
+        prose.add_word(pick, number, is_capitalized: is_after_period)
+
+        // Inside a sentence, a short name is an abbreviation, with a period and a capital after it.
+        is_last = index == sentence.clauses.size - 1 and at == clause.picks.size - 1
+        is_after_period = pick.has_short_name() and not is_last
+        if is_after_period { prose.text.add(".") }
       }
 
       prose.text.add(clause.wrap.close)
+    }
+
+    // A sentence that really ends in a short name and a period counts as one with the next.
+    last = prose.words[prose.words.size - 1]
+    touches_stop = last.with_name.end == prose.text.size
+    if not (last.pick.has_short_name() and touches_stop and sentence.stop is :period) {
+      number += 1
     }
 
     prose.text.add(sentence.stop.text)
@@ -58,8 +97,17 @@ fn Prose.new(plan: Plan) -> Prose {
   prose
 }
 
+fn Prose.add_word(edit self, pick: Pick, sentence: Int, is_capitalized: Bool) {
+  start = @text.size
+  @text.add("{if is_capitalized { "Wo" } else { "wo" }}{@words.size}")
+  if pick.is_negation { @text.add("-not") }
+  span = Span { start, end: @text.size }
+  if pick.name is some(name) { @text.add(" {name.written()}") }
+  @words.push(Word { span, with_name: Span { start, end: @text.size }, sentence, pick })
+}
+
 fn Prose.spans(self, choices: [Choice]) -> List<Span> {
-  @words.filter(word => choices.has(word.pick.choice)).map(word => word.span)
+  @words.filter(word => choices.has(word.pick.choice)).map(word => word.with_name)
 }
 
 // The numbers of the kept words, with an X for each reworded one and a … for each interior cut.
@@ -141,12 +189,15 @@ test "the check warns of the same negations in every style" (
   ellipsis: Ellipsis,
   ending: Ending,
   marks_ends: Bool,
+  lists_names: Bool,
 ) {
   prose = Prose(plan)
   keep = prose.spans([:keep, :reword])
   if keep.is_empty() { return }
-  quotation = quote(prose.text, keep, style: Style { ellipsis, ending, marks_ends })
-  expect trace_of(prose.text, quotation.text).warnings.map(warning => warning.span)
+  abbreviations: List<Text> = if lists_names { english_abbreviations + ["al", "Aa"] } else { [] }
+  style = Style { ellipsis, ending, marks_ends, abbreviations }
+  quotation = quote(prose.text, keep, style: style)
+  expect trace_of(prose.text, quotation.text, style).warnings.map(warning => warning.span)
     == prose.cut_negations([:cut])
 }
 
