@@ -50,3 +50,12 @@ test "any other stop still ends a sentence" {
   first = each("I did not see Jackson.", "It was not art.", "Did you not see Smith?")
   expect warned("{first} |He left early|.").is_empty()
 }
+
+test "for everything but negations, a short name still ends its sentence" {
+  expect trim("|I saw Smith|. Then |we left|.") == "“I saw Smith. … [W]e left.”"
+  expect trim("I saw Smith. |He left|.", Style { marks_ends: true, opening: :lowercase })
+    == "“[h]e left.”"
+  expect trace_of("I saw Smith. He left early.", "I saw [he] left").warnings
+      .map(warning => warning.concern)
+    == [:hidden_omission]
+}

@@ -2,7 +2,7 @@
 import unicode
 import ./punctuation { Mark, find_marks }
 import ./spelling { plain_spelling }
-import ./words { Span, char_at, find_words }
+import ./words { Span, char_at, find_words, is_accent }
 
 // Some consecutive words, by their numbers, from `first` up to but not including `end`.
 pub data Run { first: Size, end: Size }
@@ -81,8 +81,9 @@ pub fn Passage.next_stop(self, gap: Int) -> Mark? {
   none
 }
 
-// Divides the words into sentences. A false break could hide a negation from the rest of its
-// sentence, while a missed one only costs a needless warning, so doubtful breaks are left out.
+// Divides the words into sentences, for the negation warning. A false break could hide a negation
+// from the rest of its sentence, while a missed one only costs a needless warning, so doubtful
+// breaks are left out.
 pub fn Passage.sentences(self) -> List<Run> {
   claim divides(result, @words.size)
 
@@ -91,7 +92,7 @@ pub fn Passage.sentences(self) -> List<Run> {
   // A quotation or an aside that opens partway through a sentence is all part of that sentence.
   var enclosed_until = 0
   for index in 1..@words.size {
-    if index >= enclosed_until and @is_between_sentences(index) and not may_run_on(@gap(index)) {
+    if index >= enclosed_until and @is_between_sentences(index) and not @may_run_on(index) {
       sentences.push(Run { first, end: index })
       first = index
     } else {
@@ -111,10 +112,28 @@ pub spec fn divides(runs: [Run], count: Int) -> Bool {
     })
 }
 
-// A sentence often goes on after ?” or !”, as in “Guilty!” Smith never said.
-fn may_run_on(gap: [Mark]) -> Bool {
+// Whether a sentence may go on past the last stop of a gap between two words.
+fn Passage.may_run_on(self, index: Int) -> Bool {
+  gap = @gap(index)
   stop = gap.find_last_where(mark => mark.role is :stop) else return false
-  gap[stop].char != '.' and gap[stop..].any(mark => mark.role is :closes(_))
+  if gap[stop].char == '.' { return stop == 0 and may_be_abbreviation(@word(index - 1)) }
+
+  // It often does after ?” or !”, as in “Guilty!” Smith never said.
+  gap[stop..].any(mark => mark.role is :closes(_))
+}
+
+const max_abbreviation_letters = 6
+
+// No list has every abbreviation, so this goes by shape. It takes in "Fed" and "Bros", but "Smith"
+// too, which is why a quotation's text doesn't depend on it.
+fn may_be_abbreviation(word: Str) -> Bool {
+  spelling = plain_spelling(word)
+  if spelling == "al" or spelling == "rel" { return true }
+  letters = spelling.char_list().filter(c => not is_accent(c))
+
+  1 <= letters.size <= max_abbreviation_letters
+    and letters.all(unicode.is_letter)
+    and unicode.category(letters[0]) is :uppercase_letter | :titlecase_letter
 }
 
 fn furthest_closer(gap: [Mark]) -> Int {

@@ -4,8 +4,8 @@ fn split(text: Str) -> Text {
 }
 
 test "a stop, a space and a capital begin a sentence" {
-  expect split("I came. Did I see? “Yes. [W]e won.” So be it!")
-    == "I came|Did I see|Yes|[W]e won|So be it"
+  expect split("I came. Did I see? “Certainly. [W]e won.” So be it!")
+    == "I came|Did I see|Certainly|[W]e won|So be it"
   expect split("") == "" and split("One") == "One"
 }
 
@@ -33,4 +33,47 @@ test "the gaps and the words add up to the text" (text: Text) {
   }
 
   expect rebuilt == text
+}
+
+test "a period that directly follows a short capitalized word, al or rel is no break" {
+  word = each(
+    "Fed",
+    "Miller",
+    "NASA",
+    "McCoy",
+    "Müller",
+    "Mu\u{308}ller",
+    "Adébọ\u{301}",
+    "Ca\u{ad}lif",
+    "ǅep",
+    "al",
+    "rel",
+  )
+  after = each(" ", "\n\n", "” ", ") ", " (", " “")
+  expect not split("See {word}.{after}Then go").has('|')
+}
+
+test "any other word or stop still ends a sentence" {
+  word = each(
+    "Jackson",
+    "art",
+    "all",
+    "eBay",
+    "B52",
+    "O'Neil",
+    "OʼNeil",
+    "Co-op",
+    "AT&T",
+    "Cal.App",
+    "東京",
+  )
+  expect split("See {word}. Then go") == "See {word}|Then go"
+
+  stop = each("?", "!", ".?", "?.", "..", " .", ").", "”.", ".).")
+  expect split("See Fed{stop} Then go") == "See Fed|Then go"
+}
+
+test "an aside that opens after a short name is all part of its sentence" {
+  expect split("Not Acme Co. (See it. Then go) but us. So")
+    == "Not Acme Co. (See it. Then go) but us|So"
 }
