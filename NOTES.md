@@ -1,17 +1,16 @@
 # Notes
 
 ## Open questions
-- SPEC.md doesn't say who lists the negations. The house style does, and its default list is English.
-- Someone else's quotation may fit its source in several places, and only some of those may cut a negation. The check reports on the tightest fit, and says whether there are others. Should it warn about all of them?
-- Does a bracket mark an omission, or only an ellipsis? Here it does, with a warning if it reaches beyond part of one sentence.
+None.
 
 ## Rules that must always hold
 1. Every word outside brackets is in my source, in the same order.
 2. Wherever words are left out inside my quotation, the reader sees a mark.
-3. If I cut a listed negation from a sentence and keep any of that sentence, I'm warned.
+3. If I cut a listed negation from a sentence and keep any of that sentence, I'm warned, even with abbreviations such as "Fed." or "et al." between the two.
 4. Every quotation that the package makes passes its own check.
 5. The check passes a quotation that keeps rules 1 and 2, and no other.
 6. My quotation has all the words that I chose, and no others.
+7. README.md's rule for periods only ever adds negation warnings. It takes none away, and changes no quotation's text, no verdict and no other warning.
 
 ## Other rules
 - A word is kept or cut whole. It includes its inner apostrophes and hyphens, and its signs and symbols, as in "can't", "non-violent" and "-3.5%".
@@ -22,7 +21,8 @@
 - A quotation needs at least one word outside brackets, both to be made and to pass.
 - Each span has to hold a word. Substitutions can't overlap, cover words that aren't kept, swallow one mark of a pair, or have square brackets of their own.
 - A sentence ends only at a stop, a space and a letter that isn't lowercase. It doesn't end at an initial, an abbreviation, an ellipsis or a bare paragraph break.
-- For warnings, a sentence also goes on past ?” or !”, and takes in any quotation or aside that opens partway through it.
+- For the negation warning, a sentence also goes on past ?” or !”, and takes in any quotation or aside that opens partway through it. That includes one that opens just after "Co." or "Smith."
+- README.md's rule for periods looks at the whole word, so it doesn't cover "O'Neil", "Co-op" or "Cal.App". A letter with its accents counts as one. Nothing may come between the word and the period, so "(Smith)." ends a sentence.
 - A negation counts inside a longer word, as in "not-guilty". Replacing one draws the warning, even if the new text is negative too.
 - At a cut, commas and dashes go, while a semicolon, a colon or a comma before speech stays. A sentence that's cut short gets its own stop back, in place of those, if a new sentence follows.
 - A word that follows a finished sentence gets a capital. A word is lowered only at the start of a quotation, at the style's request, which can't tell a name from any other first word. "I", "NASA" and "iPhone" are never changed.
