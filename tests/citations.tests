@@ -1,14 +1,6 @@
 // A period after what may be an abbreviation mustn't hide a negation from the rest of its sentence.
-import quotetrim { Style, quote }
-import ./helpers { Request, trace_of, trim }
-
-// Returns the warnings about a quotation, which have to be the same when it's made and checked.
-fn warned(marked: Str) -> List<Text> {
-  request = Request(marked)
-  quotation = quote(request.source, request.keep)
-  expect trace_of(request.source, quotation.text).warnings == quotation.warnings
-  quotation.warnings.map(warning => "{warning.concern.name} {warning.excerpt}")
-}
+import quotetrim { Style }
+import ./helpers { trace_of, trim, warned }
 
 test "a negation draws a warning from the far side of a citation" {
   (marked, text, negation) = each(

@@ -25,3 +25,11 @@ pub fn trace_of(source: Str, quotation: Str, style: Style = Style {}) -> Trace {
     :unfaithful(fault) => fail fault
   }
 }
+
+// Returns the warnings about a quotation, which have to be the same when it's made and checked.
+pub fn warned(marked: Str) -> List<Text> {
+  request = Request(marked)
+  quotation = quote(request.source, request.keep)
+  expect trace_of(request.source, quotation.text).warnings == quotation.warnings
+  quotation.warnings.map(warning => "{warning.concern.name} {warning.excerpt}")
+}
