@@ -2,11 +2,13 @@
 // a numbered word, so these tests can tell what a quotation says without any of the package's own
 // reading of words or sentences.
 import quotetrim {
-  Ellipsis, Ending, Opening, Span, Style, Substitution, check, english_abbreviations, quote,
+  Ellipsis, Ending, Marks, Opening, Span, Style, Substitution, Warning, check,
+  english_abbreviations, quote,
 }
 import ./helpers { trace_of }
 
-type Choice = keep | cut | reword
+// A word that's annotated is kept, and has a bracket after it.
+type Choice = keep | cut | reword | annotate
 
 table Divider | text: Str {
   space       | " "
@@ -64,6 +66,8 @@ type Plan = List<Sentence> where 1 <= it.size <= 4
 data Word { span: Span, with_name: Span, sentence: Int, pick: Pick }
 data Prose { text: Text = "", words: List<Word> = [] }
 
+fn Word.is_kept(self) -> Bool { @pick.choice is :keep | :annotate }
+
 fn Prose.new(plan: Plan) -> Prose {
   var prose = Prose {}, number = 0
   for sentence in plan {
@@ -110,7 +114,14 @@ fn Prose.spans(self, choices: [Choice]) -> List<Span> {
   @words.filter(word => choices.has(word.pick.choice)).map(word => word.with_name)
 }
 
-// The numbers of the kept words, with an X for each reworded one and a … for each interior cut.
+fn Prose.shown(self) -> List<Span> { @spans([:keep, :reword, :annotate]) }
+
+fn Prose.substitutions(self) -> List<Substitution> {
+  @spans([:reword]).map(span => Substitution { span, text: "X" })
+    + @spans([:annotate]).map(span => Substitution { span, text: "X", keeps_original: true })
+}
+
+// The numbers of the kept words, with an X for each substitution and a … for each interior cut.
 fn Prose.expected_skeleton(self) -> Text {
   var skeleton = "", is_cut = false
   for number, word in @words {
@@ -120,7 +131,8 @@ fn Prose.expected_skeleton(self) -> Text {
     }
 
     if is_cut { skeleton.add("…") }
-    skeleton.add(if word.pick.choice is :keep { "o{number}" } else { "X" })
+    if word.is_kept() { skeleton.add("o{number}") }
+    if word.pick.choice != :keep { skeleton.add("X") }
     is_cut = false
   }
 
@@ -136,6 +148,28 @@ fn Prose.cut_negations(self, removals: [Choice]) -> List<Span> {
   lost = @words.filter(word => word.pick.is_negation and removals.has(word.pick.choice))
   shown = @words.filter(word => word.pick.choice != :cut).map(word => word.sentence)
   lost.filter(word => shown.has(word.sentence)).map(word => word.span)
+}
+
+// The check has only the quotation to go by, so it misses a sentence of which nothing is left but a
+// bracket at an end or beside an ellipsis.
+fn Prose.traceable_negations(self) -> List<Span> {
+  var shown = List<Int>()
+  for number, word in @words {
+    if word.is_kept() or @is_reworded_between_kept(number) { shown.push(word.sentence) }
+  }
+
+  lost = @words.filter(word => word.pick.is_negation and not word.is_kept())
+  lost.filter(word => shown.has(word.sentence)).map(word => word.span)
+}
+
+fn Prose.is_reworded_between_kept(self, number: Int) -> Bool {
+  before = @words[..number + 1].last_where(word => word.pick.choice != :reword) else return false
+  after = @words[number..].first_where(word => word.pick.choice != :reword) else return false
+  before.is_kept() and after.is_kept()
+}
+
+fn negations_in(warnings: [Warning]) -> List<Span> {
+  warnings.filter(warning => warning.concern is :cut_negation).map(warning => warning.span)
 }
 
 // Every pair is closed in order, and only the outermost quotation marks are double.
@@ -161,10 +195,10 @@ test "a quotation shows just what was chosen, and its check agrees" (
   ending: Ending,
 ) {
   prose = Prose(plan)
-  keep = prose.spans([:keep, :reword])
-  substitutions = prose.spans([:reword]).map(span => Substitution { span, text: "X" })
+  keep = prose.shown()
+  substitutions = prose.substitutions()
   style = Style { ellipsis: :character, opening, ending }
-  if prose.spans([:keep]).is_empty() {
+  if prose.spans([:keep, :annotate]).is_empty() {
     expect quote(prose.text, keep, substitutions, style) fails :nothing_quoted
     return
   }
@@ -172,15 +206,15 @@ test "a quotation shows just what was chosen, and its check agrees" (
   quotation = quote(prose.text, keep, substitutions, style)
   expect skeleton_of(quotation.text) == prose.expected_skeleton()
   expect is_well_nested(quotation.text)
-  negations = quotation.warnings.filter(warning => warning.concern is :cut_negation)
-  expect negations.map(warning => warning.span) == prose.cut_negations([:cut, :reword])
+  expect negations_in(quotation.warnings) == prose.cut_negations([:cut, :reword])
 
   traced = trace_of(prose.text, quotation.text)
   for word in prose.words {
     is_traced = traced.kept.any(span => span.start <= word.span.start < span.end)
-    expect is_traced == (word.pick.choice is :keep)
+    expect is_traced == word.is_kept()
   }
 
+  expect negations_in(traced.warnings) == prose.traceable_negations()
   expect not traced.warnings.any(warning => warning.concern is :changed_punctuation)
 }
 
@@ -192,7 +226,7 @@ test "the check warns of the same negations in every style" (
   lists_names: Bool,
 ) {
   prose = Prose(plan)
-  keep = prose.spans([:keep, :reword])
+  keep = prose.shown()
   if keep.is_empty() { return }
   abbreviations: List<Text> = if lists_names { english_abbreviations + ["al", "Aa"] } else { [] }
   style = Style { ellipsis, ending, marks_ends, abbreviations }
@@ -201,9 +235,27 @@ test "the check warns of the same negations in every style" (
     == prose.cut_negations([:cut])
 }
 
+test "substitutions draw the same negation warnings in every style" (
+  plan: Plan,
+  marks: Marks,
+  ellipsis: Ellipsis,
+  opening: Opening,
+  ending: Ending,
+  marks_ends: Bool,
+  is_block: Bool,
+) {
+  prose = Prose(plan)
+  if not prose.words.any(word => word.is_kept()) { return }
+  style = Style { marks, ellipsis, opening, ending, marks_ends, is_block }
+  quotation = quote(prose.text, prose.shown(), prose.substitutions(), style)
+  expect negations_in(quotation.warnings) == prose.cut_negations([:cut, :reword])
+  expect negations_in(trace_of(prose.text, quotation.text, style).warnings)
+    == prose.traceable_negations()
+}
+
 test "words that are run together pass only if nothing was cut between them" (plan: Plan) {
   prose = Prose(plan)
-  words = prose.spans([:keep, :reword]).map(span => "{span.text_in(prose.text)}")
+  words = prose.shown().map(span => "{span.text_in(prose.text)}")
   is_honest = not words.is_empty() and not prose.expected_skeleton().contains("…")
   expect (check(prose.text, words.join(" ")) is :faithful(_)) == is_honest
   expect (check(prose.text, words.reversed().join(" … ")) is :faithful(_)) == (words.size == 1)
