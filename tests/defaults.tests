@@ -31,6 +31,13 @@ test "each default negation draws a warning when it's cut from the start, middle
   }
 }
 
+test "a footnote's marker doesn't hide a negation" {
+  marker = each("¹", "²³", "12", "[a]", "[a][b]", "[sic]")
+  for word in negations.flat_map(forms_of) {
+    expect warned("|We| {word}{marker} |went|.") == ["cut_negation {word}{marker}"]
+  }
+}
+
 test "each default negation draws a warning when it's replaced" {
   for word in negations.flat_map(forms_of) {
     source = "We {word} went."

@@ -19,6 +19,11 @@ test "a negation is found inside a longer word" {
   expect warned("|a| {word} |plea|") == [word]
 }
 
+test "a word with brackets is read both with them passed over and with them dividing it" {
+  word = each("neve[r]", "no[t]", "[N]ot[a]", "is[not]", "not[ed]")
+  expect warned("|a| {word} |plea|") == [word]
+}
+
 test "there's no warning if the negation is kept, or its whole sentence is cut" {
   expect warned("|It is not| very |safe|.").is_empty()
   expect warned("|It is safe|. It is not cheap. |Buy it|.").is_empty()
@@ -28,6 +33,7 @@ test "there's no warning if the negation is kept, or its whole sentence is cut" 
 test "a style lists its own words and phrases" {
   style = Style { negations: english_negations + ["Far from", "≠", ""] }
   expect warned("|It is| far |from safe|, a≠b", style) == ["far from", "a≠b"]
+  expect warned("|It is| far from¹ |safe|, far from[a] it", style) == ["far from¹", "far from[a]"]
   expect warned("|It is| far away, |from me|", style).is_empty()
   expect warned("|Es ist| nicht not |gut|", Style { negations: ["nicht"] }) == ["nicht"]
 }

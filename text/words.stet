@@ -101,9 +101,12 @@ pub fn is_word_char(c: Char) -> Bool { is_alphanumeric(c) or is_symbol(c) }
 
 pub fn is_alphanumeric(c: Char) -> Bool {
   if Int(c) < 128 { return c is 'a'..='z' | 'A'..='Z' | '0'..='9' }
-  unicode.is_letter(c)
-    or is_accent(c)
-    or unicode.category(c) is :decimal_number | :letter_number | :other_number
+  unicode.is_letter(c) or is_accent(c) or is_numeral(c)
+}
+
+pub fn is_numeral(c: Char) -> Bool {
+  if Int(c) < 128 { return c is '0'..='9' }
+  unicode.category(c) is :decimal_number | :letter_number | :other_number
 }
 
 // Symbols count as words, since dropping one changes what was said.

@@ -3,7 +3,7 @@ import unicode
 import ../text/fates { Fate }
 import ../text/passage { Run }
 import ../text/spelling { plain_spelling }
-import ../text/words { is_alphanumeric, is_word_char }
+import ../text/words { is_alphanumeric, is_numeral, is_word_char }
 
 // Returns the negations that lose a word from a sentence of which the reader is shown something.
 pub fn cut_negations(negations: [Run], sentences: [Run], fates: [Fate]) -> List<Run> {
@@ -77,6 +77,20 @@ fn has_true(flags: [Bool], run: Run) -> Bool {
 pub fn find_negations(spellings: [Text], listed: [Text]) -> List<Run> {
   phrases =
     listed.map(entry => parts_of(plain_spelling(entry))).filter(phrase => not phrase.is_empty())
+  var found = find_phrases(spellings, phrases)
+
+  // Bracketed letters may finish a word, as in "neve[r]", or be a footnote's marker, as in
+  // "not[a]". Nothing shows which, so both readings count.
+  if spellings.any(spelling => spelling.has('[')) {
+    found.append(find_phrases(spellings.map(spelling => spelling.replace("[", " [")), phrases))
+    found.sort_by(run => (run.first, run.end))
+  }
+
+  found.dedup()
+  found
+}
+
+fn find_phrases(spellings: [Text], phrases: [List<Text>]) -> List<Run> {
   by_first_part = phrases.group_by(phrase => phrase[0])
 
   var parts = List<Text>(), word_of = List<Size>()
@@ -95,22 +109,22 @@ pub fn find_negations(spellings: [Text], listed: [Text]) -> List<Run> {
     found.push(Run { first: word_of[at], end: word_of[at + longest - 1] + 1 })
   }
 
-  found.dedup()
   found
 }
 
-// Splits text into its runs of letters and digits, and its symbols. Brackets are passed over, so
-// that the "[N]ot" of an earlier editor is still "not".
+// Splits text into its runs of letters, its numbers and its symbols, so that "not¹" has "not".
+// Brackets are passed over, so that the "[N]ot" of an earlier editor does too.
 fn parts_of(text: Str) -> List<Text> {
-  var parts = List<Text>(), is_open = false
+  var parts = List<Text>(), is_open = false, is_number = false
   for c in text.chars {
     if c is '[' | ']' { continue }
     if is_word_char(c) {
-      if not (is_open and is_alphanumeric(c)) { parts.push("") }
+      if not (is_open and is_alphanumeric(c) and is_numeral(c) == is_number) { parts.push("") }
       parts[parts.size - 1].push_char(unicode.fold_char(c))
     }
 
     is_open = is_alphanumeric(c)
+    is_number = is_numeral(c)
   }
 
   parts
