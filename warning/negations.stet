@@ -1,6 +1,6 @@
 // Finds the negations that a quotation leaves out of the sentences that it draws on.
 import unicode
-import ../text/fates { Fate }
+import ../text/fates { Fate, covers }
 import ../text/passage { Run }
 import ../text/spelling { plain_spelling }
 import ../text/words { is_alphanumeric, is_numeral, is_word_char }
@@ -75,41 +75,150 @@ fn has_true(flags: [Bool], run: Run) -> Bool {
 // Returns each place where a listed word or phrase occurs, in any case. It may be part of a longer
 // word, as in "not-guilty" or "nobody's".
 pub fn find_negations(spellings: [Text], listed: [Text]) -> List<Run> {
-  phrases =
-    listed.map(entry => parts_of(plain_spelling(entry))).filter(phrase => not phrase.is_empty())
+  claim every word in 0..spellings.size {
+    if is_negation(word, spellings, listed) { covers(result, word) }
+  }
+
+  phrases = listed.map(entry => parts_of(plain_spelling(entry)))
   var found = find_phrases(spellings, phrases)
+  prove every entry in listed { phrases.has(parts_of(plain_spelling(entry))) }
+  prove every word in 0..spellings.size {
+    if is_negation(word, spellings, listed) { covers(found, word) }
+  }
 
   // Bracketed letters may finish a word, as in "neve[r]", or be a footnote's marker, as in
   // "not[a]". Nothing shows which, so both readings count.
   if spellings.any(spelling => spelling.has('[')) {
     found.append(find_phrases(spellings.map(spelling => spelling.replace("[", " [")), phrases))
-    found.sort_by(run => (run.first, run.end))
   }
 
-  found.dedup()
-  found
+  in_order_once(found)
+}
+
+fn in_order_once(runs: [Run]) -> List<Run> {
+  claim every run in runs { result.has(run) }
+
+  var sorted = runs.sorted_by(run => (run.first, run.end))
+  sorted.dedup()
+  sorted
+}
+
+// Whether a word is a listed negation, has one inside it, or is one of a listed phrase's words.
+pub spec fn is_negation(word: Int, spellings: [Text], listed: [Text]) -> Bool {
+  opaque
+  any entry in listed {
+    is_in_phrase(word, spellings, parts_of(plain_spelling(entry)))
+  }
+}
+
+// In particular, a word is a negation if it's spelled as a listed one is.
+pub proof fn listed_word_is_negation(word: Size, spellings: [Text], listed: [Text], entry: Text) {
+  require word < spellings.size, listed.has(entry)
+  claim if spellings[word] == plain_spelling(entry) and parts_of(spellings[word]).size > 0 {
+    is_negation(word, spellings, listed)
+  }
+
+  before = parts_before(word, spellings)
+  through = parts_before(word + 1, spellings)
+  prove every later in word + 1..spellings.size + 1 {
+    through.is_prefix_of(parts_before(later, spellings))
+  }
+
+  prove through[before.size..].is_prefix_of(parts_before(spellings.size, spellings)[before.size..])
+}
+
+// The phrase occurs among the parts of all the words, and overlaps this word's.
+spec fn is_in_phrase(word: Int, spellings: [Text], phrase: [Text]) -> Bool {
+  parts = parts_before(spellings.size, spellings)
+  phrase.size > 0 and any at in 0..parts.size {
+    phrase.is_prefix_of(parts[at..])
+      and at < parts_before(word + 1, spellings).size
+      and parts_before(word, spellings).size < at + phrase.size
+  }
+}
+
+spec fn parts_before(word: Int, spellings: [Text]) -> List<Text> {
+  if not (0 < word <= spellings.size) { return [] }
+  parts_before(word - 1, spellings) + parts_of(spellings[word - 1])
 }
 
 fn find_phrases(spellings: [Text], phrases: [List<Text>]) -> List<Run> {
-  by_first_part = phrases.group_by(phrase => phrase[0])
+  claim every phrase in phrases {
+    every word in 0..spellings.size {
+      if is_in_phrase(word, spellings, phrase) { covers(result, word) }
+    }
+  }
+
+  (parts, word_of) = split_words(spellings)
+  longest_matches(parts, phrases)
+    .map(found => Run { first: word_of[found.first], end: word_of[found.end - 1] + 1 })
+}
+
+// Returns the parts of all the words, and the number of the word that each came from.
+fn split_words(spellings: [Text]) -> (List<Text>, List<Size>) {
+  claim result.0 == parts_before(spellings.size, spellings) and result.1.size == result.0.size
+  claim are_owners(result.1, spellings, spellings.size)
 
   var parts = List<Text>(), word_of = List<Size>()
   for word, spelling in spellings {
+    invariant parts == parts_before(word, spellings) and word_of.size == parts.size
+    invariant every earlier in 0..word + 1 { parts_before(earlier, spellings).size <= parts.size }
+    invariant are_owners(word_of, spellings, word)
+
     parts.append(parts_of(spelling))
     word_of.grow_to(parts.size, word)
   }
 
+  (parts, word_of)
+}
+
+spec fn are_owners(word_of: [Size], spellings: [Text], word_count: Int) -> Bool {
+  every word in 0..word_count + 1 {
+    every part, owner in word_of {
+      (owner < word) == (part < parts_before(word, spellings).size)
+    }
+  }
+}
+
+// Returns the longest phrase that begins at each part. These runs count parts, and not words.
+fn longest_matches(parts: [Text], phrases: [List<Text>]) -> List<Run> {
+  claim has_matches(result, parts, phrases, parts.size)
+
+  by_first_part = phrases.filter(phrase => not phrase.is_empty()).group_by(phrase => phrase[0])
+  prove every phrase in phrases {
+    if phrase.size > 0 {
+      by_first_part.get(phrase[0]) is some(group) and group.has(phrase)
+    }
+  }
+
   var found = List<Run>()
   for at, first_part in parts {
+    invariant has_matches(found, parts, phrases, at)
+
     candidates = by_first_part.get(first_part) else continue
-    longest = candidates
-        .filter_map(phrase => if parts[at..].starts_with(phrase) { phrase.size } else { none })
-        .max()
-      else continue
-    found.push(Run { first: word_of[at], end: word_of[at + longest - 1] + 1 })
+    longest = longest_prefix(parts[at..], candidates) else continue
+    found.push(Run { first: at, end: at + longest })
   }
 
   found
+}
+
+spec fn has_matches(found: [Run], parts: [Text], phrases: [List<Text>], until: Int) -> Bool {
+  every at in 0..min(until, parts.size) {
+    every phrase in phrases {
+      if phrase.size > 0 and phrase.is_prefix_of(parts[at..]) {
+        any run in found { run.first == at and at + phrase.size <= run.end }
+      }
+    }
+  }
+}
+
+fn longest_prefix(parts: [Text], phrases: [List<Text>]) -> Int? {
+  claim every phrase in phrases {
+    if parts.starts_with(phrase) { result is some(size) and phrase.size <= size }
+  }
+
+  phrases.filter_map(phrase => if parts.starts_with(phrase) { phrase.size } else { none }).max()
 }
 
 // Splits text into its runs of letters, its numbers and its symbols, so that "not¹" has "not".
