@@ -1,9 +1,9 @@
 // Turns a caller's spans into a decision about each word.
 import unicode
-import ../text/fates { Fate, keep_only }
+import ../text/fates { Fate, covers, keep_only }
 import ../text/passage { Passage, Run }
 import ../text/punctuation { Mark }
-import ../text/words { Span, find_words }
+import ../text/words { Span, are_in_order, find_words }
 import ./problems { Problem }
 
 // The editor's own `text`, which is shown in brackets in place of the kept words in `span`. With
@@ -22,23 +22,80 @@ pub data Selection {
   absorbed: Set<Int> = Set(),
 }
 
+// What the caller asked to have done with each word.
+pub spec fn requested_fates(
+  words: [Span],
+  keep: [Span],
+  substitutions: [Substitution],
+) -> List<Fate> {
+  words.map(word => requested_fate(word, keep, substitutions))
+}
+
+spec fn requested_fate(word: Span, keep: [Span], substitutions: [Substitution]) -> Fate {
+  if any change in substitutions { not change.keeps_original and change.span.holds(word) } {
+    return :replaced
+  }
+
+  if any span in keep { span.holds(word) } { :kept } else { :omitted }
+}
+
 pub fn select(source: Passage, keep: [Span], substitutions: [Substitution] = []) -> Selection
     fails Problem {
+  claim if succeeds {
+    result.fates == requested_fates(source.words, keep, substitutions)
+  }
+
   if keep.is_empty() { fail :nothing_quoted }
-  fates = keep_only(keep.map(span => words_in(source, span)), source.words.size)
-  var selection = Selection { fates }, taken_until = 0
-  for substitution in substitutions.sorted_by(each_one => words_in(source, each_one.span).first) {
+  var selection = Selection { fates: keep_spans(source, keep) }, taken_until = 0
+  in_order = substitutions.sorted_by(each_one => words_in(source, each_one.span).first)
+  for done, substitution in in_order {
+    invariant selection.fates.size == source.words.size
+    invariant every index, word in source.words {
+      selection.fates[index] == requested_fate(word, keep, in_order[..done])
+    }
+
     run = words_in(source, substitution.span)
     if run.first < taken_until { fail :overlaps(substitution.span) }
     selection.substitute(source, substitution, run)
     taken_until = run.end
   }
 
+  prove every word in source.words {
+    requested_fate(word, keep, in_order) == requested_fate(word, keep, substitutions)
+  }
+
   selection
+}
+
+fn keep_spans(source: Passage, keep: [Span]) -> List<Fate> fails Problem {
+  claim if succeeds {
+    result.size == source.words.size
+      and every index, word in source.words { result[index] == requested_fate(word, keep, []) }
+  }
+
+  runs = keep.map(span => words_in(source, span))
+  prove every at, span in keep { is_run_of(runs[at], span, source.words) }
+  prove every index, word in source.words {
+    covers(runs, index) == any span in keep { span.holds(word) }
+  }
+
+  keep_only(runs, source.words.size)
 }
 
 fn Selection.substitute(edit self, source: Passage, substitution: Substitution, run: Run)
     fails Problem {
+  claim @fates.size == old @fates.size
+  claim if succeeds {
+    every word, fate in @fates {
+      fate
+        == if run.first <= word < run.end and not substitution.keeps_original {
+          :replaced
+        } else {
+          (old @fates)[word]
+        }
+    }
+  }
+
   Substitution { span, text, keeps_original } = substitution
   if text.has('[') or text.has(']') or find_words(text).is_empty() { fail :bad_wording(text) }
   if @fates[run.first..run.end].has(:omitted) { fail :not_kept(span) }
@@ -72,7 +129,14 @@ fn replaced_marks(source: Passage, span: Span, run: Run) -> List<Int> fails Prob
   offsets
 }
 
+// The run has just the words that are wholly inside the span.
+spec fn is_run_of(run: Run, span: Span, words: [Span]) -> Bool {
+  every index, word in words { (run.first <= index < run.end) == span.holds(word) }
+}
+
 fn words_in(source: Passage, span: Span) -> Run fails Problem {
+  claim if succeeds { is_run_of(result, span, source.words) }
+
   if source.text.slice(span.start, span.end) is none { fail :bad_span(span) }
   if splits_word(source.words, span) { fail :splits_word(span) }
   first = source.words.partition_point(word => word.start < span.start)

@@ -2,19 +2,20 @@
 import unicode
 import ./punctuation { Mark, find_marks }
 import ./spelling { plain_spelling }
-import ./words { Span, char_at, find_words, is_accent }
+import ./words { Span, are_in_order, char_at, find_words, is_accent }
 
 // Some consecutive words, by their numbers, from `first` up to but not including `end`.
 pub data Run { first: Size, end: Size }
 
-pub data Passage {
-  text: Str,
-  words: List<Span>,
-  marks: List<Mark>,
+pub type Passage {
+  pub readonly text: Str,
+  pub readonly words: List<Span>,
+  pub readonly marks: List<Mark>,
 
   // Where each gap's marks begin, and then the number of marks.
   gap_starts: List<Size>,
 }
+  claim are_in_order(@words)
 
 pub fn Passage.new(text: Str, abbreviations: [Text]) -> Passage {
   words = find_words(text)

@@ -14,13 +14,26 @@ pub fn Span.text_in(self, text: Str) -> Str {
   text[@start..@end]
 }
 
+pub spec fn Span.holds(self, inner: Span) -> Bool { @start <= inner.start and inner.end <= @end }
+
+// No word is empty, and each ends before any later one starts.
+pub spec fn are_in_order(words: [Span]) -> Bool {
+  every later, word in words {
+    word.start < word.end and every earlier in 0..later { words[earlier].end <= word.start }
+  }
+}
+
 pub fn find_words(text: Str) -> List<Span> {
+  claim are_in_order(result)
+
   var words = List<Span>(), at = 0
 
   // Brackets before this offset are known to touch no word. Without it, a long row of them would be
   // scanned again from each one.
   var loose_until = 0
   while char_at(text, at) is some(c) {
+    invariant are_in_order(words) and every word in words { word.end <= at }
+
     (end, has_bare_part) = scan_word(text, at, takes_brackets: at >= loose_until)
     if has_bare_part {
       words.push(Span { start: at, end })
@@ -36,6 +49,8 @@ pub fn find_words(text: Str) -> List<Span> {
 
 // Returns where a word that began at `start` would end, and whether any of it is outside brackets.
 fn scan_word(text: Str, start: Int, takes_brackets: Bool) -> (Int, Bool) {
+  claim if result.1 { start < result.0 }
+
   var end = start, has_bare_part = false
   while char_at(text, end) is some(c) {
     if c == '.' and leads_footnote(text, end) { break }
