@@ -9,12 +9,12 @@ import ./checking/reading { Reading }
 import ./checking/tracing { retrace }
 import ./quoting/cautions { warnings_for }
 import ./quoting/problems
-import ./quoting/selection { find_whole, select }
+import ./quoting/selection { find_whole, requested_fates, select }
 import ./quoting/writer
 import ./style as styles
 import ./text/passage { Passage, Run }
 import ./text/words
-import ./warning/warnings
+import ./warning/warnings { warns_of_negations }
 
 pub type Span = words.Span
 pub type Style = styles.Style
@@ -46,6 +46,15 @@ pub fn quote(
   substitutions: [Substitution] = [],
   style: Style = Style {},
 ) -> Quotation fails Problem {
+  spec divided = Passage(source, style.abbreviations)
+  spec fates = requested_fates(divided.words, keep, substitutions)
+
+  // A listed negation that's cut or replaced draws a warning, if any of its sentence is shown.
+  claim if succeeds {
+    warns_of_negations(result.warnings, divided, fates, style.negations)
+  }
+
+  // The result passes its own check. This rests on the reading back below, which runs on each call.
   claim if succeeds {
     if check(source, result.text, style) returns verdict { verdict is :faithful(_) }
   }

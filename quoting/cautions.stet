@@ -2,10 +2,14 @@
 import ../style { Style }
 import ../text/fates { Fate, stretches }
 import ../text/passage { Passage, Run }
-import ../warning/warnings { Warning, hides_omission, negation_warnings, warning_at }
+import ../warning/warnings {
+  Warning, hides_omission, negation_warnings, warning_at, warns_of_negations,
+}
 import ./selection { Selection }
 
 pub fn warnings_for(source: Passage, selection: Selection, style: Style) -> List<Warning> {
+  claim warns_of_negations(result, source, selection.fates, style.negations)
+
   var warnings = negation_warnings(source, selection.fates, style.negations)
   for _, bracket in selection.brackets {
     if not bracket.keeps_original and hides_omission(source, bracket.run, bracket.text) {

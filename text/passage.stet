@@ -56,12 +56,15 @@ pub fn Passage.is_between_sentences(self, index: Int) -> Bool {
   if index == 0 or index == @words.size { return true }
   gap = @gap(index)
   stop = gap.find_last_where(mark => mark.role is :stop) else return false
-  initial = char_at(@word(index).trim_prefix("["), 0) else return false
 
-  unicode.is_letter(initial)
-    and not unicode.is_lower(initial)
+  may_begin_sentence(@word(index))
     and gap[stop..].any(mark => mark.role is :space)
     and not gap[stop..].any(mark => mark.role is :pause or mark.char == ',')
+}
+
+fn may_begin_sentence(word: Str) -> Bool {
+  initial = char_at(word.trim_prefix("["), 0) else return false
+  unicode.is_letter(initial) and not unicode.is_lower(initial)
 }
 
 // Returns the stop that a sentence would have come to, if it were cut off at a gap. Those inside a
@@ -87,13 +90,21 @@ pub fn Passage.next_stop(self, gap: Int) -> Mark? {
 // breaks are left out.
 pub fn Passage.sentences(self) -> List<Run> {
   claim divides(result, @words.size)
+  claim every sentence in result {
+    @is_sure_break(sentence.first) and @is_sure_break(sentence.end)
+  }
 
   var sentences = List<Run>(), first: Size = 0
 
   // A quotation or an aside that opens partway through a sentence is all part of that sentence.
   var enclosed_until = 0
   for index in 1..@words.size {
-    if index >= enclosed_until and @is_between_sentences(index) and not @may_run_on(index) {
+    invariant @is_sure_break(first)
+    invariant every sentence in sentences {
+      @is_sure_break(sentence.first) and @is_sure_break(sentence.end)
+    }
+
+    if index >= enclosed_until and @ends_sentence(index) {
       sentences.push(Run { first, end: index })
       first = index
     } else {
@@ -111,6 +122,41 @@ pub spec fn divides(runs: [Run], count: Int) -> Bool {
     and (every word in 0..count {
       any run in runs { run.first <= word < run.end }
     })
+}
+
+// Whether no sentence surely ends between two words.
+pub spec fn Passage.share_sentence(self, a: Int, b: Int) -> Bool {
+  every gap in min(a, b) + 1..max(a, b) + 1 { not @is_sure_break(gap) }
+}
+
+// Between two words, a sure break has a stop, then a space, and then a likely first word. A period
+// doesn't count if it directly follows what may be an abbreviation.
+pub spec fn Passage.is_sure_break(self, index: Int) -> Bool {
+  opaque
+  before = @word_at(index - 1) else return true
+  after = @word_at(index) else return true
+  gap = @marks_before(index) else return false
+
+  may_begin_sentence(after) and any at, mark in gap {
+    mark.role is :stop
+      and (any later in at..gap.size { gap[later].role is :space })
+      and not (at == 0 and mark.char == '.' and may_be_abbreviation(before))
+  }
+}
+
+spec fn Passage.word_at(self, index: Int) -> Str? {
+  span = try @words.get(index)
+  @text.slice(span.start, span.end)
+}
+
+spec fn Passage.marks_before(self, word: Int) -> [Mark]? {
+  @marks.slice(try @gap_starts.get(word), try @gap_starts.get(word + 1))
+}
+
+fn Passage.ends_sentence(self, index: Int) -> Bool {
+  claim if result { @is_sure_break(index) }
+
+  @is_between_sentences(index) and not @may_run_on(index)
 }
 
 // Whether a sentence may go on past the last stop of a gap between two words.

@@ -1,8 +1,8 @@
 // Things that a faithful quotation may still mislead its reader about.
-import ../text/fates { Fate }
+import ../text/fates { Fate, covers }
 import ../text/passage { Passage, Run }
 import ../text/words { Span }
-import ./negations { cut_negations, find_negations }
+import ./negations { cut_negations, find_negations, is_negation }
 
 pub table Concern     | message: Str {
   cut_negation        | "a negation was cut from a sentence that's partly quoted"
@@ -23,9 +23,59 @@ pub fn warning_at(source: Passage, span: Span, concern: Concern) -> Warning {
   Warning { concern, span, excerpt: span.text_in(source.text) }
 }
 
+// Each listed negation that isn't kept has a warning, if any word of its sentence is kept or
+// replaced.
+pub spec fn warns_of_negations(
+  warnings: [Warning],
+  source: Passage,
+  fates: [Fate],
+  listed: [Text],
+) -> Bool {
+  every lost, span in source.words {
+    every seen in 0..source.words.size {
+      if fates.get(lost) != :kept
+          and fates.get(seen) != :omitted
+          and negates(lost, seen, source, listed) {
+        has_negation_warning(warnings, span)
+      }
+    }
+  }
+}
+
+// Whether the first word is a negation in the second one's sentence.
+pub spec fn negates(word: Int, other: Int, source: Passage, listed: [Text]) -> Bool {
+  opaque
+  is_negation(word, source.spellings(), listed) and source.share_sentence(word, other)
+}
+
+pub spec fn has_negation_warning(warnings: [Warning], word: Span) -> Bool {
+  any warning in warnings {
+    warning.concern is :cut_negation and warning.span.holds(word)
+  }
+}
+
 pub fn negation_warnings(source: Passage, fates: [Fate], listed: [Text]) -> List<Warning> {
-  cut = cut_negations(find_negations(source.spellings(), listed), source.sentences(), fates)
-  cut.map(run => warning_at(source, source.span(run), :cut_negation))
+  claim warns_of_negations(result, source, fates, listed)
+
+  negations = find_negations(source.spellings(), listed)
+  sentences = source.sentences()
+  cut = cut_negations(negations, sentences, fates)
+  prove every lost in 0..source.words.size {
+    every seen in 0..source.words.size {
+      if fates.get(lost) != :kept
+          and fates.get(seen) != :omitted
+          and negates(lost, seen, source, listed) {
+        covers(cut, lost)
+      }
+    }
+  }
+
+  warnings = cut.map(run => warning_at(source, source.span(run), :cut_negation))
+  prove every lost, span in source.words {
+    if covers(cut, lost) { has_negation_warning(warnings, span) }
+  }
+
+  warnings
 }
 
 // A bracket should reword a part of one sentence. "[sic]" rewords nothing.
