@@ -6,7 +6,7 @@ pub module
 import ./checking/faults { find_fault }
 import ./checking/placement { fits_at, has_rival, is_placement, tightest }
 import ./checking/reading { Reading }
-import ./checking/tracing { retrace }
+import ./checking/tracing { retrace, warns_of_missing_negations }
 import ./quoting/cautions { warnings_for }
 import ./quoting/problems
 import ./quoting/selection { find_whole, requested_fates, select }
@@ -96,11 +96,19 @@ pub type Verdict = faithful(Trace) | unfaithful(Fault)
 // source in the same order, with an ellipsis or a bracket wherever others are left out between
 // them.
 pub fn check(source: Str, quotation: Str, style: Style = Style {}) -> Verdict {
-  spec spelled = Passage(source, style.abbreviations).spellings()
-  spec terms = Reading(quotation, style.abbreviations).terms
+  spec divided = Passage(source, style.abbreviations)
+  spec spelled = divided.spellings()
+  spec as_read = Reading(quotation, style.abbreviations)
+  spec terms = as_read.terms
 
   claim (result is :faithful(_))
     == (terms.size > 0 and any places: List<Int> { is_placement(spelled, terms, places) })
+
+  // A listed negation that's missing from a partly quoted sentence draws a warning.
+  claim if result is :faithful(found) {
+    tightest(spelled, terms) is some(places)
+      and warns_of_missing_negations(found.warnings, divided, as_read, places, style.negations)
+  }
 
   passage = Passage(source, style.abbreviations)
   reading = Reading(quotation, style.abbreviations)

@@ -1,7 +1,7 @@
 // Reads a quotation as its reader would, and separates the source's words from the editor's marks.
 import ../text/passage { Passage }
 import ../text/spelling { plain_spelling }
-import ../text/words { Span }
+import ../text/words { Span, find_words }
 import ./placement { Link, Term }
 
 // A mark of the editor's. A bracket's span is what it holds, and "[...]" is an ellipsis.
@@ -64,3 +64,12 @@ fn link_of(notes: [Note]) -> Link {
 
 // Returns where a term is in the quotation.
 pub fn Reading.span_of(self, term: Int) -> Span { @passage.words[@word_numbers[term]] }
+
+pub fn Reading.text_of(self, note: Note) -> Text {
+  if note is :bracket(inside) { inside.text_in(@passage.text) } else { "" }
+}
+
+pub fn Reading.words_of(self, note: Note) -> List<Text> {
+  text = @text_of(note)
+  find_words(text).map(word => plain_spelling(word.text_in(text)))
+}

@@ -3,8 +3,10 @@ import ../style { Style }
 import ../text/fates { Fate, stretches }
 import ../text/passage { Passage, Run }
 import ../text/spelling { differs_only_in_case, plain_spelling }
-import ../text/words { Span, find_words }
-import ../warning/warnings { Warning, hides_omission, negation_warnings, warning_at }
+import ../text/words { Span }
+import ../warning/warnings {
+  Warning, has_negation_warning, hides_omission, negates, negation_warnings, warning_at,
+}
 import ./reading { Note, Reading }
 import ./repunctuation { punctuation_warnings }
 
@@ -32,6 +34,51 @@ type Tracer {
   changes: List<Change> = [],
   warnings: List<Warning> = [],
 }
+  // A word that was wrongly counted as kept could be a negation that goes without its warning.
+  claim every word, fate in @fates {
+    if fate is :kept { is_repeated(word, @source, @reading, @places) }
+  }
+
+// Each listed negation in the sentence of a quoted word is in the quotation too, or has a warning.
+pub spec fn warns_of_missing_negations(
+  warnings: [Warning],
+  source: Passage,
+  reading: Reading,
+  places: [Int],
+  listed: [Text],
+) -> Bool {
+  every word, span in source.words {
+    every place in places {
+      if negates(word, place, source, listed) {
+        has_negation_warning(warnings, span) or is_repeated(word, source, reading, places)
+      }
+    }
+  }
+}
+
+// Whether the quotation has a word of the source in its place, with at most its case changed. It
+// may be in a bracket, as "[A]" is.
+spec fn is_repeated(word: Int, source: Passage, reading: Reading, places: [Int]) -> Bool {
+  opaque
+  original = source.word_at(word) else return false
+  any quoted: Text {
+    is_written_at(word, quoted, reading, places) and repeats(quoted, plain_spelling(original))
+  }
+}
+
+spec fn is_written_at(word: Int, quoted: Text, reading: Reading, places: [Int]) -> Bool {
+  opaque
+  (any index, term in reading.terms { places.get(index) == word and term.spelling == quoted })
+    or any index, notes in reading.notes {
+      (places.get(index - 1) else -1) < word < (places.get(index) else word + 1)
+        and any note in notes { reading.words_of(note).has(quoted) }
+    }
+}
+
+spec fn repeats(quoted: Str, original: Str) -> Bool {
+  opaque
+  quoted == original or is_recasing(quoted, original)
+}
 
 pub fn retrace(
   source: Passage,
@@ -40,6 +87,8 @@ pub fn retrace(
   is_ambiguous: Bool,
   style: Style,
 ) -> Trace {
+  claim warns_of_missing_negations(result.warnings, source, reading, places, style.negations)
+
   var tracer = Tracer {
     source,
     reading,
@@ -48,6 +97,8 @@ pub fn retrace(
   }
 
   for term in 0..places.size {
+    invariant every place in places[..term] { tracer.fates.get(place) is some(:kept | :replaced) }
+
     tracer.explain_gap(term)
     tracer.explain_word(reading.terms[term].spelling, places[term])
   }
@@ -66,9 +117,15 @@ pub fn retrace(
   }
 }
 
-fn Tracer.explain_word(edit self, quoted: Str, place: Int) {
+fn Tracer.explain_word(edit self, quoted: Text, place: Int) {
+  proved require is_written_at(place, quoted, @reading, @places)
+  claim omits_no_more(old @fates, @fates) and @fates.get(place) is some(:kept | :replaced)
+
   original = plain_spelling(@source.word(place))
-  is_recased = differs_only_in_case(quoted.replace("[", "").replace("]", ""), original)
+  is_recased = is_recasing(quoted, original)
+  prove @source.word_at(place) == @source.word(place)
+  prove @source.word_at(place) is some(word) and plain_spelling(word) == original
+  prove if repeats(quoted, original) { is_repeated(place, @source, @reading, @places) }
   @fates[place] = if quoted == original or is_recased { :kept } else { :replaced }
   if quoted != original {
     kind: ChangeKind = if is_recased { :capital } else { :substitution }
@@ -76,8 +133,19 @@ fn Tracer.explain_word(edit self, quoted: Str, place: Int) {
   }
 }
 
+fn is_recasing(quoted: Str, original: Str) -> Bool {
+  differs_only_in_case(quoted.replace("[", "").replace("]", ""), original)
+}
+
+spec fn omits_no_more(before: [Fate], after: [Fate]) -> Bool {
+  after.size == before.size
+    and every word, fate in after { fate != :omitted or before[word] is :omitted }
+}
+
 // Accounts for the notes before a term, and for the source's words that were skipped there.
 fn Tracer.explain_gap(edit self, term: Int) {
+  claim omits_no_more(old @fates, @fates)
+
   before = @places.get(term - 1)
   after = @places.get(term)
   var skipped = Run { first: (before else -1) + 1, end: after else @source.words.size }
@@ -85,14 +153,20 @@ fn Tracer.explain_gap(edit self, term: Int) {
 
   // A bracket that only repeats the source is the source's own, or a changed capital, as in "[A]".
   while before is not none and notes.first() is some(note) {
-    echo = @words_of(note)
+    invariant omits_no_more(old @fates, @fates)
+    invariant every left in notes { @reading.notes[term].has(left) }
+
+    echo = @reading.words_of(note)
     if echo.size > skipped.end - skipped.first or not @explain_echo(echo, skipped.first) { break }
     skipped.first += echo.size
     notes = notes[1..]
   }
 
   while after is not none and notes.last() is some(note) {
-    echo = @words_of(note)
+    invariant omits_no_more(old @fates, @fates)
+    invariant every left in notes { @reading.notes[term].has(left) }
+
+    echo = @reading.words_of(note)
     if echo.size > skipped.end - skipped.first or not @explain_echo(echo, skipped.end - echo.size) {
       break
     }
@@ -114,7 +188,7 @@ fn Tracer.explain_gap(edit self, term: Int) {
 fn Tracer.explain_skip(edit self, notes: [Note], skipped: Run) {
   span = @source.span(skipped)
   ellipsis = notes.find(:ellipsis)
-  text = notes.map(note => @text_of(note)).join(" ")
+  text = notes.map(note => @reading.text_of(note)).join(" ")
   if ellipsis is none and (notes.is_empty() or hides_omission(@source, skipped, text)) {
     @warnings.push(warning_at(@source, span, :hidden_omission))
   }
@@ -132,6 +206,12 @@ fn Tracer.explain_skip(edit self, notes: [Note], skipped: Run) {
 
 // Returns false, and records nothing, unless `echo` is the source's words from `first` on.
 fn Tracer.explain_echo(edit self, echo: [Text], first: Int) -> Bool {
+  proved require every offset, word in echo {
+    is_written_at(first + offset, word, @reading, @places)
+  }
+
+  claim omits_no_more(old @fates, @fates)
+
   for offset, word in echo {
     if not differs_only_in_case(word, plain_spelling(@source.word(first + offset))) { return false }
   }
@@ -146,17 +226,8 @@ fn Tracer.add_insertions(edit self, notes: [Note], at: Size) {
       @changes.push(Change {
         kind: :insertion,
         span: Span { start: at, end: at },
-        text: @text_of(note),
+        text: @reading.text_of(note),
       })
     }
   }
-}
-
-fn Tracer.text_of(self, note: Note) -> Text {
-  if note is :bracket(inside) { inside.text_in(@reading.passage.text) } else { "" }
-}
-
-fn Tracer.words_of(self, note: Note) -> List<Text> {
-  text = @text_of(note)
-  find_words(text).map(word => plain_spelling(word.text_in(text)))
 }

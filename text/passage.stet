@@ -144,7 +144,7 @@ pub spec fn Passage.is_sure_break(self, index: Int) -> Bool {
   }
 }
 
-spec fn Passage.word_at(self, index: Int) -> Str? {
+pub spec fn Passage.word_at(self, index: Int) -> Str? {
   span = try @words.get(index)
   @text.slice(span.start, span.end)
 }
