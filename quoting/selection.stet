@@ -1,6 +1,6 @@
 // Turns a caller's spans into a decision about each word.
 import unicode
-import ../text/fates { Fate, covers, keep_only }
+import ../text/fates { Fate, all_are, covers, keep_only }
 import ../text/passage { Passage, Run }
 import ../text/punctuation { Mark }
 import ../text/words { Span, are_in_order, find_words }
@@ -20,6 +20,29 @@ pub data Selection {
 
   // The offsets of the marks that go with a substitution's words, such as the dot of "Dr."
   absorbed: Set<Int> = Set(),
+}
+
+// The writer goes by the brackets and the warnings go by the fates, so the two have to agree.
+pub spec fn Selection.is_consistent(self) -> Bool {
+  (every first, bracket in @brackets {
+    first == bracket.run.first
+      and first < bracket.run.end
+      and all_are(bracket.fate(), @fates, first, bracket.run.end)
+      and @splits_no_bracket(bracket.run.end)
+  })
+    and every word, fate in @fates {
+      if fate is :replaced {
+        any first, bracket in @brackets { first <= word < bracket.run.end }
+      }
+    }
+}
+
+spec fn Bracket.fate(self) -> Fate {
+  if @keeps_original { :kept } else { :replaced }
+}
+
+pub spec fn Selection.splits_no_bracket(self, gap: Int) -> Bool {
+  every first, bracket in @brackets { not (first < gap < bracket.run.end) }
 }
 
 // What the caller asked to have done with each word.
@@ -45,10 +68,14 @@ pub fn select(source: Passage, keep: [Span], substitutions: [Substitution] = [])
     result.fates == requested_fates(source.words, keep, substitutions)
   }
 
+  claim if succeeds { result.is_consistent() }
+
   if keep.is_empty() { fail :nothing_quoted }
   var selection = Selection { fates: keep_spans(source, keep) }, taken_until = 0
   in_order = substitutions.sorted_by(each_one => words_in(source, each_one.span).first)
   for done, substitution in in_order {
+    invariant selection.is_consistent()
+    invariant every _, bracket in selection.brackets { bracket.run.end <= taken_until }
     invariant selection.fates.size == source.words.size
     invariant every index, word in source.words {
       selection.fates[index] == requested_fate(word, keep, in_order[..done])
@@ -84,6 +111,12 @@ fn keep_spans(source: Passage, keep: [Span]) -> List<Fate> fails Problem {
 
 fn Selection.substitute(edit self, source: Passage, substitution: Substitution, run: Run)
     fails Problem {
+  proved require @is_consistent(), run.first < run.end
+  proved require every _, bracket in @brackets { bracket.run.end <= run.first }
+  claim if succeeds {
+    @is_consistent() and every _, bracket in @brackets { bracket.run.end <= run.end }
+  }
+
   claim @fates.size == old @fates.size
   claim if succeeds {
     every word, fate in @fates {
@@ -135,7 +168,9 @@ spec fn is_run_of(run: Run, span: Span, words: [Span]) -> Bool {
 }
 
 fn words_in(source: Passage, span: Span) -> Run fails Problem {
-  claim if succeeds { is_run_of(result, span, source.words) }
+  claim if succeeds {
+    result.first < result.end and is_run_of(result, span, source.words)
+  }
 
   if source.text.slice(span.start, span.end) is none { fail :bad_span(span) }
   if splits_word(source.words, span) { fail :splits_word(span) }

@@ -45,6 +45,11 @@ pub spec fn covers(runs: [Run], word: Int) -> Bool {
   any run in runs { run.first <= word < run.end }
 }
 
+// Whether each word from `first` up to `end` has this fate.
+pub spec fn all_are(fate: Fate, fates: [Fate], first: Int, end: Int) -> Bool {
+  0 <= first <= end <= fates.size and every word in first..end { fates[word] == fate }
+}
+
 // The runs are in order, with at least one word between each and the next.
 pub spec fn are_apart(runs: [Run], word_count: Int) -> Bool {
   (every run in runs { run.first < run.end <= word_count })
