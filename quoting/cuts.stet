@@ -3,9 +3,10 @@
 part of writer
 
 fn Writer.begin(edit self, first: Size) {
-  if not @style.is_block { @text.add(@style.marks.open) }
+  if not @style.is_block { @add_punctuation(@style.marks.open) }
   if @style.marks_ends and not @source.is_between_sentences(first) {
-    @text.add("{@style.ellipsis.written} ")
+    @add_ellipsis(until: first)
+    @add_space()
   }
 
   for mark in @remnants(Run { first: 0, end: first }) {
@@ -27,7 +28,7 @@ fn Writer.cut(edit self, omitted: Run) {
   // Unless it follows a restored stop, the ellipsis stands where the first omitted word did.
   ellipsis_at =
     marks.count(mark => if needs_stop { not leans_right(mark) } else { mark.gap == omitted.first })
-  if not @add_remnants(marks, ellipsis_at) { @add_space() }
+  if not @add_remnants(marks, ellipsis_at, until: omitted.end) { @add_space() }
 }
 
 // A semicolon or a colon beside a cut still divides what's left. A comma is only needed if it leads
@@ -51,18 +52,19 @@ fn Writer.finish(edit self, end: Size) {
   is_marked = @style.marks_ends and not @source.is_between_sentences(end)
   ellipsis_at: Int? = if is_marked { marks.count(mark => mark.gap == end) } else { none }
 
-  var after_close = ""
+  var has_period_outside = false
   if @style.ending is :full_stop and not has_stop {
     @restore_stop(edit marks, end, after: ellipsis_at else 0)
     goes_outside = not @style.periods_inside and not @style.is_block
     if goes_outside and is_period(marks[marks.size - 1]) {
       marks.pop()
-      after_close = "."
+      has_period_outside = true
     }
   }
 
-  _ = @add_remnants(marks, ellipsis_at)
-  if not @style.is_block { @text.add(@style.marks.close + after_close) }
+  _ = @add_remnants(marks, ellipsis_at, until: @source.words.size)
+  if not @style.is_block { @add_punctuation(@style.marks.close) }
+  if has_period_outside { @add_punctuation(".") }
 }
 
 // Ends a sentence that was cut off at `gap` with its own stop, so that a question stays a question.
@@ -89,12 +91,12 @@ fn Writer.remnants(self, omitted: Run) -> List<Mark> {
 
 // Writes the marks after a word, with an ellipsis after the first `ellipsis_at` of them. Returns
 // true if the last thing written belongs with the next word.
-fn Writer.add_remnants(edit self, marks: [Mark], ellipsis_at: Int?) -> Bool {
+fn Writer.add_remnants(edit self, marks: [Mark], ellipsis_at: Int?, until: Size) -> Bool {
   var is_leaning = false
   for at in 0..marks.size + 1 {
     if ellipsis_at == at {
       if not is_leaning { @add_space() }
-      @text.add(@style.ellipsis.written)
+      @add_ellipsis(until)
       is_leaning = false
     }
 
@@ -111,6 +113,12 @@ fn Writer.add_remnants(edit self, marks: [Mark], ellipsis_at: Int?) -> Bool {
   }
 
   is_leaning
+}
+
+// Writes an ellipsis in place of the words that are left before word `until`.
+fn Writer.add_ellipsis(edit self, until: Size) {
+  @text.add(@style.ellipsis.written)
+  @next_word = until
 }
 
 fn leans_right(mark: Mark) -> Bool { mark.role is :opens(_) | :prefix }

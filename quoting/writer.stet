@@ -20,24 +20,27 @@ type Writer {
 
   // For each gap, how many of the words before it aren't omitted.
   shown_before: List<Int>,
+
+  // The first word that's yet to be written, replaced or cut.
+  next_word: Size,
   text: Text = "",
   places: List<Int> = [],
   quote_depth: Int = 0,
   bracket_depth: Int = 0,
 }
 
-fn Writer.new(source: Passage, selection: Selection, style: Style) -> Writer {
+fn Writer.new(source: Passage, selection: Selection, style: Style, first_word: Size) -> Writer {
   var shown_before: List<Int> = [0]
   for index, fate in selection.fates {
     shown_before.push(shown_before[index] + if fate is :omitted { 0 } else { 1 })
   }
 
-  Writer { source, selection, style, shown_before }
+  Writer { source, selection, style, shown_before, next_word: first_word }
 }
 
 pub fn write(source: Passage, selection: Selection, style: Style) -> Draft {
-  var writer = Writer(source, selection, style)
   runs = stretches(selection.fates)
+  var writer = Writer(source, selection, style, runs[0].first)
   writer.begin(runs[0].first)
   writer.add_run(runs[0], opening_case(source, runs[0].first, style.opening))
   for index in 1..runs.size {
@@ -61,14 +64,14 @@ fn opening_case(source: Passage, first: Int, opening: Opening) -> Opening {
 }
 
 fn Writer.add_run(edit self, run: Run, opening: Opening) {
-  var next = run.first
-  for index in run.first..run.end {
-    if index < next { continue }
+  while @next_word < run.end {
+    decreases run.end - @next_word
+
+    index = @next_word
     if index > run.first { @add_gap(index) }
     letter_case = if index == run.first { opening } else { Opening.as_written }
     if @selection.brackets.get(index) is some(bracket) {
       @add_substitution(bracket, letter_case)
-      next = bracket.run.end
     } else {
       @add_word(index, letter_case)
     }
@@ -78,9 +81,8 @@ fn Writer.add_run(edit self, run: Run, opening: Opening) {
 fn Writer.add_substitution(edit self, bracket: Bracket, opening: Opening) {
   if not bracket.keeps_original {
     // The editor's text is never lowered, since it's so often a name.
-    @add_bracket(
-      with_first_case(bracket.text, if opening is :capital { opening } else { :as_written })
-    )
+    text = with_first_case(bracket.text, if opening is :capital { opening } else { :as_written })
+    @add_bracket(text, until: bracket.run.end)
     return
   }
 
@@ -90,16 +92,16 @@ fn Writer.add_substitution(edit self, bracket: Bracket, opening: Opening) {
     @add_word(index, :as_written)
   }
 
-  if @source.suffix(bracket.run.end - 1) is some(mark) { @text.push_char(mark.char) }
+  if @source.suffix(bracket.run.end - 1) is some(mark) { @copy_mark(mark) }
   @add_space()
-  @add_bracket(bracket.text)
+  @add_bracket(bracket.text, until: bracket.run.end)
 }
 
 // The editor's text is copied as a source would be, so that its quotation marks are renested too.
-fn Writer.add_bracket(edit self, text: Str) {
+fn Writer.add_bracket(edit self, text: Str, until: Size) {
   wording = Passage(text, [])
   everything = Selection { fates: List.filled(wording.words.size, Fate.kept) }
-  var inner = Writer(wording, everything, @style)
+  var inner = Writer(wording, everything, @style, 0)
   inner.quote_depth = @quote_depth
   inner.add_gap(0)
   for index in 0..wording.words.size {
@@ -108,11 +110,13 @@ fn Writer.add_bracket(edit self, text: Str) {
   }
 
   @text.add("[{inner.text}]")
+  @next_word = until
 }
 
 fn Writer.add_word(edit self, index: Int, opening: Opening) {
   word = recased(@source.word(index), opening)
   @text.add(word)
+  @next_word = index + 1
 
   // "[A]" has no letter left outside its brackets.
   if @bracket_depth == 0 and (word == @source.word(index) or not word.ends_with("]")) {
@@ -150,7 +154,7 @@ fn Writer.add_mark(edit self, mark: Mark) {
     :space if not @style.is_block and mark.char != '\u{a0}' => @add_space()
     :opens(pair) | :closes(pair) if pair.is_quote() => @add_quotation_mark(mark)
     :reopens => {}
-    else => @text.push_char(mark.char)
+    else => @copy_mark(mark)
   }
 
   if mark.role is :opens(:square) and mark.opens_pair() { @bracket_depth += 1 }
@@ -158,8 +162,12 @@ fn Writer.add_mark(edit self, mark: Mark) {
 }
 
 fn Writer.add_space(edit self) {
-  if not @text.ends_with(" ") { @text.push(' ') }
+  if not @text.ends_with(" ") { @add_punctuation(" ") }
 }
+
+fn Writer.add_punctuation(edit self, text: Str) { @text.add(text) }
+
+fn Writer.copy_mark(edit self, mark: Mark) { @text.push_char(mark.char) }
 
 // A mark's shape comes from how deep it is in the quotation, whatever shape it had in the source.
 fn Writer.add_quotation_mark(edit self, mark: Mark) {
@@ -175,9 +183,11 @@ fn Writer.add_quotation_mark(edit self, mark: Mark) {
   // Between two words, a single mark would read as an apostrophe, and join them.
   needs_space = close.char_list().all(is_apostrophe) and @is_wedged(mark)
   if mark.role is :opens(_) {
-    @text.add(if needs_space { " {open}" } else { open })
+    if needs_space { @add_punctuation(" ") }
+    @add_punctuation(open)
   } else {
-    @text.add(if needs_space { "{close} " } else { close })
+    @add_punctuation(close)
+    if needs_space { @add_punctuation(" ") }
   }
 
   if mark.opens_pair() { @quote_depth += 1 }
