@@ -8,6 +8,7 @@ import ./checking/placement { fits_at, has_rival, is_placement, tightest }
 import ./checking/reading { Reading }
 import ./checking/tracing { retrace, warns_of_missing_negations }
 import ./quoting/cautions { warnings_for }
+import ./quoting/layout { is_layout }
 import ./quoting/problems
 import ./quoting/selection { find_whole, requested_fates, select }
 import ./quoting/writer
@@ -48,6 +49,10 @@ pub fn quote(
 ) -> Quotation fails Problem {
   spec divided = Passage(source, style.abbreviations)
   spec fates = requested_fates(divided.words, keep, substitutions)
+
+  // The text has the chosen words in order and no others, with an ellipsis at each cut between
+  // them.
+  claim if succeeds { is_layout(result.text, divided, fates, style) }
 
   // A listed negation that's cut or replaced draws a warning, if any of its sentence is shown.
   claim if succeeds {

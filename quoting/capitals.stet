@@ -6,6 +6,9 @@ import ../text/words { split_initial }
 
 // Returns the word with its first letter in brackets if that has to change.
 pub fn recased(word: Str, opening: Opening) -> Text {
+  claim result == word or has_new_initial(result, word)
+  claim if word.size > 0 { result.size > 0 }
+
   if opening is :as_written { return word }
   (initial, rest) = split_initial(word)
   changed = with_first_case(initial, opening)
@@ -14,6 +17,13 @@ pub fn recased(word: Str, opening: Opening) -> Text {
 
   // A few letters change more than their case, as the Turkish İ loses its dot.
   if stands_for(plain_spelling(bracketed), plain_spelling(word)) { bracketed } else { word }
+}
+
+// Only the first letter is in brackets, and the check takes the result for the same word.
+pub spec fn has_new_initial(changed: Str, word: Str) -> Bool {
+  opaque
+  (any initial: Text { changed == "[{initial}]{split_initial(word).1}" })
+    and stands_for(plain_spelling(changed), plain_spelling(word))
 }
 
 pub fn with_first_case(text: Str, opening: Opening) -> Text {

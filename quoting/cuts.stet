@@ -3,6 +3,9 @@
 part of writer
 
 fn Writer.begin(edit self, first: Size) {
+  proved require @next_word == first, first <= @selection.fates.size
+  claim @next_word == first
+
   if not @style.is_block { @add_punctuation(@style.marks.open) }
   if @style.marks_ends and not @source.is_between_sentences(first) {
     @add_ellipsis(until: first)
@@ -15,6 +18,9 @@ fn Writer.begin(edit self, first: Size) {
 }
 
 fn Writer.cut(edit self, omitted: Run) {
+  proved require all_are(:omitted, @selection.fates, @next_word, omitted.end)
+  claim @next_word == omitted.end
+
   var marks = @remnants(omitted)
   has_stop = marks.any(mark => mark.role is :stop)
   enters_pair = marks.any(mark => mark.gap == omitted.first and mark.opens_pair())
@@ -34,6 +40,8 @@ fn Writer.cut(edit self, omitted: Run) {
 // A semicolon or a colon beside a cut still divides what's left. A comma is only needed if it leads
 // into a quotation or an aside.
 fn Writer.divider(self, omitted: Run, enters_pair: Bool) -> Mark? {
+  claim if result is some(mark) { @source.marks.has(mark) }
+
   for mark in @source.gap(omitted.first) {
     if mark.role is :pause or (enters_pair and mark.char == ',') { return mark }
   }
@@ -46,6 +54,9 @@ fn Writer.divider(self, omitted: Run, enters_pair: Bool) -> Mark? {
 }
 
 fn Writer.finish(edit self, end: Size) {
+  proved require all_are(:omitted, @selection.fates, @next_word, @source.words.size)
+  claim all_are(:omitted, @selection.fates, @next_word, @source.words.size)
+
   var marks = @remnants(Run { first: end, end: @source.words.size })
   marks.retain(mark => not leans_right(mark) and not (@style.ending is :run_on and is_period(mark)))
   has_stop = marks.any(mark => mark.role is :stop)
@@ -70,6 +81,8 @@ fn Writer.finish(edit self, end: Size) {
 // Ends a sentence that was cut off at `gap` with its own stop, so that a question stays a question.
 // The stop goes somewhere after the first `after` marks.
 fn Writer.restore_stop(self, edit marks: List<Mark>, gap: Size, after: Int) {
+  claim every mark in marks { (old marks).has(mark) or is_copyable(mark, @source) }
+
   stop = @source.next_stop(gap) else Mark { at: @source.text.size, char: '.', gap, role: :stop }
   var at = max(after, marks.count(mark => mark.at < stop.at and not leans_right(mark)))
   if is_period(stop) and @style.periods_inside {
@@ -81,6 +94,8 @@ fn Writer.restore_stop(self, edit marks: List<Mark>, gap: Size, after: Int) {
 
 // Returns the punctuation around and among the omitted words that the rest still needs.
 fn Writer.remnants(self, omitted: Run) -> List<Mark> {
+  claim every mark in result { @source.marks.has(mark) }
+
   @source.gaps(omitted.first, omitted.end).filter(mark => match mark.role {
     :opens(_) | :closes(_) => @survives(mark)
     :suffix | :stop => mark.gap == omitted.first
@@ -92,8 +107,16 @@ fn Writer.remnants(self, omitted: Run) -> List<Mark> {
 // Writes the marks after a word, with an ellipsis after the first `ellipsis_at` of them. Returns
 // true if the last thing written belongs with the next word.
 fn Writer.add_remnants(edit self, marks: [Mark], ellipsis_at: Int?, until: Size) -> Bool {
+  proved require all_are(:omitted, @selection.fates, @next_word, until)
+  proved require every mark in marks { is_copyable(mark, @source) }
+  claim @next_word
+    == if ellipsis_at is some(at) and 0 <= at <= marks.size { until } else { old @next_word }
+
   var is_leaning = false
   for at in 0..marks.size + 1 {
+    invariant @next_word
+      == if ellipsis_at is some(done) and 0 <= done < at { until } else { old @next_word }
+
     if ellipsis_at == at {
       if not is_leaning { @add_space() }
       @add_ellipsis(until)
@@ -117,8 +140,10 @@ fn Writer.add_remnants(edit self, marks: [Mark], ellipsis_at: Int?, until: Size)
 
 // Writes an ellipsis in place of the words that are left before word `until`.
 fn Writer.add_ellipsis(edit self, until: Size) {
-  @text.add(@style.ellipsis.written)
-  @next_word = until
+  proved require all_are(:omitted, @selection.fates, @next_word, until)
+  claim @next_word == until
+
+  @add_piece(@style.ellipsis.written, until)
 }
 
 fn leans_right(mark: Mark) -> Bool { mark.role is :opens(_) | :prefix }

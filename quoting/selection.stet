@@ -37,7 +37,7 @@ pub spec fn Selection.is_consistent(self) -> Bool {
     }
 }
 
-spec fn Bracket.fate(self) -> Fate {
+pub spec fn Bracket.fate(self) -> Fate {
   if @keeps_original { :kept } else { :replaced }
 }
 

@@ -3,11 +3,12 @@
 part cuts
 
 import ../style { Opening, Style }
-import ../text/fates { Fate, stretches }
+import ../text/fates { Fate, all_are, is_stretch, stretches }
 import ../text/passage { Passage, Run }
 import ../text/punctuation { Mark }
 import ../text/words { char_at, char_before, is_apostrophe }
 import ./capitals { recased, with_first_case }
+import ./layout { accounts_for, adding_a_piece, is_layout, is_piece, is_punctuation, is_word }
 import ./selection { Bracket, Selection }
 
 // `places` has the number in the source of each word that's outside brackets in `text`.
@@ -28,8 +29,12 @@ type Writer {
   quote_depth: Int = 0,
   bracket_depth: Int = 0,
 }
+  claim accounts_for(@text, @next_word, @source, @selection.fates, @style)
+  claim every place in @places { @selection.fates.get(place) == :kept }
 
 fn Writer.new(source: Passage, selection: Selection, style: Style, first_word: Size) -> Writer {
+  proved require all_are(:omitted, selection.fates, 0, first_word)
+
   var shown_before: List<Int> = [0]
   for index, fate in selection.fates {
     shown_before.push(shown_before[index] + if fate is :omitted { 0 } else { 1 })
@@ -39,11 +44,17 @@ fn Writer.new(source: Passage, selection: Selection, style: Style, first_word: S
 }
 
 pub fn write(source: Passage, selection: Selection, style: Style) -> Draft {
+  proved require selection.is_consistent(), selection.fates.size == source.words.size
+  claim is_layout(result.text, source, selection.fates, style)
+  claim every place in result.places { selection.fates.get(place) == :kept }
+
   runs = stretches(selection.fates)
   var writer = Writer(source, selection, style, runs[0].first)
   writer.begin(runs[0].first)
   writer.add_run(runs[0], opening_case(source, runs[0].first, style.opening))
   for index in 1..runs.size {
+    invariant writer.next_word == runs[index - 1].end
+
     omitted = Run { first: runs[index - 1].end, end: runs[index].first }
     writer.cut(omitted)
     follows_sentence = source.is_between_sentences(omitted.first)
@@ -64,8 +75,13 @@ fn opening_case(source: Passage, first: Int, opening: Opening) -> Opening {
 }
 
 fn Writer.add_run(edit self, run: Run, opening: Opening) {
+  proved require @selection.is_consistent(), @next_word == run.first
+  proved require is_stretch(run, @selection.fates)
+  claim @next_word == run.end
+
   while @next_word < run.end {
     decreases run.end - @next_word
+    invariant run.first <= @next_word <= run.end and @selection.splits_no_bracket(@next_word)
 
     index = @next_word
     if index > run.first { @add_gap(index) }
@@ -79,6 +95,10 @@ fn Writer.add_run(edit self, run: Run, opening: Opening) {
 }
 
 fn Writer.add_substitution(edit self, bracket: Bracket, opening: Opening) {
+  proved require @next_word == bracket.run.first, bracket.run.first < bracket.run.end
+  proved require all_are(bracket.fate(), @selection.fates, bracket.run.first, bracket.run.end)
+  claim @next_word == bracket.run.end
+
   if not bracket.keeps_original {
     // The editor's text is never lowered, since it's so often a name.
     text = with_first_case(bracket.text, if opening is :capital { opening } else { :as_written })
@@ -88,6 +108,8 @@ fn Writer.add_substitution(edit self, bracket: Bracket, opening: Opening) {
 
   @add_word(bracket.run.first, opening)
   for index in bracket.run.first + 1..bracket.run.end {
+    invariant @next_word == index
+
     @add_gap(index)
     @add_word(index, :as_written)
   }
@@ -99,24 +121,32 @@ fn Writer.add_substitution(edit self, bracket: Bracket, opening: Opening) {
 
 // The editor's text is copied as a source would be, so that its quotation marks are renested too.
 fn Writer.add_bracket(edit self, text: Str, until: Size) {
+  proved require all_are(:replaced, @selection.fates, @next_word, until)
+  claim @next_word == until
+
   wording = Passage(text, [])
   everything = Selection { fates: List.filled(wording.words.size, Fate.kept) }
   var inner = Writer(wording, everything, @style, 0)
   inner.quote_depth = @quote_depth
   inner.add_gap(0)
   for index in 0..wording.words.size {
+    invariant inner.next_word == index
+
     inner.add_word(index, :as_written)
     inner.add_gap(index + 1)
   }
 
-  @text.add("[{inner.text}]")
-  @next_word = until
+  @add_piece("[{inner.text}]", until)
 }
 
 fn Writer.add_word(edit self, index: Int, opening: Opening) {
+  proved require index == @next_word, @selection.fates.get(index) == :kept
+  claim @next_word == index + 1
+
   word = recased(@source.word(index), opening)
-  @text.add(word)
-  @next_word = index + 1
+  prove @source.word_at(index) == @source.word(index)
+  prove is_word(word, index, @source)
+  @add_piece(word, until: index + 1)
 
   // "[A]" has no letter left outside its brackets.
   if @bracket_depth == 0 and (word == @source.word(index) or not word.ends_with("]")) {
@@ -149,6 +179,8 @@ fn Writer.add_gap(edit self, index: Int) {
 fn Writer.is_absorbed(self, mark: Mark) -> Bool { @selection.absorbed.has(mark.at) }
 
 fn Writer.add_mark(edit self, mark: Mark) {
+  proved require is_copyable(mark, @source)
+
   if @is_absorbed(mark) { return }
   match mark.role {
     :space if not @style.is_block and mark.char != '\u{a0}' => @add_space()
@@ -165,9 +197,35 @@ fn Writer.add_space(edit self) {
   if not @text.ends_with(" ") { @add_punctuation(" ") }
 }
 
-fn Writer.add_punctuation(edit self, text: Str) { @text.add(text) }
+// Writes what stands for the words that are left before word `until`.
+fn Writer.add_piece(edit self, piece: Str, until: Size) {
+  proved require piece.size > 0, @next_word <= until
+  proved require is_piece(piece, @next_word, until, @source, @selection.fates, @style)
+  claim @next_word == until
 
-fn Writer.copy_mark(edit self, mark: Mark) { @text.push_char(mark.char) }
+  proof adding_a_piece(@text, piece, @next_word, until, @source, @selection.fates, @style)
+  @text.add(piece)
+  @next_word = until
+}
+
+fn Writer.add_punctuation(edit self, piece: Str) {
+  proved require is_punctuation(piece, @source, @style)
+
+  proof adding_a_piece(@text, piece, @next_word, @next_word, @source, @selection.fates, @style)
+  @text.add(piece)
+}
+
+fn Writer.copy_mark(edit self, mark: Mark) {
+  proved require is_copyable(mark, @source)
+
+  spec piece = "{mark.char}"
+  proof adding_a_piece(@text, piece, @next_word, @next_word, @source, @selection.fates, @style)
+  @text.push_char(mark.char)
+}
+
+spec fn is_copyable(mark: Mark, source: Passage) -> Bool {
+  source.marks.has(mark) or mark.char == '.'
+}
 
 // A mark's shape comes from how deep it is in the quotation, whatever shape it had in the source.
 fn Writer.add_quotation_mark(edit self, mark: Mark) {

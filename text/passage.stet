@@ -70,6 +70,8 @@ fn may_begin_sentence(word: Str) -> Bool {
 // Returns the stop that a sentence would have come to, if it were cut off at a gap. Those inside a
 // later quotation or aside don't count, since "He left and asked “Why?”" isn't a question.
 pub fn Passage.next_stop(self, gap: Int) -> Mark? {
+  claim if result is some(mark) { @marks.has(mark) }
+
   var depth = 0
   for index in gap..@words.size + 1 {
     for mark in @gap(index) {
