@@ -13,7 +13,7 @@ import ./quoting/problems
 import ./quoting/selection { find_whole, requested_fates, select }
 import ./quoting/writer
 import ./style as styles
-import ./text/passage { Passage, Run }
+import ./text/passage as passages { Passage, Run }
 import ./text/words
 import ./warning/warnings { warns_of_negations }
 
@@ -37,6 +37,9 @@ pub type Omission = faults.Omission
 pub const english_negations: List<Text> = styles.english_negations
 pub const english_abbreviations: List<Text> = styles.english_abbreviations
 
+// The rule for periods after short words serves the negation warning, and nothing else.
+claim never uses passages.may_be_abbreviation except [warnings.negation_warnings]
+
 pub data Quotation { text: Text, warnings: List<Warning> }
 
 // Quotes the words of `source` that are in the spans of `keep`. Spans may overlap, and the words
@@ -59,7 +62,15 @@ pub fn quote(
     warns_of_negations(result.warnings, divided, fates, style.negations)
   }
 
-  // The result passes its own check. This rests on the reading back below, which runs on each call.
+  // These two rest on the reading back below, which runs on each call. Every word that a reader
+  // finds outside brackets is one that was chosen, and the result passes its own check.
+  claim if succeeds {
+    any places: List<Int> {
+      is_placement(divided.spellings(), Reading(result.text, style.abbreviations).terms, places)
+        and every place in places { fates.get(place) == :kept }
+    }
+  }
+
   claim if succeeds {
     if check(source, result.text, style) returns verdict { verdict is :faithful(_) }
   }
@@ -69,7 +80,8 @@ pub fn quote(
   draft = writer.write(passage, chosen, style)
   if draft.places.is_empty() { fail :nothing_quoted }
 
-  // The finished text is read back, so that a slip in writing it can never pass for a quotation.
+  // The finished text is read back, since no proof says that its pieces can't run together into
+  // other words.
   reading = Reading(draft.text, style.abbreviations)
   if not fits_at(passage.spellings(), reading.terms, draft.places) {
     panic("the quotation doesn't read back as the words that were chosen")

@@ -56,6 +56,7 @@ pub spec fn has_negation_warning(warnings: [Warning], word: Span) -> Bool {
 
 pub fn negation_warnings(source: Passage, fates: [Fate], listed: [Text]) -> List<Warning> {
   claim warns_of_negations(result, source, fates, listed)
+  claim every warning in result { warning.concern is :cut_negation }
 
   negations = find_negations(source.spellings(), listed)
   sentences = source.sentences()
