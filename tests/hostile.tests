@@ -1,6 +1,7 @@
 // Quotes from sources that are made of whatever could confuse the reading of a quotation.
 import quotetrim { Ellipsis, Ending, Marks, Opening, Span, Style, Substitution, check, quote }
 import random
+import unicode
 import ../text/words { find_words }
 
 const fragments: List<Text> = [
@@ -12,8 +13,8 @@ const fragments: List<Text> = [
 
 fn pick<T: Copy>(edit rng: random.Rng, choices: [T]) -> T { choices[rng.below(choices.size)] }
 
-fn noise(edit rng: random.Rng, max_fragments: Int) -> Text {
-  List.filled_by(1 + rng.below(max_fragments), _ => pick(edit rng, fragments)).join("")
+fn noise(edit rng: random.Rng, max_fragments: Int, choices: [Text] = fragments) -> Text {
+  List.filled_by(1 + rng.below(max_fragments), _ => pick(edit rng, choices)).join("")
 }
 
 fn any_style(edit rng: random.Rng) -> Style {
@@ -28,12 +29,18 @@ fn any_style(edit rng: random.Rng) -> Style {
   }
 }
 
+// Returns a text in capitals, without its spaces and punctuation.
+fn letters_of(text: Str) -> Text {
+  punctuation = " \n\u{a0}\u{ad}\u{200d}.,;:?!-—/…[]()«»\"'“”‘’".char_list()
+  unicode.upper(Text.from_chars(text.char_list().filter(c => not punctuation.has(c))))
+}
+
 // Returns false if the request was refused.
-fn quotes_faithfully(edit rng: random.Rng) -> Bool {
-  source = noise(edit rng, 24)
+fn quotes_faithfully(edit rng: random.Rng, choices: [Text], wording: Str) -> Bool {
+  source = noise(edit rng, 24, choices)
   style = any_style(edit rng)
   words = find_words(source)
-  var keep = List<Span>(), substitutions = List<Substitution>(), first = 0
+  var keep = List<Span>(), substitutions = List<Substitution>(), chosen = "", first = 0
   while first < words.size {
     end = min(first + 1 + rng.below(2), words.size)
     span = Span {
@@ -48,9 +55,15 @@ fn quotes_faithfully(edit rng: random.Rng) -> Bool {
     first = end
     if rng.below(3) == 0 { continue }
     keep.push(span)
-    if rng.below(4) > 0 { continue }
-    text = "x" + noise(edit rng, 3).replace("[", "").replace("]", "")
-    substitutions.push(Substitution { span, text, keeps_original: rng.below(2) == 0 })
+    if rng.below(4) > 0 {
+      chosen.add(span.text_in(source))
+      continue
+    }
+
+    text = (wording + noise(edit rng, 3, choices)).replace("[", "").replace("]", "")
+    keeps_original = rng.below(2) == 0
+    substitutions.push(Substitution { span, text, keeps_original })
+    chosen.add(if keeps_original { span.text_in(source) + text } else { text })
   }
 
   quotation = quote(source, keep, substitutions, style) catch problem {
@@ -59,16 +72,30 @@ fn quotes_faithfully(edit rng: random.Rng) -> Bool {
   }
 
   expect check(source, quotation.text, style) is :faithful(_)
+  expect letters_of(quotation.text) == letters_of(chosen)
   true
 }
 
-test "every quotation passes its own check" {
+test "every quotation has just the letters that were chosen, and passes its own check" {
   var rng = random.new(each(0..4)), quoted = 0
   for _ in 0..2_000 {
-    if quotes_faithfully(edit rng) { quoted += 1 }
+    if quotes_faithfully(edit rng, fragments, "x") { quoted += 1 }
   }
 
   expect quoted > 1_200
+}
+
+// Words only run together where several rare marks meet, which is likelier when there are few
+// kinds.
+test "so does one from a source with only a few kinds of fragment" {
+  var rng = random.new(each(0..4)), quoted = 0
+  for _ in 0..4_000 {
+    choices = List.filled_by(3 + rng.below(6), _ => pick(edit rng, fragments)) + ["a"]
+    wording = noise(edit rng, 2, choices) + "x"
+    if quotes_faithfully(edit rng, choices, wording) { quoted += 1 }
+  }
+
+  expect quoted > 2_000
 }
 
 test "the check gives a verdict on anything" {
