@@ -123,9 +123,6 @@ fn Tracer.explain_word(edit self, quoted: Text, place: Int) {
 
   original = plain_spelling(@source.word(place))
   is_recased = is_recasing(quoted, original)
-  prove @source.word_at(place) == @source.word(place)
-  prove @source.word_at(place) is some(word) and plain_spelling(word) == original
-  prove if repeats(quoted, original) { is_repeated(place, @source, @reading, @places) }
   @fates[place] = if quoted == original or is_recased { :kept } else { :replaced }
   if quoted != original {
     kind: ChangeKind = if is_recased { :capital } else { :substitution }

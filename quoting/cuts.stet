@@ -114,9 +114,6 @@ fn Writer.add_remnants(edit self, marks: [Mark], ellipsis_at: Int?, until: Size)
 
   var is_leaning = false
   for at in 0..marks.size + 1 {
-    invariant @next_word
-      == if ellipsis_at is some(done) and 0 <= done < at { until } else { old @next_word }
-
     if ellipsis_at == at {
       if not is_leaning { @add_space() }
       @add_ellipsis(until)

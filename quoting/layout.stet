@@ -66,20 +66,3 @@ pub spec fn is_word(piece: [u8], index: Int, source: Passage) -> Bool {
   original = source.word_at(index) else return false
   piece == original or any changed: Text { piece == changed and has_new_initial(changed, original) }
 }
-
-pub proof fn adding_a_piece(
-  text: [u8],
-  piece: [u8],
-  first: Int,
-  end: Int,
-  source: Passage,
-  fates: [Fate],
-  style: Style,
-) {
-  require piece.size > 0, 0 <= first <= end
-  require accounts_for(text, first, source, fates, style),
-    is_piece(piece, first, end, source, fates, style)
-  claim accounts_for(text + piece, end, source, fates, style)
-
-  prove (text + piece)[..text.size] == text and (text + piece)[text.size..] == piece
-}

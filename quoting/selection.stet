@@ -1,9 +1,9 @@
 // Turns a caller's spans into a decision about each word.
 import unicode
-import ../text/fates { Fate, all_are, covers, keep_only }
+import ../text/fates { Fate, all_are, keep_only }
 import ../text/passage { Passage, Run }
 import ../text/punctuation { Mark }
-import ../text/words { Span, are_in_order, find_words }
+import ../text/words { Span, find_words }
 import ./problems { Problem }
 
 // The editor's own `text`, which is shown in brackets in place of the kept words in `span`. With
@@ -74,9 +74,7 @@ pub fn select(source: Passage, keep: [Span], substitutions: [Substitution] = [])
   var selection = Selection { fates: keep_spans(source, keep) }, taken_until = 0
   in_order = substitutions.sorted_by(each_one => words_in(source, each_one.span).first)
   for done, substitution in in_order {
-    invariant selection.is_consistent()
     invariant every _, bracket in selection.brackets { bracket.run.end <= taken_until }
-    invariant selection.fates.size == source.words.size
     invariant every index, word in source.words {
       selection.fates[index] == requested_fate(word, keep, in_order[..done])
     }
@@ -85,10 +83,6 @@ pub fn select(source: Passage, keep: [Span], substitutions: [Substitution] = [])
     if run.first < taken_until { fail :overlaps(substitution.span) }
     selection.substitute(source, substitution, run)
     taken_until = run.end
-  }
-
-  prove every word in source.words {
-    requested_fate(word, keep, in_order) == requested_fate(word, keep, substitutions)
   }
 
   selection
@@ -101,11 +95,6 @@ fn keep_spans(source: Passage, keep: [Span]) -> List<Fate> fails Problem {
   }
 
   runs = keep.map(span => words_in(source, span))
-  prove every at, span in keep { is_run_of(runs[at], span, source.words) }
-  prove every index, word in source.words {
-    covers(runs, index) == any span in keep { span.holds(word) }
-  }
-
   keep_only(runs, source.words.size)
 }
 

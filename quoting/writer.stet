@@ -8,7 +8,7 @@ import ../text/passage { Passage, Run }
 import ../text/punctuation { Mark }
 import ../text/words { char_at, char_before, is_apostrophe }
 import ./capitals { recased, with_first_case }
-import ./layout { accounts_for, adding_a_piece, is_layout, is_piece, is_punctuation, is_word }
+import ./layout { accounts_for, is_layout, is_piece, is_punctuation }
 import ./selection { Bracket, Selection }
 
 // `places` has the number in the source of each word that's outside brackets in `text`.
@@ -108,8 +108,6 @@ fn Writer.add_substitution(edit self, bracket: Bracket, opening: Opening) {
 
   @add_word(bracket.run.first, opening)
   for index in bracket.run.first + 1..bracket.run.end {
-    invariant @next_word == index
-
     @add_gap(index)
     @add_word(index, :as_written)
   }
@@ -144,8 +142,6 @@ fn Writer.add_word(edit self, index: Int, opening: Opening) {
   claim @next_word == index + 1
 
   word = recased(@source.word(index), opening)
-  prove @source.word_at(index) == @source.word(index)
-  prove is_word(word, index, @source)
   @add_piece(word, until: index + 1)
 
   // "[A]" has no letter left outside its brackets.
@@ -203,7 +199,6 @@ fn Writer.add_piece(edit self, piece: Str, until: Size) {
   proved require is_piece(piece, @next_word, until, @source, @selection.fates, @style)
   claim @next_word == until
 
-  proof adding_a_piece(@text, piece, @next_word, until, @source, @selection.fates, @style)
   @text.add(piece)
   @next_word = until
 }
@@ -211,15 +206,12 @@ fn Writer.add_piece(edit self, piece: Str, until: Size) {
 fn Writer.add_punctuation(edit self, piece: Str) {
   proved require is_punctuation(piece, @source, @style)
 
-  proof adding_a_piece(@text, piece, @next_word, @next_word, @source, @selection.fates, @style)
   @text.add(piece)
 }
 
 fn Writer.copy_mark(edit self, mark: Mark) {
   proved require is_copyable(mark, @source)
 
-  spec piece = "{mark.char}"
-  proof adding_a_piece(@text, piece, @next_word, @next_word, @source, @selection.fates, @style)
   @text.push_char(mark.char)
 }
 

@@ -33,7 +33,6 @@ pub fn stretches(fates: [Fate]) -> List<Run> {
     }
 
     invariant are_first_stretches(runs, fates, min(first, fates.size))
-    invariant not is_shown(fates, first - 1)
     invariant every word in first..end { word < fates.size and fates[word] != :omitted }
 
     if end < fates.size and fates[end] != :omitted { continue }

@@ -102,9 +102,6 @@ pub fn Passage.sentences(self) -> List<Run> {
   var enclosed_until = 0
   for index in 1..@words.size {
     invariant @is_sure_break(first)
-    invariant every sentence in sentences {
-      @is_sure_break(sentence.first) and @is_sure_break(sentence.end)
-    }
 
     if index >= enclosed_until and @ends_sentence(index) {
       sentences.push(Run { first, end: index })

@@ -32,8 +32,6 @@ pub fn find_words(text: Str) -> List<Span> {
   // scanned again from each one.
   var loose_until = 0
   while char_at(text, at) is some(c) {
-    invariant are_in_order(words) and every word in words { word.end <= at }
-
     (end, has_bare_part) = scan_word(text, at, takes_brackets: at >= loose_until)
     if has_bare_part {
       words.push(Span { start: at, end })

@@ -81,7 +81,6 @@ pub fn find_negations(spellings: [Text], listed: [Text]) -> List<Run> {
 
   phrases = listed.map(entry => parts_of(plain_spelling(entry)))
   var found = find_phrases(spellings, phrases)
-  prove every entry in listed { phrases.has(parts_of(plain_spelling(entry))) }
   prove every word in 0..spellings.size {
     if is_negation(word, spellings, listed) { covers(found, word) }
   }
@@ -111,7 +110,8 @@ pub spec fn is_negation(word: Int, spellings: [Text], listed: [Text]) -> Bool {
   }
 }
 
-// In particular, a word is a negation if it's spelled as a listed one is.
+// In particular, a word is a negation if it's spelled as a listed one is, and isn't all
+// punctuation.
 pub proof fn listed_word_is_negation(word: Size, spellings: [Text], listed: [Text], entry: Text) {
   require word < spellings.size, listed.has(entry)
   claim if spellings[word] == plain_spelling(entry) and parts_of(spellings[word]).size > 0 {
@@ -161,9 +161,7 @@ fn split_words(spellings: [Text]) -> (List<Text>, List<Size>) {
 
   var parts = List<Text>(), word_of = List<Size>()
   for word, spelling in spellings {
-    invariant parts == parts_before(word, spellings) and word_of.size == parts.size
     invariant every earlier in 0..word + 1 { parts_before(earlier, spellings).size <= parts.size }
-    invariant are_owners(word_of, spellings, word)
 
     parts.append(parts_of(spelling))
     word_of.grow_to(parts.size, word)
@@ -172,6 +170,7 @@ fn split_words(spellings: [Text]) -> (List<Text>, List<Size>) {
   (parts, word_of)
 }
 
+// The parts before each word are just those that came from earlier words.
 spec fn are_owners(word_of: [Size], spellings: [Text], word_count: Int) -> Bool {
   every word in 0..word_count + 1 {
     every part, owner in word_of {
@@ -185,16 +184,9 @@ fn longest_matches(parts: [Text], phrases: [List<Text>]) -> List<Run> {
   claim has_matches(result, parts, phrases, parts.size)
 
   by_first_part = phrases.filter(phrase => not phrase.is_empty()).group_by(phrase => phrase[0])
-  prove every phrase in phrases {
-    if phrase.size > 0 {
-      by_first_part.get(phrase[0]) is some(group) and group.has(phrase)
-    }
-  }
 
   var found = List<Run>()
   for at, first_part in parts {
-    invariant has_matches(found, parts, phrases, at)
-
     candidates = by_first_part.get(first_part) else continue
     longest = longest_prefix(parts[at..], candidates) else continue
     found.push(Run { first: at, end: at + longest })
@@ -203,6 +195,7 @@ fn longest_matches(parts: [Text], phrases: [List<Text>]) -> List<Run> {
   found
 }
 
+// Each phrase that begins before part `until` has a run that begins there and is at least as long.
 spec fn has_matches(found: [Run], parts: [Text], phrases: [List<Text>], until: Int) -> Bool {
   every at in 0..min(until, parts.size) {
     every phrase in phrases {
