@@ -214,6 +214,10 @@ fn has_phrase_at(words: [Text], terms: [Term], first: Size, end: Size, start: Si
 
 proof fn phrase_stays_together(words: [Text], terms: [Term], places: [Int], first: Int, end: Int) {
   require is_phrase(terms, first, end)
+
+  // Every real text is this short. A program that imports the package needs it said.
+  require every word in words { word.size <= Size.max_items() }
+  require every term in terms { term.spelling.size <= Size.max_items() }
   claim if is_placement(words, terms, places) {
     every i in first..end { places[i] == places[first] + i - first }
   }

@@ -138,6 +138,9 @@ spec fn is_in_phrase(word: Int, spellings: [Text], phrase: [Text]) -> Bool {
 }
 
 spec fn parts_before(word: Int, spellings: [Text]) -> List<Text> {
+  // Every real text is this short. A program that imports the package needs it said.
+  require every spelling in spellings { spelling.size <= Size.max_items() }
+
   if not (0 < word <= spellings.size) { return [] }
   parts_before(word - 1, spellings) + parts_of(spellings[word - 1])
 }
