@@ -1,5 +1,5 @@
 // However a negation was typeset, a reader still sees it, so cutting it has to draw a warning.
-import quotetrim { Style, english_negations, quote }
+import quotetrim { Concern, Style, english_negations, quote }
 import unicode
 import ./helpers { Request, warned }
 
@@ -53,7 +53,10 @@ test "each negation draws a warning just when it's cut, however each letter is s
     var word = ""
     for at, c in negation.char_list() { word.add(settings[at].applied_to(c)) }
     expect not warned("|We| {word}{footnote.marker} |went|.").is_empty()
-    expect warned("|We {word}{footnote.marker} went| home.").is_empty()
+
+    kept = Request("|We {word}{footnote.marker} went| home.")
+    expect quote(kept.source, kept.keep).warnings.map(warning => warning.concern)
+      == List.filled(if footnote is :bracketed { 1 } else { 0 }, Concern.source_brackets)
   }
 }
 

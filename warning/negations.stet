@@ -80,26 +80,7 @@ pub fn find_negations(spellings: [Text], listed: [Text]) -> List<Run> {
   }
 
   phrases = listed.map(entry => parts_of(plain_spelling(entry)))
-  var found = find_phrases(spellings, phrases)
-  prove every word in 0..spellings.size {
-    if is_negation(word, spellings, listed) { covers(found, word) }
-  }
-
-  // Bracketed letters may finish a word, as in "neve[r]", or be a footnote's marker, as in
-  // "not[a]". Nothing shows which, so both readings count.
-  if spellings.any(spelling => spelling.has('[')) {
-    found.append(find_phrases(spellings.map(spelling => spelling.replace("[", " [")), phrases))
-  }
-
-  in_order_once(found)
-}
-
-fn in_order_once(runs: [Run]) -> List<Run> {
-  claim every run in runs { result.has(run) }
-
-  var sorted = runs.sorted_by(run => (run.first, run.end))
-  sorted.dedup()
-  sorted
+  find_phrases(spellings, phrases)
 }
 
 // Whether a word is a listed negation, has one inside it, or is one of a listed phrase's words.

@@ -2,6 +2,7 @@
 import ../text/fates { Fate, covers }
 import ../text/passage { Passage, Run }
 import ../text/words { Span }
+import ./disguises { find_disguised }
 import ./negations { cut_negations, find_negations, is_negation }
 
 pub table Concern     | message: Str {
@@ -58,8 +59,14 @@ pub fn negation_warnings(source: Passage, fates: [Fate], listed: [Text]) -> List
   claim warns_of_negations(result, source, fates, listed)
   claim every warning in result { warning.concern is :cut_negation }
 
-  negations = find_negations(source.spellings(), listed)
   sentences = source.sentences()
+  edited = sentences.filter(sentence => is_edited(fates[sentence.first..sentence.end]))
+  negations =
+    merged(find_negations(source.spellings(), listed), find_disguised(source, edited, listed))
+  prove every word in 0..source.words.size {
+    if is_negation(word, source.spellings(), listed) { covers(negations, word) }
+  }
+
   cut = cut_negations(negations, sentences, fates)
   prove every lost in 0..source.words.size {
     every seen in 0..source.words.size {
@@ -77,6 +84,20 @@ pub fn negation_warnings(source: Passage, fates: [Fate], listed: [Text]) -> List
   }
 
   warnings
+}
+
+// Returns the runs of both lists, in order and once each.
+fn merged(runs: [Run], others: [Run]) -> List<Run> {
+  claim every run in runs { result.has(run) }
+
+  var sorted = (runs + others).sorted_by(run => (run.first, run.end))
+  sorted.dedup()
+  sorted
+}
+
+// A sentence that's kept or omitted whole can't lose a negation, so it's spared the slower search.
+fn is_edited(sentence: [Fate]) -> Bool {
+  sentence.any(fate => fate != :kept) and sentence.any(fate => fate != :omitted)
 }
 
 // A bracket should reword a part of one sentence. "[sic]" rewords nothing.
