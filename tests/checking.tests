@@ -45,3 +45,9 @@ test "an unmarked omission says where it is in both texts" {
   expect gap.before.span.text_in(quotation) == "isn’t"
   expect gap.omitted.text_in(source) == "which he drafted"
 }
+
+test "a word is the same with a typist's apostrophe or an invisible joiner" {
+  expect check("I can´t go.", "I can't go.") is :faithful(_)
+  expect check("I can´t go.", "I can") is :unfaithful(_)
+  expect check("I ne\u{200d}ver go.", "I never go.") is :faithful(_)
+}
