@@ -1,7 +1,7 @@
 // Finds where a quotation has the source's words, but not its punctuation.
 import ../text/passage { Passage }
 import ../text/punctuation { Mark, gap_span }
-import ../text/words { Span, is_apostrophe }
+import ../text/words { Span }
 import ../warning/warnings { Warning, warning_at }
 import ./reading { Reading }
 
@@ -31,9 +31,7 @@ pub fn punctuation_warnings(source: Passage, reading: Reading, places: [Int]) ->
 fn outline(gap: [Mark]) -> List<Char> {
   var chars = List<Char>()
   for mark in gap {
-    if mark.role is :space or is_apostrophe(mark.char) or mark.char is '"' | '“' | '”' | '„' {
-      continue
-    }
+    if mark.role is :space or mark.char is '\'' | '‘' | '’' | '"' | '“' | '”' | '„' { continue }
 
     is_dash = mark.char is '-' | '\u{2010}'..='\u{2015}'
     if not is_dash { chars.push(mark.char) } else if chars.last() != '-' { chars.push('-') }

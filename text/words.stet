@@ -73,9 +73,7 @@ fn is_joiner(text: Str, at: Int, c: Char) -> Bool {
     return has_digit_at(text, at - 1) and has_digit_at(text, at + 1)
   }
 
-  is_invisible = c is '\u{200c}' | '\u{200d}' | '\u{2060}'
-
-  c == '.' or is_hyphen(c) or is_apostrophe(c) or is_invisible
+  c == '.' or is_hyphen(c) or is_apostrophe(c) or is_invisible_joiner(c)
 }
 
 // Whether this is the period of "free.12", "free.¹" or "free.[a]", which is no part of a word.
@@ -137,7 +135,12 @@ pub const soft_hyphen: Char = '\u{ad}'
 
 pub fn is_hyphen(c: Char) -> Bool { c is '-' | '\u{2010}' | '\u{2011}' or c == soft_hyphen }
 
-pub fn is_apostrophe(c: Char) -> Bool { c is '\'' | '’' | '‘' }
+// Inside a word, an accent or a prime is often typed for one.
+pub fn is_apostrophe(c: Char) -> Bool { c is '\'' | '’' | '‘' | '‛' | '´' | '`' | '′' | '\u{ff07}' }
+
+pub fn is_invisible_joiner(c: Char) -> Bool {
+  c is '\u{200c}' | '\u{200d}' | '\u{2060}' or c == soft_hyphen
+}
 
 // Returns a word's first character along with its accents, and then the rest of the word.
 pub fn split_initial(word: Str) -> (Str, Str) {
