@@ -17,3 +17,10 @@ test "no shape of joiner divides a word, and each matches the others" {
     expect found.changes.is_empty() and found.warnings.is_empty()
   }
 }
+
+test "a loss isn't quoted as a gain" {
+  amount = each("-€5", "–5", "-$.50", "-½")
+  expect trim("It was |{amount} in all|.") == "“{amount} in all.”"
+}
+
+test "feet and inches keep their marks" { expect trim("|He is 6′| tall.") == "“He is 6′”" }
