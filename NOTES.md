@@ -14,6 +14,7 @@ None.
 
 ## Other rules
 - A word is kept or cut whole. It includes its inner apostrophes and hyphens, and its signs and symbols, as in "can't", "non-violent" and "-3.5%".
+- A hyphen or an en dash directly before an amount is its minus sign, as in "-€5" and "–5", and every shape of minus matches the others. An en dash that follows a word, as in "3–5", divides two words. The prime of "6′" stays with its number.
 - Words match whatever the shapes of their apostrophes and hyphens, as in "can´t", their invisible joiners or the encoding of their accents. A change of case with no brackets is a fault, even in the first word.
 - One bracketed first letter can only change case, so "[s]he" doesn't quote "he". Other brackets in a word, as in "walk[ed]", stand for any letters.
 - A bracket counts as the mark for the words that it replaces. At either end of a quotation, or beside an ellipsis, the check reports it as an insertion. So if such a bracket is all that's left of a sentence, only `quote` can warn of that sentence's negations.

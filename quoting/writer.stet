@@ -6,7 +6,9 @@ import ../style { Opening, Style }
 import ../text/fates { Fate, all_are, is_stretch, stretches }
 import ../text/passage { Passage, Run }
 import ../text/punctuation { Mark }
-import ../text/words { char_at, char_before, is_apostrophe }
+import ../text/words {
+  begins_with_amount, char_at, char_before, ends_with_sign, is_apostrophe, is_minus,
+}
 import ./capitals { recased, with_first_case }
 import ./layout { accounts_for, is_layout, is_piece, is_punctuation }
 import ./selection { Bracket, Selection }
@@ -169,7 +171,16 @@ fn Writer.add_gap(edit self, index: Int) {
 
   // Neither change may alter whether a dot or a dash reads as part of the next number.
   is_changed = gap.any(mark => @is_absorbed(mark) or @is_trimmed_bracket(mark))
-  if is_changed and @text.bytes.last() is some('.' | '-' | ']') { @add_space() }
+  if is_changed and @may_alter(index) { @add_space() }
+}
+
+// Whether a word might read as another if it directly followed the text so far.
+fn Writer.may_alter(self, index: Int) -> Bool {
+  word = if index < @source.words.size { @source.word(index) } else { "" }
+
+  @text.bytes.last() is some('.' | '-' | ']')
+    or is_minus(char_at(word, 0) else ' ')
+    or (ends_with_sign(@text) and begins_with_amount(word))
 }
 
 fn Writer.is_absorbed(self, mark: Mark) -> Bool { @selection.absorbed.has(mark.at) }

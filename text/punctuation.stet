@@ -1,6 +1,6 @@
 // Works out what each character between the words is doing, and which ones are pairs.
 import unicode
-import ./words { Span, char_at, char_before, is_word_char }
+import ./words { Span, char_at, char_before, is_prime, is_word_char }
 
 pub type Pair = double_quote | single_quote | square | round | guillemet
 
@@ -88,6 +88,7 @@ fn likely_role(text: Str, at: Int, char: Char) -> Role {
       if begins_elision(text, at, char) { return :prefix }
       if faces_forward(text, at, char) { :opens(:single_quote) } else { :closes(:single_quote) }
     }
+    _ if is_prime(char) and is_word_char(char_before(text, at) else ' ') => :suffix
     else => if char.is_space() { :space } else { :other }
   }
 }

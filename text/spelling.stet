@@ -1,17 +1,16 @@
 // Says when a quoted word is the same as a word of the source.
 import unicode
-import ./words { is_apostrophe, is_hyphen, is_invisible_joiner, split_initial }
+import ./words { is_apostrophe, is_invisible_joiner, is_minus, split_initial }
 
 // Returns a word without the differences that typesetting makes, which are the shapes of its
-// apostrophes and hyphens, its invisible joiners and how its accents are encoded. Case is kept.
+// apostrophes, hyphens and minus signs, its invisible joiners and how its accents are encoded. Case
+// is kept.
 pub fn plain_spelling(word: Str) -> Text {
   if word.bytes.is_ascii() and not word.has('`') { return word }
   var plain = ""
   for c in word.chars {
     if is_invisible_joiner(c) { continue }
-    plain.push_char(
-      if is_apostrophe(c) or c == 'ʼ' { '\'' } else if is_hyphen(c) { '-' } else { c }
-    )
+    plain.push_char(if is_apostrophe(c) or c == 'ʼ' { '\'' } else if is_minus(c) { '-' } else { c })
   }
 
   unicode.nfc(plain)

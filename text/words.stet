@@ -54,7 +54,7 @@ fn scan_word(text: Str, start: Int, takes_brackets: Bool) -> (Int, Bool) {
     if c == '.' and leads_footnote(text, end) { break }
     at = if end > start and is_joiner(text, end, c) { end + c.utf8_size() } else { end }
     next = char_at(text, at) else break
-    if is_word_char(next) or begins_number(text, at) {
+    if is_word_char(next) or begins_number(text, at, next) {
       end = at + next.utf8_size()
       has_bare_part = true
     } else if takes_brackets and bracketed_letters_end(text, at) is some(after) {
@@ -85,14 +85,39 @@ fn leads_footnote(text: Str, at: Int) -> Bool {
   next == '[' or unicode.category(next) is :other_number or (next.is_digit() and follows_word)
 }
 
-// Whether this is the sign of "-5" or the point of ".5", and not the end of "--" or "...".
-fn begins_number(text: Str, at: Int) -> Bool {
-  if text.get(at - 1) == text.get(at) { return false }
-  match text[at] {
-    '.' => has_digit_at(text, at + 1)
-    '-' => has_digit_at(text, if text.get(at + 1) is some('.' | '$') { at + 2 } else { at + 1 })
-    else => false
+// Whether `c` is the sign of "-5" or the point of ".5", and not the end of "--" or "...".
+fn begins_number(text: Str, at: Int, c: Char) -> Bool {
+  if c == '.' {
+    return text.get(at - 1) != '.' and has_digit_at(text, at + 1)
   }
+
+  end = at + c.utf8_size()
+
+  ends_with_sign(text[..end]) and begins_with_amount(text[end..])
+}
+
+// Whether the last character would be a minus sign if an amount came next.
+pub fn ends_with_sign(text: Str) -> Bool {
+  var before = text
+  dash = before.next_back() else return false
+  if not is_minus(dash) { return false }
+  previous = before.next_back() else ' '
+
+  // An en dash is also used for ranges, as in "3–5" and "9 a.m.–5 p.m."
+  ends_word = is_word_char(previous) or is_prime(previous) or previous is '.' | ')' | ']'
+
+  previous != dash and (is_hyphen(dash) or not ends_word)
+}
+
+// An amount is a number, perhaps after its currency, as in ".5", "€5" and "US$5".
+pub fn begins_with_amount(text: Str) -> Bool {
+  (_, after_country) = unicode.split_prefix_where(text, c => c is 'A'..='Z')
+  (currency, rest) =
+    unicode.split_prefix_where(after_country, c => unicode.category(c) is :currency_symbol)
+  number = if currency.is_empty() { text } else { rest }
+  first = char_at(number, 0) else return false
+
+  is_numeral(first) or first == '∞' or (first == '.' and has_digit_at(number, 1))
 }
 
 // If brackets that hold nothing but letters begin at `at`, returns where they end.
@@ -134,6 +159,11 @@ pub fn is_accent(c: Char) -> Bool {
 pub const soft_hyphen: Char = '\u{ad}'
 
 pub fn is_hyphen(c: Char) -> Bool { c is '-' | '\u{2010}' | '\u{2011}' or c == soft_hyphen }
+
+// Whether a minus sign is ever set as this character.
+pub fn is_minus(c: Char) -> Bool { c is '-' | '\u{2010}'..='\u{2013}' | '−' }
+
+pub fn is_prime(c: Char) -> Bool { c is '′' | '\u{2033}' | '‴' }
 
 // Inside a word, an accent or a prime is often typed for one.
 pub fn is_apostrophe(c: Char) -> Bool { c is '\'' | '’' | '‘' | '‛' | '´' | '`' | '′' | '\u{ff07}' }
