@@ -1,6 +1,6 @@
 // A question has to stay one, and a statement can't become one.
 import quotetrim { Style }
-import ./helpers { trim }
+import ./helpers { trace_of, trim }
 
 const full_stop = Style { ellipsis: :character, ending: :full_stop }
 
@@ -8,4 +8,34 @@ test "a mark inside a sentence isn't taken for its stop" {
   expect trim("|He paid Smith| [?] ten dollars.") == "“He paid Smith”"
   expect trim("|He lied| to Acme Co.?", full_stop) == "“He lied?”"
   expect trim("|It is there| at example.com/?q=1 today.", full_stop) == "“It is there.”"
+}
+
+const stops: List<Text> = [".", "?", "!"]
+const asides: List<Text> = ["[?]", "(?)", "(!)", "[?!]", "( ? )", "“?”"]
+
+const inner_marks: List<Text> =
+  asides + ["(why?)", "et al.,", "Co.;", "Yahoo!,", "Yahoo!'s", "a.com/?q=1"]
+
+fn is_repunctuated(source: Str, quotation: Str) -> Bool {
+  trace_of(source, quotation).warnings.any(warning => warning.concern is :changed_punctuation)
+}
+
+test "a sentence that's cut short gets its own stop, and the check warns of any other" {
+  stop = each(stops)
+  rest = each("", " to")
+    + " {each(inner_marks)} "
+    + each("in cash", "Jackson", "Acme Co.", "Jackson (?)")
+  ending = if stop == "." { rest.trim_suffix(".") + stop } else { rest + stop }
+  expect trim("|He paid|{ending}", full_stop) == "“He paid{stop}”"
+  expect trim("|He paid|{ending} |We left|.") == "“He paid{stop} … We left.”"
+  expect trim("|He paid|{ending}") == "“He paid”"
+  for quoted in stops {
+    expect is_repunctuated("He paid{ending}", "He paid{quoted}") == (quoted != stop)
+  }
+}
+
+test "a cut inside a sentence doesn't end it" {
+  cut = each("", " ") + each(asides) + each(" a man ", " Jackson ")
+  expect trim("|He paid|{cut}|ten dollars|.") == "“He paid … ten dollars.”"
+  expect not is_repunctuated("He paid{cut}ten dollars.", "He paid … ten dollars.")
 }
