@@ -22,6 +22,7 @@ None.
 - A quotation needs at least one word outside brackets, both to be made and to pass.
 - Each span has to hold a word. Substitutions can't overlap, cover words that aren't kept, swallow one mark of a pair, or have square brackets of their own.
 - A sentence ends only at a stop, a space and a letter that isn't lowercase. It doesn't end at an initial, an abbreviation, an ellipsis or a bare paragraph break.
+- The marks in "[?]", "(!)", "et al.,", "Yahoo!'s" and "/?q=1" aren't stops, and nor is the dot of "Co.?".
 - For the negation warning, a sentence also goes on past ?” or !”, and takes in any quotation or aside that opens partway through it. That includes one that opens just after "Co." or "Smith."
 - README.md's rule for periods looks at the whole word, so it doesn't cover "O'Neil", "Co-op" or "Cal.App". A letter with its accents counts as one. Nothing may come between the word and the period, so "(Smith)." ends a sentence.
 - A negation counts inside a longer word, as in "not-guilty", and with a footnote's marker on it, as in "not¹", "not12", "notᵃ" or "not[a]". So "NO2" and "not[ed]" draw a needless warning. Replacing one draws the warning, even if the new text is negative too.

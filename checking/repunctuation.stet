@@ -45,6 +45,6 @@ fn outline(gap: [Mark]) -> List<Char> {
 fn has_fair_stop(quoted: [Mark], source: Passage, gap: Int) -> Bool {
   match quoted.first_where(mark => mark.role is :stop) {
     some(stop) => stop.char == (source.next_stop(gap)?.char else '.')
-    none => not source.gap(gap).any(mark => mark.char == '?')
+    none => not source.gap(gap).any(mark => mark.role is :stop and mark.char == '?')
   }
 }

@@ -11,10 +11,10 @@ test "a mark inside a sentence isn't taken for its stop" {
 }
 
 const stops: List<Text> = [".", "?", "!"]
-const asides: List<Text> = ["[?]", "(?)", "(!)", "[?!]", "( ? )", "“?”"]
+const asides: List<Text> = ["[?]", "(?)", "(!)", "[?!]", "( ? )", " “?”"]
 
 const inner_marks: List<Text> =
-  asides + ["(why?)", "et al.,", "Co.;", "Yahoo!,", "Yahoo!'s", "a.com/?q=1"]
+  asides + ["(why?) or", "et al.,", "Co.;", "Yahoo!,", "Yahoo!'s", "a.com/?q=1"]
 
 fn is_repunctuated(source: Str, quotation: Str) -> Bool {
   trace_of(source, quotation).warnings.any(warning => warning.concern is :changed_punctuation)

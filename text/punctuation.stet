@@ -1,6 +1,6 @@
 // Works out what each character between the words is doing, and which ones are pairs.
 import unicode
-import ./words { Span, char_at, char_before, is_prime, is_word_char }
+import ./words { Span, char_at, char_before, is_apostrophe, is_prime, is_word_char }
 
 pub type Pair = double_quote | single_quote | square | round | guillemet
 
@@ -52,6 +52,7 @@ pub fn find_marks(text: Str, words: [Span], abbreviations: [Text]) -> List<Mark>
     if mark.partner_gap is none { mark.role = role_when_alone(text, words, mark) }
   }
 
+  find_asides(edit marks)
   marks
 }
 
@@ -72,7 +73,7 @@ pub fn gap_span(text: Str, words: [Span], gap: Int) -> Span {
 
 fn likely_role(text: Str, at: Int, char: Char) -> Role {
   match char {
-    '.' | '?' | '!' => :stop
+    '.' | '?' | '!' => role_of_stop(text, at, char)
     ';' | ':' => :pause
     '…' => :ellipsis
     '[' => :opens(:square)
@@ -91,6 +92,21 @@ fn likely_role(text: Str, at: Int, char: Char) -> Role {
     _ if is_prime(char) and is_word_char(char_before(text, at) else ' ') => :suffix
     else => if char.is_space() { :space } else { :other }
   }
+}
+
+// What comes next can show that this doesn't end a sentence, as in "et al.,", "Co.?", "Yahoo!'s"
+// and "/?q=1".
+fn role_of_stop(text: Str, at: Int, char: Char) -> Role {
+  rest = text[at + 1..]
+  next = char_at(rest, 0) else return :stop
+  goes_on = next is ',' | ';' | ':' or (char == '.' and next is '?' | '!')
+  if char != '?' and goes_on and unicode.is_letter(char_before(text, at) else ' ') {
+    return :suffix
+  }
+
+  letter = char_at(rest, if is_apostrophe(next) { next.utf8_size() } else { 0 }) else ' '
+
+  if char != '.' and unicode.is_lower(letter) { :other } else { :stop }
 }
 
 // Whether a quotation mark opens. A straight one can only be judged by its neighbors.
@@ -126,6 +142,18 @@ fn find_dotted_ellipses(edit gap: [Mark]) {
     }
 
     start = end + 1
+  }
+}
+
+// In a pair with no words, such as "[?]" or "(!)", a ? or a ! is a remark, and ends nothing.
+fn find_asides(edit marks: [Mark]) {
+  var depth = 0
+  for edit mark in marks {
+    if mark.partner_gap == mark.gap {
+      depth += if mark.opens_pair() { 1 } else { -1 }
+    }
+
+    if depth > 0 and mark.char is '?' | '!' { mark.role = :other }
   }
 }
 
