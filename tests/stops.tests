@@ -39,3 +39,10 @@ test "a cut inside a sentence doesn't end it" {
   expect trim("|He paid|{cut}|ten dollars|.") == "“He paid … ten dollars.”"
   expect not is_repunctuated("He paid{cut}ten dollars.", "He paid … ten dollars.")
 }
+
+test "a bracket doesn't hide changed punctuation from the check" {
+  expect is_repunctuated("He is guilty?", "He is guilty [sic].")
+  expect is_repunctuated("You did that?", "You did [it].")
+  expect is_repunctuated("He is guilty? Smith left.", "He is guilty. [She] left.")
+  expect is_repunctuated("Let's eat, Grandma", "Let's eat [sic] Grandma")
+}
