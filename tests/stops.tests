@@ -46,3 +46,37 @@ test "a bracket doesn't hide changed punctuation from the check" {
   expect is_repunctuated("He is guilty? Smith left.", "He is guilty. [She] left.")
   expect is_repunctuated("Let's eat, Grandma", "Let's eat [sic] Grandma")
 }
+
+test "wherever its brackets are, a quotation draws the warning just when its stop is changed" {
+  (original, quoted) = (each(stops), each(stops))
+  first = each(
+    "You did that",
+    "You did [it]",
+    "You did that [sic]",
+    "You [said] [it]",
+    "You [said]",
+    "You did [it? no!]",
+  )
+  second = each("", " Smith left.", " [She] left.", " … [She] left.")
+  expect is_repunctuated("You did that{original} Smith left.", first + quoted + second)
+    == (quoted != original)
+}
+
+test "an insertion makes no difference to the warning" {
+  gaps: List<Text> = [" ", ", ", "; ", "—", ". ", "? "]
+  (original, quoted) = (each(gaps), each(gaps))
+  gap = each(quoted, " [sic]{quoted}", "{quoted}[my, my] ", " [sic]{quoted}[old] ")
+  expect is_repunctuated("Let's eat{original}Grandma", "Let's eat{gap}Grandma")
+    == (quoted != original)
+}
+
+test "punctuation that's copied along with a bracket draws no warning" {
+  (source, quotation) = each(
+    ("He paid [?] ten, [...] twice", "He paid [?] ten, [...] twice"),
+    ("He asked “why?” and left.", "He asked “[how]?” and left."),
+    ("You met Dr. Roe?", "You met [Ms]. Roe?"),
+    ("He left early.", "He left[.]"),
+  )
+
+  expect not is_repunctuated(source, quotation)
+}
