@@ -8,15 +8,7 @@ import ./reading { Reading }
 pub fn punctuation_warnings(source: Passage, reading: Reading, places: [Int]) -> List<Warning> {
   var warnings = List<Warning>()
   for term, place in places {
-    quoted = reading.passage.gap(reading.word_numbers[term] + 1)
-    is_same = if reading.terms.get(term + 1)?.link == :unmarked {
-      outline(quoted) == outline(source.gap(place + 1))
-    } else {
-      reading.notes[term + 1].first() is some(:bracket(_))
-        or has_fair_stop(quoted, source, place + 1)
-    }
-
-    if not is_same {
+    if not is_fair_after(term, source, reading, places) {
       end = source.words.get(place + 1)?.end else source.text.size
       warnings.push(
         warning_at(source, Span { start: source.words[place].start, end }, :changed_punctuation)
@@ -25,6 +17,35 @@ pub fn punctuation_warnings(source: Passage, reading: Reading, places: [Int]) ->
   }
 
   warnings
+}
+
+// Whether the punctuation between a term and the next is true to the source.
+fn is_fair_after(term: Int, source: Passage, reading: Reading, places: [Int]) -> Bool {
+  gap = places[term] + 1
+  last_gap = reading.word_numbers.get(term + 1) else reading.passage.words.size
+  quoted = reading.passage.gaps(reading.word_numbers[term] + 1, last_gap)
+
+  match reading.terms.get(term + 1)?.link {
+    some(:unmarked) => outline(quoted) == outline(source.gap(gap))
+    some(:bracket) if places[term + 1] == gap =>
+      outline(outside_brackets(quoted)) == outline(outside_brackets(source.gap(gap)))
+    else => has_fair_stop(quoted, source, gap)
+  }
+}
+
+// Leaves out each pair of square brackets that's wholly among `marks`, and what it holds.
+fn outside_brackets(marks: [Mark]) -> List<Mark> {
+  var outside = List<Mark>(), depth = 0
+  for mark in marks {
+    is_whole = mark.partner_gap is some(gap) and marks[0].gap <= gap <= marks[marks.size - 1].gap
+    if is_whole and mark.char is '[' | ']' {
+      depth += if mark.opens_pair() { 1 } else { -1 }
+    } else if depth == 0 {
+      outside.push(mark)
+    }
+  }
+
+  outside
 }
 
 // Leaves out what a house style may change: spaces, quotation marks and the shapes of dashes.
@@ -43,8 +64,23 @@ fn outline(gap: [Mark]) -> List<Char> {
 // At a cut, commas may come and go. But a question has to stay one, and a statement can't become
 // one.
 fn has_fair_stop(quoted: [Mark], source: Passage, gap: Int) -> Bool {
-  match quoted.first_where(mark => mark.role is :stop) {
-    some(stop) => stop.char == (source.next_stop(gap)?.char else '.')
-    none => not source.gap(gap).any(mark => mark.role is :stop and mark.char == '?')
-  }
+  stop = first_stop(quoted)
+    else return not source.gap(gap).any(mark => mark.role is :stop and mark.char == '?')
+  own = source.next_stop(gap) else return stop.char == '.'
+
+  // The end of "et al." only looks like a stop, and so does the dot that "Dr." leaves in "[Ms].".
+  follows_bracket = quoted.any(mark => mark.char == ']' and mark.end() == stop.at)
+  nearby = source.gaps(gap, if follows_bracket { own.gap } else { gap })
+
+  stop.char == own.char
+    or nearby.any(mark => mark.role is :suffix and mark.char == stop.char and mark.gap < own.gap)
+}
+
+// A stop that's in a new quotation or aside, or in a later gap than an ellipsis, may be another
+// sentence's.
+fn first_stop(marks: [Mark]) -> Mark? {
+  stop = try outside_brackets(marks).first_where(mark => mark.role is :stop or mark.opens_pair())
+  follows_cut = marks.any(mark => mark.role is :ellipsis and mark.gap < stop.gap)
+
+  if stop.opens_pair() or follows_cut { none } else { stop }
 }

@@ -76,6 +76,8 @@ test "punctuation that's copied along with a bracket draws no warning" {
     ("He asked “why?” and left.", "He asked “[how]?” and left."),
     ("You met Dr. Roe?", "You met [Ms]. Roe?"),
     ("He left early.", "He left[.]"),
+    ("He left early. Did Roe?", "He left … [Doe]?"),
+    ("Did Roe et al., or Doe?", "[D]id Roe et al."),
   )
 
   expect not is_repunctuated(source, quotation)
