@@ -47,3 +47,9 @@ test "a substitution that can't be shown honestly is refused" {
   expect reword(marked, [("said “no", "gave")]) fails :splits_pair(_)
   expect reword(marked, [("he said “no thanks”", "he agreed")]) fails :nothing_quoted
 }
+
+test "a substitution that begins a sentence gets a capital, unless it's spelled without one" {
+  expect reword("|We won|. Then |it sold|.", [("it", "eBay")]) == "“We won. … [eBay] sold.”"
+  expect reword("|We won| at last. |He left|.", [("He", "the mayor")])
+    == "“We won. … [The mayor] left.”"
+}
