@@ -53,3 +53,19 @@ test "a substitution that begins a sentence gets a capital, unless it's spelled 
   expect reword("|We won| at last. |He left|.", [("He", "the mayor")])
     == "“We won. … [The mayor] left.”"
 }
+
+test "after any cut, a substitution's case suits what the reader sees before it" {
+  (text, capitalized) = each(
+    ("the Act", "The Act"),
+    ("élan", "Élan"),
+    ("Roe", "Roe"),
+    ("iPhone sales", "iPhone sales"),
+    ("mRNA", "mRNA"),
+    ("(our) men", "(Our) men"),
+    ("5 men", "5 men"),
+  )
+  cut = each(" at last, ", ". Then ", " at last. ", ". So. ", " at last? ", " at last. Then ")
+  quotation = reword("|We won|{cut}|Doe left|.", [("Doe", text)])
+  is_finished = not quotation.starts_with("“We won …")
+  expect quotation.ends_with("… [{if is_finished { capitalized } else { text }}] left.”")
+}
