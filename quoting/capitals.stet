@@ -2,7 +2,7 @@
 import unicode
 import ../style { Opening }
 import ../text/spelling { plain_spelling, stands_for }
-import ../text/words { split_initial }
+import ../text/words { find_words, split_initial }
 
 // Returns the word with its first letter in brackets if that has to change.
 pub fn recased(word: Str, opening: Opening) -> Text {
@@ -26,7 +26,16 @@ pub spec fn has_new_initial(changed: Str, word: Str) -> Bool {
     and stands_for(plain_spelling(changed), plain_spelling(word))
 }
 
-pub fn with_first_case(text: Str, opening: Opening) -> Text {
+// Returns an editor's text as it would begin a sentence.
+pub fn capitalized(text: Str) -> Text {
+  word = find_words(text).first() else return text
+  (initial, rest) = split_initial(word.text_in(text))
+  if has_fixed_case(initial, rest) { return text }
+
+  text[..word.start] + with_first_case(text[word.start..], :capital)
+}
+
+fn with_first_case(text: Str, opening: Opening) -> Text {
   var rest = text
   first = rest.next_char() else return text
   if not unicode.is_letter(first) { return text }

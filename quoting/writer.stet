@@ -9,7 +9,7 @@ import ../text/punctuation { Mark }
 import ../text/words {
   begins_with_amount, char_at, char_before, ends_with_sign, is_apostrophe, is_minus,
 }
-import ./capitals { recased, with_first_case }
+import ./capitals { capitalized, recased }
 import ./layout { accounts_for, is_layout, is_piece, is_punctuation }
 import ./selection { Bracket, Selection }
 
@@ -59,7 +59,8 @@ pub fn write(source: Passage, selection: Selection, style: Style) -> Draft {
 
     omitted = Run { first: runs[index - 1].end, end: runs[index].first }
     writer.cut(omitted)
-    follows_sentence = source.is_between_sentences(omitted.first)
+    follows_sentence =
+      source.is_between_sentences(omitted.first) or source.is_between_sentences(omitted.end)
     writer.add_run(runs[index], if follows_sentence { :capital } else { :as_written })
   }
 
@@ -103,7 +104,7 @@ fn Writer.add_substitution(edit self, bracket: Bracket, opening: Opening) {
 
   if not bracket.keeps_original {
     // The editor's text is never lowered, since it's so often a name.
-    text = with_first_case(bracket.text, if opening is :capital { opening } else { :as_written })
+    text = if opening is :capital { capitalized(bracket.text) } else { bracket.text }
     @add_bracket(text, until: bracket.run.end)
     return
   }
