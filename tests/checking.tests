@@ -51,3 +51,7 @@ test "a word is the same with a typist's apostrophe or an invisible joiner" {
   expect check("I can´t go.", "I can") is :unfaithful(_)
   expect check("I ne\u{200d}ver go.", "I never go.") is :faithful(_)
 }
+
+test "an earlier editor's bracketed capital can be changed back" {
+  expect check("[T]he cat sat.", "[t]he cat sat") is :faithful(_)
+}
