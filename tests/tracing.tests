@@ -1,3 +1,4 @@
+import quotetrim { ChangeKind }
 import ./helpers { trace_of }
 
 const source = "The mayor says he cannot, for now, sign a bill [or two]. It is late."
@@ -48,4 +49,12 @@ test "a quotation that fits twice is traced to the tighter fit" {
   found = trace_of(twice, "It is … safe")
   expect found.is_ambiguous and found.kept[0].start == 25
   expect not trace_of(twice, "It is safe … day").is_ambiguous
+}
+
+test "a bracketed first letter is only a change of case, however the source has it" {
+  (original, quoted) = (each("not", "Not", "[n]ot", "[N]ot"), each("[n]ot", "[N]ot"))
+  found = trace_of("{original} now", "{quoted} now")
+  expect found.warnings.is_empty()
+  expect found.changes.map(change => change.kind)
+    == List.filled(if quoted == original { 0 } else { 1 }, ChangeKind.capital)
 }
