@@ -131,8 +131,10 @@ fn Tracer.explain_word(edit self, quoted: Text, place: Int) {
 }
 
 fn is_recasing(quoted: Str, original: Str) -> Bool {
-  differs_only_in_case(quoted.replace("[", "").replace("]", ""), original)
+  differs_only_in_case(without_brackets(quoted), without_brackets(original))
 }
+
+fn without_brackets(word: Str) -> Text { word.replace("[", "").replace("]", "") }
 
 spec fn omits_no_more(before: [Fate], after: [Fate]) -> Bool {
   after.size == before.size

@@ -26,14 +26,18 @@ pub fn stands_for(quoted: Str, original: Str) -> Bool {
 
 fn is_alteration(quoted: Str, original: Str) -> Bool {
   // Readers take one bracketed first letter for a change of case, so "[n]one" can't quote "one".
-  if quoted.strip_prefix("[") is some(inside) and inside.cut(']') is (letter, some(rest)) {
-    if not letter.is_empty() and split_initial(letter).0 == letter {
-      (initial, original_rest) = split_initial(original)
-      return differs_only_in_case(letter, initial) and fits_pattern(rest, original_rest)
-    }
-  }
+  (letter, rest) = split_bracketed_initial(quoted) else return fits_pattern(quoted, original)
+  (initial, original_rest) = split_bracketed_initial(original) else split_initial(original)
 
-  fits_pattern(quoted, original)
+  differs_only_in_case(letter, initial) and fits_pattern(rest, original_rest)
+}
+
+// Returns the "T" and the "he" of "[T]he".
+fn split_bracketed_initial(word: Str) -> (Str, Str)? {
+  (letter, rest) = (try word.strip_prefix("[")).cut(']')
+  if letter.is_empty() or split_initial(letter).0 != letter { return none }
+
+  (letter, try rest)
 }
 
 // Folding alone would keep the dotless ı apart from its capital.
@@ -76,6 +80,7 @@ test "the letters outside brackets have to be the source's" {
     ("The", "the"),
     ("[T]he", "she"),
     ("[n]one", "one"),
+    ("[n]one", "[D]one"),
     ("[T]he", "then"),
     ("walk[ed]", "talked"),
     ("ab[]ba", "aba"),
