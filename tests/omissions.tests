@@ -66,3 +66,8 @@ test "words never run together" {
 test "something has to be left outside brackets" {
   expect trim("|[Exit.] [Curtain.]|") fails :nothing_quoted
 }
+
+test "a straight mark opens after a dash, and a cut closes braces" {
+  expect trim(`|He said—"...and go" twice|`) == "“He said—‘...and go’ twice”"
+  expect trim(`|a {b| c} |d|`) == `“a {b …} d”`
+}
