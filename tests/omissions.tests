@@ -71,3 +71,25 @@ test "a straight mark opens after a dash, and a cut closes braces" {
   expect trim(`|He said—"...and go" twice|`) == "“He said—‘...and go’ twice”"
   expect trim(`|a {b| c} |d|`) == `“a {b …} d”`
 }
+
+test "every kind of pair is closed after a cut, whatever is beside its opener" {
+  (written, shown) = each(
+    (`""`, "‘’"),
+    ("''", "‘’"),
+    ("“”", "‘’"),
+    ("‘’", "‘’"),
+    ("()", "()"),
+    ("[]", "[]"),
+    (`{}`, `{}`),
+    ("«»", "«»"),
+    ("‹›", "‹›"),
+  )
+  (marks, new_marks) = (written.char_list(), shown.char_list())
+  (before, after) = (each(" ", "—", "--", ":", " *", " _"), each("", "...", "…", "*", "_"))
+  expect trim("|He said{before}{marks[0]}{after}and go| now{marks[1]} |twice|")
+    == "“He said{before}{new_marks[0]}{after}and go …{new_marks[1]} twice”"
+}
+
+test "a straight mark between two other marks closes if there's something to close" {
+  expect trim(`|He said "wait—"...and "'...go'" too|`) == "“He said ‘wait—’...and ‘“...go”’ too”"
+}
