@@ -29,6 +29,6 @@ None.
 - A negation counts in any Unicode typeface, and when it's interrupted by brackets, invisible characters or a hyphen, as in "did[n't]" or a "with-out" that's broken across lines.
 - At a cut, commas and dashes go, while a semicolon, a colon or a comma before speech stays. A sentence that's cut short gets its own stop back, in place of those, if a new sentence follows.
 - After a cut, a word or a substitution that follows a finished sentence gets a capital. A word is lowered only at the start of a quotation, at the style's request, which can't tell a name from any other first word. "I", "NASA" and "iPhone" are never changed.
-- A cut leaves no pair of quotation marks, parentheses or brackets half open, and a pair around the whole quotation is dropped.
+- A cut leaves no pair of quotation marks, parentheses, brackets or braces half open, and a pair around the whole quotation is dropped.
 - The quotation mark that begins each further paragraph of a speech is dropped.
 - A space is added where a change would otherwise run two words together.

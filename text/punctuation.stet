@@ -2,7 +2,7 @@
 import unicode
 import ./words { Span, char_at, char_before, is_apostrophe, is_prime, is_word_char }
 
-pub type Pair = double_quote | single_quote | square | round | guillemet
+pub type Pair = double_quote | single_quote | square | round | curly | guillemet | single_guillemet
 
 pub fn Pair.is_quote(self) -> Bool { self is :double_quote | :single_quote }
 
@@ -80,8 +80,12 @@ fn likely_role(text: Str, at: Int, char: Char) -> Role {
     ']' => :closes(:square)
     '(' => :opens(:round)
     ')' => :closes(:round)
+    '{' => :opens(:curly)
+    '}' => :closes(:curly)
     '«' => :opens(:guillemet)
     '»' => :closes(:guillemet)
+    '‹' => :opens(:single_guillemet)
+    '›' => :closes(:single_guillemet)
     '"' | '“' | '”' | '„' => {
       if faces_forward(text, at, char) { :opens(:double_quote) } else { :closes(:double_quote) }
     }
@@ -175,7 +179,7 @@ fn match_pairs(text: Str, edit marks: [Mark], pair: Pair) {
   // The last pair, while its closer may yet turn out to be the apostrophe in ‘the dogs’ bowl’.
   var doubtful: (Int, Int)? = none
   for index in 0..marks.size {
-    if pair is :double_quote and open.is_empty() and is_floating(text, marks[index]) {
+    if marks[index].role == :closes(pair) and open.is_empty() and is_floating(text, marks[index]) {
       marks[index].role = :opens(pair)
     }
 
@@ -201,9 +205,15 @@ fn match_pairs(text: Str, edit marks: [Mark], pair: Pair) {
   }
 }
 
-// A straight mark between two spaces faces neither way, so it opens if there's nothing to close.
+// A straight mark between two spaces, or as in —"…, faces neither way. So it opens if there's
+// nothing to close.
 fn is_floating(text: Str, mark: Mark) -> Bool {
-  mark.char == '"' and (char_before(text, mark.at) else ' ').is_space()
+  previous = char_before(text, mark.at) else ' '
+  rest = text[mark.end()..]
+  leads_in = previous is '—' | '–' | '-' | ':' | '*' | '_' | '"' | '\''
+    and (char_at(rest, 0) is some('…' | '*' | '_') or rest.starts_with("..."))
+
+  (mark.char == '"' and previous.is_space()) or (mark.char is '"' | '\'' and leads_in)
 }
 
 const indentation = ascii_set(" \t")
