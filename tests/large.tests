@@ -1,4 +1,4 @@
-import quotetrim { Span, check, quote, spans_of }
+import quotetrim { Span, Substitution, check, quote, spans_of }
 import ./helpers { trace_of }
 
 test "a book can be quoted from on every line, and traced" {
@@ -12,4 +12,20 @@ test "long rows of marks take no longer than prose" {
   source = "x " + each("[", "[a]", "(a ", "“a ", "a] ", ". ", " \"").repeat(50_000) + " y"
   quotation = quote(source, [Span { start: 0, end: source.size }])
   expect check(source, quotation.text) is :faithful(_)
+}
+
+fn with_middle_replaced(middle: Str) -> Text {
+  source = "x {middle} y"
+  change = Substitution { span: Span { start: 2, end: 2 + middle.size }, text: "z" }
+  quote(source, [Span { start: 0, end: source.size }], [change]).text
+}
+
+test "a substitution can cover many crossed pairs" {
+  crossed = "a "
+    + "( ".repeat(100_000)
+    + "« ".repeat(100_000)
+    + ") ".repeat(100_000)
+    + "» ".repeat(100_000)
+    + "b"
+  expect with_middle_replaced(crossed) == "“x [z] y”"
 }
