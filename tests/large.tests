@@ -1,5 +1,5 @@
 import quotetrim { Span, Substitution, check, quote, spans_of }
-import ./helpers { trace_of }
+import ./helpers { trace_of, trim }
 
 test "a book can be quoted from on every line, and traced" {
   book = "The mayor said “it is not (yet) safe,” and the council voted. ".repeat(10_000)
@@ -28,4 +28,12 @@ test "a substitution can cover many crossed pairs" {
     + "» ".repeat(100_000)
     + "b"
   expect with_middle_replaced(crossed) == "“x [z] y”"
+}
+
+test "rows of pairs take no longer than prose, whether they're kept, cut or replaced" {
+  row = each("([)]", "([])", "“‹”›", ")»(«")
+  middle = "a " + row.char_list().map(mark => "{mark} ".repeat(100_000)).join("") + "b"
+  expect with_middle_replaced(middle) == "“x [z] y”"
+  expect trim("|x| {middle} |y|") == "“x … y”"
+  expect check(middle, trim("|{middle}|")) is :faithful(_)
 }
