@@ -2,7 +2,7 @@
 import unicode
 import ../text/fates { Fate, all_are, keep_only }
 import ../text/passage { Passage, Run }
-import ../text/punctuation { Mark }
+import ../text/punctuation { Mark, Pair }
 import ../text/words { Span, find_words }
 import ./problems { Problem }
 
@@ -134,20 +134,22 @@ fn Selection.substitute(edit self, source: Passage, substitution: Substitution, 
 
 // Returns the offsets of the whole pairs, prefixes and suffixes that a span covers.
 fn replaced_marks(source: Passage, span: Span, run: Run) -> List<Int> fails Problem {
-  var offsets = List<Int>(), open = List<Mark>(), unopened = List<Mark>()
+  var offsets = List<Int>(), unopened = List<Mark>()
+  var open_by_pair = List.filled(Pair.all.size, List<Mark>())
   for mark in source.gaps(run.first, run.end) {
     if not (span.start <= mark.at < span.end) { continue }
     if mark.role is :prefix | :suffix { offsets.push(mark.at) }
-    if mark.opens_pair() { open.push(mark) }
+    if mark.opens_pair() and mark.role is :opens(pair) { open_by_pair[Int(pair)].push(mark) }
     if mark.closes_pair() and mark.role is :closes(pair) {
-      match open.find_last_where(opener => opener.role == :opens(pair)) {
-        some(index) => offsets.extend([open.remove(index).at, mark.at])
+      match open_by_pair[Int(pair)].pop() {
+        some(opener) => offsets.extend([opener.at, mark.at])
         none => unopened.push(mark)
       }
     }
   }
 
-  if (open + unopened).any(mark => run.first < mark.gap < run.end) { fail :splits_pair(span) }
+  unmatched = open_by_pair.join([]) + unopened
+  if unmatched.any(mark => run.first < mark.gap < run.end) { fail :splits_pair(span) }
   offsets
 }
 
