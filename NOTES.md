@@ -1,7 +1,13 @@
 # Notes
 
 ## Open questions
-None.
+- Should a sentence go on past a list's number, or a question between dashes? Today there's no negation warning for keeping "That he lied" from "The court did not find: 1. That he lied", or "Jackson lied" from "I do not think — why care? — Jackson lied." Going on would cost a needless warning after a sentence that ends in a number.
+- Should a negation with look-alike letters from another alphabet, such as a Cyrillic "о", draw the warning? Today it doesn't, since it isn't the listed word. Finding it needs a table of look-alikes, and matters if a source may be forged.
+- Should `check` guess what a bracket at an end or beside an ellipsis replaces? Today “We won. [He agreed.]” draws no warning against "We won. He did not agree." Counting the neighboring sentence as shown would warn of that, but of a closing "[Emphasis added.]" too.
+- Which stop should a shortened sentence get back, when one comes before a number or a lowercase word? Today it's that first one, so "Did he read art. 5?" can become “Did he read.”, with no warning. Taking the later one would turn "He left early. 5 men asked why?" into “He left?”
+- Should `check` allow more of a typesetter's differences? Today it refuses "court" for "court¹", "final" for "ﬁnal", "3-5" for "3–5", and "* * *" as an ellipsis. Allowing the first would also pass "m" for "m²".
+- Should "3–5", "10^6" and "f***" each be kept whole? Today a cut can leave "3", "10" or "f". Keeping asterisks would also keep those of footnotes and Markdown.
+- Is the needless warning for cutting "NO2" or "not[ed]" acceptable? It's the price of warning about "not12" and "not[a]", which look the same.
 
 ## Rules that must always hold
 1. Every word outside brackets is in my source, in the same order.
@@ -21,13 +27,14 @@ None.
 - An ellipsis that omits nothing is no fault, since it may be the source's.
 - A quotation needs at least one word outside brackets, both to be made and to pass.
 - Each span has to hold a word. Substitutions can't overlap, cover words that aren't kept, swallow one mark of a pair, or have square brackets of their own.
+- A substitution takes an abbreviation's dot if its span covers that dot. So to replace a "U.S." that ends a sentence, leave the last dot out of the span.
 - A sentence ends only at a stop, a space and a letter that isn't lowercase. It doesn't end at an initial, an abbreviation, an ellipsis or a bare paragraph break.
 - The marks in "[?]", "(!)", "et al.,", "Yahoo!'s" and "/?q=1" aren't stops, and nor is the dot of "Co.?".
 - For the negation warning, a sentence also goes on past ?” or !”, and takes in any quotation or aside that opens partway through it. That includes one that opens just after "Co." or "Smith."
 - README.md's rule for periods looks at the whole word, so it doesn't cover "O'Neil", "Co-op" or "Cal.App". A letter with its accents counts as one. Nothing may come between the word and the period, so "(Smith)." ends a sentence.
 - A negation counts inside a longer word, as in "not-guilty", and with a footnote's marker on it, as in "not¹", "not12", "notᵃ" or "not[a]". So "NO2" and "not[ed]" draw a needless warning. Replacing one draws the warning, even if the new text is negative too.
 - A negation counts in any Unicode typeface, and when it's interrupted by brackets, invisible characters or a hyphen, as in "did[n't]" or a "with-out" that's broken across lines.
-- At a cut, commas and dashes go, while a semicolon, a colon or a comma before speech stays. A sentence that's cut short gets its own stop back, in place of those, if a new sentence follows.
+- At a cut, commas and dashes go, while a semicolon, a colon or a comma between a kept word and speech stays. A sentence that's cut short gets its own stop back, in place of those, if a new sentence follows.
 - After a cut, a word or a substitution that follows a finished sentence gets a capital. A word is lowered only at the start of a quotation, at the style's request, which can't tell a name from any other first word. "I", "NASA" and "iPhone" are never changed.
 - A cut leaves no pair of quotation marks, parentheses, brackets or braces half open, and a pair around the whole quotation is dropped.
 - The quotation mark that begins each further paragraph of a speech is dropped.

@@ -30,6 +30,9 @@ test "a bracket that repeats the source is the source's" {
   expect changes("[A] bill [or two]") == ["capital a>A"]
   expect changes("bill [or two]. It").is_empty()
   expect warned("he [cannot], for now").is_empty()
+  expect trace_of("It is not true that he did not go", "It is [not] … go").warnings
+      .map(warning => warning.span.start)
+    == [27]
 }
 
 test "a bracket at an end, or beside an ellipsis, is an insertion" {
