@@ -29,7 +29,7 @@ fn is_fair_after(term: Int, source: Passage, reading: Reading, places: [Int]) ->
     some(:unmarked) => outline(quoted) == outline(source.gap(gap))
     some(:bracket) if places[term + 1] == gap =>
       outline(outside_brackets(quoted)) == outline(outside_brackets(source.gap(gap)))
-    else => has_fair_stop(quoted, source, gap)
+    else => has_fair_stop(quoted, source, gap) and not adds_remark(quoted, source.gap(gap))
   }
 }
 
@@ -76,10 +76,20 @@ fn has_fair_stop(quoted: [Mark], source: Passage, gap: Int) -> Bool {
     or nearby.any(mark => mark.role is :suffix and mark.char == stop.char and mark.gap < own.gap)
 }
 
+// Whether a word is followed by something like "(?)" that the source doesn't have there.
+fn adds_remark(quoted: [Mark], original: [Mark]) -> Bool {
+  outside_brackets(quoted).any(mark => {
+    is_remark =
+      mark.gap == quoted[0].gap and mark.role is :other | :suffix and mark.char is '?' | '!'
+    is_remark and not original.any(other => other.char == mark.char)
+  })
+}
+
 // A stop that's in a new quotation or aside, or in a later gap than an ellipsis, may be another
 // sentence's.
 fn first_stop(marks: [Mark]) -> Mark? {
-  stop = try outside_brackets(marks).first_where(mark => mark.role is :stop or mark.opens_pair())
+  stop = try outside_brackets(marks)
+    .first_where(mark => mark.role is :stop or (mark.opens_pair() and mark.partner_gap != mark.gap))
   follows_cut = marks.any(mark => mark.role is :ellipsis and mark.gap < stop.gap)
 
   if stop.opens_pair() or follows_cut { none } else { stop }

@@ -123,8 +123,8 @@ fn Writer.add_remnants(edit self, marks: [Mark], ellipsis_at: Int?, until: Size)
     mark = marks.get(at) else break
     if ellipsis_at == at {
       if @style.ellipsis is :spaced and mark.role is :stop | :pause { @add_space() }
-    } else if is_period(mark) and @text.ends_with(".") {
-      continue  // An abbreviation's dot serves as the period too.
+    } else if is_period(mark) and @text.bytes.last() is some('.' | '!') {
+      continue  // The end of "U.S." or "Yahoo!" serves as the period too.
     }
 
     if leans_right(mark) and not is_leaning { @add_space() }

@@ -82,3 +82,13 @@ test "punctuation that's copied along with a bracket draws no warning" {
 
   expect not is_repunctuated(source, quotation)
 }
+
+test "the check warns of a remark that's added at a cut, unless it's in brackets" {
+  expect is_repunctuated("He won the race.", "He won" + each(" (?)", " (!) … race.", " ()?"))
+  expect not is_repunctuated("He won the race.", "He won [!]")
+  expect not is_repunctuated("He won (!) the race.", "He won (!)")
+}
+
+test "a word's own exclamation mark serves as the period too" {
+  expect trim("|We use Yahoo|!, a site.", full_stop) == "“We use Yahoo!”"
+}
