@@ -36,7 +36,16 @@ table Letter | capital: Str | small: Str {
 }
 
 data Spelling { letters: List<Letter>, is_all_capitals: Bool } where 1 <= letters.size <= 8
-type Name = al | rel | capitalized(Spelling)
+
+// A number such as "12", or with several levels, "4.2".
+data Numbering { levels: List<Level> } where 1 <= levels.size <= 3
+data Level { digits: List<Digit> } where 1 <= digits.size <= 3
+type Digit = Int where 0 <= it <= 9
+
+data Roman { letters: List<RomanLetter> } where 1 <= letters.size <= 4
+type RomanLetter = i | v | x
+
+type Name = al | rel | capitalized(Spelling) | number(Numbering) | roman(Roman)
 
 fn Name.written(self) -> Text {
   match self {
@@ -46,12 +55,19 @@ fn Name.written(self) -> Text {
       rest = letters[1..].map(letter => if is_all_capitals { letter.capital } else { letter.small })
       letters[0].capital + rest.join("")
     }
+    :number(Numbering { levels }) =>
+      levels.map(level => level.digits.map(digit => "{digit}").join("")).join(".")
+    :roman(Roman { letters }) => letters.map(letter => letter.name).join("")
   }
 }
 
 // Whether a sentence goes on past a period that directly follows this name.
 fn Name.is_short(self) -> Bool {
-  if self is :capitalized(spelling) { spelling.letters.size <= 6 } else { true }
+  match self {
+    :capitalized(spelling) => spelling.letters.size <= 6
+    :number(numbering) => numbering.levels.all(level => level.digits.size <= 2)
+    :al | :rel | :roman(_) => true
+  }
 }
 
 // A name follows its numbered word, and shares its choice.
@@ -79,7 +95,8 @@ fn Prose.new(plan: Plan) -> Prose {
         if at > 0 { prose.text.add(" ") }
         prose.add_word(pick, number, is_capitalized: is_after_period)
 
-        // Inside a sentence, a short name is an abbreviation, with a period and a capital after it.
+        // Inside a sentence, a short name is an abbreviation or a list's number, with a period and
+        // a capital after it.
         is_last = index == sentence.clauses.size - 1 and at == clause.picks.size - 1
         is_after_period = pick.has_short_name() and not is_last
         if is_after_period { prose.text.add(".") }
@@ -121,7 +138,8 @@ fn Prose.substitutions(self) -> List<Substitution> {
     + @spans([:annotate]).map(span => Substitution { span, text: "X", keeps_original: true })
 }
 
-// The numbers of the kept words, with an X for each substitution and a … for each interior cut.
+// The numbers of the kept words and their names, with an X for each substitution and a … for each
+// interior cut.
 fn Prose.expected_skeleton(self) -> Text {
   var skeleton = "", is_cut = false
   for number, word in @words {
@@ -132,6 +150,7 @@ fn Prose.expected_skeleton(self) -> Text {
 
     if is_cut { skeleton.add("…") }
     if word.is_kept() { skeleton.add("o{number}") }
+    if word.is_kept() and word.pick.name is some(name) { skeleton.add(skeleton_of(name.written())) }
     if word.pick.choice != :keep { skeleton.add("X") }
     is_cut = false
   }

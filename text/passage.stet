@@ -129,7 +129,7 @@ pub spec fn Passage.share_sentence(self, a: Int, b: Int) -> Bool {
 }
 
 // Between two words, a sure break has a stop, then a space, and then a likely first word. A period
-// doesn't count if it directly follows what may be an abbreviation.
+// doesn't count if it directly follows what may be an abbreviation or a list's number.
 pub spec fn Passage.is_sure_break(self, index: Int) -> Bool {
   opaque
   before = @word_at(index - 1) else return true
@@ -140,6 +140,7 @@ pub spec fn Passage.is_sure_break(self, index: Int) -> Bool {
     mark.role is :stop
       and (any later in at..gap.size { gap[later].role is :space })
       and not (at == 0 and mark.char == '.' and may_be_abbreviation(before))
+      and not (at == 0 and mark.char == '.' and may_number_item(before))
   }
 }
 
@@ -180,6 +181,16 @@ fn may_be_abbreviation(word: Str) -> Bool {
   1 <= letters.size <= max_abbreviation_letters
     and letters.all(unicode.is_letter)
     and unicode.category(letters[0]) is :uppercase_letter | :titlecase_letter
+}
+
+// This takes in "2", "4.2" and "xiv", but the "12" of "May 12" too.
+fn may_number_item(word: Str) -> Bool {
+  spelling = plain_spelling(word)
+  if spelling.bytes.all(byte => byte is 'i' | 'v' | 'x') { return true }
+
+  spelling.split('.').all(number => {
+    1 <= number.char_count() <= 2 and number.char_list().all(unicode.is_digit)
+  })
 }
 
 fn furthest_closer(gap: [Mark]) -> Int {

@@ -77,3 +77,18 @@ test "an aside that opens after a short name is all part of its sentence" {
   expect split("Not Acme Co. (See it. Then go) but us. So")
     == "Not Acme Co. (See it. Then go) but us|So"
 }
+
+test "a period that directly follows a list's number is no break" {
+  number = each("0", "2", "07", "99", "4.2", "10.11.12", "٢", "１２", "ii", "xiv", "xxxviii")
+  after = each(" ", "\t", "\n\n", ") ", " (", " “")
+  expect not split("See {number}.{after}Then go").has('|')
+}
+
+test "any other number or stop still ends a sentence" {
+  number =
+    each("120", "4.120", "120.4", ".5", "-5", "$12", "12%", "1,2", "9:30", "3-5", "2a", "½", "xli")
+  expect split("See {number}. Then go") == "See {number}|Then go"
+
+  stop = each("?", "!", " .", ").", "”.")
+  expect split("See 12{stop} Then go") == "See 12|Then go"
+}
