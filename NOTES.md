@@ -1,7 +1,7 @@
 # Notes
 
 ## Open questions
-- Should a sentence go on past a list's number, or a question between dashes? Today there's no negation warning for keeping "That he lied" from "The court did not find: 1. That he lied", or "Jackson lied" from "I do not think — why care? — Jackson lied." Going on would cost a needless warning after a sentence that ends in a number.
+- Should a sentence go on past a question between dashes? Today there's no negation warning for keeping "Jackson lied" from "I do not think — why care? — Jackson lied."
 - Should a negation with look-alike letters from another alphabet, such as a Cyrillic "о", draw the warning? Today it doesn't, since it isn't the listed word. Finding it needs a table of look-alikes, and matters if a source may be forged.
 - Should `check` guess what a bracket at an end or beside an ellipsis replaces? Today “We won. [He agreed.]” draws no warning against "We won. He did not agree." Counting the neighboring sentence as shown would warn of that, but of a closing "[Emphasis added.]" too.
 - Which stop should a shortened sentence get back, when one comes before a number or a lowercase word? Today it's that first one, so "Did he read art. 5?" can become “Did he read.”, with no warning. Taking the later one would turn "He left early. 5 men asked why?" into “He left?”
@@ -12,11 +12,11 @@
 ## Rules that must always hold
 1. Every word outside brackets is in my source, in the same order.
 2. Wherever words are left out inside my quotation, the reader sees a mark.
-3. If I cut a listed negation from a sentence and keep any of that sentence, I'm warned, even with abbreviations such as "Fed." or "et al." between the two.
+3. If I cut a listed negation from a sentence and keep any of that sentence, I'm warned, even with a list's numbers, or abbreviations such as "Fed." or "et al.", between the two.
 4. Every quotation that the package makes passes its own check.
 5. The check passes a quotation that keeps rules 1 and 2, and no other.
 6. My quotation has all the words that I chose, and no others.
-7. README.md's rule for periods only ever adds negation warnings. It takes none away, and changes no quotation's text, no verdict and no other warning.
+7. README.md's rules for where a sentence ends only ever add negation warnings. They take none away, and change no quotation's text, no verdict and no other warning.
 
 ## Other rules
 - A word is kept or cut whole. It includes its inner apostrophes and hyphens, and its signs and symbols, as in "can't", "non-violent" and "-3.5%".

@@ -37,8 +37,9 @@ pub type Omission = faults.Omission
 pub const english_negations: List<Text> = styles.english_negations
 pub const english_abbreviations: List<Text> = styles.english_abbreviations
 
-// The rule for periods after short words serves the negation warning, and nothing else.
+// The rules that carry a sentence past a stop serve the negation warning, and nothing else.
 claim never uses passages.may_be_abbreviation except [warnings.negation_warnings]
+claim never uses passages.may_number_item except [warnings.negation_warnings]
 
 pub data Quotation { text: Text, warnings: List<Warning> }
 

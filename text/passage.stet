@@ -163,7 +163,10 @@ fn Passage.ends_sentence(self, index: Int) -> Bool {
 fn Passage.may_run_on(self, index: Int) -> Bool {
   gap = @gap(index)
   stop = gap.find_last_where(mark => mark.role is :stop) else return false
-  if gap[stop].char == '.' { return stop == 0 and may_be_abbreviation(@word(index - 1)) }
+  if gap[stop].char == '.' {
+    before = @word(index - 1)
+    return stop == 0 and (may_be_abbreviation(before) or may_number_item(before))
+  }
 
   // It often does after ?” or !”, as in “Guilty!” Smith never said.
   gap[stop..].any(mark => mark.role is :closes(_))
