@@ -17,9 +17,29 @@ table Divider | text: Str {
   dash        | "—"
 }
 
-table Stop | text: Str {
-  period   | ". "
-  question | "? "
+// How an aside ends, in place of a divider. Its sentence goes on, even with a capital.
+data Resumption { is_question: Bool, dash: Dash, has_space_before: Bool, has_space_after: Bool }
+
+table Dash    | text: Str {
+  em          | "—"
+  en          | "–"
+  hyphen      | "-"
+  typed       | "--"
+  unbreakable | "\u{2011}"
+}
+
+fn Resumption.text(self) -> Text {
+  stop = if @is_question { "?" } else { "!" }
+  before = if @has_space_before { " " } else { "" }
+  after = if @has_space_after { " " } else { "" }
+  "{stop}{before}{@dash.text}{after}"
+}
+
+table Stop          | text: Str {
+  period            | ". "
+  period_and_dash   | ". — "
+  question          | "? "
+  dash_and_question | " —? "
 }
 
 table Wrap | open: Str | close: Str {
@@ -75,7 +95,9 @@ data Pick { choice: Choice, is_negation: Bool, name: Name? }
 
 fn Pick.has_short_name(self) -> Bool { @name is some(name) and name.is_short() }
 
-data Clause { picks: List<Pick>, wrap: Wrap, divider: Divider } where 1 <= picks.size <= 4
+data Clause { picks: List<Pick>, wrap: Wrap, divider: Divider, resumption: Resumption? }
+  where 1 <= picks.size <= 4
+
 data Sentence { clauses: List<Clause>, stop: Stop } where 1 <= clauses.size <= 3
 type Plan = List<Sentence> where 1 <= it.size <= 4
 
@@ -87,19 +109,25 @@ fn Word.is_kept(self) -> Bool { @pick.choice is :keep | :annotate }
 fn Prose.new(plan: Plan) -> Prose {
   var prose = Prose {}, number = 0
   for sentence in plan {
-    var is_after_period = true
+    var is_after_stop = true
     for index, clause in sentence.clauses {
-      if index > 0 { prose.text.add(clause.divider.text) }
+      if index > 0 and clause.resumption is some(resumption) {
+        prose.text.add(resumption.text())
+        is_after_stop = true
+      } else if index > 0 {
+        prose.text.add(clause.divider.text)
+      }
+
       prose.text.add(clause.wrap.open)
       for at, pick in clause.picks {
         if at > 0 { prose.text.add(" ") }
-        prose.add_word(pick, number, is_capitalized: is_after_period)
+        prose.add_word(pick, number, is_capitalized: is_after_stop)
 
         // Inside a sentence, a short name is an abbreviation or a list's number, with a period and
         // a capital after it.
         is_last = index == sentence.clauses.size - 1 and at == clause.picks.size - 1
-        is_after_period = pick.has_short_name() and not is_last
-        if is_after_period { prose.text.add(".") }
+        is_after_stop = pick.has_short_name() and not is_last
+        if is_after_stop { prose.text.add(".") }
       }
 
       prose.text.add(clause.wrap.close)
@@ -107,11 +135,8 @@ fn Prose.new(plan: Plan) -> Prose {
 
     // A sentence that really ends in a short name and a period counts as one with the next.
     last = prose.words[prose.words.size - 1]
-    touches_stop = last.with_name.end == prose.text.size
-    if not (last.pick.has_short_name() and touches_stop and sentence.stop is :period) {
-      number += 1
-    }
-
+    touches_period = last.with_name.end == prose.text.size and sentence.stop.text.starts_with(".")
+    if not (last.pick.has_short_name() and touches_period) { number += 1 }
     prose.text.add(sentence.stop.text)
   }
 

@@ -2,7 +2,7 @@
 import unicode
 import ./punctuation { Mark, find_marks }
 import ./spelling { plain_spelling }
-import ./words { Span, are_in_order, char_at, find_words, is_accent }
+import ./words { Span, are_in_order, char_at, find_words, is_accent, is_hyphen }
 
 // Some consecutive words, by their numbers, from `first` up to but not including `end`.
 pub data Run { first: Size, end: Size }
@@ -129,7 +129,8 @@ pub spec fn Passage.share_sentence(self, a: Int, b: Int) -> Bool {
 }
 
 // Between two words, a sure break has a stop, then a space, and then a likely first word. A period
-// doesn't count if it directly follows what may be an abbreviation or a list's number.
+// doesn't count if it directly follows what may be an abbreviation or a list's number, and nor does
+// a ? or a ! that has a dash after it.
 pub spec fn Passage.is_sure_break(self, index: Int) -> Bool {
   opaque
   before = @word_at(index - 1) else return true
@@ -141,6 +142,8 @@ pub spec fn Passage.is_sure_break(self, index: Int) -> Bool {
       and (any later in at..gap.size { gap[later].role is :space })
       and not (at == 0 and mark.char == '.' and may_be_abbreviation(before))
       and not (at == 0 and mark.char == '.' and may_number_item(before))
+      and not (mark.char is '?' | '!'
+        and any later in at..gap.size { may_close_aside(gap[later].char) })
   }
 }
 
@@ -195,6 +198,8 @@ fn may_number_item(word: Str) -> Bool {
     1 <= number.char_count() <= 2 and number.char_list().all(unicode.is_digit)
   })
 }
+
+fn may_close_aside(c: Char) -> Bool { c is '—' | '–' or is_hyphen(c) }
 
 fn furthest_closer(gap: [Mark]) -> Int {
   var furthest = 0

@@ -92,3 +92,15 @@ test "any other number or stop still ends a sentence" {
   stop = each("?", "!", " .", ").", "”.")
   expect split("See 12{stop} Then go") == "See 12|Then go"
 }
+
+test "a ? or a ! is no break if there's a dash anywhere between it and the next word" {
+  stop = each("?", "!", "?!", ".?", "?)")
+  dash =
+    each("", " ", "\n") + each("—", "–", "-", "--", "\u{2010}", "\u{2011}") + each("", " ", " “")
+  expect not split("See why{stop}{dash}Then go").has('|')
+}
+
+test "a dash doesn't carry on a sentence that ends in any other way" {
+  ending = each(". — ", "?. — ", " — ? ", "? —! ", "? * ")
+  expect split("See it{ending}Then go") == "See it|Then go"
+}
