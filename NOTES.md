@@ -1,7 +1,6 @@
 # Notes
 
 ## Open questions
-- Should a sentence go on past a question between dashes? Today there's no negation warning for keeping "Jackson lied" from "I do not think — why care? — Jackson lied."
 - Should a negation with look-alike letters from another alphabet, such as a Cyrillic "о", draw the warning? Today it doesn't, since it isn't the listed word. Finding it needs a table of look-alikes, and matters if a source may be forged.
 - Should `check` guess what a bracket at an end or beside an ellipsis replaces? Today “We won. [He agreed.]” draws no warning against "We won. He did not agree." Counting the neighboring sentence as shown would warn of that, but of a closing "[Emphasis added.]" too.
 - Which stop should a shortened sentence get back, when one comes before a number or a lowercase word? Today it's that first one, so "Did he read art. 5?" can become “Did he read.”, with no warning. Taking the later one would turn "He left early. 5 men asked why?" into “He left?”
@@ -12,7 +11,7 @@
 ## Rules that must always hold
 1. Every word outside brackets is in my source, in the same order.
 2. Wherever words are left out inside my quotation, the reader sees a mark.
-3. If I cut a listed negation from a sentence and keep any of that sentence, I'm warned, even with a list's numbers, or abbreviations such as "Fed." or "et al.", between the two.
+3. If I cut a listed negation from a sentence and keep any of that sentence, I'm warned, even with a list's numbers, an aside's dashes, or abbreviations such as "Fed." or "et al.", between the two.
 4. Every quotation that the package makes passes its own check.
 5. The check passes a quotation that keeps rules 1 and 2, and no other.
 6. My quotation has all the words that I chose, and no others.

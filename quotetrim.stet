@@ -40,6 +40,7 @@ pub const english_abbreviations: List<Text> = styles.english_abbreviations
 // The rules that carry a sentence past a stop serve the negation warning, and nothing else.
 claim never uses passages.may_be_abbreviation except [warnings.negation_warnings]
 claim never uses passages.may_number_item except [warnings.negation_warnings]
+claim never uses passages.may_close_aside except [warnings.negation_warnings]
 
 pub data Quotation { text: Text, warnings: List<Warning> }
 

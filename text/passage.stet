@@ -171,8 +171,8 @@ fn Passage.may_run_on(self, index: Int) -> Bool {
     return stop == 0 and (may_be_abbreviation(before) or may_number_item(before))
   }
 
-  // It often does after ?” or !”, as in “Guilty!” Smith never said.
-  gap[stop..].any(mark => mark.role is :closes(_))
+  // It often does after ?” or !”, as in “Guilty!” Smith never said, and after "— why care? —".
+  gap[stop..].any(mark => mark.role is :closes(_) or may_close_aside(mark.char))
 }
 
 const max_abbreviation_letters = 6
