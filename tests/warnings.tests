@@ -38,6 +38,13 @@ test "a style lists its own words and phrases" {
   expect warned("|Es ist| nicht not |gut|", Style { negations: ["nicht"] }) == ["nicht"]
 }
 
+test "a phrase that runs past a doubtful stop doesn't take a shorter negation's warning" {
+  style = Style { negations: ["no", "no way"] }
+  stop = each("! ", "! — ", ". ")
+  expect warned("|He said| No{stop}Way later he left.", style) == ["No", "No{stop}Way"]
+  expect warned("|He said| no way.", style) == ["no way"]
+}
+
 test "a negation that's replaced has been cut, even if its whole sentence is replaced" {
   source = "Is it safe? No."
   quotation = quote(
