@@ -1,5 +1,7 @@
 // Quotes from sources that are made of whatever could confuse the reading of a quotation.
-import quotetrim { Ellipsis, Ending, Marks, Opening, Span, Style, Substitution, check, quote }
+import quotetrim {
+  Ellipsis, Ending, Marks, Opening, Span, Style, Substitution, Warning, check, quote,
+}
 import random
 import unicode
 import ../text/words { find_words }
@@ -130,4 +132,40 @@ test "a short name draws every warning that a long one does" {
   }
 
   expect gained > 200
+}
+
+test "a list's number or an aside's dash adds negation warnings, and changes nothing else" {
+  // The two are the same size, so every word stays in its place.
+  (sure, doubtful) = each((" 2019", " 4.12"), (" xli", " xiv"), ("? •", "? —"), ("!*", "!-"))
+  var rng = random.new(0), gained = 0
+  for _ in 0..500 {
+    source = List
+      .filled_by(6, _ => {
+        opener = pick(edit rng, ["", "", "“", "(", "["])
+        word = pick(edit rng, ["Jackson", "Not", "not", "𝐍𝐨𝐭"])
+        ending = pick(edit rng, ["", sure])
+        closer = pick(edit rng, ["", "", ".", ".", "?", "...", ".”", ".)", "]"])
+        "{opener}{word}{ending}{closer}"
+      })
+      .join(" ")
+
+    keep = find_words(source).filter(_ => rng.below(3) == 0)
+    phrases = [sure, doubtful].map(ending => "not{ending} Jackson")
+    style = Style { ..any_style(edit rng), negations: phrases + ["not"] }
+    before = quote(source, keep, style: style) catch :nothing_quoted { continue }
+    after = quote(source.replace(sure, doubtful), keep, style: style)
+    expect only_adds_negations(before.warnings, after.warnings)
+    expect after.text == before.text.replace(sure.trim(), doubtful.trim())
+    if after.warnings != before.warnings { gained += 1 }
+  }
+
+  expect gained > 20
+}
+
+fn only_adds_negations(before: [Warning], after: [Warning]) -> Bool {
+  earlier = before.map(warning => (warning.concern, warning.span))
+  later = after.map(warning => (warning.concern, warning.span))
+
+  earlier.all(warning => later.has(warning))
+    and later.all(warning => warning.0 is :cut_negation or earlier.has(warning))
 }
