@@ -33,6 +33,7 @@
 - README.md's rule for periods looks at the whole word, so it doesn't cover "O'Neil", "Co-op" or "Cal.App". A letter with its accents counts as one. Nothing may come between the word and the period, so "(Smith)." ends a sentence.
 - A negation counts inside a longer word, as in "not-guilty", and with a footnote's marker on it, as in "not¹", "not12", "notᵃ" or "not[a]". So "NO2" and "not[ed]" draw a needless warning. Replacing one draws the warning, even if the new text is negative too.
 - A negation counts in any Unicode typeface, and when it's interrupted by brackets, invisible characters or a hyphen, as in "did[n't]" or a "with-out" that's broken across lines.
+- If a listed phrase runs past what may be the end of a sentence, as "no way" does in "No! — Way", a shorter entry before that stop gets its own warning.
 - At a cut, commas and dashes go, while a semicolon, a colon or a comma between a kept word and speech stays. A sentence that's cut short gets its own stop back, in place of those, if a new sentence follows.
 - After a cut, a word or a substitution that follows a finished sentence gets a capital. A word is lowered only at the start of a quotation, at the style's request, which can't tell a name from any other first word. "I", "NASA" and "iPhone" are never changed.
 - A cut leaves no pair of quotation marks, parentheses, brackets or braces half open, and a pair around the whole quotation is dropped.

@@ -62,6 +62,15 @@ pub fn Passage.is_between_sentences(self, index: Int) -> Bool {
     and not gap[stop..].any(mark => mark.role is :pause or mark.char == ',')
 }
 
+// Whether some gap inside a run is between sentences.
+pub fn Passage.spans_sentences(self, run: Run) -> Bool {
+  for gap in run.first + 1..run.end {
+    if @is_between_sentences(gap) { return true }
+  }
+
+  false
+}
+
 fn may_begin_sentence(word: Str) -> Bool {
   initial = char_at(word.trim_prefix("["), 0) else return false
   unicode.is_letter(initial) and not unicode.is_lower(initial)

@@ -12,7 +12,8 @@ type Seam = joined | doubtful | apart
 // A letter, a digit or a symbol in its plain form, with the seam before it and its word's number.
 data Glyph { char: Char, seam: Seam, word: Size }
 
-// Returns the longest listed word or phrase that begins at each place in the sentences.
+// Returns the longest listed word or phrase that begins at each place in the sentences. One that
+// runs past a doubtful break may be an accident, so the longest before that break is returned too.
 pub fn find_disguised(source: Passage, sentences: [Run], listed: [Text]) -> List<Run> {
   by_first_char = listed
     .map(entry => phrase_of(Passage(entry, [])))
@@ -25,8 +26,13 @@ pub fn find_disguised(source: Passage, sentences: [Run], listed: [Text]) -> List
     for at, first in glyphs {
       if first.seam is :joined { continue }
       phrases = by_first_char.get(first.char) else continue
-      longest = phrases.filter_map(phrase => matched_size(glyphs[at..], phrase)).max() else continue
-      found.push(Run { first: first.word, end: glyphs[at + longest - 1].word + 1 })
+      sizes = phrases.filter_map(phrase => matched_size(glyphs[at..], phrase))
+      ends = sizes.map(size => glyphs[at + size - 1].word + 1).sorted()
+      for index, end in ends {
+        is_outdone = ends.get(index + 1) is some(later)
+          and not source.spans_sentences(Run { first: end - 1, end: later })
+        if not is_outdone { found.push(Run { first: first.word, end }) }
+      }
     }
   }
 

@@ -102,10 +102,7 @@ fn is_edited(sentence: [Fate]) -> Bool {
 
 // A bracket should reword a part of one sentence. "[sic]" rewords nothing.
 pub fn hides_omission(source: Passage, replaced: Run, wording: Str) -> Bool {
-  for gap in replaced.first + 1..replaced.end {
-    if source.is_between_sentences(gap) { return true }
-  }
-
-  wording.lower_ascii() == "sic"
+  source.spans_sentences(replaced)
+    or wording.lower_ascii() == "sic"
     or (source.is_between_sentences(replaced.first) and source.is_between_sentences(replaced.end))
 }
