@@ -7,9 +7,9 @@ import unicode
 import ../text/words { find_words }
 
 const fragments: List<Text> = [
-  "a|b|Go|not|dogs|tis|Dr|I|5|-5|¹|$|é|İ|ß|他|ʼ|\u{301}",
+  "a|b|Go|not|dogs|tis|Dr|I|5|-5|¹|$|%|é|İ|ß|他|ʼ|\u{301}",
   " | | | |\n|\u{a0}|\u{ad}|\u{200d}",
-  ".|. |,|;|:|?|!|-|—|/|...|…|´|–|\u{2011}|′",
+  ".|. |,|;|:|?|!|-|—|/|...|…|´|–|\u{2011}|′|^",
   "[|[|]|]|[a]|[]|(|)|«|»|‹|›|\"|\"|'|“|”|‘|’",
 ].flat_map(row => row.split('|').map(fragment => "{fragment}"))
 
@@ -33,7 +33,7 @@ fn any_style(edit rng: random.Rng) -> Style {
 
 // Returns a text in capitals, without its spaces and punctuation.
 fn letters_of(text: Str) -> Text {
-  punctuation = " \n\u{a0}\u{ad}\u{200d}.,;:?!-—/…´–\u{2011}′[]()«»‹›\"'“”‘’".char_list()
+  punctuation = " \n\u{a0}\u{ad}\u{200d}.,;:?!-—/…´–\u{2011}′^[]()«»‹›\"'“”‘’".char_list()
   unicode.upper(Text.from_chars(text.char_list().filter(c => not punctuation.has(c))))
 }
 

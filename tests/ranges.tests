@@ -1,5 +1,5 @@
 // A range or a power is kept or cut whole.
-import quotetrim { Style, check }
+import quotetrim { Span, Style, Substitution, check, quote, span_of }
 import ./helpers { trace_of, trim, warned }
 
 test "half of a range or a power can't be quoted" {
@@ -43,4 +43,67 @@ test "an en dash after a letter or a period still divides two words" {
 
   expect trim(marked, Style {}) == text
   expect warned(marked).is_empty()
+}
+
+fn any_range() -> Text {
+  each("3", "-1,000.5", "5%", "$3", "9:30", "٣", "10^2")
+    + each("–", "-")
+    + each("5", "10%", ".5", "€5", "US$5", "½", "٥", "∞", "5–7")
+}
+
+fn any_power() -> Text {
+  each("10", "2.5×10", "٣")
+    + "^"
+    + each("", "-", "\u{2011}", "–", "−")
+    + each("6", ".5", "½", "2^3")
+}
+
+fn any_figure() -> Text {
+  if each(true, false) { any_range() } else { any_power() }
+}
+
+test "no call takes a part of a range or a power, wherever it's divided" {
+  figure = any_figure()
+  source = "It is {figure} now."
+  expect trim("It is |{figure}| now.") == "“{figure}”"
+  expect trim("|It is| {figure} |now|.") == "“It is … now.”"
+  expect trace_of(source, figure.replace("–", "-")).changes.is_empty()
+  for at in 1..figure.size {
+    if not figure.is_boundary(at) { continue }
+    (first, second) = (figure[..at], figure[at..])
+    expect trim("|It is {first}|{second} now.") fails :splits_word(_)
+    expect trim("It is {first}|{second} now|.") fails :splits_word(_)
+    expect span_of(source, "is {first}") fails :not_found(_)
+
+    half = Substitution { span: Span { start: 0, end: "It is {first}".size }, text: "x" }
+    expect quote(source, [span_of(source, source)], [half]) fails :splits_word(_)
+    for quotation in [
+      "is {first}",
+      "{second} now",
+      "is {first} … {second} now",
+      "{first} [x] now",
+    ] {
+      expect check(source, quotation) is :unfaithful(_)
+    }
+  }
+}
+
+test "any other en dash or caret divides two words" {
+  (before, after) = each(
+    ("3–", "May"),
+    ("3– ", "5"),
+    ("3km–", "5km"),
+    ("2½–", "3"),
+    ("−5–", "−3"),
+    ("x^", "2"),
+    ("5%^", "2"),
+    ("10^", "n"),
+    ("10^", "+6"),
+    ("10^", "$6"),
+    ("10^", "-$6"),
+    ("10 ^", "6"),
+    ("10^ ", "6"),
+  )
+
+  expect trim("{before}|{after} more|") == "“{after} more”"
 }
