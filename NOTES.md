@@ -4,8 +4,8 @@
 - Should a negation with look-alike letters from another alphabet, such as a Cyrillic "о", draw the warning? Today it doesn't, since it isn't the listed word. Finding it needs a table of look-alikes, and matters if a source may be forged.
 - Should `check` guess what a bracket at an end or beside an ellipsis replaces? Today “We won. [He agreed.]” draws no warning against "We won. He did not agree." Counting the neighboring sentence as shown would warn of that, but of a closing "[Emphasis added.]" too.
 - Which stop should a shortened sentence get back, when one comes before a number or a lowercase word? Today it's that first one, so "Did he read art. 5?" can become “Did he read.”, with no warning. Taking the later one would turn "He left early. 5 men asked why?" into “He left?”
-- Should `check` allow more of a typesetter's differences? Today it refuses "court" for "court¹", "final" for "ﬁnal", "3-5" for "3–5", and "* * *" as an ellipsis. Allowing the first would also pass "m" for "m²".
-- Should "3–5", "10^6" and "f***" each be kept whole? Today a cut can leave "3", "10" or "f". Keeping asterisks would also keep those of footnotes and Markdown.
+- Should `check` allow more of a typesetter's differences? Today it refuses "court" for "court¹", "final" for "ﬁnal", and "* * *" as an ellipsis. Allowing the first would also pass "m" for "m²".
+- Should "f***" be kept whole? Today a cut can leave "f". Keeping asterisks would also keep those of footnotes and Markdown.
 - Is the needless warning for cutting "NO2" or "not[ed]" acceptable? It's the price of warning about "not12" and "not[a]", which look the same.
 
 ## Rules that must always hold
@@ -16,10 +16,13 @@
 5. The check passes a quotation that keeps rules 1 and 2, and no other.
 6. My quotation has all the words that I chose, and no others.
 7. README.md's rules for where a sentence ends only ever add negation warnings. They take none away, and change no quotation's text, no verdict and no other warning.
+8. A range or a power is kept or cut whole, in any quotation that I make or check.
 
 ## Other rules
 - A word is kept or cut whole. It includes its inner apostrophes and hyphens, and its signs and symbols, as in "can't", "non-violent" and "-3.5%".
-- A hyphen or an en dash directly before an amount is its minus sign, as in "-€5" and "–5", and every shape of minus matches the others. An en dash that follows a word, as in "3–5", divides two words. The prime of "6′" stays with its number.
+- A hyphen or an en dash directly before an amount is its minus sign, as in "-€5" and "–5", and every shape of minus matches the others. The prime of "6′" stays with its number.
+- Outside README.md's ranges, an en dash that follows a word divides two words, as in "London–Paris" and "9 a.m.–5 p.m."
+- A digit in a list's number, a range or a power may be of any script. An amount is a number such as "5", ".5", "½" or "∞", perhaps after a currency such as "€" or "US$".
 - Words match whatever the shapes of their apostrophes and hyphens, as in "can´t", their invisible joiners or the encoding of their accents. A change of case with no brackets is a fault, even in the first word.
 - One bracketed first letter can only change case, so "[s]he" doesn't quote "he". Other brackets in a word, as in "walk[ed]", stand for any letters.
 - A bracket counts as the mark for the words that it replaces. At either end of a quotation, or beside an ellipsis, the check reports it as an insertion. So if such a bracket is all that's left of a sentence, only `quote` can warn of that sentence's negations.

@@ -62,6 +62,8 @@ fn any_figure() -> Text {
   if each(true, false) { any_range() } else { any_power() }
 }
 
+fn passes(source: Str, quotation: Str) -> Bool { check(source, quotation) is :faithful(_) }
+
 test "no call takes a part of a range or a power, wherever it's divided" {
   figure = any_figure()
   source = "It is {figure} now."
@@ -77,14 +79,11 @@ test "no call takes a part of a range or a power, wherever it's divided" {
 
     half = Substitution { span: Span { start: 0, end: "It is {first}".size }, text: "x" }
     expect quote(source, [span_of(source, source)], [half]) fails :splits_word(_)
-    for quotation in [
-      "is {first}",
-      "{second} now",
-      "is {first} … {second} now",
-      "{first} [x] now",
-    ] {
-      expect check(source, quotation) is :unfaithful(_)
-    }
+    expect not passes(source, "{second} now") and not passes(source, "is {first} … {second} now")
+
+    // A dash on its own is only punctuation, and quotes none of the figure.
+    expect passes(source, "is {first}") == (first == "-")
+    expect passes(source, "{first} [x] now") == (first == "-")
   }
 }
 

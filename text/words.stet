@@ -1,7 +1,8 @@
 // Finds the words of a text. Sources and quotations are both read this way.
 //
 // A word is the smallest thing that can be kept or cut, so it takes in whatever would change its
-// meaning if it were left behind: "can't", "non-violent", "-3.5%" and "[T]he" are one word each.
+// meaning if it were left behind: "can't", "non-violent", "-3.5%", "3–5" and "[T]he" are one word
+// each.
 import unicode
 
 // A part of a text, in UTF-8 bytes, from `start` up to but not including `end`.
@@ -73,7 +74,27 @@ fn is_joiner(text: Str, at: Int, c: Char) -> Bool {
     return has_digit_at(text, at - 1) and has_digit_at(text, at + 1)
   }
 
+  if c == '–' { return joins_range(text[..at], text[at + c.utf8_size()..]) }
+  if c == '^' { return joins_power(text[..at], text[at + 1..]) }
+
   c == '.' or is_hyphen(c) or is_apostrophe(c) or is_invisible_joiner(c)
+}
+
+// Whether a dash between these would make a range, as in "3–5", "5%–10%" and "$3–$5".
+fn joins_range(before: Str, after: Str) -> Bool {
+  (ends_with_digit(before) or before.ends_with("%")) and begins_with_amount(after)
+}
+
+// Whether a caret between these would make a power, as in "10^6" and "10^-6".
+fn joins_power(before: Str, after: Str) -> Bool {
+  first = char_at(after, 0) else return false
+  unsigned = if is_minus(first) { after[first.utf8_size()..] } else { after }
+
+  ends_with_digit(before) and begins_with_number(unsigned)
+}
+
+fn ends_with_digit(text: Str) -> Bool {
+  char_before(text, text.size) is some(last) and unicode.is_digit(last)
 }
 
 // Whether this is the period of "free.12", "free.¹" or "free.[a]", which is no part of a word.
@@ -114,10 +135,13 @@ pub fn begins_with_amount(text: Str) -> Bool {
   (_, after_country) = unicode.split_prefix_where(text, c => c is 'A'..='Z')
   (currency, rest) =
     unicode.split_prefix_where(after_country, c => unicode.category(c) is :currency_symbol)
-  number = if currency.is_empty() { text } else { rest }
-  first = char_at(number, 0) else return false
 
-  is_numeral(first) or first == '∞' or (first == '.' and has_digit_at(number, 1))
+  begins_with_number(if currency.is_empty() { text } else { rest })
+}
+
+fn begins_with_number(text: Str) -> Bool {
+  first = char_at(text, 0) else return false
+  is_numeral(first) or first == '∞' or (first == '.' and has_digit_at(text, 1))
 }
 
 // If brackets that hold nothing but letters begin at `at`, returns where they end.
