@@ -106,3 +106,8 @@ test "any other en dash or caret divides two words" {
 
   expect trim("{before}|{after} more|") == "“{after} more”"
 }
+
+test "a bracket inside a word doesn't stand for half of a range or a power" {
+  expect not passes("He faces 3–5 years.", each("He faces 3[] years.", "He faces []5 years."))
+  expect not passes("It is 10^6.", "It is 10[].")
+}
