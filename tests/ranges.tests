@@ -111,3 +111,17 @@ test "a bracket inside a word doesn't stand for half of a range or a power" {
   expect not passes("He faces 3–5 years.", each("He faces 3[] years.", "He faces []5 years."))
   expect not passes("It is 10^6.", "It is 10[].")
 }
+
+test "a bracket may stand for all of a range or a power, or for letters beside it, but for no part" {
+  figure = any_figure()
+  expect passes("It is {figure} now.", "It is [many] now.")
+  expect passes("a pre-{figure}-year's term", "a []{figure}-year[] term")
+  expect passes("pre-{figure}", "[P]re-{figure}[s]")
+  for at in 1..figure.size {
+    if not figure.is_boundary(at) { continue }
+    for quotation in ["is {figure[..at]}[]", "[or]{figure[at..]} now"] {
+      expect (check("It is {figure} now.", quotation) is :unfaithful(:not_in_source(_)))
+        == (quotation != "is -[]")
+    }
+  }
+}
