@@ -115,8 +115,8 @@ test "a bracket inside a word doesn't stand for half of a range or a power" {
 test "a bracket may stand for all of a range or a power, or for letters beside it, but for no part" {
   figure = any_figure()
   expect passes("It is {figure} now.", "It is [many] now.")
-  expect passes("a pre-{figure}-year's term", "a []{figure}-year[] term")
-  expect passes("pre-{figure}", "[P]re-{figure}[s]")
+  expect passes("a circa{figure}-year's term", "a []{figure}-year[] term")
+  expect passes("circa{figure}", "[C]irca{figure}[s]")
   for at in 1..figure.size {
     if not figure.is_boundary(at) { continue }
     for quotation in ["is {figure[..at]}[]", "[or]{figure[at..]} now"] {

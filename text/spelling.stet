@@ -1,6 +1,6 @@
 // Says when a quoted word is the same as a word of the source.
 import unicode
-import ./words { is_apostrophe, is_invisible_joiner, is_minus, split_initial }
+import ./words { is_apostrophe, is_invisible_joiner, is_minus, range_or_power_in, split_initial }
 
 // Returns a word without the differences that typesetting makes, which are the shapes of its
 // apostrophes, hyphens and minus signs, its invisible joiners and how its accents are encoded. Case
@@ -21,7 +21,15 @@ pub fn plain_spelling(word: Str) -> Text {
 pub fn stands_for(quoted: Str, original: Str) -> Bool {
   claim if not quoted.has('[') { result == (quoted == original) }
 
-  quoted == original or (quoted.has('[') and is_alteration(quoted, original))
+  quoted == original
+    or (quoted.has('[')
+      and is_alteration(quoted, original)
+      and not cuts_range_or_power(quoted, original))
+}
+
+// "walk[]" may quote "walking", but "3[]" can't quote "3–5".
+fn cuts_range_or_power(quoted: Str, original: Str) -> Bool {
+  range_or_power_in(original) is some(figure) and not quoted.contains(figure)
 }
 
 fn is_alteration(quoted: Str, original: Str) -> Bool {

@@ -93,6 +93,29 @@ fn joins_power(before: Str, after: Str) -> Bool {
   ends_with_digit(before) and begins_with_number(unsigned)
 }
 
+// If a plain spelling has a range or a power, returns it without the wording at its ends, such as
+// the "3-5" of "3-5-year".
+pub fn range_or_power_in(word: Str) -> Str? {
+  // The search for a fault folds case, and "3-us$5" is still a range there.
+  if not has_range_or_power(word.upper_ascii()) { return none }
+  (head, _) = unicode.split_suffix_where(word, is_wording)
+  (lead, figure) = unicode.split_prefix_where(head, is_wording)
+
+  // With no letters, the lead is the sign or the point of "-.5".
+  if lead.char_list().any(unicode.is_letter) { figure } else { head }
+}
+
+fn has_range_or_power(word: Str) -> Bool {
+  for at, byte in word.bytes {
+    if byte == '-' and joins_range(word[..at], word[at + 1..]) { return true }
+    if byte == '^' and joins_power(word[..at], word[at + 1..]) { return true }
+  }
+
+  false
+}
+
+fn is_wording(c: Char) -> Bool { not is_numeral(c) and not is_symbol(c) }
+
 fn ends_with_digit(text: Str) -> Bool {
   char_before(text, text.size) is some(last) and unicode.is_digit(last)
 }
