@@ -1,5 +1,5 @@
 import quotetrim { Span, Substitution, check, quote, spans_of }
-import ./helpers { trace_of, trim }
+import ./helpers { trace_of, trim, warned }
 
 test "a book can be quoted from on every line, and traced" {
   book = "The mayor said “it is not (yet) safe,” and the council voted. ".repeat(10_000)
@@ -12,6 +12,11 @@ test "long rows of marks take no longer than prose" {
   source = "x " + each("[", "[a]", "(a ", "“a ", "a] ", ". ", " \"").repeat(50_000) + " y"
   quotation = quote(source, [Span { start: 0, end: source.size }])
   expect check(source, quotation.text) is :faithful(_)
+}
+
+test "so do long rows of list numbers, asides, ranges and powers" {
+  row = each("1. A ", "1.", "? — A", "? — ", "1–", "1^-", "1–US$").repeat(50_000)
+  expect warned("|We| {row}1. Not |so|.") == ["cut_negation Not"]
 }
 
 fn with_middle_replaced(middle: Str) -> Text {
