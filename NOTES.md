@@ -1,13 +1,5 @@
 # Notes
 
-## Open questions
-- Should a negation with look-alike letters from another alphabet, such as a Cyrillic "о", draw the warning? Today it doesn't, since it isn't the listed word. Finding it needs a table of look-alikes, and matters if a source may be forged.
-- Should `check` guess what a bracket at an end or beside an ellipsis replaces? Today “We won. [He agreed.]” draws no warning against "We won. He did not agree." Counting the neighboring sentence as shown would warn of that, but of a closing "[Emphasis added.]" too.
-- Which stop should a shortened sentence get back, when one comes before a number or a lowercase word? Today it's that first one, so "Did he read art. 5?" can become “Did he read.”, with no warning. Taking the later one would turn "He left early. 5 men asked why?" into “He left?”
-- Should `check` allow more of a typesetter's differences? Today it refuses "court" for "court¹", "final" for "ﬁnal", and "* * *" as an ellipsis. Allowing the first would also pass "m" for "m²".
-- Should "f***" be kept whole? Today a cut can leave "f". Keeping asterisks would also keep those of footnotes and Markdown.
-- Is the needless warning for cutting "NO2" or "not[ed]" acceptable? It's the price of warning about "not12" and "not[a]", which look the same.
-
 ## Rules that must always hold
 1. Every word outside brackets is in my source, in the same order.
 2. Wherever words are left out inside my quotation, the reader sees a mark.
@@ -33,8 +25,8 @@
 - A sentence ends only at a stop, a space and a letter that isn't lowercase. It doesn't end at an initial, an abbreviation, an ellipsis or a bare paragraph break.
 - The marks in "[?]", "(!)", "et al.,", "Yahoo!'s" and "/?q=1" aren't stops, and nor is the dot of "Co.?".
 - For the negation warning, a sentence also goes on past ?” or !”, and takes in any quotation or aside that opens partway through it. That includes one that opens just after "Co." or "Smith."
-- README.md's rule for periods looks at the whole word, so it doesn't cover "O'Neil", "Co-op" or "Cal.App". A letter with its accents counts as one. Nothing may come between the word and the period, so "(Smith)." ends a sentence.
-- A negation counts inside a longer word, as in "not-guilty", and with a footnote's marker on it, as in "not¹", "not12", "notᵃ" or "not[a]". So "NO2" and "not[ed]" draw a needless warning. Replacing one draws the warning, even if the new text is negative too.
+- README.md's rule for periods looks at the whole word, so it doesn't cover "O'Neil", "Co-op", "Cal.App" or "$12". A letter with its accents counts as one. Nothing may come between the word and the period, so "(Smith)." ends a sentence.
+- A negation counts inside a longer word, as in "not-guilty", and with a footnote's marker on it, as in "not¹", "not12", "notᵃ" or "not[a]". Replacing one draws the warning, even if the new text is negative too.
 - A negation counts in any Unicode typeface, and when it's interrupted by brackets, invisible characters or a hyphen, as in "did[n't]" or a "with-out" that's broken across lines.
 - If a listed phrase runs past what may be the end of a sentence, as "no way" does in "No! — Way", a shorter entry before that stop gets its own warning.
 - At a cut, commas and dashes go, while a semicolon, a colon or a comma between a kept word and speech stays. A sentence that's cut short gets its own stop back, in place of those, if a new sentence follows.
