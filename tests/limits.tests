@@ -39,6 +39,22 @@ test "a shortened sentence gets the first stop, unless that's a listed abbreviat
   expect trim("|Did he read| art. 5?", listing) == "“Did he read?”"
 }
 
+test "the check goes by the first of two stops, unless that's a listed abbreviation's" {
+  source = "Was it (Smith et al.)? Ask."
+  listing = Style { abbreviations: ["al"] }
+  expect trim("Was it (|Smith et al|.)? Ask.") == "“Smith et al.?”"
+  expect trace_of(source, "“Smith et al.?”").warnings.map(warning => warning.concern)
+    == [:changed_punctuation]
+  expect trace_of(source, "“Smith et al.?”", listing).warnings.is_empty()
+}
+
+test "the check takes a dot that a bracket leaves behind for the first of two stops" {
+  expect trace_of("Was it Acme Co.?", "Was it [the firm].?").warnings
+      .map(warning => warning.concern)
+    == [:changed_punctuation]
+  expect trace_of("Was it Acme Co.?", "Was it [the firm]?").warnings.is_empty()
+}
+
 test "the check refuses some of a typesetter's differences" {
   (source, quotation) = each(("court¹", "court"), ("ﬁnal", "final"), ("We all won", "We * * * won"))
   expect check(source, quotation) is :unfaithful(_)
