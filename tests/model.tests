@@ -159,11 +159,11 @@ fn Prose.spans(self, choices: [Choice]) -> List<Span> {
 fn Prose.shown(self) -> List<Span> { @spans([:keep, :reword, :annotate]) }
 
 fn Prose.substitutions(self) -> List<Substitution> {
-  @spans([:reword]).map(span => Substitution { span, text: "X" })
-    + @spans([:annotate]).map(span => Substitution { span, text: "X", keeps_original: true })
+  @spans([:reword]).map(span => Substitution { span, text: "Z" })
+    + @spans([:annotate]).map(span => Substitution { span, text: "Z", keeps_original: true })
 }
 
-// The numbers of the kept words and their names, with an X for each substitution and a … for each
+// The numbers of the kept words and their names, with a Z for each substitution and a … for each
 // interior cut.
 fn Prose.expected_skeleton(self) -> Text {
   var skeleton = "", is_cut = false
@@ -176,7 +176,7 @@ fn Prose.expected_skeleton(self) -> Text {
     if is_cut { skeleton.add("…") }
     if word.is_kept() { skeleton.add("o{number}") }
     if word.is_kept() and word.pick.name is some(name) { skeleton.add(skeleton_of(name.written())) }
-    if word.pick.choice != :keep { skeleton.add("X") }
+    if word.pick.choice != :keep { skeleton.add("Z") }
     is_cut = false
   }
 
@@ -185,7 +185,7 @@ fn Prose.expected_skeleton(self) -> Text {
 
 fn skeleton_of(quotation: Str) -> Text {
   chars = quotation.replace("-not", "").char_list()
-  Text.from_chars(chars.filter(c => c is '0'..='9' | 'o' | 'X' | '…'))
+  Text.from_chars(chars.filter(c => c is '0'..='9' | 'o' | 'Z' | '…'))
 }
 
 fn Prose.cut_negations(self, removals: [Choice]) -> List<Span> {
@@ -214,13 +214,15 @@ fn Prose.is_reworded_between_kept(self, number: Int) -> Bool {
 
 // In "(al.)?" the dot counts as the first stop, so the check may warn of a cut or a bracket there.
 // That warning begins at the last quoted word before the two stops.
-fn Prose.is_about_two_stops(self, warning: Warning) -> Bool {
+fn Prose.is_about_two_stops(self, warning: Warning, replaced: [Choice]) -> Bool {
   if warning.concern != :changed_punctuation { return false }
   for number, word in @words {
     after_dot = @text[word.with_name.end..].strip_prefix(".") else continue
     if after_dot.trim_prefix(")").trim_prefix("”").get(0) is not some('?' | '!') { continue }
-    if word.is_kept() and @words[number + 1].is_kept() { continue }
-    last = @words[..number + 1].last_where(other => other.pick.choice != :reword) else continue
+    sides = [word.pick.choice, @words[number + 1].pick.choice]
+    if not sides.any(choice => choice is :cut or replaced.has(choice)) { continue }
+    last =
+      @words[..number + 1].last_where(other => not replaced.has(other.pick.choice)) else continue
     if last.with_name.start <= warning.span.start < last.with_name.end { return true }
   }
 
@@ -275,7 +277,7 @@ test "a quotation shows just what was chosen, and its check agrees" (
 
   expect negations_in(traced.warnings) == prose.traceable_negations()
   repunctuated = traced.warnings.filter(warning => warning.concern is :changed_punctuation)
-  expect repunctuated.all(warning => prose.is_about_two_stops(warning))
+  expect repunctuated.all(warning => prose.is_about_two_stops(warning, [:reword]))
 }
 
 test "the check warns of the same negations in every style" (
@@ -293,7 +295,7 @@ test "the check warns of the same negations in every style" (
   quotation = quote(prose.text, keep, style: style)
   warnings = trace_of(prose.text, quotation.text, style).warnings
   expect warnings
-      .filter(warning => not prose.is_about_two_stops(warning))
+      .filter(warning => not prose.is_about_two_stops(warning, replaced: []))
       .map(warning => warning.span)
     == prose.cut_negations([:cut])
 }
