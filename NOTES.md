@@ -1,21 +1,24 @@
 # Notes
 
 ## Rules that must always hold
-1. Every word outside brackets is in my source, in the same order.
-2. Wherever words are left out inside my quotation, the reader sees a mark.
-3. If I cut a listed negation from a sentence and keep any of that sentence, I'm warned, even with a list's numbers, an aside's dashes, or abbreviations such as "Fed." or "et al.", between the two.
-4. Every quotation that the package makes passes its own check.
-5. The check passes a quotation that keeps rules 1 and 2, and no other.
-6. My quotation has all the words that I chose, and no others.
+1. Every word outside brackets is in my source, in the same order. A note that footnotes were omitted is the one exception.
+2. Wherever words are left out inside my quotation, the reader sees a mark. Nothing but a footnote's marker ever goes from between two quoted words without an ellipsis or a bracket, and then the note tells the reader.
+3. If I cut a listed negation from a sentence and keep any of that sentence, I'm warned, however it's typeset, and even with a list's numbers, an aside's dashes, or abbreviations such as "Fed." or "et al.", between the two.
+4. Every quotation that the package makes passes its own check, in the same style.
+5. The check passes a quotation that keeps rules 1 and 2, and no other. If the style drops footnotes, the quotation may be of the source with all its markers or with none, and without them it needs any note that's due.
+6. My quotation has all the words that I chose, and no others, apart from the markers that my style drops and their note.
 7. README.md's rules for where a sentence ends only ever add negation warnings. They take none away, and change no quotation's text, no verdict and no other warning.
-8. A range or a power is kept or cut whole, in any quotation that I make or check.
+8. A range, a power or a word that's broken across lines is kept or cut whole, in any quotation that I make or check.
+9. A hyphen never goes from a broken word on a guess without a warning.
+10. Dropping footnotes gives me the quotation and the warnings that the source would give without its markers, and the check still passes all that it otherwise would.
+11. Every span that I give or get refers to my original source.
 
 ## Other rules
 - A word is kept or cut whole. It includes its inner apostrophes and hyphens, and its signs and symbols, as in "can't", "non-violent" and "-3.5%".
 - A hyphen or an en dash directly before an amount is its minus sign, as in "-€5" and "–5", and every shape of minus matches the others. The prime of "6′" stays with its number.
 - Outside README.md's ranges, an en dash that follows a word divides two words, as in "London–Paris" and "9 a.m.–5 p.m."
 - A digit in a list's number, a range or a power may be of any script. An amount is a number such as "5", ".5", "½" or "∞", perhaps after a currency such as "€" or "US$".
-- Words match whatever the shapes of their apostrophes and hyphens, as in "can´t", their invisible joiners or the encoding of their accents. A change of case with no brackets is a fault, even in the first word.
+- Words match whatever the shapes of their apostrophes and hyphens, as in "can´t", their ligatures, their invisible joiners or the encoding of their accents. A change of case with no brackets is a fault, even in the first word.
 - One bracketed first letter can only change case, so "[s]he" doesn't quote "he". Other brackets in a word, as in "walk[ed]", stand for any letters, but for no part of a range or a power, so "3[]" doesn't quote "3–5" or "3-5".
 - A bracket counts as the mark for the words that it replaces. At either end of a quotation, or beside an ellipsis, the check reports it as an insertion. So if such a bracket is all that's left of a sentence, only `quote` can warn of that sentence's negations.
 - An ellipsis that omits nothing is no fault, since it may be the source's.
@@ -34,3 +37,10 @@
 - A cut leaves no pair of quotation marks, parentheses, brackets or braces half open, and a pair around the whole quotation is dropped.
 - The quotation mark that begins each further paragraph of a speech is dropped.
 - A space is added where a change would otherwise run two words together.
+- The line break in a broken word is a line feed, a carriage return or the two together. The "and" or "or" that stops a hyphen from breaking a word may be in any case, but has to be a whole word, so "rock-⏎and-roll" is broken.
+- A broken word's spelling is looked up as a whole word. If it has several breaks, it takes the spelling with the most hyphens that fits, or else loses them all with one warning.
+- A word that's broken in a substitution's own text is joined up, and keeps a visible hyphen.
+- A marker's comma may have spaces after it, and its comma or dash may end a line. A ligature counts as its letters before a marker, and a straight quotation mark closes if it directly follows a word or closing punctuation.
+- A note is also due for a marker that goes from inside a quoted word, as in "court¹-ordered". An ellipsis or a bracket between two words that are neighbors in the source doesn't stand in for the note.
+- If a quotation fits the source in several ways, it needs a note only if all of them do. Only white space may follow the note.
+- When footnotes are dropped, a span that holds only a marker has no words, and a phrase's own markers are passed over too.
