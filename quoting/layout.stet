@@ -2,6 +2,7 @@
 import ../style { Style }
 import ../text/fates { Fate, all_are }
 import ../text/passage { Passage }
+import ../text/spelling { without_ligatures }
 import ./capitals { has_new_initial }
 
 // The text accounts for each word of the source once and in order, with only punctuation between
@@ -63,6 +64,7 @@ pub spec fn is_punctuation(piece: [u8], source: Passage, style: Style) -> Bool {
 
 // The piece is the source's word, perhaps with a bracket for its first letter, as in "[T]he".
 pub spec fn is_word(piece: [u8], index: Int, source: Passage) -> Bool {
-  original = source.word_at(index) else return false
+  printed = source.word_at(index) else return false
+  original = without_ligatures(printed)
   piece == original or any changed: Text { piece == changed and has_new_initial(changed, original) }
 }

@@ -6,6 +6,7 @@ import ../style { Opening, Style }
 import ../text/fates { Fate, all_are, is_stretch, stretches }
 import ../text/passage { Passage, Run }
 import ../text/punctuation { Mark }
+import ../text/spelling { without_ligatures }
 import ../text/words {
   begins_with_amount, char_at, char_before, ends_with_sign, is_apostrophe, is_minus,
 }
@@ -144,13 +145,12 @@ fn Writer.add_word(edit self, index: Int, opening: Opening) {
   proved require index == @next_word, @selection.fates.get(index) == :kept
   claim @next_word == index + 1
 
-  word = recased(@source.word(index), opening)
+  written = without_ligatures(@source.word(index))
+  word = recased(written, opening)
   @add_piece(word, until: index + 1)
 
   // "[A]" has no letter left outside its brackets.
-  if @bracket_depth == 0 and (word == @source.word(index) or not word.ends_with("]")) {
-    @places.push(index)
-  }
+  if @bracket_depth == 0 and (word == written or not word.ends_with("]")) { @places.push(index) }
 }
 
 // Copies what's between two words that are both shown.

@@ -56,7 +56,7 @@ test "the check takes a dot that a bracket leaves behind for the first of two st
 }
 
 test "the check refuses some of a typesetter's differences" {
-  (source, quotation) = each(("court¹", "court"), ("ﬁnal", "final"), ("We all won", "We * * * won"))
+  (source, quotation) = each(("court¹", "court"), ("We all won", "We * * * won"))
   expect check(source, quotation) is :unfaithful(_)
 }
 

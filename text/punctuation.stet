@@ -1,5 +1,6 @@
 // Works out what each character between the words is doing, and which ones are pairs.
 import unicode
+import ./spelling { without_ligatures }
 import ./words { Span, char_at, char_before, is_apostrophe, is_prime, is_word_char }
 
 pub type Pair = double_quote | single_quote | square | round | curly | guillemet | single_guillemet
@@ -32,6 +33,7 @@ pub fn Mark.closes_pair(self) -> Bool { @role is :closes(_) and @partner_gap is 
 pub fn find_marks(text: Str, words: [Span], abbreviations: [Text]) -> List<Mark> {
   require are_in_order_within(text, words)
 
+  listed = abbreviations.map(entry => without_ligatures(entry))
   var marks = List<Mark>()
   for gap in 0..words.size + 1 {
     first = marks.size
@@ -43,7 +45,8 @@ pub fn find_marks(text: Str, words: [Span], abbreviations: [Text]) -> List<Mark>
 
     find_dotted_ellipses(edit marks[first..])
     if gap > 0 and edit marks.get(first) is some(dot) and dot.char == '.' and dot.role is :stop {
-      if is_abbreviation(words[gap - 1].text_in(text), abbreviations) { dot.role = :suffix }
+      word = without_ligatures(words[gap - 1].text_in(text))
+      if is_abbreviation(word, listed) { dot.role = :suffix }
     }
   }
 

@@ -3,8 +3,8 @@ import unicode
 import ./words { is_apostrophe, is_invisible_joiner, is_minus, range_or_power_in, split_initial }
 
 // Returns a word without the differences that typesetting makes, which are the shapes of its
-// apostrophes, hyphens and minus signs, its invisible joiners and how its accents are encoded. Case
-// is kept.
+// apostrophes, hyphens and minus signs, its ligatures, its invisible joiners and how its accents
+// are encoded. Case is kept.
 pub fn plain_spelling(word: Str) -> Text {
   if word.bytes.is_ascii() and not word.has('`') { return word }
   var plain = ""
@@ -13,7 +13,23 @@ pub fn plain_spelling(word: Str) -> Text {
     plain.push_char(if is_apostrophe(c) or c == 'ʼ' { '\'' } else if is_minus(c) { '-' } else { c })
   }
 
-  unicode.nfc(plain)
+  unicode.nfc(without_ligatures(plain))
+}
+
+fn is_ligature(c: Char) -> Bool { c is '\u{fb00}'..='\u{fb06}' }
+
+pub fn has_ligature(text: Str) -> Bool {
+  not text.bytes.is_ascii() and text.char_list().any(is_ligature)
+}
+
+pub fn without_ligatures(text: Str) -> Text {
+  if not has_ligature(text) { return text }
+  var letters = ""
+  for c in text.chars {
+    if is_ligature(c) { letters.add(unicode.nfkd("{c}")) } else { letters.push_char(c) }
+  }
+
+  letters
 }
 
 // Whether `quoted` is `original`, or is a change to it that brackets show. Both are plain
