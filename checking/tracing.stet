@@ -2,7 +2,7 @@
 import ../style { Style }
 import ../text/fates { Fate, stretches }
 import ../text/passage { Passage, Run }
-import ../text/spelling { differs_only_in_case, plain_spelling }
+import ../text/spelling { differs_only_in_case, is_same_spelling, plain_spelling, settled }
 import ../text/words { Span }
 import ../warning/warnings {
   Warning, has_negation_warning, hides_omission, negates, negation_warnings, warning_at,
@@ -77,7 +77,7 @@ spec fn is_written_at(word: Int, quoted: Text, reading: Reading, places: [Int]) 
 
 spec fn repeats(quoted: Str, original: Str) -> Bool {
   opaque
-  quoted == original or is_recasing(quoted, original)
+  is_same_spelling(quoted, original) or is_recasing(quoted, original)
 }
 
 pub fn retrace(
@@ -122,11 +122,12 @@ fn Tracer.explain_word(edit self, quoted: Text, place: Int) {
   claim omits_no_more(old @fates, @fates) and @fates.get(place) is some(:kept | :replaced)
 
   original = plain_spelling(@source.word(place))
-  is_recased = is_recasing(quoted, original)
-  @fates[place] = if quoted == original or is_recased { :kept } else { :replaced }
-  if quoted != original {
+  is_same = is_same_spelling(quoted, original)
+  is_recased = not is_same and is_recasing(quoted, original)
+  @fates[place] = if is_same or is_recased { :kept } else { :replaced }
+  if not is_same {
     kind: ChangeKind = if is_recased { :capital } else { :substitution }
-    @changes.push(Change { kind, span: @source.words[place], text: quoted })
+    @changes.push(Change { kind, span: @source.words[place], text: settled(quoted, "-") })
   }
 }
 

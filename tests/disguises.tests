@@ -9,7 +9,8 @@ test "typesetting doesn't hide a negation" {
 }
 
 test "keeping half of a divided negation draws the warning" {
-  expect warned("|He left with|-\nout |a permit|.") == ["cut_negation with-\nout"]
+  expect warned("|He left with|-\n\nout |a permit|.") == ["cut_negation with-\n\nout"]
+  expect warned("|He left with|-\nout |a permit|.") fails :splits_word(_)
   expect warned("|He did|[n’t] |go|.") == ["cut_negation did[n’t"]
 }
 

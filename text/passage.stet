@@ -1,7 +1,7 @@
 // A text that has been divided into words, punctuation and sentences.
 import unicode
 import ./punctuation { Mark, find_marks }
-import ./spelling { plain_spelling }
+import ./spelling { plain_spelling, settled }
 import ./words { Span, are_in_order, char_at, find_words, is_accent, is_hyphen }
 
 // Some consecutive words, by their numbers, from `first` up to but not including `end`.
@@ -189,7 +189,7 @@ const max_abbreviation_letters = 6
 // No list has every abbreviation, so this goes by shape. It takes in "Fed" and "Bros", but "Smith"
 // too, which is why a quotation's text doesn't depend on it.
 fn may_be_abbreviation(word: Str) -> Bool {
-  spelling = plain_spelling(word)
+  spelling = settled(plain_spelling(word), "")
   if spelling == "al" or spelling == "rel" { return true }
   letters = spelling.char_list().filter(c => not is_accent(c))
 
@@ -200,7 +200,7 @@ fn may_be_abbreviation(word: Str) -> Bool {
 
 // This takes in "2", "4.2" and "xiv", but the "12" of "May 12" too.
 fn may_number_item(word: Str) -> Bool {
-  spelling = plain_spelling(word)
+  spelling = settled(plain_spelling(word), "")
   if spelling.bytes.all(byte => byte is 'i' | 'v' | 'x') { return true }
 
   spelling.split('.').all(number => {

@@ -1,5 +1,6 @@
 // Works out what each character between the words is doing, and which ones are pairs.
 import unicode
+import ./breaks { rejoined }
 import ./spelling { without_ligatures }
 import ./words { Span, char_at, char_before, is_apostrophe, is_prime, is_word_char }
 
@@ -45,7 +46,7 @@ pub fn find_marks(text: Str, words: [Span], abbreviations: [Text]) -> List<Mark>
 
     find_dotted_ellipses(edit marks[first..])
     if gap > 0 and edit marks.get(first) is some(dot) and dot.char == '.' and dot.role is :stop {
-      word = without_ligatures(words[gap - 1].text_in(text))
+      word = without_ligatures(rejoined(words[gap - 1].text_in(text), _ => none))
       if is_abbreviation(word, listed) { dot.role = :suffix }
     }
   }

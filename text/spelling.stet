@@ -1,11 +1,25 @@
 // Says when a quoted word is the same as a word of the source.
 import unicode
-import ./words { is_apostrophe, is_invisible_joiner, is_minus, range_or_power_in, split_initial }
+import ./breaks { has_line_break, rejoined }
+import ./words {
+  is_apostrophe, is_invisible_joiner, is_minus, range_or_power_in, soft_hyphen, split_initial,
+}
+
+// In a plain spelling, this stands for a hyphen that may be the printer's, as in "un-⏎safe". It
+// matches a hyphen or nothing.
+pub const doubtful_hyphen: Char = soft_hyphen
 
 // Returns a word without the differences that typesetting makes, which are the shapes of its
 // apostrophes, hyphens and minus signs, its ligatures, its invisible joiners and how its accents
 // are encoded. Case is kept.
 pub fn plain_spelling(word: Str) -> Text {
+  if not has_line_break(word) { return plain_line(word) }
+
+  // No word has a NUL, so that can hold the place of each doubtful hyphen.
+  rejoined(word, _ => '\0').split('\0').map(part => plain_line(part)).join("{doubtful_hyphen}")
+}
+
+fn plain_line(word: Str) -> Text {
   if word.bytes.is_ascii() and not word.has('`') { return word }
   var plain = ""
   for c in word.chars {
@@ -32,12 +46,61 @@ pub fn without_ligatures(text: Str) -> Text {
   letters
 }
 
+// Returns a plain spelling with `hyphen` in place of each doubtful one.
+pub fn settled(spelling: Str, hyphen: Str) -> Text { spelling.replace("\u{ad}", hyphen) }
+
+pub fn has_doubt(spelling: Str) -> Bool { spelling.contains("\u{ad}") }
+
+// Whether two plain spellings differ only where one of them has a doubtful hyphen.
+pub fn is_same_spelling(a: Str, b: Str) -> Bool {
+  claim if a == b { result }
+  claim if not has_doubt(a) and not has_doubt(b) { result == (a == b) }
+
+  // A doubtful hyphen is never first, so most words are told apart by one byte.
+  a == b or (a.get(0) == b.get(0) and (has_doubt(a) or has_doubt(b)) and after_prefix(a, b) == "")
+}
+
+// If `text` begins with `prefix`, apart from doubtful hyphens, returns the rest of it.
+fn after_prefix(text: Str, prefix: Str) -> Str? {
+  var rest = text, wanted = prefix
+  loop {
+    common = rest.common_prefix(wanted).size
+    rest = rest[common..]
+    wanted = wanted[common..]
+    if wanted.is_empty() { return rest }
+    if rest.strip_prefix("\u{ad}") is some(after) {
+      rest = after
+      wanted = wanted.trim_prefix("-")
+    } else {
+      wanted = try wanted.strip_prefix("\u{ad}")
+      rest = rest.trim_prefix("-")
+    }
+  }
+}
+
+fn before_suffix(text: Str, suffix: Str) -> Str? {
+  rest = backward(text)
+  text[..(try after_prefix(rest, backward(suffix))).size]
+}
+
+fn backward(text: Str) -> Text { Text.from_chars(text.char_list().reversed()) }
+
+// Returns what follows the first copy of `part` in `text`, apart from doubtful hyphens.
+fn after_part(text: Str, part: Str) -> Str? {
+  if not has_doubt(part) and not has_doubt(text) { return text.cut_text(part).1 }
+  for (at, _) in unicode.char_indices(text) {
+    if after_prefix(text[at..], part) is some(rest) { return rest }
+  }
+
+  none
+}
+
 // Whether `quoted` is `original`, or is a change to it that brackets show. Both are plain
 // spellings.
 pub fn stands_for(quoted: Str, original: Str) -> Bool {
-  claim if not quoted.has('[') { result == (quoted == original) }
+  claim if not quoted.has('[') { result == is_same_spelling(quoted, original) }
 
-  quoted == original
+  is_same_spelling(quoted, original)
     or (quoted.has('[')
       and is_alteration(quoted, original)
       and not cuts_range_or_power(quoted, original))
@@ -45,7 +108,7 @@ pub fn stands_for(quoted: Str, original: Str) -> Bool {
 
 // "walk[]" may quote "walking", but "3[]" can't quote "3–5".
 fn cuts_range_or_power(quoted: Str, original: Str) -> Bool {
-  range_or_power_in(original) is some(figure) and not quoted.contains(figure)
+  range_or_power_in(original) is some(figure) and after_part(quoted, figure) is none
 }
 
 fn is_alteration(quoted: Str, original: Str) -> Bool {
@@ -65,18 +128,18 @@ fn split_bracketed_initial(word: Str) -> (Str, Str)? {
 }
 
 // Folding alone would keep the dotless ı apart from its capital.
-pub fn differs_only_in_case(a: Str, b: Str) -> Bool {
-  unicode.equals_no_case(unicode.upper(unicode.nfd(a)), unicode.upper(unicode.nfd(b)))
-}
+pub fn differs_only_in_case(a: Str, b: Str) -> Bool { is_same_spelling(caseless(a), caseless(b)) }
+
+fn caseless(word: Str) -> Text { unicode.fold_simple(unicode.upper(unicode.nfd(word))) }
 
 // Each pair of brackets in `pattern` stands for any letters, or for none.
 fn fits_pattern(pattern: Str, original: Str) -> Bool {
   parts = pattern.split('[').map(part => part.cut(']').1 else part)
-  if parts.size == 1 { return pattern == original }
-  after_first = original.strip_prefix(parts[0]) else return false
-  var rest = after_first.strip_suffix(parts[parts.size - 1]) else return false
+  if parts.size == 1 { return after_prefix(original, pattern) == "" }
+  after_first = after_prefix(original, parts[0]) else return false
+  var rest = before_suffix(after_first, parts[parts.size - 1]) else return false
   for part in parts[1..parts.size - 1] {
-    if not part.is_empty() { rest = rest.cut_text(part).1 else return false }
+    if not part.is_empty() { rest = after_part(rest, part) else return false }
   }
 
   true

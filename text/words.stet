@@ -2,8 +2,9 @@
 //
 // A word is the smallest thing that can be kept or cut, so it takes in whatever would change its
 // meaning if it were left behind: "can't", "non-violent", "-3.5%", "3–5" and "[T]he" are one word
-// each.
+// each. So is a word that's broken across lines.
 import unicode
+import ./breaks { line_break_end }
 
 // A part of a text, in UTF-8 bytes, from `start` up to but not including `end`.
 pub data Span { start: Size, end: Size }
@@ -33,7 +34,7 @@ pub fn find_words(text: Str) -> List<Span> {
   // scanned again from each one.
   var loose_until = 0
   while char_at(text, at) is some(c) {
-    (end, has_bare_part) = scan_word(text, at, takes_brackets: at >= loose_until)
+    (end, has_bare_part) = scan_lines(text, at, takes_brackets: at >= loose_until)
     if has_bare_part {
       words.push(Span { start: at, end })
       at = end
@@ -47,6 +48,68 @@ pub fn find_words(text: Str) -> List<Span> {
 }
 
 // Returns where a word that began at `start` would end, and whether any of it is outside brackets.
+fn scan_lines(text: Str, start: Int, takes_brackets: Bool) -> (Int, Bool) {
+  claim if result.1 { start < result.0 }
+
+  first_line = scan_word(text, start, takes_brackets)
+  var end = first_line.0, has_bare_part = first_line.1
+  while end > start and resumption(text, end) is some(next) {
+    (next_end, is_bare) = scan_word(text, next, takes_brackets)
+    if next_end <= next or is_suspended(text, end, next, next_end) { break }
+    end = next_end
+    has_bare_part = has_bare_part or is_bare
+  }
+
+  (end, has_bare_part)
+}
+
+// If a word that has reached `end` could go on after a dash and a line break, returns where.
+fn resumption(text: Str, end: Int) -> Int? {
+  claim if result is some(next) { end < next }
+
+  c = try char_at(text, end)
+  if c.is_space() { return none }
+  dash_break = if is_hyphen(c) or c == '–' {
+    line_break_end(text, end + c.utf8_size())
+  } else {
+    none
+  }
+
+  next = dash_break else return resumption_after_sign(text, end, c)
+
+  // A second hyphen would make a pause of the two, and not the sign of "-5".
+  joins = if c == '–' { joins_range(text[..end], text[next..]) } else { char_at(text, next) != c }
+
+  if joins { next } else { none }
+}
+
+// A word can also break after a sign that's inside it, as in "10^-⏎6".
+fn resumption_after_sign(text: Str, end: Int, joiner: Char) -> Int? {
+  claim if result is some(next) { end < next }
+
+  at = end + joiner.utf8_size()
+  sign = try char_at(text, at)
+  if not is_hyphen(sign) or sign == soft_hyphen or sign == joiner { return none }
+  next = try line_break_end(text, at + sign.utf8_size())
+  joins = if joiner == '^' {
+    joins_power(text[..end], text[next..]) and begins_with_number(text[next..])
+  } else {
+    is_joiner(text, end, joiner) and begins_with_amount(text[next..])
+  }
+
+  if joins { next } else { none }
+}
+
+// The hyphen of "pre-⏎and post-war" is the author's, and waits for a later word.
+fn is_suspended(text: Str, dash: Int, next: Int, next_end: Int) -> Bool {
+  word = text[next..next_end]
+
+  (word.equals_no_case_ascii("and") or word.equals_no_case_ascii("or"))
+    and char_at(text, dash) != soft_hyphen
+    and resumption(text, next_end) is none
+}
+
+// Does the same as `scan_lines`, within one line.
 fn scan_word(text: Str, start: Int, takes_brackets: Bool) -> (Int, Bool) {
   claim if result.1 { start < result.0 }
 

@@ -32,3 +32,33 @@ test "words are in order, and leave no letter or digit out" (text: Text) {
 
   expect not text[at..].char_list().any(is_word_char)
 }
+
+table Fragment | text: Str {
+  letter       | "a"
+  digit        | "5"
+  percent      | "%"
+  currency     | "$"
+  point        | "."
+  caret        | "^"
+  hyphen       | "-"
+  apostrophe   | "'"
+  bracket      | "[b]"
+}
+
+test "a word is broken just where removing the line break would join two words" {
+  edges = Fragment.all.flat_map(first => Fragment.all.map(second => first.text + second.text))
+  dash = each("-", "\u{2011}", "\u{ad}", "–")
+  for before in edges {
+    for after in edges {
+      head = "x {before}{dash}"
+      apart = find_words("{head}\n\n{after}")
+      joined = find_words("{head}{after}").first_where(word => word.start < head.size < word.end)
+      joins_two = joined is some(word)
+        and apart.any(other => word.start <= other.start < head.size)
+        and (dash != "–" or before.ends_with("5") or before.ends_with("%"))
+      broken = find_words("{head}\n{after}").first_where(word => word.start < head.size < word.end)
+      expect broken
+        == if joins_two { joined.map(word => Span { ..word, end: word.end + 1 }) } else { none }
+    }
+  }
+}
