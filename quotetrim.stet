@@ -89,7 +89,7 @@ pub fn quote(
     panic("the quotation doesn't read back as the words that were chosen")
   }
 
-  Quotation { text: draft.text, warnings: warnings_for(passage, chosen, style) }
+  Quotation { text: draft.text, warnings: warnings_for(passage, chosen, draft.guesses, style) }
 }
 
 // Returns the first copy of `phrase`, at or after byte `from`, that doesn't split a word.

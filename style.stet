@@ -42,6 +42,10 @@ pub data Style {
 
   // A dot after one of these doesn't end a sentence.
   abbreviations: List<Text> = english_abbreviations,
+
+  // Words such as "well-known" and "unsafe", which settle whether a hyphen at the end of a line
+  // stays.
+  spellings: List<Text> = [],
 }
 
 pub const english_negations: List<Text> = word_list("""

@@ -7,7 +7,12 @@ import ../warning/warnings {
 }
 import ./selection { Selection }
 
-pub fn warnings_for(source: Passage, selection: Selection, style: Style) -> List<Warning> {
+pub fn warnings_for(
+  source: Passage,
+  selection: Selection,
+  guesses: [Int],
+  style: Style,
+) -> List<Warning> {
   claim warns_of_negations(result, source, selection.fates, style.negations)
 
   var warnings = negation_warnings(source, selection.fates, style.negations)
@@ -23,6 +28,10 @@ pub fn warnings_for(source: Passage, selection: Selection, style: Style) -> List
 
   for run in kept_in_brackets(source, selection.fates) {
     warnings.push(warning_at(source, source.span(run), :source_brackets))
+  }
+
+  for word in guesses {
+    warnings.push(warning_at(source, source.words[word], :guessed_hyphen))
   }
 
   warnings.sorted_by(warning => warning.span.start)

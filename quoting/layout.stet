@@ -2,8 +2,8 @@
 import ../style { Style }
 import ../text/fates { Fate, all_are }
 import ../text/passage { Passage }
-import ../text/spelling { without_ligatures }
 import ./capitals { has_new_initial }
+import ./joining { is_respelling }
 
 // The text accounts for each word of the source once and in order, with only punctuation between
 // them. A kept word is written out, replaced ones become a bracket, and omitted ones become an
@@ -62,9 +62,13 @@ pub spec fn is_punctuation(piece: [u8], source: Passage, style: Style) -> Bool {
     or any mark in source.marks { piece == "{mark.char}" }
 }
 
-// The piece is the source's word, perhaps with a bracket for its first letter, as in "[T]he".
+// The piece is the source's word, perhaps without its ligatures and line breaks, and perhaps with a
+// bracket for its first letter, as in "[T]he".
 pub spec fn is_word(piece: [u8], index: Int, source: Passage) -> Bool {
-  printed = source.word_at(index) else return false
-  original = without_ligatures(printed)
-  piece == original or any changed: Text { piece == changed and has_new_initial(changed, original) }
+  original = source.word_at(index) else return false
+  any written: Text {
+    is_respelling(written, original)
+      and (piece == written
+        or any changed: Text { piece == changed and has_new_initial(changed, written) })
+  }
 }

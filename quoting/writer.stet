@@ -6,21 +6,24 @@ import ../style { Opening, Style }
 import ../text/fates { Fate, all_are, is_stretch, stretches }
 import ../text/passage { Passage, Run }
 import ../text/punctuation { Mark }
-import ../text/spelling { without_ligatures }
+import ../text/spelling { settled }
 import ../text/words {
   begins_with_amount, char_at, char_before, ends_with_sign, is_apostrophe, is_minus,
 }
 import ./capitals { capitalized, recased }
+import ./joining { Lexicon }
 import ./layout { accounts_for, is_layout, is_piece, is_punctuation }
 import ./selection { Bracket, Selection }
 
-// `places` has the number in the source of each word that's outside brackets in `text`.
-pub data Draft { text: Text, places: List<Int> }
+// `places` has the number in the source of each word that's outside brackets in `text`, and
+// `guesses` has that of each word that lost a hyphen on a guess.
+pub data Draft { text: Text, places: List<Int>, guesses: List<Int> }
 
 type Writer {
   source: read Passage,
   selection: read Selection,
   style: read Style,
+  lexicon: Lexicon,
 
   // For each gap, how many of the words before it aren't omitted.
   shown_before: List<Int>,
@@ -29,13 +32,20 @@ type Writer {
   next_word: Size,
   text: Text = "",
   places: List<Int> = [],
+  guesses: List<Int> = [],
   quote_depth: Int = 0,
   bracket_depth: Int = 0,
 }
   claim accounts_for(@text, @next_word, @source, @selection.fates, @style)
   claim every place in @places { @selection.fates.get(place) == :kept }
 
-fn Writer.new(source: Passage, selection: Selection, style: Style, first_word: Size) -> Writer {
+fn Writer.new(
+  source: Passage,
+  selection: Selection,
+  style: Style,
+  spellings: [Text],
+  first_word: Size,
+) -> Writer {
   proved require all_are(:omitted, selection.fates, 0, first_word)
 
   var shown_before: List<Int> = [0]
@@ -43,7 +53,8 @@ fn Writer.new(source: Passage, selection: Selection, style: Style, first_word: S
     shown_before.push(shown_before[index] + if fate is :omitted { 0 } else { 1 })
   }
 
-  Writer { source, selection, style, shown_before, next_word: first_word }
+  lexicon = Lexicon(source, spellings)
+  Writer { source, selection, style, lexicon, shown_before, next_word: first_word }
 }
 
 pub fn write(source: Passage, selection: Selection, style: Style) -> Draft {
@@ -52,7 +63,7 @@ pub fn write(source: Passage, selection: Selection, style: Style) -> Draft {
   claim every place in result.places { selection.fates.get(place) == :kept }
 
   runs = stretches(selection.fates)
-  var writer = Writer(source, selection, style, runs[0].first)
+  var writer = Writer(source, selection, style, style.spellings, runs[0].first)
   writer.begin(runs[0].first)
   writer.add_run(runs[0], opening_case(source, runs[0].first, style.opening))
   for index in 1..runs.size {
@@ -66,7 +77,7 @@ pub fn write(source: Passage, selection: Selection, style: Style) -> Draft {
   }
 
   writer.finish(runs[runs.size - 1].end)
-  Draft { text: writer.text, places: writer.places }
+  Draft { text: writer.text, places: writer.places, guesses: writer.guesses }
 }
 
 // A capital in the middle of a sentence is a name's, unless it begins someone's speech.
@@ -128,7 +139,10 @@ fn Writer.add_bracket(edit self, text: Str, until: Size) {
 
   wording = Passage(text, [])
   everything = Selection { fates: List.filled(wording.words.size, Fate.kept) }
-  var inner = Writer(wording, everything, @style, 0)
+
+  // A warning couldn't point to a guess here, so each of the editor's hyphens stays.
+  hyphenated = wording.spellings().map(spelling => settled(spelling, "-"))
+  var inner = Writer(wording, everything, @style, hyphenated, 0)
   inner.quote_depth = @quote_depth
   inner.add_gap(0)
   for index in 0..wording.words.size {
@@ -145,12 +159,15 @@ fn Writer.add_word(edit self, index: Int, opening: Opening) {
   proved require index == @next_word, @selection.fates.get(index) == :kept
   claim @next_word == index + 1
 
-  written = without_ligatures(@source.word(index))
-  word = recased(written, opening)
+  written = @lexicon.written(@source.word(index), keeps_breaks: @style.is_block)
+  word = recased(written.text, opening)
   @add_piece(word, until: index + 1)
+  if written.is_guess { @guesses.push(index) }
 
   // "[A]" has no letter left outside its brackets.
-  if @bracket_depth == 0 and (word == written or not word.ends_with("]")) { @places.push(index) }
+  if @bracket_depth == 0 and (word == written.text or not word.ends_with("]")) {
+    @places.push(index)
+  }
 }
 
 // Copies what's between two words that are both shown.

@@ -56,7 +56,11 @@ test "each negation draws a warning just when it's cut, however each letter is s
     expect not warned("|We| {word}{footnote.marker} |went|.").is_empty()
 
     kept = Request("|We {word}{footnote.marker} went| home.")
-    expect quote(kept.source, kept.keep).warnings.map(warning => warning.concern)
+    expect quote(kept.source, kept.keep).warnings
+        .filter(
+          warning => not (warning.concern is :guessed_hyphen and warning.excerpt.contains("-\n"))
+        )
+        .map(warning => warning.concern)
       == List.filled(if footnote is :bracketed { 1 } else { 0 }, Concern.source_brackets)
   }
 }

@@ -11,6 +11,7 @@ pub table Concern     | message: Str {
   changed_punctuation | "the punctuation here isn't the source's"
   source_ellipsis     | "this ellipsis is the source's, but reads as an omission"
   source_brackets     | "the source already had brackets here, which a reader can't tell"
+  guessed_hyphen      | "a hyphen at the end of a line was dropped, which is a guess"
 }
 
 // `span` is the part of the source to look at, and `excerpt` is what it says.
