@@ -2,13 +2,15 @@
 
 part cuts
 
+import unicode
 import ../style { Opening, Style }
+import ../text/breaks { blanks, has_line_break, is_dash }
 import ../text/fates { Fate, all_are, is_stretch, stretches }
 import ../text/passage { Passage, Run }
 import ../text/punctuation { Mark }
 import ../text/spelling { settled }
 import ../text/words {
-  begins_with_amount, char_at, char_before, ends_with_sign, is_apostrophe, is_minus,
+  begins_with_amount, char_at, char_before, ends_with_sign, find_words, is_apostrophe, is_minus,
 }
 import ./capitals { capitalized, recased }
 import ./joining { Lexicon }
@@ -176,7 +178,19 @@ fn Writer.add_gap(edit self, index: Int) {
   first_space = gap.find_where(mark => mark.role is :space) else gap.size
   last_space = gap.find_last_where(mark => mark.role is :space) else -1
   is_tight = not gap.any(mark => mark.role is :space or mark.char is '—' | '–' | ',')
+  first_break = gap.find_where(mark => mark.char is '\r' | '\n')
+  var joins_lines = false
   for at, mark in gap {
+    // A block gives up a line break that would make one broken word of two, as in "pre-⏎[or]".
+    if first_break == at {
+      joins_lines = @style.is_block and @would_break_word(gap[at..], index)
+    }
+
+    if joins_lines and mark.role is :space {
+      @add_space()
+      continue
+    }
+
     // A substitution that takes the parentheses of "f(x)" mustn't become part of the "f".
     if is_tight and @is_absorbed(mark) { @add_space() }
 
@@ -190,6 +204,28 @@ fn Writer.add_gap(edit self, index: Int) {
   // Neither change may alter whether a dot or a dash reads as part of the next number.
   is_changed = gap.any(mark => @is_absorbed(mark) or @is_trimmed_bracket(mark))
   if is_changed and @may_alter(index) { @add_space() }
+}
+
+// Whether the last word so far would go on into word `index`, if these marks were copied between
+// them.
+fn Writer.would_break_word(self, marks: [Mark], index: Int) -> Bool {
+  line = @text.trim_end_chars(blanks)
+  if index == @source.words.size or not is_dash(char_before(line, line.size) else ' ') {
+    return false
+  }
+
+  (_, last) = unicode.split_suffix_where(line, c => not c.is_space())
+  shown = marks.filter(mark => not @is_absorbed(mark) and mark.role is not :reopens)
+  word = if @selection.brackets.get(index) is some(bracket) and not bracket.keeps_original {
+    "[{bracket.text}]"
+  } else {
+    "{@source.word(index)}"
+  }
+
+  is_enclosed = marks.any(mark => mark.char == '[' and @shown_inside(mark) == 1)
+  next = Text.from_chars(shown.map(mark => mark.char)) + word + if is_enclosed { "]" } else { "" }
+
+  find_words(last + next).any(span => span.start < last.size < span.end)
 }
 
 // Whether a word might read as another if it directly followed the text so far.
@@ -289,7 +325,8 @@ fn Writer.shown_inside(self, mark: Mark) -> Int {
   (@shown_before[partner] - @shown_before[mark.gap]).abs()
 }
 
-// Whether this is a square bracket of the source's that now shows one word, and once held more.
+// Whether this is a square bracket of the source's that now shows one word, and once held more, if
+// only a line break.
 fn Writer.is_trimmed_bracket(self, mark: Mark) -> Bool {
   partner = mark.partner_gap else return false
   if mark.role is not :opens(:square) | :closes(:square) or @shown_inside(mark) != 1 {
@@ -299,7 +336,9 @@ fn Writer.is_trimmed_bracket(self, mark: Mark) -> Bool {
   word = @source.words[min(mark.gap, partner)]
   is_whole = char_before(@source.text, word.start) == '[' and char_at(@source.text, word.end) == ']'
 
-  (partner - mark.gap).abs() > 1 or not is_whole
+  is_joined = not @style.is_block and has_line_break(word.text_in(@source.text))
+
+  (partner - mark.gap).abs() > 1 or not is_whole or is_joined
 }
 
 // A pair outlives a cut if it still sets some of the quotation apart from the rest. Both of its

@@ -48,7 +48,7 @@ test "a broken range or power stays one" {
 }
 
 test "some hyphens and dashes at the end of a line break nothing" {
-  before = each("pre-\n\n", "pre -\n", "pre--\n", "pre—\n", "London–\n", "pre-\n(")
+  before = each("pre-\n\n", "pre -\n", "pre--\n", "pre—\n", "London–\n", "pre-\n(", "[]-\n")
   expect trim("{before}|war|") == "“war”"
 }
 
@@ -57,6 +57,7 @@ test "a visible hyphen before the word and or or breaks nothing" {
   expect trim("|Both pre-\n{word} post-war rules apply.|")
     == "“Both pre- {word} post-war rules apply.”"
   expect trim("pre-\n|{word}|.") == "“{word}.”"
+  expect trim("|pre-\n{word}-\n(post)|") == "“pre- {word}- (post)”"
   expect trim("thous\u{ad}\n|{word}|") fails :splits_word(_)
   expect trim("re-\n|{word}{each("der", "-roll", "-\nder")}|") fails :splits_word(_)
 }

@@ -7,8 +7,9 @@ import unicode
 import ../text/words { find_words }
 
 const fragments: List<Text> = [
-  "a|b|Go|not|dogs|tis|Dr|I|5|-5|¹|$|%|é|İ|ß|他|ʼ|\u{301}",
+  "a|b|Go|not|dogs|tis|Dr|I|5|-5|¹|$|%|é|İ|ß|他|ʼ|\u{301}|ﬁ|or",
   " | | | |\n|\u{a0}|\u{ad}|\u{200d}",
+  "-\n|-\n|–\n|\u{ad}\n",
   ".|. |,|;|:|?|!|-|—|/|...|…|´|–|\u{2011}|′|^",
   "[|[|]|]|[a]|[]|(|)|«|»|‹|›|\"|\"|'|“|”|‘|’",
 ].flat_map(row => row.split('|').map(fragment => "{fragment}"))

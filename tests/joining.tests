@@ -1,6 +1,6 @@
 // A quotation joins up a broken word, and warns if it had to guess at the hyphen.
 import quotetrim { Span, Style, Substitution, quote }
-import ./helpers { Request, trace_of }
+import ./helpers { Request, trace_of, trim }
 
 // Returns a quotation's text and then its warnings. The check has to find nothing to warn of.
 fn quoted(marked: Str, style: Style = Style {}) -> List<Text> {
@@ -73,4 +73,20 @@ test "a joined word can have its case changed" {
 test "a word that would read otherwise on one line keeps its break" {
   text = each("a\u{ad}\n.5", "3–U-\nS$5", "\u{1100}-\n\u{1161}")
   expect quoted("|{text}|") == ["“{text}”"]
+}
+
+test "a block's changes never make one broken word of two" {
+  block = Style { is_block: true }
+  expect quoted("|He said “well-\n“known”|", block) == ["He said “well- known”"]
+
+  source = "Both pre-\r\nand post-war"
+  (text, expected) =
+    each(("or", "Both pre- [or] post-war"), ("or else", "Both pre-\r\n[or else] post-war"))
+  change = Substitution { span: Span { start: 11, end: 14 }, text }
+  expect quote(source, [Span { start: 0, end: source.size }], [change], block).text == expected
+}
+
+test "a word that's joined up in the source's brackets doesn't run into its neighbor" {
+  expect trim("|a [consti\u{ad}\ntution]al rule|") == "“a [constitution] al rule”"
+  expect trim("|a [consti\u{ad}\ntutional] rule|") == "“a [constitutional] rule”"
 }

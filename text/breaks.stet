@@ -1,11 +1,14 @@
 // Reads the line breaks that a printer leaves inside words, as in "un-⏎safe".
 import unicode
-import ./words { char_at, char_before, is_accent, is_hyphen, is_minus, soft_hyphen }
+import ./words { char_at, char_before, is_accent, is_hyphen, soft_hyphen }
 
-const blanks = ascii_set(" \t")
+pub const blanks = ascii_set(" \t")
 const line_endings = ascii_set("\r\n")
 
 pub fn has_line_break(text: Str) -> Bool { text.bytes.find_in(line_endings) is not none }
+
+// Whether a word can be broken at this character.
+pub fn is_dash(c: Char) -> Bool { is_hyphen(c) or c == '–' }
 
 // If a line ends at `at`, apart from spaces and tabs, returns where the next one's text begins.
 pub fn line_break_end(text: Str, at: Int) -> Int? {
@@ -23,7 +26,7 @@ pub fn rejoined(word: Str, write_doubtful: fn(Char) -> Char?) -> Text {
   var joined = "", at = 0
   while char_at(word, at) is some(c) {
     end = at + c.utf8_size()
-    next_line = if is_hyphen(c) or is_minus(c) { line_break_end(word, end) } else { none }
+    next_line = if is_dash(c) { line_break_end(word, end) } else { none }
     if next_line is none {
       joined.push_char(c)
     } else if c != soft_hyphen and next_line is some(next) {

@@ -4,7 +4,7 @@
 // meaning if it were left behind: "can't", "non-violent", "-3.5%", "3–5" and "[T]he" are one word
 // each. So is a word that's broken across lines.
 import unicode
-import ./breaks { line_break_end }
+import ./breaks { is_dash, line_break_end }
 
 // A part of a text, in UTF-8 bytes, from `start` up to but not including `end`.
 pub data Span { start: Size, end: Size }
@@ -53,14 +53,40 @@ fn scan_lines(text: Str, start: Int, takes_brackets: Bool) -> (Int, Bool) {
 
   first_line = scan_word(text, start, takes_brackets)
   var end = first_line.0, has_bare_part = first_line.1
-  while end > start and resumption(text, end) is some(next) {
-    (next_end, is_bare) = scan_word(text, next, takes_brackets)
-    if next_end <= next or is_suspended(text, end, next, next_end) { break }
-    end = next_end
-    has_bare_part = has_bare_part or is_bare
+  if not has_bare_part and not has_word(text[start..end]) { return first_line }
+  while continuation(text, end, takes_brackets) is some(next) {
+    // The hyphen of "pre-⏎and post-war" is the author's, but that of "re-⏎or-⏎der" is a break.
+    if next.is_conjunction
+        and continuation(text, next.end, takes_brackets)?.is_conjunction != false {
+      break
+    }
+
+    end = next.end
+    has_bare_part = has_bare_part or next.has_bare_part
   }
 
   (end, has_bare_part)
+}
+
+// The "[]" of "[]-⏎a" is no word, so there aren't two to join.
+fn has_word(text: Str) -> Bool {
+  not unicode.trim_where(text, c => not is_word_char(c)).is_empty()
+}
+
+// What a word has on a further line. A conjunction is "and" or "or", after a visible hyphen.
+data Continuation { end: Int, has_bare_part: Bool, is_conjunction: Bool }
+
+fn continuation(text: Str, after: Int, takes_brackets: Bool) -> Continuation? {
+  claim if result is some(next) { after < next.end }
+
+  start = try resumption(text, after)
+  (end, has_bare_part) = scan_word(text, start, takes_brackets)
+  word = text[start..end]
+  if not has_word(word) { return none }
+  is_conjunction = (word.equals_no_case_ascii("and") or word.equals_no_case_ascii("or"))
+    and char_at(text, after) != soft_hyphen
+
+  Continuation { end, has_bare_part, is_conjunction }
 }
 
 // If a word that has reached `end` could go on after a dash and a line break, returns where.
@@ -69,12 +95,7 @@ fn resumption(text: Str, end: Int) -> Int? {
 
   c = try char_at(text, end)
   if c.is_space() { return none }
-  dash_break = if is_hyphen(c) or c == '–' {
-    line_break_end(text, end + c.utf8_size())
-  } else {
-    none
-  }
-
+  dash_break = if is_dash(c) { line_break_end(text, end + c.utf8_size()) } else { none }
   next = dash_break else return resumption_after_sign(text, end, c)
 
   // A second hyphen would make a pause of the two, and not the sign of "-5".
@@ -100,17 +121,9 @@ fn resumption_after_sign(text: Str, end: Int, joiner: Char) -> Int? {
   if joins { next } else { none }
 }
 
-// The hyphen of "pre-⏎and post-war" is the author's, and waits for a later word.
-fn is_suspended(text: Str, dash: Int, next: Int, next_end: Int) -> Bool {
-  word = text[next..next_end]
-
-  (word.equals_no_case_ascii("and") or word.equals_no_case_ascii("or"))
-    and char_at(text, dash) != soft_hyphen
-    and resumption(text, next_end) is none
-}
-
 // Does the same as `scan_lines`, within one line.
 fn scan_word(text: Str, start: Int, takes_brackets: Bool) -> (Int, Bool) {
+  claim start <= result.0
   claim if result.1 { start < result.0 }
 
   var end = start, has_bare_part = false
