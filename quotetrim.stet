@@ -9,8 +9,9 @@ import ./checking/reading { Reading }
 import ./checking/tracing { retrace, warns_of_missing_negations }
 import ./quoting/cautions { warnings_for }
 import ./quoting/layout { is_layout }
+import ./quoting/phrases { find_whole }
 import ./quoting/problems
-import ./quoting/selection { find_whole, requested_fates, select }
+import ./quoting/selection { requested_fates, select }
 import ./quoting/writer
 import ./style as styles
 import ./text/passage as passages { Passage, Run }
@@ -92,7 +93,8 @@ pub fn quote(
   Quotation { text: draft.text, warnings: warnings_for(passage, chosen, draft.guesses, style) }
 }
 
-// Returns the first copy of `phrase`, at or after byte `from`, that doesn't split a word.
+// Returns the first copy of `phrase`, at or after byte `from`, that doesn't split a word. It sees
+// past broken words and ligatures, and any run of white space matches any other.
 pub fn span_of(source: Str, phrase: Str, from: Size = 0) -> Span fails Problem {
   find_whole(source, words.find_words(source), phrase, from) else fail :not_found(phrase)
 }

@@ -172,22 +172,8 @@ fn words_in(source: Passage, span: Span) -> Run fails Problem {
   Run { first, end }
 }
 
-fn splits_word(words: [Span], span: Span) -> Bool {
+pub fn splits_word(words: [Span], span: Span) -> Bool {
   [span.start, span.end].any(at => {
     words.get(words.partition_point(word => word.end <= at)) is some(next) and next.start < at
   })
-}
-
-// Returns the first copy of `phrase`, at or after byte `from`, that doesn't split a word.
-pub fn find_whole(source: Str, words: [Span], phrase: Str, from: Size) -> Span? {
-  if phrase.is_empty() { return none }
-  var next = from
-  while next < source.size {
-    start = next + try source.bytes[next..].find_bytes(phrase)
-    span = Span { start, end: start + phrase.size }
-    if not splits_word(words, span) { return span }
-    next = start + 1
-  }
-
-  none
 }

@@ -1,0 +1,90 @@
+// Finds a phrase in a source, however either was broken into lines.
+import unicode
+import ../text/breaks { has_line_break }
+import ../text/spelling { has_ligature, is_same_spelling, plain_spelling }
+import ../text/words { Span, char_at, char_before, find_words }
+import ./selection { splits_word }
+
+type Search { source: Str, words: [Span], phrase: Str, wanted: List<Word> }
+
+// A word of the phrase. It's typeset if it's broken or has a ligature.
+data Word { span: Span, spelling: Text, is_typeset: Bool }
+
+// How much of the source and of the phrase has been read.
+data Position { source: Size, phrase: Size }
+
+// Returns the first copy of `phrase`, at or after byte `from`, that doesn't split a word.
+pub fn find_whole(source: Str, words: [Span], phrase: Str, from: Size) -> Span? {
+  if phrase.is_empty() { return none }
+  wanted = find_words(phrase).map(span => {
+    word = span.text_in(phrase)
+    Word { span, spelling: plain_spelling(word), is_typeset: is_typeset(word) }
+  })
+
+  search = Search { source, words, phrase, wanted }
+  var start = from, next_word = words.partition_point(word => word.end <= from)
+  while start < source.size {
+    word = words.get(next_word) else Span { start: source.size, end: source.size }
+    if start <= word.start and source.is_boundary(start) and search.copy_at(start) is some(span) {
+      return span
+    }
+
+    if start < word.start {
+      start = max(start + 1, past_space(source, start))
+    } else {
+      start = word.end
+      next_word += 1
+    }
+  }
+
+  none
+}
+
+fn Search.copy_at(self, start: Size) -> Span? {
+  var at = Position { source: start, phrase: 0 }
+  loop {
+    common = @source[at.source..].common_prefix(@phrase[at.phrase..]).size
+    stop = Position { source: at.source + common, phrase: at.phrase + common }
+    if stop.phrase == @phrase.size {
+      span = Span { start, end: stop.source }
+      return if splits_word(@words, span) { none } else { span }
+    }
+
+    at = @past_word(at, stop) else try @past_spaces(stop)
+  }
+}
+
+// The two texts agree from `from` up to `stop`. If they differ there only in how a word is typeset,
+// returns where it ends.
+fn Search.past_word(self, from: Position, stop: Position) -> Position? {
+  wanted = try @wanted.get(@wanted.partition_point(word => word.span.end <= stop.phrase))
+  if not (from.phrase <= wanted.span.start <= stop.phrase) { return none }
+  start = stop.source - (stop.phrase - wanted.span.start)
+  found = try @words.get(@words.partition_point(word => word.start < start))
+  if found.start != start { return none }
+  word = found.text_in(@source)
+  is_same = (wanted.is_typeset or is_typeset(word))
+    and is_same_spelling(plain_spelling(word), wanted.spelling)
+
+  if is_same { Position { source: found.end, phrase: wanted.span.end } } else { none }
+}
+
+// If the two texts differ only in a run of white space, returns where it ends.
+fn Search.past_spaces(self, stop: Position) -> Position? {
+  end = Position {
+    source: past_space(@source, stop.source),
+    phrase: past_space(@phrase, stop.phrase),
+  }
+
+  has_begun = char_before(@phrase, stop.phrase) is some(c) and c.is_space()
+  is_run = has_begun or (end.source > stop.source and end.phrase > stop.phrase)
+
+  if is_run and end != stop { end } else { none }
+}
+
+fn past_space(text: Str, at: Size) -> Size {
+  rest = text.slice(at, text.size) else return at
+  at + unicode.split_prefix_where(rest, c => c.is_space()).0.size
+}
+
+fn is_typeset(word: Str) -> Bool { has_line_break(word) or has_ligature(word) }
