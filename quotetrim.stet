@@ -9,11 +9,12 @@ import ./checking/reading { Reading }
 import ./checking/tracing { retrace, warns_of_missing_negations }
 import ./quoting/cautions { warnings_for }
 import ./quoting/layout { is_layout }
-import ./quoting/phrases { find_whole }
+import ./quoting/phrases { find_printed }
 import ./quoting/problems
 import ./quoting/selection { requested_fates, select }
 import ./quoting/writer
 import ./style as styles
+import ./text/page { Page }
 import ./text/passage as passages { Passage, Run }
 import ./text/words
 import ./warning/warnings { warns_of_negations }
@@ -94,18 +95,22 @@ pub fn quote(
 }
 
 // Returns the first copy of `phrase`, at or after byte `from`, that doesn't split a word. It sees
-// past broken words and ligatures, and any run of white space matches any other.
-pub fn span_of(source: Str, phrase: Str, from: Size = 0) -> Span fails Problem {
-  find_whole(source, words.find_words(source), phrase, from) else fail :not_found(phrase)
+// past broken words, ligatures and any markers that the style drops, and any run of white space
+// matches any other.
+pub fn span_of(source: Str, phrase: Str, from: Size = 0, style: Style = Style {}) -> Span
+    fails Problem {
+  page = Page(source, style)
+  find_printed(page, words.find_words(page.text), phrase, from, style) else fail :not_found(phrase)
 }
 
 // Finds each phrase as `span_of` does, looking for each one after the one before it.
-pub fn spans_of(source: Str, phrases: [Str]) -> List<Span> fails Problem {
-  source_words = words.find_words(source)
+pub fn spans_of(source: Str, phrases: [Str], style: Style = Style {}) -> List<Span> fails Problem {
+  page = Page(source, style)
+  source_words = words.find_words(page.text)
   var spans = List<Span>()
   for phrase in phrases {
     from = spans.last()?.end else 0
-    spans.push(find_whole(source, source_words, phrase, from) else fail :not_found(phrase))
+    spans.push(find_printed(page, source_words, phrase, from, style) else fail :not_found(phrase))
   }
 
   spans

@@ -46,6 +46,9 @@ pub data Style {
   // Words such as "well-known" and "unsafe", which settle whether a hyphen at the end of a line
   // stays.
   spellings: List<Text> = [],
+
+  // Whether the markers of footnotes are dropped, with a note where a reader has to be told.
+  drops_footnotes: Bool = false,
 }
 
 pub const english_negations: List<Text> = word_list("""

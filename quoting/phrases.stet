@@ -1,6 +1,8 @@
 // Finds a phrase in a source, however either was broken into lines.
 import unicode
+import ../style { Style }
 import ../text/breaks { has_line_break }
+import ../text/page { Page }
 import ../text/spelling { has_ligature, is_same_spelling, plain_spelling }
 import ../text/words { Span, char_at, char_before, find_words }
 import ./selection { splits_word }
@@ -13,8 +15,20 @@ data Word { span: Span, spelling: Text, is_typeset: Bool }
 // How much of the source and of the phrase has been read.
 data Position { source: Size, phrase: Size }
 
+// Returns where a phrase was first printed, at or after byte `from`. The words are the page's
+// text's.
+pub fn find_printed(page: Page, words: [Span], phrase: Str, from: Size, style: Style) -> Span? {
+  // Out of context, what looks like a marker may be none, as in the "art.12" of "art.12(b)".
+  var readings: List<Text> = [phrase, Page(phrase, style).text]
+  readings.dedup()
+  copies =
+    readings.filter_map(reading => find_whole(page.text, words, reading, page.text_offset(from)))
+
+  page.printed_span(try copies.min_by(span => span.start))
+}
+
 // Returns the first copy of `phrase`, at or after byte `from`, that doesn't split a word.
-pub fn find_whole(source: Str, words: [Span], phrase: Str, from: Size) -> Span? {
+fn find_whole(source: Str, words: [Span], phrase: Str, from: Size) -> Span? {
   if phrase.is_empty() { return none }
   wanted = find_words(phrase).map(span => {
     word = span.text_in(phrase)

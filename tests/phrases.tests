@@ -50,3 +50,27 @@ test "any other difference still hides a phrase" {
     each("it", "can't", "can’t [T]he", "The", "Final", "fi"),
   ) fails :not_found(_)
 }
+
+const dropping = Style { drops_footnotes: true }
+
+test "a phrase is found past markers only if the style drops them" {
+  source = "It is ne-\nver¹ safe.[2] It was sold."
+  expect span_of(source, "is never safe", style: dropping).text_in(source) == "is ne-\nver¹ safe"
+  expect span_of(source, "is never safe") fails :not_found(_)
+  expect spans_of(source, ["never", "safe.", " It"], dropping).map(span => span.text_in(source))
+    == ["ne-\nver", "safe.", " It"]
+}
+
+test "a phrase may have the markers too, but a marker isn't a copy of a number" {
+  source = "It is safe.[3] See art.12(b) for 3 more."
+  (phrase, text) = each(("safe.[3] See", "safe.[3] See"), ("art.12", "art.12"), (source, source))
+  expect span_of(source, phrase, style: dropping).text_in(source) == text
+  expect span_of(source, "3", style: dropping).start == 33
+}
+
+test "a search begins at a byte of the printed source" {
+  source = "one[1][2] one[3] one"
+  expect span_of(source, "one", each(1..=10), dropping) == Span { start: 10, end: 13 }
+  expect span_of(source, "one", each(11..=17), dropping) == Span { start: 17, end: 20 }
+  expect span_of(source, "one", each(18, 99), dropping) fails :not_found(_)
+}

@@ -23,6 +23,7 @@ pub fn line_break_end(text: Str, at: Int) -> Int? {
 // that `write_doubtful` is given each hyphen that's between two letters, and so may be the
 // printer's.
 pub fn rejoined(word: Str, write_doubtful: fn(Char) -> Char?) -> Text {
+  if not has_line_break(word) { return word }
   var joined = "", at = 0
   while char_at(word, at) is some(c) {
     end = at + c.utf8_size()

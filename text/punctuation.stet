@@ -46,8 +46,7 @@ pub fn find_marks(text: Str, words: [Span], abbreviations: [Text]) -> List<Mark>
 
     find_dotted_ellipses(edit marks[first..])
     if gap > 0 and edit marks.get(first) is some(dot) and dot.char == '.' and dot.role is :stop {
-      word = without_ligatures(rejoined(words[gap - 1].text_in(text), _ => none))
-      if is_abbreviation(word, listed) { dot.role = :suffix }
+      if is_abbreviation(words[gap - 1].text_in(text), listed) { dot.role = :suffix }
     }
   }
 
@@ -166,15 +165,22 @@ fn find_asides(edit marks: [Mark]) {
 }
 
 // Initials and words with no vowel, such as "Sgt", needn't be listed.
-fn is_abbreviation(word: Str, listed: [Text]) -> Bool {
+fn is_abbreviation(printed: Str, listed: [Text]) -> Bool {
+  word = on_one_line(printed)
   last_part = word.cut_last('.').1 else word
   is_initial = last_part.char_list() is [letter] and unicode.is_letter(letter)
   has_no_vowel = word.bytes.all(byte => byte.is_letter() and not "aeiouy".has(byte.lower_ascii()))
 
-  is_initial
-    or (has_no_vowel and word != word.upper_ascii())
-    or listed.any(entry => unicode.equals_no_case(entry.trim_suffix("."), word))
+  is_initial or (has_no_vowel and word != word.upper_ascii()) or is_listed(word, listed)
 }
+
+// The list has no ligatures.
+pub fn is_listed(printed: Str, listed: [Text]) -> Bool {
+  word = on_one_line(printed)
+  listed.any(entry => unicode.equals_no_case(entry.trim_suffix("."), word))
+}
+
+fn on_one_line(word: Str) -> Text { without_ligatures(rejoined(word, _ => none)) }
 
 // Each kind is matched on its own, so that a stray quotation mark can't upset the brackets.
 fn match_pairs(text: Str, edit marks: [Mark], pair: Pair) {

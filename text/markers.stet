@@ -1,0 +1,133 @@
+// Finds the markers of footnotes, as in "safe.[3]", "court¹" and "safe.12".
+import unicode
+import ./breaks { line_break_end }
+import ./punctuation { is_listed }
+import ./spelling { plain_spelling, without_ligatures }
+import ./words {
+  Span, char_at, char_before, find_words, is_accent, is_alphanumeric, is_minus, is_numeral,
+  is_word_char,
+}
+
+// It's plural if it has several numbers, as "[3, 5–7]" does.
+pub data Marker { span: Span, is_plural: Bool }
+
+type Finder { text: Str, words: List<Span>, abbreviations: List<Text> }
+
+pub fn find_markers(text: Str, abbreviations: [Text]) -> List<Marker> {
+  finder = Finder {
+    text,
+    words: find_words(text),
+    abbreviations: abbreviations.map(entry => without_ligatures(entry)),
+  }
+
+  var markers = List<Marker>(), at: Size = 0
+  while char_at(text, at) is some(c) {
+    found = if c == '[' {
+      finder.bracketed(at, follows_marker: markers.last()?.span.end == at)
+    } else if is_superscript(c) {
+      finder.raised(at)
+    } else if unicode.is_digit(c) {
+      finder.plain(at)
+    } else {
+      none
+    }
+
+    at = found?.span.end else (at + c.utf8_size())
+    if found is some(marker) { markers.push(marker) }
+  }
+
+  markers
+}
+
+fn Finder.bracketed(self, start: Size, follows_marker: Bool) -> Marker? {
+  before = @text[..start]
+  follows_word = @word_before(start)?.end == start
+  if not (follows_marker or follows_word or before.ends_with(")") or ends_with_closing(before)) {
+    return none
+  }
+
+  ends = number_ends(@text, start + 1, unicode.is_digit)
+  last = try ends.last()
+  if @text.get(last) != ']' or @has_alphanumeric_at(last + 1) { return none }
+
+  Marker { span: Span { start, end: last + 1 }, is_plural: ends.size > 1 }
+}
+
+fn Finder.raised(self, start: Size) -> Marker? {
+  if not ends_with_closing(@text[..start]) and @three_letters_before(start) is none { return none }
+  ends = number_ends(@text, start, is_superscript)
+  last = try ends.find_last_where(end => not @has_alphanumeric_at(end))
+
+  Marker { span: Span { start, end: ends[last] }, is_plural: last > 0 }
+}
+
+fn Finder.plain(self, start: Size) -> Marker? {
+  (unquoted, _) = unicode.split_suffix_where(@text[..start], may_close_quotation)
+  if unquoted.bytes.last() is not some('.' | ',') { return none }
+  word_end = unquoted.size - 1
+  if not (try @three_letters_before(word_end)).all(unicode.is_lower) { return none }
+  word = (try @word_before(word_end)).text_in(@text)
+  if unquoted.ends_with(".") and is_listed(word, @abbreviations) { return none }
+
+  ends = number_ends(@text, start, unicode.is_digit)
+  end = try ends.last()
+  if char_at(@text, end) is some(next) and not next.is_space() { return none }
+
+  Marker { span: Span { start, end }, is_plural: ends.size > 1 }
+}
+
+// Returns the last word that begins before `at`.
+fn Finder.word_before(self, at: Int) -> Span? {
+  @words.get(@words.partition_point(word => word.start < at) - 1)
+}
+
+// A letter with its accents counts as one, and a ligature as several.
+fn Finder.three_letters_before(self, at: Int) -> List<Char>? {
+  word = try @word_before(at)
+  if word.end < at { return none }
+  (_, wording) = unicode.split_suffix_where(@text[word.start..at], c => not is_numeral(c))
+  chars = plain_spelling(wording).char_list().filter(c => not is_accent(c))
+  last = chars.last_items(3)
+
+  if last.size == 3 and last.all(unicode.is_letter) { last.list() } else { none }
+}
+
+fn Finder.has_alphanumeric_at(self, at: Int) -> Bool {
+  char_at(@text, at) is some(c) and is_alphanumeric(c)
+}
+
+// Reads numbers of one to three digits that are joined by commas or dashes, and returns their ends.
+fn number_ends(text: Str, start: Size, is_digit: fn(Char) -> Bool) -> List<Size> {
+  var ends = List<Size>(), at = start
+  loop {
+    (digits, _) = unicode.split_prefix_where(text[at..], is_digit)
+    if not (1 <= digits.char_count() <= 3) { return ends }
+    ends.push(at + digits.size)
+    at = separator_end(text, at + digits.size) else return ends
+  }
+}
+
+fn separator_end(text: Str, at: Size) -> Size? {
+  c = try char_at(text, at)
+  if c != ',' and not is_minus(c) and c is not '—' | '⁻' { return none }
+  end = at + c.utf8_size()
+  (spaces, _) = unicode.split_prefix_where(text[end..], next => c == ',' and is_blank(next))
+
+  line_break_end(text, end) else (end + spaces.size)
+}
+
+fn is_blank(c: Char) -> Bool { c == '\t' or unicode.category(c) is :space_separator }
+
+fn is_superscript(c: Char) -> Bool { c is '⁰' | '¹' | '²' | '³' | '⁴'..='⁹' }
+
+// Whether a text ends with closing punctuation. Straight quotation marks go by what's before them.
+fn ends_with_closing(text: Str) -> Bool {
+  (rest, straight) = unicode.split_suffix_where(text, c => c is '"' | '\'')
+  last = char_before(rest, rest.size) else return false
+
+  last is '.' | ',' | ';' | ':' | '?' | '!'
+    or may_close_quotation(last)
+    or (not straight.is_empty() and (is_word_char(last) or last is ')' | ']' | '…'))
+}
+
+fn may_close_quotation(c: Char) -> Bool { c is '”' | '’' | '»' | '›' | '"' | '\'' }
