@@ -3,10 +3,11 @@
 
 pub module
 
-import ./checking/faults { find_fault }
-import ./checking/placement { fits_at, has_rival, is_placement, tightest }
+import ./checking/faults
+import ./checking/placement { fits_at, is_placement, tightest }
 import ./checking/reading { Reading }
-import ./checking/tracing { retrace, warns_of_missing_negations }
+import ./checking/tracing { warns_of_missing_negations }
+import ./checking/verdicts { check_page, check_text, fits, fits_with_no_note }
 import ./quoting/cautions { warnings_for }
 import ./quoting/layout { is_layout }
 import ./quoting/phrases { find_printed }
@@ -14,6 +15,7 @@ import ./quoting/problems
 import ./quoting/selection { requested_fates, select }
 import ./quoting/writer
 import ./style as styles
+import ./text/footnotes { before_note }
 import ./text/page { Page }
 import ./text/passage as passages { Passage, Run }
 import ./text/words
@@ -29,12 +31,14 @@ pub type Substitution = selection.Substitution
 pub type Problem = problems.Problem
 pub type Warning = warnings.Warning
 pub type Concern = warnings.Concern
+pub type Verdict = verdicts.Verdict
 pub type Trace = tracing.Trace
 pub type Change = tracing.Change
 pub type ChangeKind = tracing.ChangeKind
 pub type Fault = faults.Fault
 pub type QuotedWord = faults.QuotedWord
 pub type Omission = faults.Omission
+pub type DroppedMarker = faults.DroppedMarker
 
 pub const english_negations: List<Text> = styles.english_negations
 pub const english_abbreviations: List<Text> = styles.english_abbreviations
@@ -116,32 +120,42 @@ pub fn spans_of(source: Str, phrases: [Str], style: Style = Style {}) -> List<Sp
   spans
 }
 
-pub type Verdict = faithful(Trace) | unfaithful(Fault)
-
 // Traces a quotation back to its source. It's faithful if the words outside its brackets are in the
 // source in the same order, with an ellipsis or a bracket wherever others are left out between
-// them.
+// them. If the style drops footnotes, it may instead be faithful to the source without its markers,
+// so long as it ends with any note that's due.
 pub fn check(source: Str, quotation: Str, style: Style = Style {}) -> Verdict {
   spec divided = Passage(source, style.abbreviations)
   spec spelled = divided.spellings()
   spec as_read = Reading(quotation, style.abbreviations)
   spec terms = as_read.terms
+  spec page = Page(source, style)
+  spec unmarked = Passage(page.text, style.abbreviations)
+  spec bare = unmarked.spellings()
+  spec noted = Reading(before_note(quotation) else quotation, style.abbreviations).terms
 
   claim (result is :faithful(_))
-    == (terms.size > 0 and any places: List<Int> { is_placement(spelled, terms, places) })
+    == if not style.drops_footnotes {
+      fits(spelled, terms)
+    } else if before_note(quotation) is none {
+      fits(spelled, terms) or fits_with_no_note(bare, terms, page.footnotes(unmarked.words))
+    } else {
+      fits(spelled, terms) or fits(bare, terms) or fits(spelled, noted) or fits(bare, noted)
+    }
 
   // A listed negation that's missing from a partly quoted sentence draws a warning.
-  claim if result is :faithful(found) {
+  claim if not style.drops_footnotes and result is :faithful(found) {
     tightest(spelled, terms) is some(places)
       and warns_of_missing_negations(found.warnings, divided, as_read, places, style.negations)
   }
 
-  passage = Passage(source, style.abbreviations)
-  reading = Reading(quotation, style.abbreviations)
-  if reading.terms.is_empty() { return :unfaithful(:nothing_quoted) }
-  spellings = passage.spellings()
-  places = tightest(spellings, reading.terms)
-    else return :unfaithful(find_fault(passage, spellings, reading))
+  if not style.drops_footnotes { return check_text(source, quotation, style) }
+  printed = Page(source, style)
+  quoted = before_note(quotation) else return check_page(printed, quotation, has_note: false, style)
+  verdict = check_page(printed, quoted, has_note: true, style)
+  if verdict is :faithful(_) { return verdict }
 
-  :faithful(retrace(passage, reading, places, has_rival(spellings, reading.terms, places), style))
+  // The note's words may be the source's own, and all that's quoted.
+  whole = check_page(printed, quotation, has_note: true, style)
+  if whole is :faithful(_) { whole } else { verdict }
 }

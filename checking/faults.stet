@@ -1,5 +1,7 @@
 // Explains why a quotation doesn't fit its source.
 import unicode
+import ../text/footnotes { Footnotes }
+import ../text/page { Page }
 import ../text/passage { Passage, Run }
 import ../text/spelling { stands_for }
 import ../text/words { Span }
@@ -17,12 +19,16 @@ pub data Omission {
   omitted: Span,
 }
 
+// A footnote's marker, and where in the source it is.
+pub data DroppedMarker { text: Text, span: Span }
+
 pub type Fault =
   | nothing_quoted  // It has no words outside brackets.
   | not_in_source(QuotedWord)
   | out_of_order(QuotedWord)
   | unmarked_omission(Omission)
   | unmarked_capital(QuotedWord)
+  | missing_note(DroppedMarker)
 
 Fault is Shown {
   fn text(self) -> Text {
@@ -32,7 +38,24 @@ Fault is Shown {
       :out_of_order(word) => "“{word.text}” isn't at this point in the source"
       :unmarked_omission(gap) => "words are left out before “{gap.before.text}”, with no mark"
       :unmarked_capital(word) => "the case of “{word.text}” was changed, with no brackets"
+      :missing_note(marker) => "the footnote marker “{marker.text}” was dropped, with no note"
     }
+  }
+}
+
+// Turns a fault against a page's text into one against the page as it was printed.
+pub fn printed_fault(fault: Fault, page: Page) -> Fault {
+  :unmarked_omission(gap) = fault else return fault
+  :unmarked_omission(Omission { ..gap, omitted: page.printed_span(gap.omitted) })
+}
+
+// Returns how many bytes of the quotation were found to have the source's words, in any case.
+pub fn progress(fault: Fault) -> Int {
+  match fault {
+    :nothing_quoted => 0
+    :not_in_source(word) | :out_of_order(word) => word.span.start
+    :unmarked_omission(gap) => gap.before.span.start
+    :unmarked_capital(_) | :missing_note(_) => Int.max_value()
   }
 }
 
@@ -67,7 +90,7 @@ pub fn find_fault(source: Passage, spellings: [Text], reading: Reading) -> Fault
 // Returns the first term that can't be placed along with those before it.
 fn first_misfit(words: [Text], terms: [Term]) -> Int {
   indexes = List.filled_by(terms.size, index => index)
-  indexes.partition_point(index => earliest(words, terms[..index + 1], 0) is not none)
+  indexes.partition_point(index => earliest(words, terms[..index + 1], Footnotes {}, 0) is not none)
 }
 
 fn quoted_word(reading: Reading, term: Int) -> QuotedWord {

@@ -1,4 +1,5 @@
 // Finds where the words of a quotation stand among the words of a source.
+import ../text/footnotes { Footnotes }
 import ../text/spelling { stands_for }
 
 // What a quotation shows between a word and the one before it.
@@ -11,6 +12,11 @@ pub data Term { spelling: Text, link: Link }
 // order, and words are skipped only where the quotation has a mark.
 pub spec fn is_placement(words: [Text], terms: [Term], places: [Int]) -> Bool {
   places.size == terms.size and begins_placement(words, terms, places)
+}
+
+// Whether this is a placement that needs no note for any of the footnotes in `avoided`.
+pub spec fn is_allowed(words: [Text], terms: [Term], avoided: Footnotes, places: [Int]) -> Bool {
+  is_placement(words, terms, places) and avoided.spare(places)
 }
 
 spec fn begins_placement(words: [Text], terms: [Term], places: [Int]) -> Bool {
@@ -42,27 +48,27 @@ pub fn fits_at(words: [Text], terms: [Term], places: [Int]) -> Bool {
 
 // Returns the placement that covers the fewest words, and the first of them if there's a tie. In a
 // long source, the earliest one would often begin pages before the passage that was quoted.
-pub fn tightest(words: [Text], terms: [Term]) -> List<Int>? {
+pub fn tightest(words: [Text], terms: [Term], avoided: Footnotes = Footnotes {}) -> List<Int>? {
   require not terms.is_empty()
-  claim if result is some(places) { is_placement(words, terms, places) }
+  claim if result is some(places) { is_allowed(words, terms, avoided, places) }
   claim if result is none {
-    every other: List<Int> { not is_placement(words, terms, other) }
+    every other: List<Int> { not is_allowed(words, terms, avoided, other) }
   }
 
-  var best = try earliest(words, terms, 0)
+  var best = try earliest(words, terms, avoided, 0)
   var from: Size = best[0]
   while width(best) > terms.size {
     decreases words.size - from
 
-    var candidate = earliest(words, terms, from) else break
-    close_up(words, terms, edit candidate, [:bracket, :ellipsis])
+    var candidate = earliest(words, terms, avoided, from) else break
+    close_up(words, terms, avoided, edit candidate, [:bracket, :ellipsis])
     from = candidate[0] + 1
     if width(candidate) < width(best) { best = candidate }
   }
 
   // Within that window, an ellipsis is likelier than a bracket to stand for many words.
-  var places = try earliest(words, terms, best[0])
-  close_up(words, terms, edit places, [:bracket])
+  var places = try earliest(words, terms, avoided, best[0])
+  close_up(words, terms, avoided, edit places, [:bracket])
   places
 }
 
@@ -72,63 +78,80 @@ pub fn has_rival(words: [Text], terms: [Term], places: [Int]) -> Bool {
   proved require is_placement(words, terms, places)
 
   var later = places.list()
-  close_up(words, terms, edit later, [:bracket, :ellipsis])
+  close_up(words, terms, Footnotes {}, edit later, [:bracket, :ellipsis])
   last_phrase = terms.find_last_where(term => term.link != :unmarked) else 0
 
-  earliest(words, terms, 0) != later
-    or earliest(words, terms[last_phrase..], places[last_phrase] + 1) is not none
+  earliest(words, terms, Footnotes {}, 0) != later
+    or earliest(words, terms[last_phrase..], Footnotes {}, places[last_phrase] + 1) is not none
 }
 
 fn width(places: [Int]) -> Int { places[places.size - 1] - places[0] + 1 }
 
 // Moves each phrase that comes before one of `links` as near to the next phrase as it can go.
-fn close_up(words: [Text], terms: [Term], edit places: List<Int>, links: [Link]) {
-  proved require is_placement(words, terms, places)
-  claim is_placement(words, terms, places)
+fn close_up(
+  words: [Text],
+  terms: [Term],
+  avoided: Footnotes,
+  edit places: List<Int>,
+  links: [Link],
+) {
+  proved require is_allowed(words, terms, avoided, places)
+  claim is_allowed(words, terms, avoided, places)
   claim every i in 0..places.size { (old places)[i] <= places[i] }
 
   for first in reverse 0..terms.size {
     if first > 0 and terms[first].link is :unmarked { continue }
     end = phrase_end(terms, first)
     if end == terms.size or not links.has(terms[end].link) { continue }
-    start = find_last_phrase(words, terms, first, end, places[first], places[end]) else continue
+    until = places[end] - if avoided.before.has(places[end]) { 1 } else { 0 }
+    start = find_last_phrase(words, terms, avoided, first, end, places[first], until) else continue
     places.replace_range(first, end, List.filled_by(end - first, i => start + i))
   }
 }
 
 // Puts each term as early as it can go, at or after word `from`.
-pub fn earliest(words: [Text], terms: [Term], from: Size) -> List<Int>? {
-  claim if result is some(places) { is_placement(words, terms, places) }
+pub fn earliest(words: [Text], terms: [Term], avoided: Footnotes, from: Size) -> List<Int>? {
+  claim if result is some(places) { is_allowed(words, terms, avoided, places) }
   claim if result is some(places) {
     every place in places { from <= place }
   }
 
   claim if result is none {
-    every other: List<Int> { not (is_placement(words, terms, other) and from <= other[0]) }
+    every other: List<Int> {
+      not (is_allowed(words, terms, avoided, other) and from <= other[0])
+    }
   }
 
   var places = List<Int>(), next: Size = from
   while places.size < terms.size {
     decreases terms.size - places.size
-    invariant begins_placement(words, terms, places)
-    invariant next == if places.is_empty() { from } else { places[places.size - 1] + 1 }
+    invariant begins_placement(words, terms, places) and avoided.spare(places)
+    invariant next
+      == if places.is_empty() { from } else { first_after(places[places.size - 1], avoided) }
     invariant if 0 < places.size < terms.size { terms[places.size].link != :unmarked }
 
     // No placement is ahead of this one, so if this one runs out of words, they all do.
     invariant if places.size < terms.size {
       every other: List<Int> {
-        if is_placement(words, terms, other) and from <= other[0] { next <= other[places.size] }
+        if is_allowed(words, terms, avoided, other) and from <= other[0] {
+          next <= other[places.size]
+        }
       }
     }
 
     first = places.size
     end = phrase_end(terms, first)
-    start = try find_phrase(words, terms, first, end, next)
+    start = try find_phrase(words, terms, avoided, first, end, next)
     places.append(List.filled_by(end - first, i => start + i))
-    next = start + end - first
+    next = first_after(places[end - 1], avoided)
   }
 
   places
+}
+
+// Returns the first word that may be quoted next, after the one at `place`.
+fn first_after(place: Int, avoided: Footnotes) -> Int {
+  place + if avoided.before.has(place + 1) { 2 } else { 1 }
 }
 
 // A phrase is a row of terms with no mark between them. Returns the end of the one at `first`.
@@ -146,21 +169,28 @@ spec fn is_phrase(terms: [Term], first: Int, end: Int) -> Bool {
   0 <= first < end <= terms.size and every i in first + 1..end { terms[i].link == :unmarked }
 }
 
-fn find_phrase(words: [Text], terms: [Term], first: Size, end: Size, from: Size) -> Size? {
+fn find_phrase(
+  words: [Text],
+  terms: [Term],
+  avoided: Footnotes,
+  first: Size,
+  end: Size,
+  from: Size,
+) -> Size? {
   proved require is_phrase(terms, first, end)
   claim if result is some(start) {
-    from <= start and phrase_fits(words, terms, first, end, start)
+    from <= start and phrase_fits(words, terms, avoided, first, end, start)
   }
 
   claim every other: List<Int> {
-    if is_placement(words, terms, other) and from <= other[first] {
+    if is_allowed(words, terms, avoided, other) and from <= other[first] {
       result is some(start) and start <= other[first] and start + end - first <= other[end - 1] + 1
     }
   }
 
   prove every other: List<Int> {
-    if is_placement(words, terms, other) {
-      phrase_fits(words, terms, first, end, other[first])
+    if is_allowed(words, terms, avoided, other) {
+      phrase_fits(words, terms, avoided, first, end, other[first])
         and other[end - 1] == other[first] + end - 1 - first
     }
   } by {
@@ -168,7 +198,7 @@ fn find_phrase(words: [Text], terms: [Term], first: Size, end: Size, from: Size)
   }
 
   for start in from..words.size {
-    if has_phrase_at(words, terms, first, end, start) { return start }
+    if has_phrase_at(words, terms, avoided, first, end, start) { return start }
   }
 
   none
@@ -177,6 +207,7 @@ fn find_phrase(words: [Text], terms: [Term], first: Size, end: Size, from: Size)
 fn find_last_phrase(
   words: [Text],
   terms: [Term],
+  avoided: Footnotes,
   first: Size,
   end: Size,
   from: Size,
@@ -184,32 +215,53 @@ fn find_last_phrase(
 ) -> Size? {
   require first <= end <= terms.size
   claim if result is some(start) {
-    from <= start <= until - (end - first) and phrase_fits(words, terms, first, end, start)
+    from <= start <= until - (end - first) and phrase_fits(words, terms, avoided, first, end, start)
   }
 
   for start in reverse from..until - (end - first) + 1 {
-    if has_phrase_at(words, terms, first, end, start) { return start }
+    if has_phrase_at(words, terms, avoided, first, end, start) { return start }
   }
 
   none
 }
 
-spec fn phrase_fits(words: [Text], terms: [Term], first: Int, end: Int, start: Int) -> Bool {
+spec fn phrase_fits(
+  words: [Text],
+  terms: [Term],
+  avoided: Footnotes,
+  first: Int,
+  end: Int,
+  start: Int,
+) -> Bool {
   0 <= first <= end <= terms.size
     and 0 <= start <= words.size - (end - first)
-    and every i in first..end { stands_for(terms[i].spelling, words[start + i - first]) }
+    and (every i in first..end { stands_for(terms[i].spelling, words[start + i - first]) })
+    and every i in first..end { not has_marker(avoided, start, start + i - first) }
 }
 
-fn has_phrase_at(words: [Text], terms: [Term], first: Size, end: Size, start: Size) -> Bool {
+fn has_phrase_at(
+  words: [Text],
+  terms: [Term],
+  avoided: Footnotes,
+  first: Size,
+  end: Size,
+  start: Size,
+) -> Bool {
   require first <= end <= terms.size
-  claim result == phrase_fits(words, terms, first, end, start)
+  claim result == phrase_fits(words, terms, avoided, first, end, start)
 
   if start > words.size - (end - first) { return false }
   for i in first..end {
     if not stands_for(terms[i].spelling, words[start + i - first]) { return false }
+    if has_marker(avoided, start, start + i - first) { return false }
   }
 
   true
+}
+
+// Whether a phrase that begins at word `start` takes in a marker when it reaches word `place`.
+fn has_marker(avoided: Footnotes, start: Int, place: Int) -> Bool {
+  avoided.inside.has(place) or (start < place and avoided.before.has(place))
 }
 
 proof fn phrase_stays_together(words: [Text], terms: [Term], places: [Int], first: Int, end: Int) {

@@ -1,3 +1,6 @@
+import ../text/markers { Marker }
+import ../text/words { Span }
+
 // With so few words, most quotations fit in several ways.
 type Letter = a | b
 type Source = List<Letter> where it.size <= 9
@@ -49,4 +52,29 @@ test "an ellipsis takes the words that a bracket needn't" {
   ]
 
   expect tightest(words, terms) == [0, expected, 6]
+}
+
+type Place = Int where 0 <= it < 9
+
+test "so does the search for a placement that needs no note" (
+  source: Source,
+  quoted: Quoted,
+  before: List<Place>,
+  inside: Place?,
+) {
+  words = source.map(letter => "{letter.name}")
+  terms = quoted.map(((letter, link)) => Term { spelling: letter.name, link })
+  marker = Marker { span: Span { start: 0, end: 1 }, is_plural: false }
+  var avoided = Footnotes {}
+  for place in before.first_items(3) { avoided.before[place] = marker }
+  if inside is some(place) { avoided.inside[place] = marker }
+
+  all = every_placement(words, terms).filter(places => avoided.due(places) is none)
+  places = tightest(words, terms, avoided) else {
+    expect all.is_empty()
+    return
+  }
+
+  expect all.has(places)
+  expect all.all(other => (width(places), places[0]) <= (width(other), other[0]))
 }

@@ -1,11 +1,13 @@
 // Works out what a faithful quotation did to its source.
 import ../style { Style }
 import ../text/fates { Fate, stretches }
+import ../text/page { Page }
 import ../text/passage { Passage, Run }
 import ../text/spelling { differs_only_in_case, is_same_spelling, plain_spelling, settled }
 import ../text/words { Span }
 import ../warning/warnings {
-  Warning, has_negation_warning, hides_omission, negates, negation_warnings, warning_at,
+  Warning, has_negation_warning, hides_omission, negates, negation_warnings, printed_warning,
+  warning_at,
 }
 import ./reading { Note, Reading }
 import ./repunctuation { punctuation_warnings }
@@ -24,6 +26,16 @@ pub data Trace {
 
   // Whether the quotation also fits the source in another way, which may have other warnings.
   is_ambiguous: Bool,
+}
+
+// Turns a trace to a page's text into one to the page as it was printed.
+pub fn printed_trace(found: Trace, page: Page) -> Trace {
+  Trace {
+    kept: found.kept.map(span => page.printed_span(span)),
+    changes: found.changes.map(change => Change { ..change, span: page.printed_span(change.span) }),
+    warnings: found.warnings.map(warning => printed_warning(warning, page)),
+    is_ambiguous: found.is_ambiguous,
+  }
 }
 
 type Tracer {

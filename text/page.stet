@@ -1,5 +1,6 @@
 // A source as it was printed, and as it's read once any footnote markers have been dropped.
 import ../style { Style }
+import ./footnotes { Footnotes }
 import ./markers { Marker, find_markers }
 import ./words { Span }
 
@@ -19,6 +20,13 @@ pub fn Page.new(printed: Str, style: Style) -> Page {
 
   text.add(printed[copied..])
   Page { printed, text, dropped }
+}
+
+// Returns where the markers went from, among the words of `text`.
+pub fn Page.footnotes(self, words: [Span]) -> Footnotes {
+  var footnotes = Footnotes {}
+  for dropped in @dropped { footnotes.add(dropped.marker, dropped.at, words) }
+  footnotes
 }
 
 // Returns where an offset of `printed` is in `text`.

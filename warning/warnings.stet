@@ -1,5 +1,6 @@
 // Things that a faithful quotation may still mislead its reader about.
 import ../text/fates { Fate, covers }
+import ../text/page { Page }
 import ../text/passage { Passage, Run }
 import ../text/words { Span }
 import ./disguises { find_disguised }
@@ -23,6 +24,12 @@ Warning is Shown {
 
 pub fn warning_at(source: Passage, span: Span, concern: Concern) -> Warning {
   Warning { concern, span, excerpt: span.text_in(source.text) }
+}
+
+// Turns a warning about a page's text into one about the page as it was printed.
+pub fn printed_warning(warning: Warning, page: Page) -> Warning {
+  span = page.printed_span(warning.span)
+  Warning { concern: warning.concern, span, excerpt: span.text_in(page.printed) }
 }
 
 // Each listed negation that isn't kept has a warning, if any word of its sentence is kept or

@@ -1,0 +1,87 @@
+// When footnotes are dropped, the check asks for a note wherever one is due.
+import quotetrim { DroppedMarker, Span, Style, check }
+import ./helpers { trace_of }
+
+const dropping = Style { drops_footnotes: true }
+const source = "The court¹ held it safe.[2][3] It was sold.12 Sales rose."
+
+fn verdict(quotation: Str, text: Str = source) -> Text {
+  match check(text, quotation, dropping) {
+    :faithful(_) => "faithful"
+    :unfaithful(fault) => "{fault}"
+  }
+}
+
+fn missing(marker: Str) -> Text { "the footnote marker “{marker}” was dropped, with no note" }
+
+fn any_note() -> Str {
+  each(" (footnote omitted)", " (footnotes omitted)", "\n(footnote omitted)\n")
+}
+
+test "a missing note is a fault, which names the first marker that it's due for" {
+  expect check(source, "“The court held it safe.”", dropping)
+    == :unfaithful(:missing_note(DroppedMarker { text: "¹", span: Span { start: 9, end: 11 } }))
+  expect verdict("“court . . . safe. It was sold. Sales”") == missing("[2]")
+  expect verdict("sold. Sales") == missing("12")
+  expect verdict("a court-led plan", "a court¹-led plan") == missing("¹")
+}
+
+test "either note will do, unless the setting is off" {
+  quotation = "“The court held it safe.”{any_note()}"
+  expect trace_of(source, quotation, dropping).warnings.is_empty()
+  expect check(source, quotation) is :unfaithful(_)
+}
+
+test "a note counts only at the end, and excuses nothing but markers" {
+  expect verdict("“The court (footnote omitted) held”") == "“footnote” isn't in the source"
+  expect verdict("“The court held safe.”{each("", any_note())}")
+    == "words are left out before “safe”, with no mark"
+  expect verdict(any_note()) == "the quotation has no words outside brackets"
+}
+
+test "no note is due for a marker that's kept, or is at an end or a cut, but one may be given" {
+  quotation = each(
+    "“The court¹ held it safe.”",
+    "“The court”",
+    "“It was sold.”",
+    "“The court . . . it safe.”",
+    "“The court [found] it safe.”",
+    source,
+  )
+
+  expect verdict(quotation + each("", any_note())) == "faithful"
+}
+
+test "a mark between two neighbors doesn't stand in for the note" {
+  expect verdict("The court {each(". . .", "[sic]")} held") == missing("¹")
+}
+
+test "a quotation needs no note if it fits anywhere without one" {
+  twice = "The court¹ held it. The court held² it."
+  found = trace_of(twice, each("The court held", "The court . . . held"), dropping)
+  expect found.is_ambiguous and found.kept[0].start == 21
+}
+
+test "a note's words may be the source's own" {
+  expect verdict("[So] (footnote omitted)", "It is so (footnote omitted¹)") == "faithful"
+}
+
+test "a quotation that keeps its markers is told of its own fault" {
+  expect verdict("The court¹ held safe") == "words are left out before “safe”, with no mark"
+  expect verdict("The court¹ held it safe. It") == "words are left out before “It”, with no mark"
+  expect verdict("the court¹ held") == "the case of “the” was changed, with no brackets"
+}
+
+test "a trace and a fault refer to the printed source" {
+  found = trace_of(
+    source,
+    "“court held . . . [i]t [sic] was [bought]. Sales” (footnote omitted)",
+    dropping,
+  )
+  expect found.kept.map(span => span.text_in(source)) == ["court¹ held", "It was", "Sales"]
+  expect found.changes.map(change => change.span.text_in(source)) == ["it safe", "It", "", "sold"]
+
+  :unfaithful(:unmarked_omission(gap)) =
+    check(source, "held Sales", dropping) else panic("it was passed")
+  expect gap.omitted.text_in(source) == "it safe.[2][3] It was sold"
+}
