@@ -4,22 +4,21 @@
 pub module
 
 import ./checking/faults
-import ./checking/placement { fits_at, is_placement, tightest }
+import ./checking/placement { is_placement, tightest }
 import ./checking/reading { Reading }
 import ./checking/tracing { warns_of_missing_negations }
 import ./checking/verdicts { check_page, check_text, fits, fits_with_no_note }
-import ./quoting/cautions { warnings_for }
 import ./quoting/layout { is_layout }
 import ./quoting/phrases { find_printed }
 import ./quoting/problems
-import ./quoting/selection { requested_fates, select }
-import ./quoting/writer
+import ./quoting/quotations { quote_page, quote_passage, spans_in_text, substitutions_in_text }
+import ./quoting/selection { requested_fates }
 import ./style as styles
 import ./text/footnotes { before_note }
 import ./text/page { Page }
 import ./text/passage as passages { Passage, Run }
 import ./text/words
-import ./warning/warnings { warns_of_negations }
+import ./warning/warnings { printed_warning, warns_of_negations }
 
 pub type Span = words.Span
 pub type Style = styles.Style
@@ -28,6 +27,7 @@ pub type Ellipsis = styles.Ellipsis
 pub type Opening = styles.Opening
 pub type Ending = styles.Ending
 pub type Substitution = selection.Substitution
+pub type Quotation = quotations.Quotation
 pub type Problem = problems.Problem
 pub type Warning = warnings.Warning
 pub type Concern = warnings.Concern
@@ -48,10 +48,9 @@ claim never uses passages.may_be_abbreviation except [warnings.negation_warnings
 claim never uses passages.may_number_item except [warnings.negation_warnings]
 claim never uses passages.may_close_aside except [warnings.negation_warnings]
 
-pub data Quotation { text: Text, warnings: List<Warning> }
-
 // Quotes the words of `source` that are in the spans of `keep`. Spans may overlap, and the words
-// come out in the source's order. Punctuation at the ends of a span makes no difference.
+// come out in the source's order. Punctuation at the ends of a span makes no difference, and nor do
+// any markers that the style drops.
 pub fn quote(
   source: Str,
   keep: [Span],
@@ -60,42 +59,56 @@ pub fn quote(
 ) -> Quotation fails Problem {
   spec divided = Passage(source, style.abbreviations)
   spec fates = requested_fates(divided.words, keep, substitutions)
+  spec keeps_markers = not style.drops_footnotes
 
   // The text has the chosen words in order and no others, with an ellipsis at each cut between
   // them.
-  claim if succeeds { is_layout(result.text, divided, fates, style) }
+  claim if succeeds and keeps_markers { is_layout(result.text, divided, fates, style) }
 
   // A listed negation that's cut or replaced draws a warning, if any of its sentence is shown.
-  claim if succeeds {
+  claim if succeeds and keeps_markers {
     warns_of_negations(result.warnings, divided, fates, style.negations)
   }
 
-  // These two rest on the reading back below, which runs on each call. Every word that a reader
-  // finds outside brackets is one that was chosen, and the result passes its own check.
-  claim if succeeds {
+  // The rest rely on the reading back, which runs on each call. Every word that a reader finds
+  // outside brackets is one that was chosen.
+  claim if succeeds and keeps_markers {
     any places: List<Int> {
       is_placement(divided.spellings(), Reading(result.text, style.abbreviations).terms, places)
         and every place in places { fates.get(place) == :kept }
     }
   }
 
+  // Without the markers, the result is what `quote_passage` makes of the rest, and so has the same
+  // three claims. It gets a note just when one is due.
+  spec page = Page(source, style)
+  spec unmarked = Passage(page.text, style.abbreviations)
+
+  claim if succeeds and style.drops_footnotes {
+    quote_passage(
+      unmarked,
+      spans_in_text(page, keep),
+      substitutions_in_text(page, substitutions),
+      style,
+    ) returns bare
+      and result.warnings == bare.quotation.warnings.map(warning => printed_warning(warning, page))
+      and if page.footnotes(unmarked.words).spare(bare.places) {
+        result.text == bare.quotation.text
+      } else {
+        before_note(result.text) == bare.quotation.text[..]
+      }
+  }
+
+  // In any style, the result passes its own check.
   claim if succeeds {
     if check(source, result.text, style) returns verdict { verdict is :faithful(_) }
   }
 
-  passage = Passage(source, style.abbreviations)
-  chosen = select(passage, keep, substitutions)
-  draft = writer.write(passage, chosen, style)
-  if draft.places.is_empty() { fail :nothing_quoted }
-
-  // The finished text is read back, since no proof says that its pieces can't run together into
-  // other words.
-  reading = Reading(draft.text, style.abbreviations)
-  if not fits_at(passage.spellings(), reading.terms, draft.places) {
-    panic("the quotation doesn't read back as the words that were chosen")
+  if style.drops_footnotes {
+    return quote_page(Page(source, style), keep, substitutions, style)
   }
 
-  Quotation { text: draft.text, warnings: warnings_for(passage, chosen, draft.guesses, style) }
+  quote_passage(Passage(source, style.abbreviations), keep, substitutions, style).quotation
 }
 
 // Returns the first copy of `phrase`, at or after byte `from`, that doesn't split a word. It sees

@@ -56,3 +56,9 @@ pub fn before_note(quotation: Str) -> Str? {
 
   rest.trim_suffix(" ")
 }
+
+pub fn with_note(quotation: Str, is_plural: Bool) -> Text {
+  claim before_note(result) == quotation
+
+  "{quotation} {if is_plural { plural_note } else { singular_note }}"
+}

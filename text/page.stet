@@ -36,6 +36,12 @@ pub fn Page.text_offset(self, at: Size) -> Size {
   last.at + max(at - last.marker.span.end, 0)
 }
 
+// Returns where a span of `printed` is in `text`. One that's bad there is bad here.
+pub fn Page.text_span(self, span: Span) -> Span {
+  if @printed.slice(span.start, span.end) is none { return Span { start: 1, end: 0 } }
+  Span { start: @text_offset(span.start), end: @text_offset(span.end) }
+}
+
 // Returns where a span of `text` was printed. It takes in no marker at either end.
 pub fn Page.printed_span(self, span: Span) -> Span {
   end = span.end + @size_dropped_before(span.end)
