@@ -1,9 +1,10 @@
 // Quotes from sources that are made of whatever could confuse the reading of a quotation.
 import quotetrim {
-  Ellipsis, Ending, Marks, Opening, Span, Style, Substitution, Warning, check, quote,
+  Ellipsis, Ending, Marks, Opening, Span, Style, Substitution, Warning, check, quote, span_of,
 }
 import random
 import unicode
+import ../text/page { Page }
 import ../text/words { find_words }
 
 const fragments: List<Text> = [
@@ -101,10 +102,50 @@ test "so does one from a source with only a few kinds of fragment" {
   expect quoted > 2_000
 }
 
+test "dropping footnotes changes a quotation only by its markers and its note, and refuses none" {
+  var rng = random.new(each(0..4)), noted = 0
+  for _ in 0..1_000 {
+    markers: List<Text> = ["[1]", "[2, 3]", "¹", ".4 ", "yes", "not", "not² ", " "]
+    source = noise(edit rng, 20, List.filled_by(6, _ => pick(edit rng, fragments)) + markers)
+    leaving = any_style(edit rng)
+    style = Style { ..leaving, drops_footnotes: true }
+    page = Page(source, style)
+    keep = find_words(page.text).filter(_ => rng.below(4) > 0)
+    bare = quote(page.text, keep, style: leaving) catch :nothing_quoted { continue }
+    quotation = quote(source, keep.map(span => page.printed_span(span)), style: style)
+    note = quotation.text.strip_prefix(bare.text) else panic("the text was changed")
+    expect note is "" | " (footnote omitted)" | " (footnotes omitted)"
+    expect quotation.warnings.map(warning => (warning.concern, page.text_span(warning.span)))
+      == bare.warnings.map(warning => (warning.concern, warning.span))
+    expect check(source, quotation.text, style) is :faithful(_)
+    if note != "" { noted += 1 }
+
+    marked = find_words(source).filter(_ => rng.below(4) > 0)
+    copied = quote(source, marked, style: leaving) catch :nothing_quoted { continue }
+    expect check(source, copied.text, style) is :faithful(_)
+  }
+
+  expect noted > 200
+}
+
+test "any part of a text that splits no word is found, at or before its own place" {
+  var rng = random.new(0)
+  for _ in 0..5_000 {
+    source = noise(edit rng, 16)
+    edges = find_words(source).flat_map(word => [word.start, word.end].list()) + [0, source.size]
+    (start, end) = (pick(edit rng, edges), pick(edit rng, edges))
+    if start < end { expect span_of(source, source[start..end]).start <= start }
+  }
+}
+
 test "the check gives a verdict on anything" {
   var rng = random.new(0), passed = 0
   for _ in 0..5_000 {
-    if check(noise(edit rng, 40), noise(edit rng, 8)) is :faithful(_) { passed += 1 }
+    (source, quotation) = (noise(edit rng, 40), noise(edit rng, 8))
+    is_faithful = check(source, quotation) is :faithful(_)
+    if is_faithful { passed += 1 }
+    expect check(source, quotation, Style { drops_footnotes: true }) is :faithful(_)
+      or not is_faithful
   }
 
   expect 0 < passed < 5_000

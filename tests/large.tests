@@ -1,4 +1,4 @@
-import quotetrim { Span, Substitution, check, quote, spans_of }
+import quotetrim { Span, Style, Substitution, check, quote, spans_of }
 import ./helpers { trace_of, trim, warned }
 
 test "a book can be quoted from on every line, and traced" {
@@ -17,6 +17,28 @@ test "long rows of marks take no longer than prose" {
 test "so do long rows of list numbers, asides, ranges and powers" {
   row = each("1. A ", "1.", "? — A", "? — ", "1–", "1^-", "1–US$").repeat(50_000)
   expect warned("|We| {row}1. Not |so|.") == ["cut_negation Not"]
+}
+
+test "so do long rows of breaks, ligatures and markers" {
+  row = each(
+    "ab-\n",
+    "or-\n",
+    "[a]-\n",
+    "-\n",
+    "a-\nb a-b ",
+    "ﬁ",
+    "[1]",
+    "¹,",
+    "1,",
+    "one¹-",
+    "one.1 ",
+    "\"",
+  )
+  source = "We {row.repeat(50_000)}end¹ here"
+  style = Style { drops_footnotes: true, is_block: each(false, true) }
+  quotation = quote(source, spans_of(source, [source], style), style: style)
+  expect quotation.text.ends_with("omitted)")
+  expect check(source, quotation.text, style) is :faithful(_)
 }
 
 fn with_middle_replaced(middle: Str) -> Text {
