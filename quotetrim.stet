@@ -162,6 +162,16 @@ pub fn check(source: Str, quotation: Str, style: Style = Style {}) -> Verdict {
       and warns_of_missing_negations(found.warnings, divided, as_read, places, style.negations)
   }
 
+  // That holds with the markers dropped too, by the claim of `check_page`.
+  claim if style.drops_footnotes {
+    if before_note(quotation) is some(quoted) {
+      check_page(page, quoted, true, style) == result
+        or check_page(page, quotation, true, style) == result
+    } else {
+      check_page(page, quotation, false, style) == result
+    }
+  }
+
   if not style.drops_footnotes { return check_text(source, quotation, style) }
   printed = Page(source, style)
   quoted = before_note(quotation) else return check_page(printed, quotation, has_note: false, style)

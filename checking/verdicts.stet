@@ -3,6 +3,7 @@ import ../style { Style }
 import ../text/footnotes { Footnotes }
 import ../text/page { Page }
 import ../text/passage { Passage }
+import ../warning/warnings { Warning, printed_warning }
 import ./faults { DroppedMarker, Fault, find_fault, printed_fault, progress }
 import ./placement { Term, has_rival, is_allowed, is_placement, tightest }
 import ./reading { Reading }
@@ -44,7 +45,8 @@ pub fn check_text(source: Str, quotation: Str, style: Style) -> Verdict {
 pub fn check_page(page: Page, quotation: Str, has_note: Bool, style: Style) -> Verdict {
   spec divided = Passage(page.text, style.abbreviations)
   spec bare = divided.spellings()
-  spec terms = Reading(quotation, style.abbreviations).terms
+  spec as_read = Reading(quotation, style.abbreviations)
+  spec terms = as_read.terms
 
   claim (result is :faithful(_))
     == (fits(Passage(page.printed, style.abbreviations).spellings(), terms)
@@ -53,6 +55,18 @@ pub fn check_page(page: Page, quotation: Str, has_note: Bool, style: Style) -> V
       } else {
         fits_with_no_note(bare, terms, page.footnotes(divided.words))
       })
+
+  // Whichever text it's traced to, a listed negation that's missing there draws a warning.
+  claim if result is :faithful(found) {
+    (check_text(page.printed, quotation, style) is :faithful(other)
+        and found.warnings == other.warnings)
+      or any places: List<Int> {
+        is_placement(bare, terms, places) and any warnings: List<Warning> {
+          warns_of_missing_negations(warnings, divided, as_read, places, style.negations)
+            and found.warnings == warnings.map(warning => printed_warning(warning, page))
+        }
+      }
+  }
 
   passage = Passage(page.text, style.abbreviations)
   reading = Reading(quotation, style.abbreviations)
