@@ -253,6 +253,9 @@ fn has_phrase_at(
   if start > words.size - (end - first) { return false }
   for i in first..end {
     if not stands_for(terms[i].spelling, words[start + i - first]) { return false }
+  }
+
+  for i in first..end {
     if has_marker(avoided, start, start + i - first) { return false }
   }
 

@@ -39,9 +39,7 @@ fn find_whole(source: Str, words: [Span], phrase: Str, from: Size) -> Span? {
   var start = from, next_word = words.partition_point(word => word.end <= from)
   while start < source.size {
     word = words.get(next_word) else Span { start: source.size, end: source.size }
-    if start <= word.start and source.is_boundary(start) and search.copy_at(start) is some(span) {
-      return span
-    }
+    if search.may_begin_at(start, word) and search.copy_at(start) is some(span) { return span }
 
     if start < word.start {
       start = max(start + 1, past_space(source, start))
@@ -52,6 +50,16 @@ fn find_whole(source: Str, words: [Span], phrase: Str, from: Size) -> Span? {
   }
 
   none
+}
+
+// Rules out most places quickly. `word` is the first that ends after `start`.
+fn Search.may_begin_at(self, start: Size, word: Span) -> Bool {
+  if start > word.start or not @source.is_boundary(start) { return false }
+  (first, wanted) = (char_at(@source, start) else ' ', char_at(@phrase, 0) else ' ')
+  if first == wanted { return true }
+  if start < word.start and first.is_space() { return wanted.is_space() }
+
+  @wanted.first()?.is_typeset == true or (start == word.start and is_typeset(word.text_in(@source)))
 }
 
 fn Search.copy_at(self, start: Size) -> Span? {

@@ -33,7 +33,8 @@ fn plain_line(word: Str) -> Text {
 fn is_ligature(c: Char) -> Bool { c is '\u{fb00}'..='\u{fb06}' }
 
 pub fn has_ligature(text: Str) -> Bool {
-  not text.bytes.is_ascii() and text.char_list().any(is_ligature)
+  // Each one begins with this byte.
+  text.bytes.has(0xef) and text.char_list().any(is_ligature)
 }
 
 pub fn without_ligatures(text: Str) -> Text {
