@@ -61,3 +61,24 @@ test "the check refuses some of a typesetter's differences" {
 }
 
 test "asterisks aren't part of a word" { expect trim("|Oh f|*** it") == "“Oh f”" }
+
+const dropping = Style { drops_footnotes: true }
+
+test "some numbers are taken for footnotes" {
+  (printed, quoted) = each(("metres³", "metres"), ("items[0]", "items"), ("art.5", "art."))
+  expect trim("|Ten {printed} fell|", dropping) == "“Ten {quoted} fell” (footnote omitted)"
+  expect trim("|Ten metres³| fell", dropping) == "“Ten metres”"
+}
+
+test "some markers stay" {
+  text = each("it¹", "(so)¹", "safe12", "safe [3]", "safe[a]", "safe*")
+  expect trim("|Is {text} now|", dropping) == "“Is {text} now”"
+  expect trim("|Is want-\ned¹ now|", dropping) == "“Is wanted¹ now”"
+  expect check("one¹ two² six", "one¹ two six (footnote omitted)", dropping) is :unfaithful(_)
+}
+
+test "some broken words aren't joined, and some look like negations" {
+  expect trim("|thous-\nand|") == "“thous- and”"
+  expect trim("|consti-{each(" ", "\n\n")}tutional|") == "“consti- tutional”"
+  expect warned("|We| no-\ntice |it|.") == ["cut_negation no-\ntice"]
+}
