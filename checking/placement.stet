@@ -125,6 +125,8 @@ pub fn earliest(words: [Text], terms: [Term], avoided: Footnotes, from: Size) ->
   var places = List<Int>(), next: Size = from
   while places.size < terms.size {
     decreases terms.size - places.size
+
+    // The terms so far are placed as they may be.
     invariant begins_placement(words, terms, places) and avoided.spare(places)
     invariant next
       == if places.is_empty() { from } else { first_after(places[places.size - 1], avoided) }

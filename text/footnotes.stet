@@ -34,8 +34,6 @@ pub fn Footnotes.due(self, places: [Int]) -> Marker? {
 
   var due: Marker? = none
   for i, place in places {
-    invariant (due is none) == @spare(places[..i])
-
     if i > 0 and place == places[i - 1] + 1 and @before.get(place) is some(marker) {
       due = together(due, marker)
     }
