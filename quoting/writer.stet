@@ -214,7 +214,11 @@ fn Writer.would_break_word(self, marks: [Mark], index: Int) -> Bool {
     return false
   }
 
-  (_, last) = unicode.split_suffix_where(line, c => not c.is_space())
+  (_, ending) = unicode.split_suffix_where(line, c => not c.is_space())
+
+  // The "[ed]" of "walk-⏎[ed]" is part of a word, which a letter can stand for here.
+  is_continued = ending.starts_with("[") and index > 0 and has_line_break(@source.word(index - 1))
+  last = if is_continued { "x{ending}" } else { "{ending}" }
   shown = marks.filter(mark => not @is_absorbed(mark) and mark.role is not :reopens)
   word = if @selection.brackets.get(index) is some(bracket) and not bracket.keeps_original {
     "[{bracket.text}]"

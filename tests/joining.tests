@@ -78,6 +78,7 @@ test "a word that would read otherwise on one line keeps its break" {
 test "a block's changes never make one broken word of two" {
   block = Style { is_block: true }
   expect quoted("|He said “well-\n“known”|", block) == ["He said “well- known”"]
+  expect trim("|I “walk-\n[ed]-\n“[a]|", block) == "I “walk-\n[ed]- [a]"
 
   source = "Both pre-\r\nand post-war"
   (text, expected) =
