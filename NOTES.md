@@ -12,6 +12,8 @@
 9. A hyphen never goes from a broken word on a guess without a warning.
 10. Dropping footnotes gives me the quotation and the warnings that the source would give without its markers, and the check still passes all that it otherwise would.
 11. Every span that I give or get refers to my original source.
+12. Taking the brackets out of a shortened word leaves the word that I asked for, apart from a capital that it was given.
+13. Shortening substitutions changes no punctuation and no warning of `quote`'s, and the same requests are refused.
 
 ## Other rules
 - A word is kept or cut whole. It includes its inner apostrophes and hyphens, and its signs and symbols, as in "can't", "non-violent" and "-3.5%".
@@ -22,9 +24,11 @@
 - One bracketed first letter can only change case, so "[s]he" doesn't quote "he". Other brackets in a word, as in "walk[ed]", stand for any letters, but for no part of a range or a power, so "3[]" doesn't quote "3–5" or "3-5".
 - A bracket counts as the mark for the words that it replaces. At either end of a quotation, or beside an ellipsis, the check reports it as an insertion. So if such a bracket is all that's left of a sentence, only `quote` can warn of that sentence's negations.
 - An ellipsis that omits nothing is no fault, since it may be the source's.
-- A quotation needs at least one word outside brackets, both to be made and to pass.
+- A quotation needs at least one word outside brackets, both to be made and to pass. A shortened word is enough to pass, but not to be made.
 - Each span has to hold a word. Substitutions can't overlap, cover words that aren't kept, swallow one mark of a pair, or have square brackets of their own.
 - A substitution takes an abbreviation's dot if its span covers that dot. So to replace a "U.S." that ends a sentence, leave the last dot out of the span.
+- A substitution's word is compared with the source's as words are matched, so "O’Neil" and "O'Neils" share six characters. What they share is written as the substitution has it, and white space around its text doesn't count.
+- A substitution keeps its whole bracket where shortening it would break rule 4, 8 or 9.
 - A sentence ends only at a stop, a space and a letter that isn't lowercase. It doesn't end at an initial, an abbreviation, an ellipsis or a bare paragraph break.
 - The marks in "[?]", "(!)", "et al.,", "Yahoo!'s" and "/?q=1" aren't stops, and nor is the dot of "Co.?".
 - For the negation warning, a sentence also goes on past ?” or !”, and takes in any quotation or aside that opens partway through it. That includes one that opens just after "Co." or "Smith."
@@ -41,6 +45,6 @@
 - A broken word's spelling is looked up as a whole word. If it has several breaks, it takes the spelling with the most hyphens that fits, or else loses them all with one warning.
 - A word that's broken in a substitution's own text is joined up, and keeps a visible hyphen.
 - A marker's comma may have spaces after it, and its comma or dash may end a line. A ligature counts as its letters before a marker, and a straight quotation mark closes if it directly follows a word or closing punctuation.
-- A note is also due for a marker that goes from inside a quoted word, as in "court¹-ordered". An ellipsis or a bracket between two words that are neighbors in the source doesn't stand in for the note.
+- A note is also due for a marker that goes from inside a quoted word, as in "court¹-ordered". A shortened word counts as a quoted one. An ellipsis or a bracket between two words that are neighbors in the source doesn't stand in for the note.
 - If a quotation fits the source in several ways, it needs a note only if all of them do. Only white space may follow the note.
 - When footnotes are dropped, a span that holds only a marker has no words, and a phrase's own markers are passed over too.
