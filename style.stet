@@ -49,6 +49,9 @@ pub data Style {
 
   // Whether the markers of footnotes are dropped, with a note where a reader has to be told.
   drops_footnotes: Bool = false,
+
+  // Whether a substitution that only changes a word's ending brackets just that, as in "walk[ed]".
+  shortens_substitutions: Bool = false,
 }
 
 pub const english_negations: List<Text> = word_list("""

@@ -44,7 +44,9 @@ pub fn quote_passage(
 
   chosen = select(source, keep, substitutions)
   draft = writer.write(source, chosen, style)
-  if draft.places.is_empty() { fail :nothing_quoted }
+
+  // A shortened word is still the editor's, so it can't be all that's quoted.
+  if not draft.places.any(place => chosen.fates[place] is :kept) { fail :nothing_quoted }
 
   // The finished text is read back, since no proof says that its pieces can't run together into
   // other words.

@@ -10,15 +10,17 @@ import ../text/passage { Passage, Run }
 import ../text/punctuation { Mark }
 import ../text/spelling { settled }
 import ../text/words {
-  begins_with_amount, char_at, char_before, ends_with_sign, find_words, is_apostrophe, is_minus,
+  Span, begins_with_amount, char_at, char_before, ends_with_sign, find_words, is_apostrophe,
+  is_minus,
 }
 import ./capitals { capitalized, recased }
 import ./joining { Lexicon }
 import ./layout { accounts_for, is_layout, is_piece, is_punctuation }
 import ./selection { Bracket, Selection }
+import ./shortening { shortened }
 
-// `places` has the number in the source of each word that's outside brackets in `text`, and
-// `guesses` has that of each word that lost a hyphen on a guess.
+// `places` has the number in the source of each word that's outside brackets in `text`, shortened
+// ones included, and `guesses` has that of each word that lost a hyphen on a guess.
 pub data Draft { text: Text, places: List<Int>, guesses: List<Int> }
 
 type Writer {
@@ -116,6 +118,12 @@ fn Writer.add_substitution(edit self, bracket: Bracket, opening: Opening) {
   proved require all_are(bracket.fate(), @selection.fates, bracket.run.first, bracket.run.end)
   claim @next_word == bracket.run.end
 
+  if @shortening(bracket, opening) is some(word) {
+    @add_piece(word, until: bracket.run.end)
+    if @bracket_depth == 0 { @places.push(bracket.run.first) }
+    return
+  }
+
   if not bracket.keeps_original {
     // The editor's text is never lowered, since it's so often a name.
     text = if opening is :capital { capitalized(bracket.text) } else { bracket.text }
@@ -134,11 +142,25 @@ fn Writer.add_substitution(edit self, bracket: Bracket, opening: Opening) {
   @add_bracket(bracket.text, until: bracket.run.end)
 }
 
-// The editor's text is copied as a source would be, so that its quotation marks are renested too.
+// Returns a substitution as "walk[ed]", if the style asks for that and its words allow it.
+fn Writer.shortening(self, bracket: Bracket, opening: Opening) -> Text? {
+  Bracket { run, text, keeps_original } = bracket
+  if not @style.shortens_substitutions or keeps_original or run.end != run.first + 1 { return none }
+  if find_words(text) != [Span { start: 0, end: text.size }] { return none }
+  gets_capital = opening is :capital and capitalized(text) != text
+
+  shortened(@written_wording(text), @source.word(run.first), gets_capital)
+}
+
 fn Writer.add_bracket(edit self, text: Str, until: Size) {
   proved require all_are(:replaced, @selection.fates, @next_word, until)
   claim @next_word == until
 
+  @add_piece("[{@written_wording(text)}]", until)
+}
+
+// The editor's text is copied as a source would be, so that its quotation marks are renested too.
+fn Writer.written_wording(self, text: Str) -> Text {
   wording = Passage(text, [])
   everything = Selection { fates: List.filled(wording.words.size, Fate.kept) }
 
@@ -154,7 +176,7 @@ fn Writer.add_bracket(edit self, text: Str, until: Size) {
     inner.add_gap(index + 1)
   }
 
-  @add_piece("[{inner.text}]", until)
+  inner.text
 }
 
 fn Writer.add_word(edit self, index: Int, opening: Opening) {

@@ -1,0 +1,136 @@
+// A style can have a substitution bracket only the ending that it changes.
+import quotetrim { Opening, Problem, Quotation, Style, Substitution, quote, span_of }
+import ./helpers { Request, trace_of }
+
+const shortening = Style { shortens_substitutions: true }
+
+// Each change is a phrase and its new text. Text that begins with + is added after the phrase.
+fn quoted(marked: Str, changes: [(Str, Str)], style: Style = shortening) -> Quotation {
+  request = Request(marked)
+  substitutions = changes.map(((phrase, text)) => Substitution {
+    span: span_of(request.source, phrase, style: style),
+    text: text.trim_prefix("+"),
+    keeps_original: text.starts_with("+"),
+  })
+
+  quotation = quote(request.source, request.keep, substitutions, style)
+  _ = trace_of(request.source, quotation.text, style)
+  quotation
+}
+
+fn reword(marked: Str, changes: [(Str, Str)], style: Style = shortening) -> Text {
+  quotation = quoted(marked, changes, style)
+  expect quotation.warnings.is_empty()
+  quotation.text
+}
+
+// Returns what's written for one word that's replaced in the middle of a sentence.
+fn written(original: Str, text: Str, style: Style = shortening) -> Text {
+  quotation = reword("|so {original} then|", [(original, text)], style)
+  quotation.trim_prefix("“so ").trim_suffix(" then”")
+}
+
+test "only the ending that was changed is in brackets, if the style asks for that" {
+  expect reword("|She walks home.|", [("walks", "walked")]) == "“She walk[ed] home.”"
+  expect reword("|She walks home.|", [("walks", "walked")], Style {}) == "“She [walked] home.”"
+  expect reword("|The judges agree that he tries.|", [
+    ("judges", "judge"),
+    ("agree", "agreed"),
+    ("tries", "tried"),
+  ]) == "“The judge[] agree[d] that he trie[d].”"
+}
+
+test "the two words have to share three characters" {
+  expect reword("|They deny that they try.|", [("deny", "denied"), ("try", "tried")])
+    == "“They den[ied] that they [tried].”"
+  expect written(each("été", "e\u{301}te\u{301}"), "e\u{301}tais") == "[e\u{301}tais]"
+  expect written("a\u{ad}ts", "a\u{ad}te") == "[a\u{ad}te]"
+  expect written("ﬁts", "fit") == "fit[]"
+}
+
+test "any other substitution is written as it is with the setting off" {
+  (phrase, text, expected) = each(
+    ("walks", "Walked", "“She [Walked] home.”"),
+    ("walks", "walks", "“She [walks] home.”"),
+    ("walks", "walked back", "“She [walked back] home.”"),
+    ("walks", "walked,", "“She [walked,] home.”"),
+    ("walks home", "walked", "“She [walked].”"),
+    ("walks", "+walked", "“She walks [walked] home.”"),
+  )
+
+  expect reword("|She walks home.|", [(phrase, text)], each(shortening, Style {})) == expected
+}
+
+test "a capital gets brackets of its own" {
+  capital = Style { ..shortening, opening: :capital }
+  expect reword("She |walks home|.", [("walks", "walked")], capital) == "“[W]alk[ed] home.”"
+  expect reword("|It rained|. Then he |walks home|.", [("walks", "walked")])
+    == "“It rained. . . . [W]alk[ed] home.”"
+  expect reword("Her |élans end|", [("élans", "e\u{301}lan")], capital) == "“[E\u{301}]lan[] end”"
+}
+
+test "a shortened word's case changes only where the whole bracket's would" {
+  (original, text, opening, expected) = each(
+    ("Walks", "Walked", Opening.capital, "Walk[ed]"),
+    ("Walks", "Walked", Opening.lowercase, "Walk[ed]"),
+    ("Walks", "walked", Opening.capital, "[Walked]"),
+    ("iPhones", "iPhone", Opening.capital, "iPhone[]"),
+    ("macs", "macOS", Opening.capital, "mac[OS]"),
+    ("1990", "1990s", Opening.capital, "1990[s]"),
+  )
+
+  expect reword("|{original} sold|", [(original, text)], Style { ..shortening, opening })
+    == "“{expected} sold”"
+}
+
+test "a shortened word may come before a cut or end the quotation" {
+  expect reword("|She walks| slowly |home|.", [("walks", "walked")]) == "“She walk[ed] . . . home.”"
+  stopped = Style { ..shortening, ending: :full_stop }
+  expect reword("|She walks| slowly home.", [("walks", "walked")], stopped) == "“She walk[ed].”"
+}
+
+test "a ligature counts as its letters, and a letter with its accents as one character" {
+  expect reword("|Acme ﬁles suit.|", [("ﬁles", "filed")]) == "“Acme file[d] suit.”"
+  expect written("files", "ﬁled") == "file[d]"
+  expect written("stafe", "staﬀ") == "staf[f]"
+
+  cafes = each("cafés", "cafe\u{301}s")
+  expect reword("|The {cafes} shut.|", [(cafes, "cafe")]) == "“The caf[e] shut.”"
+  cafe = each("café", "cafe\u{301}")
+  expect written(cafes, cafe) == "{cafe}[]"
+  expect written("cafe", cafe) == "caf[{cafe[3..]}]"
+}
+
+test "words that differ only in how they're typeset are the same word" {
+  expect written("ﬁles", "files") == "[files]"
+  expect written("cafe\u{301}", "café") == "[café]"
+  expect written("judge’s", "judge's") == "[judge's]"
+  expect written("O’Neil", "O'Neils") == "O'Neil[s]"
+  expect written("wa\u{ad}lks", " walk\u{ad}ed ") == "walk\u{ad}[ed]"
+}
+
+test "an ending that isn't all letters is shortened only if the check can read it" {
+  expect written("judge", "judge's") == "judge['s]"
+  expect written("well-known", "well-liked") == "well-[liked]"
+  expect written("judges", "judge's") == "[judge's]"
+  expect written("1995", "1996") == "[1996]"
+}
+
+test "a range or a power is never cut" {
+  (original, text) = each(("1990–95", "1990"), ("1990-95", "1990s"), ("10^12", "10^1"))
+  expect written(original, text) == "[{text}]"
+  expect written("3–5-year", "3–5-years") == "3–5-year[s]"
+}
+
+test "a shortened word is still replaced, for a warning or a refusal" {
+  style = each(shortening, Style {})
+  warnings = quoted("|We cannot go.|", [("cannot", "can")], style).warnings
+  expect warnings.map(warning => (warning.concern, warning.excerpt)) == [(:cut_negation, "cannot")]
+  expect quoted("She |walks| home.", [("walks", "walked")], style) fails Problem.nothing_quoted
+}
+
+test "a shortened word takes the marks that its span covers, and may be in the source's brackets" {
+  expect written("“walks”", "walked") == "walk[ed]"
+  expect written("Corp.", "Corporation") == "Corp[oration]"
+  expect quoted("|She [walks on] home|", [("walks", "walked")]).text == "“She [walk[ed] on] home”"
+}
