@@ -149,7 +149,7 @@ fn Writer.shortening(self, bracket: Bracket, opening: Opening) -> Text? {
   if find_words(text) != [Span { start: 0, end: text.size }] { return none }
   gets_capital = opening is :capital and capitalized(text) != text
 
-  shortened(@written_wording(text), @source.word(run.first), gets_capital)
+  shortened(@written_wording(text), @source.word(run.first), @lexicon, gets_capital)
 }
 
 fn Writer.add_bracket(edit self, text: Str, until: Size) {

@@ -134,3 +134,42 @@ test "a shortened word takes the marks that its span covers, and may be in the s
   expect written("Corp.", "Corporation") == "Corp[oration]"
   expect quoted("|She [walks on] home|", [("walks", "walked")]).text == "“She [walk[ed] on] home”"
 }
+
+test "a broken word is compared as it would be joined up" {
+  expect written("walk{each("-", "\u{ad}")}\ning", "walked") == "walk[ed]"
+  expect written("walk-\ning", "walking") == "[walking]"
+  expect written("consti\u{ad}\ntutes", "constituted") == "constitute[d]"
+  expect written("3–\n5-year", "3–5-years") == "3–5-year[s]"
+  expect written("well-known", "well-\nliked") == "well-[liked]"
+  expect reword("|re-\nsigns, as he resigns|", [("re-\nsigns", "resigned")])
+    == "“resign[ed], as he resigns”"
+
+  listed = Style { ..shortening, spellings: ["over-rides"] }
+  expect written("over-\nrides", "overrode", listed) == "over[rode]"
+  expect written("over-\nrides", "over-rode", listed) == "over-r[ode]"
+}
+
+test "no hyphen goes from a broken word on a guess" {
+  style = Style { ..shortening, is_block: each(false, true) }
+  (original, text, expected) = each(
+    ("re-\nsigns", "resigned", "[resigned]"),
+    ("re-\nsigns", "re-signed", "re-sign[ed]"),
+    ("consti-\ntutes", "constituted", "[constituted]"),
+  )
+
+  expect reword("|so {original} then|", [(original, text)], style).contains("so {expected} then")
+}
+
+test "a marker that goes from beside a shortened word, or from inside it, needs the note" {
+  dropping = Style { ..shortening, drops_footnotes: true }
+  (marked, text, expected) = each(
+    ("|She walks¹ home.|", "walked", "“She walk[ed] home.” (footnote omitted)"),
+    ("|She¹ walks[2] home.|", "walked", "“She walk[ed] home.” (footnotes omitted)"),
+    ("|She¹ walks[2] home.|", "ran", "“She [ran] home.”"),
+    ("|She walks|¹ slowly |home|.", "walked", "“She walk[ed] . . . home.”"),
+  )
+
+  expect reword(marked, [("walks", text)], dropping) == expected
+  expect reword("|We court¹-martial him|", [("court-martial", "court-martialed")], dropping)
+    == "“We court-martial[ed] him” (footnote omitted)"
+}
