@@ -11,7 +11,7 @@ import ../text/punctuation { Mark }
 import ../text/spelling { settled }
 import ../text/words {
   Span, begins_with_amount, char_at, char_before, ends_with_sign, find_words, is_apostrophe,
-  is_minus,
+  is_minus, joins_numbers,
 }
 import ./capitals { capitalized, recased }
 import ./joining { Lexicon }
@@ -243,7 +243,7 @@ fn Writer.would_break_word(self, marks: [Mark], index: Int) -> Bool {
   last = if is_continued { "x{ending}" } else { "{ending}" }
   shown = marks.filter(mark => not @is_absorbed(mark) and mark.role is not :reopens)
   word = if @selection.brackets.get(index) is some(bracket) and not bracket.keeps_original {
-    "[{bracket.text}]"
+    @shortening(bracket, :as_written) else "[{bracket.text}]"
   } else {
     "{@source.word(index)}"
   }
@@ -261,6 +261,11 @@ fn Writer.may_alter(self, index: Int) -> Bool {
   @text.bytes.last() is some('.' | '-' | ']')
     or is_minus(char_at(word, 0) else ' ')
     or (ends_with_sign(@text) and begins_with_amount(word))
+    or (joins_numbers(@text, word) and @is_shortened(index))
+}
+
+fn Writer.is_shortened(self, index: Int) -> Bool {
+  @selection.brackets.get(index) is some(bracket) and @shortening(bracket, :as_written) is not none
 }
 
 fn Writer.is_absorbed(self, mark: Mark) -> Bool { @selection.absorbed.has(mark.at) }

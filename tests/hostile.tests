@@ -4,6 +4,7 @@ import quotetrim {
 }
 import random
 import unicode
+import ../text/footnotes { before_note }
 import ../text/page { Page }
 import ../text/words { find_words }
 
@@ -126,6 +127,60 @@ test "dropping footnotes changes a quotation only by its markers and its note, a
   }
 
   expect noted > 200
+}
+
+// Returns a substitution that begins as word `index` does, and may take the marks around it.
+fn new_ending(edit rng: random.Rng, source: Str, words: [Span], index: Int) -> Substitution {
+  word = words[index]
+  stem = word.text_in(source).first_bytes(3 + rng.below(6))
+  ending = pick(edit rng, ["", "s", "ed", noise(edit rng, 2)])
+  wide = Span {
+    start: words.get(index - 1)?.end else 0,
+    end: words.get(index + 1)?.start else source.size,
+  }
+
+  Substitution {
+    span: if rng.below(2) == 0 { word } else { wide },
+    text: "{stem}{ending}".replace("[", "").replace("]", ""),
+  }
+}
+
+// A space may be added, or a block's line break given up, to keep two words apart.
+fn without_brackets_or_spaces(quotation: Str) -> Text {
+  chars = (before_note(quotation) else quotation).char_list()
+  Text.from_chars(chars.filter(c => c is not '[' | ']' and not c.is_space()))
+}
+
+test "shortening only moves brackets, and changes no warning, refusal or verdict" {
+  var rng = random.new(each(0..4)), shortened = 0
+  for _ in 0..2_000 {
+    stems: List<Text> = ["walk", "and", "not", "500", "(500)", "“and”", "[1]", " "]
+    choices = List.filled_by(5, _ => pick(edit rng, fragments))
+      + List.filled_by(3, _ => pick(edit rng, stems))
+    source = noise(edit rng, 16, choices)
+    whole = Style { ..any_style(edit rng), drops_footnotes: rng.below(4) == 0 }
+    style = Style { ..whole, shortens_substitutions: true }
+    words = find_words(source)
+    var keep = List<Span>(), changes = List<Substitution>()
+    for index, word in words {
+      if rng.below(5) == 0 { continue }
+      keep.push(word)
+      if rng.below(2) == 0 { changes.push(new_ending(edit rng, source, words, index)) }
+    }
+
+    before = quote(source, keep, changes, whole) catch problem {
+      expect quote(source, keep, changes, style) fails problem
+      continue
+    }
+
+    after = quote(source, keep, changes, style)
+    expect without_brackets_or_spaces(after.text) == without_brackets_or_spaces(before.text)
+    expect after.warnings == before.warnings
+    expect check(source, after.text, style) is :faithful(_)
+    if after.text != before.text { shortened += 1 }
+  }
+
+  expect shortened > 200
 }
 
 test "any part of a text that splits no word is found, at or before its own place" {

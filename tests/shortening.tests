@@ -173,3 +173,14 @@ test "a marker that goes from beside a shortened word, or from inside it, needs 
   expect reword("|We court¹-martial him|", [("court-martial", "court-martialed")], dropping)
     == "“We court-martial[ed] him” (footnote omitted)"
 }
+
+test "a shortened word doesn't run into the word before it" {
+  joiner = each("–", ",")
+  expect reword("|so 3{joiner}(500)|", [("(500)", "500s")]) == "“so 3{joiner} 500[s]”"
+  expect reword("|so 3{joiner}(500)|", [("(500)", "600s")]) == "“so 3{joiner}[600s]”"
+  expect reword("|so{joiner}(500)|", [("(500)", "500s")]) == "“so{joiner}500[s]”"
+
+  block = Style { ..shortening, is_block: true }
+  expect reword("|pre-\n(1990)|", [("(1990)", "1990s")], block) == "pre- 1990[s]"
+  expect reword("|(1990)-\nera|", [("(1990)", "1990s")], block) == "1990[s]- era"
+}

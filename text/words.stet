@@ -161,6 +161,13 @@ fn joins_range(before: Str, after: Str) -> Bool {
   (ends_with_digit(before) or before.ends_with("%")) and begins_with_amount(after)
 }
 
+// Whether a comma or an en dash at the end of `before` would join a number to the one in `after`.
+pub fn joins_numbers(before: Str, after: Str) -> Bool {
+  if before.strip_suffix("–") is some(first) { return joins_range(first, after) }
+
+  before.ends_with(",") and has_digit_at(before, before.size - 2) and has_digit_at(after, 0)
+}
+
 // Whether a caret between these would make a power, as in "10^6" and "10^-6".
 fn joins_power(before: Str, after: Str) -> Bool {
   first = char_at(after, 0) else return false
