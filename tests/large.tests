@@ -41,6 +41,17 @@ test "so do long rows of breaks, ligatures and markers" {
   expect check(source, quotation.text, style) is :faithful(_)
 }
 
+test "many substitutions can be shortened, and so can a long one" {
+  (word, count) = each(("walk", 10_000), ("walk".repeat(50_000)[..], 1))
+  source = "We," + "{word}s,".repeat(count)
+  changes = spans_of(source, List.filled(count, "{word}s"[..]))
+    .map(span => Substitution { span, text: "{word}ed" })
+  style = Style { shortens_substitutions: true }
+  quotation = quote(source, [Span { start: 0, end: source.size }], changes, style)
+  expect quotation.text == "“We{",{word}[ed]".repeat(count)}”"
+  expect check(source, quotation.text) is :faithful(_)
+}
+
 fn with_middle_replaced(middle: Str) -> Text {
   source = "x {middle} y"
   change = Substitution { span: Span { start: 2, end: 2 + middle.size }, text: "z" }

@@ -184,3 +184,46 @@ test "a shortened word doesn't run into the word before it" {
   expect reword("|pre-\n(1990)|", [("(1990)", "1990s")], block) == "pre- 1990[s]"
   expect reword("|(1990)-\nera|", [("(1990)", "1990s")], block) == "1990[s]- era"
 }
+
+// Words that are made of these have characters that are known without any reading of text.
+table Letter | typed: Str | other_encoding: Str | capital: Str {
+  plain      | "e"        | "e"                 | "E"
+  accented   | "é"        | "e\u{301}"          | "É"
+  upper      | "E"        | "E"                 | "E"
+  other      | "n"        | "n"                 | "N"
+}
+
+type Letters = List<Letter> where it.size <= 4
+
+fn typed(letters: [Letter]) -> Text { letters.map(letter => letter.typed).join("") }
+
+test "any two words of letters are shortened just when they share enough" (
+  shared: Letters,
+  old_ending: Letters,
+  new_ending: Letters,
+  is_reencoded: Bool,
+  opening: Opening,
+) {
+  (original, word) = (shared + old_ending, shared + new_ending)
+  if original.is_empty() or word.is_empty() { return }
+  source = if is_reencoded {
+    original.map(letter => letter.other_encoding).join("")
+  } else {
+    typed(original)
+  }
+
+  var size = 0
+  while size < word.size and original.get(size) == word[size] { size += 1 }
+  gets_capital = opening is :capital and not word.has(:upper)
+  initial = if gets_capital { word[0].capital } else { word[0].typed }
+  expected = if size < 3 or word == original {
+    "[{initial}{typed(word[1..])}]"
+  } else if gets_capital {
+    "[{initial}]{typed(word[1..size])}[{typed(word[size..])}]"
+  } else {
+    "{typed(word[..size])}[{typed(word[size..])}]"
+  }
+
+  expect quoted("|{source} go|", [(source, typed(word))], Style { ..shortening, opening }).text
+    == "“{expected} go”"
+}
