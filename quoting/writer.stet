@@ -4,11 +4,11 @@ part cuts
 
 import unicode
 import ../style { Opening, Style }
-import ../text/breaks { blanks, has_line_break, is_dash }
+import ../text/breaks { blanks, has_line_break, is_dash, rejoined }
 import ../text/fates { Fate, all_are, is_stretch, stretches }
 import ../text/passage { Passage, Run }
 import ../text/punctuation { Mark }
-import ../text/spelling { settled }
+import ../text/spelling { settled, without_ligatures }
 import ../text/words {
   Span, begins_with_amount, char_at, char_before, ends_with_sign, find_words, is_apostrophe,
   is_minus, joins_numbers,
@@ -148,19 +148,16 @@ fn Writer.shortening(self, bracket: Bracket, opening: Opening) -> Text? {
   if not @style.shortens_substitutions or keeps_original or run.end != run.first + 1 { return none }
   if find_words(text) != [Span { start: 0, end: text.size }] { return none }
   gets_capital = opening is :capital and capitalized(text) != text
+  word = without_ligatures(rejoined(text, hyphen => hyphen))
 
-  shortened(@written_wording(text), @source.word(run.first), @lexicon, gets_capital)
+  shortened(word, @source.word(run.first), @lexicon, gets_capital)
 }
 
+// The editor's text is copied as a source would be, so that its quotation marks are renested too.
 fn Writer.add_bracket(edit self, text: Str, until: Size) {
   proved require all_are(:replaced, @selection.fates, @next_word, until)
   claim @next_word == until
 
-  @add_piece("[{@written_wording(text)}]", until)
-}
-
-// The editor's text is copied as a source would be, so that its quotation marks are renested too.
-fn Writer.written_wording(self, text: Str) -> Text {
   wording = Passage(text, [])
   everything = Selection { fates: List.filled(wording.words.size, Fate.kept) }
 
@@ -176,7 +173,7 @@ fn Writer.written_wording(self, text: Str) -> Text {
     inner.add_gap(index + 1)
   }
 
-  inner.text
+  @add_piece("[{inner.text}]", until)
 }
 
 fn Writer.add_word(edit self, index: Int, opening: Opening) {

@@ -145,9 +145,11 @@ fn new_ending(edit rng: random.Rng, source: Str, words: [Span], index: Int) -> S
   }
 }
 
-// A space may be added, or a block's line break given up, to keep two words apart.
+// A space may be added, or a block's line break given up, to keep two words apart. And a soft
+// hyphen goes with its break when a shortened word is joined up.
 fn without_brackets_or_spaces(quotation: Str) -> Text {
-  chars = (before_note(quotation) else quotation).char_list()
+  text = before_note(quotation) else quotation
+  chars = text.replace("\u{ad}\n", "").replace("\u{ad} ", "").char_list()
   Text.from_chars(chars.filter(c => c is not '[' | ']' and not c.is_space()))
 }
 

@@ -140,13 +140,18 @@ test "a broken word is compared as it would be joined up" {
   expect written("walk-\ning", "walking") == "[walking]"
   expect written("consti\u{ad}\ntutes", "constituted") == "constitute[d]"
   expect written("3–\n5-year", "3–5-years") == "3–5-year[s]"
-  expect written("well-known", "well-\nliked") == "well-[liked]"
   expect reword("|re-\nsigns, as he resigns|", [("re-\nsigns", "resigned")])
     == "“resign[ed], as he resigns”"
 
   listed = Style { ..shortening, spellings: ["over-rides"] }
   expect written("over-\nrides", "overrode", listed) == "over[rode]"
   expect written("over-\nrides", "over-rode", listed) == "over-r[ode]"
+}
+
+test "a broken word in the substitution is joined up, even in a block" {
+  style = Style { ..shortening, is_block: each(false, true) }
+  expect reword("|so well-known|", [("well-known", "well-\nliked")], style).contains("well-[liked]")
+  expect reword("|so walks|", [("walks", "walk\u{ad}\ned")], style).contains("walk[ed]")
 }
 
 test "no hyphen goes from a broken word on a guess" {
