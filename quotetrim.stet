@@ -8,7 +8,7 @@ import ./checking/placement { is_placement, tightest }
 import ./checking/reading { Reading }
 import ./checking/tracing { warns_of_missing_negations }
 import ./checking/verdicts { check_page, check_text, fits, fits_with_no_note }
-import ./quoting/layout { is_layout }
+import ./quoting/layout { is_layout, may_be_quoted }
 import ./quoting/phrases { find_printed }
 import ./quoting/problems
 import ./quoting/quotations { quote_page, quote_passage, spans_in_text, substitutions_in_text }
@@ -71,11 +71,11 @@ pub fn quote(
   }
 
   // The rest rely on the reading back, which runs on each call. Every word that a reader finds
-  // outside brackets is one that was chosen.
+  // outside brackets is one that was kept, or one whose substitution the style may shorten.
   claim if succeeds and keeps_markers {
     any places: List<Int> {
       is_placement(divided.spellings(), Reading(result.text, style.abbreviations).terms, places)
-        and every place in places { fates.get(place) == :kept }
+        and every place in places { may_be_quoted(place, fates, style) }
     }
   }
 

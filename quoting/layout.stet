@@ -4,10 +4,11 @@ import ../text/fates { Fate, all_are }
 import ../text/passage { Passage }
 import ./capitals { has_new_initial }
 import ./joining { is_respelling }
+import ./shortening { is_shortening }
 
 // The text accounts for each word of the source once and in order, with only punctuation between
-// them. A kept word is written out, replaced ones become a bracket, and omitted ones become an
-// ellipsis, which may be left off at the two ends.
+// them. A kept word is written out, replaced ones become a bracket or a shortened word, and omitted
+// ones become an ellipsis, which may be left off at the two ends.
 pub spec fn is_layout(text: [u8], source: Passage, fates: [Fate], style: Style) -> Bool {
   any end in 0..fates.size + 1 {
     accounts_for(text, end, source, fates, style) and all_are(:omitted, fates, end, fates.size)
@@ -49,6 +50,24 @@ pub spec fn is_piece(
     or (end == first + 1 and fates.get(first) == :kept and is_word(piece, first, source))
     or (all_are(:replaced, fates, first, end) and piece.first() == '[' and piece.last() == ']')
     or (all_are(:omitted, fates, first, end) and piece == style.ellipsis.written)
+    or (end == first + 1
+      and may_shorten(first, fates, style)
+      and is_shortened(piece, first, source))
+}
+
+// Only a word that was kept may be outside brackets, unless the style shortens substitutions.
+pub spec fn may_be_quoted(index: Int, fates: [Fate], style: Style) -> Bool {
+  fates.get(index) == :kept or may_shorten(index, fates, style)
+}
+
+spec fn may_shorten(index: Int, fates: [Fate], style: Style) -> Bool {
+  style.shortens_substitutions and fates.get(index) == :replaced
+}
+
+// The piece is a change to the source's word with its ending in brackets, as in "walk[ed]".
+pub spec fn is_shortened(piece: [u8], index: Int, source: Passage) -> Bool {
+  original = source.word_at(index) else return false
+  any text: Text { piece == text and is_shortening(text, original) }
 }
 
 pub spec fn is_punctuation(piece: [u8], source: Passage, style: Style) -> Bool {

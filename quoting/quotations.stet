@@ -8,7 +8,7 @@ import ../text/passage { Passage }
 import ../text/words { Span }
 import ../warning/warnings { Warning, printed_warning, warns_of_negations }
 import ./cautions { warnings_for }
-import ./layout { is_layout }
+import ./layout { is_layout, may_be_quoted }
 import ./problems { Problem }
 import ./selection { Substitution, requested_fates, select }
 import ./writer
@@ -39,7 +39,11 @@ pub fn quote_passage(
         Reading(result.quotation.text, style.abbreviations).terms,
         result.places,
       )
-      and every place in result.places { fates.get(place) == :kept }
+      and every place in result.places { may_be_quoted(place, fates, style) }
+  }
+
+  claim if succeeds {
+    any place in result.places { fates.get(place) == :kept }
   }
 
   chosen = select(source, keep, substitutions)

@@ -1,8 +1,7 @@
 // Brackets only the ending that a substitution changes, as in "walk[ed]".
 import unicode
-import ../checking/reading { Reading }
 import ../text/spelling { is_same_spelling, plain_spelling, settled, stands_for }
-import ../text/words { is_accent, is_invisible_joiner, split_initial }
+import ../text/words { find_words, is_accent, is_invisible_joiner, split_initial }
 import ./capitals { capitalized }
 import ./joining { Lexicon }
 
@@ -11,15 +10,54 @@ const min_shared_characters = 3
 // Returns the editor's word with brackets around only what it doesn't share with the source's
 // `original`, or none if it has to be in brackets whole.
 pub fn shortened(word: Str, original: Str, lexicon: Lexicon, gets_capital: Bool) -> Text? {
+  claim if result is some(short) { is_shortening(short, original) }
+
+  // Taking the brackets out leaves the editor's word, apart from its capital.
+  spec parts = split_initial(word)
+  claim if result is some(short) {
+    unbracketed(short)
+      == if gets_capital {
+        unbracketed(capitalized(parts.0)) + unbracketed(parts.1)
+      } else {
+        unbracketed(word)
+      }
+  }
+
   size = try stem_size(word, original, lexicon)
-  (stem, ending) = (word[..size], word[size..])
-  (initial, rest) = split_initial(stem)
-  short = if gets_capital { "[{capitalized(initial)}]{rest}[{ending}]" } else { "{stem}[{ending}]" }
+  (initial, rest) = split_initial(word)
+  first = if gets_capital { "[{capitalized(initial)}]" } else { "{initial}" }
+  short = first + with_ending_bracketed(rest, at: size - initial.size)
+  prove unbracketed(short) == unbracketed(first) + unbracketed(rest)
+  prove unbracketed(word) == unbracketed(initial) + unbracketed(rest)
 
   // The check would refuse "199[6]" for "1995", since only letters make a bracket part of a word.
   // It would also refuse "1990[]" for "1990–95", which is half of a range.
   if reads_as(short, original) { short } else { none }
 }
+
+fn with_ending_bracketed(text: Str, at: Int) -> Text {
+  claim unbracketed(result) == unbracketed(text)
+
+  (stem, ending) = (text[..at], text[at..])
+  prove text.bytes == stem.bytes + ending.bytes
+  prove unbracketed(text) == unbracketed(stem) + unbracketed(ending)
+  "{stem}[{ending}]"
+}
+
+// The text ends in a bracket. With it or without it, the check takes the text for `original`.
+pub spec fn is_shortening(text: Str, original: Str) -> Bool {
+  opaque
+  text.bytes.last() == ']' and any end in 0..text.size + 1 { stands_until(end, text, original) }
+}
+
+spec fn stands_until(end: Int, text: Str, original: Str) -> Bool {
+  opaque
+  word = text.slice(0, end) else return false
+  (end == text.size or text.get(end) == '[')
+    and stands_for(plain_spelling(word), plain_spelling(original))
+}
+
+spec fn unbracketed(text: [u8]) -> [u8] { text.filter(byte => byte is not '[' | ']') }
 
 // Returns how many bytes of the editor's word go outside brackets. A broken word is compared as a
 // quotation would join it up.
@@ -58,7 +96,19 @@ fn split_character(word: Str) -> (Str, Str) {
   (word[..word.size - rest.size], rest)
 }
 
-// Whether the check finds one word outside brackets in `text`, and takes it for `original`.
-fn reads_as(text: Str, original: Str) -> Bool {
-  Reading(text, []).terms is [term] and stands_for(term.spelling, plain_spelling(original))
+// Whether `short` is read as one word that stands for `original`. A bracket that's no part of the
+// word may follow it, as in "judge['s]".
+fn reads_as(short: Str, original: Str) -> Bool {
+  claim if result {
+    any end in 0..short.size + 1 { stands_until(end, short, original) }
+  }
+
+  span = find_words(short).first() else return false
+  word = short[..span.end]
+  is_read = span.start == 0
+    and (span.end == short.size or short[span.end] == '[')
+    and stands_for(plain_spelling(word), plain_spelling(original))
+
+  prove if is_read { stands_until(span.end, short, original) }
+  is_read
 }

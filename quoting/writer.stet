@@ -15,7 +15,7 @@ import ../text/words {
 }
 import ./capitals { capitalized, recased }
 import ./joining { Lexicon }
-import ./layout { accounts_for, is_layout, is_piece, is_punctuation }
+import ./layout { accounts_for, is_layout, is_piece, is_punctuation, may_be_quoted }
 import ./selection { Bracket, Selection }
 import ./shortening { shortened }
 
@@ -41,7 +41,7 @@ type Writer {
   bracket_depth: Int = 0,
 }
   claim accounts_for(@text, @next_word, @source, @selection.fates, @style)
-  claim every place in @places { @selection.fates.get(place) == :kept }
+  claim every place in @places { may_be_quoted(place, @selection.fates, @style) }
 
 fn Writer.new(
   source: Passage,
@@ -64,7 +64,7 @@ fn Writer.new(
 pub fn write(source: Passage, selection: Selection, style: Style) -> Draft {
   proved require selection.is_consistent(), selection.fates.size == source.words.size
   claim is_layout(result.text, source, selection.fates, style)
-  claim every place in result.places { selection.fates.get(place) == :kept }
+  claim every place in result.places { may_be_quoted(place, selection.fates, style) }
 
   runs = stretches(selection.fates)
   var writer = Writer(source, selection, style, style.spellings, runs[0].first)
