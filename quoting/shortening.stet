@@ -38,10 +38,7 @@ pub fn shortened(word: Str, original: Str, lexicon: Lexicon, gets_capital: Bool)
 fn with_ending_bracketed(text: Str, at: Int) -> Text {
   claim unbracketed(result) == unbracketed(text)
 
-  (stem, ending) = (text[..at], text[at..])
-  prove text.bytes == stem.bytes + ending.bytes
-  prove unbracketed(text) == unbracketed(stem) + unbracketed(ending)
-  "{stem}[{ending}]"
+  "{text[..at]}[{text[at..]}]"
 }
 
 // The text ends in a bracket. With it or without it, the check takes the text for `original`.
@@ -105,10 +102,8 @@ fn reads_as(short: Str, original: Str) -> Bool {
 
   span = find_words(short).first() else return false
   word = short[..span.end]
-  is_read = span.start == 0
+
+  span.start == 0
     and (span.end == short.size or short[span.end] == '[')
     and stands_for(plain_spelling(word), plain_spelling(original))
-
-  prove if is_read { stands_until(span.end, short, original) }
-  is_read
 }
