@@ -28,7 +28,6 @@
 - Each span has to hold a word. Substitutions can't overlap, cover words that aren't kept, swallow one mark of a pair, or have square brackets of their own.
 - A substitution takes an abbreviation's dot if its span covers that dot. So to replace a "U.S." that ends a sentence, leave the last dot out of the span.
 - A substitution's word is compared with the source's as words are matched, so "O’Neil" and "O'Neils" share six characters. What they share is written as the substitution has it, and white space around its text doesn't count.
-- A substitution keeps its whole bracket where shortening it would break rule 4, 8 or 9.
 - A sentence ends only at a stop, a space and a letter that isn't lowercase. It doesn't end at an initial, an abbreviation, an ellipsis or a bare paragraph break.
 - The marks in "[?]", "(!)", "et al.,", "Yahoo!'s" and "/?q=1" aren't stops, and nor is the dot of "Co.?".
 - For the negation warning, a sentence also goes on past ?” or !”, and takes in any quotation or aside that opens partway through it. That includes one that opens just after "Co." or "Smith."

@@ -19,7 +19,7 @@ cd example
 stet add "$package" local/quotetrim
 rm -f src/main.tests
 
-for number in 1 2; do
+for number in 1 2 3; do
   readme_block stet "$number" > src/main.stet
   stet run src/main.stet > ../printed.txt
   readme_block text "$number" | diff - ../printed.txt

@@ -132,6 +132,9 @@ test "a shortened word is still replaced, for a warning or a refusal" {
 test "a shortened word takes the marks that its span covers, and may be in the source's brackets" {
   expect written("“walks”", "walked") == "walk[ed]"
   expect written("Corp.", "Corporation") == "Corp[oration]"
+  expect trace_of("Acme Corp. left", "Acme Corp[oration] left").warnings
+      .map(warning => warning.concern)
+    == [:changed_punctuation]
   expect quoted("|She [walks on] home|", [("walks", "walked")]).text == "“She [walk[ed] on] home”"
 }
 
@@ -143,7 +146,8 @@ test "a broken word is compared as it would be joined up" {
   expect reword("|re-\nsigns, as he resigns|", [("re-\nsigns", "resigned")])
     == "“resign[ed], as he resigns”"
 
-  listed = Style { ..shortening, spellings: ["over-rides"] }
+  listed = Style { ..shortening, spellings: ["over-rides", "resigns"] }
+  expect written("re-\nsigns", "resigned", listed) == "resign[ed]"
   expect written("over-\nrides", "overrode", listed) == "over[rode]"
   expect written("over-\nrides", "over-rode", listed) == "over-r[ode]"
 }
