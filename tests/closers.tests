@@ -1,6 +1,6 @@
 // A quotation mark before a footnote's marker closes its speech, whatever the shape of either.
-import quotetrim { Style }
-import ./helpers { trim, warned }
+import quotetrim { Style, quote }
+import ./helpers { Request, trace_of, trim, warned }
 
 fn any_marks() -> (Str, Str) { each((`"`, `"`), ("'", "'"), ("‘", "’")) }
 
@@ -30,4 +30,44 @@ test "a year's apostrophe still closes nothing" {
   years = each("’95", "1990–’95", "(’95)", "the mid-’90s")
   expect trim("|He said ‘in {years} we won’ today.|", Style { is_block: true })
     == "He said “in {years} we won” today."
+}
+
+// Returns all that a caller is told of a request, with the check of its quotation.
+fn outcome(marked: Str, style: Style) -> List<Text> {
+  request = Request(marked)
+  quotation = quote(request.source, request.keep, style: style)
+  warnings = quotation.warnings + trace_of(request.source, quotation.text, style).warnings
+
+  warnings.map(warning => "{warning.concern.name}") + [quotation.text]
+}
+
+test "whatever is kept, any marks before any marker are read as curly double ones are" {
+  (open, close) = any_marks()
+  ending = each("", ".", ",", "?", "!", ";", "…", " (all)")
+  marker = each("[3]", "[12, 5–7]", "[2][3]", "¹", "¹²,³", "3", "12,13", "[a]", "ᵃ", "*")
+
+  // With nothing between, a single mark is an apostrophe inside a word, as in "judge’[s]".
+  if ending == "" and marker is "3" | "12,13" | "[a]" | "ᵃ" { return }
+  for layout in [
+    "|She never said <It was easy. I took it#> We left.|",
+    "She never said <It was easy. |I took it|#> We left.",
+    "|She never said <It was| easy. I took it#> |We left|.",
+    "She never |said <It was easy. I took it#>| We left <soon>.",
+  ] {
+    (curly, other) = (
+      layout.replace("<", "“").replace("#>", "{ending}”{marker}").replace(">", "”"),
+      layout.replace("<", open).replace("#>", "{ending}{close}{marker}").replace(">", close),
+    )
+
+    for style in [Style {}, Style { is_block: true }, Style { marks: :straight }] {
+      expect outcome(other, style) == outcome(curly, style)
+    }
+  }
+}
+
+test "a marker may follow the marks of two speeches" {
+  marks = each(("\"", "'", "'", "\""), ("'", "\"", "\"", "'"), ("‘", "“", "”", "’"))
+  (ending, marker) = (each("", "."), each("[3]", "¹", "3"))
+  expect trim("|He said {marks.0}it is {marks.1}safe{ending}{marks.2}{marks.3}{marker} Go.|")
+    == "“He said ‘it is “safe{ending}”’{marker} Go.”"
 }
