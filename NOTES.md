@@ -39,6 +39,8 @@
 - After a cut, a word or a substitution that follows a finished sentence gets a capital. A word is lowered only at the start of a quotation, at the style's request, which can't tell a name from any other first word. "I", "NASA" and "iPhone" are never changed.
 - A cut leaves no pair of quotation marks, parentheses, brackets or braces half open, and a pair around the whole quotation is dropped.
 - The quotation mark that begins each further paragraph of a speech is dropped.
+- A straight quotation mark or a ’ closes its speech if it has no space before it and a footnote's marker after it, in any style. That includes markers such as "[a]" and "ᵃ", but not a plain number after a colon, a slash or a dash. If no speech is open, a straight one opens instead, unless it follows a stop.
+- A single mark never joins a number in superscript to a word, so "‘safe’¹" has the words of "“safe”¹".
 - A space is added where a change would otherwise run two words together.
 - The line break in a broken word is a line feed, a carriage return or the two together. The "and" or "or" that stops a hyphen from breaking a word may be in any case, but has to be a whole word, so "rock-⏎and-roll" is broken.
 - A broken word's spelling is looked up as a whole word. If it has several breaks, it takes the spelling with the most hyphens that fits, or else loses them all with one warning.

@@ -10,8 +10,8 @@ import ../text/passage { Passage, Run }
 import ../text/punctuation { Mark }
 import ../text/spelling { settled, without_ligatures }
 import ../text/words {
-  Span, begins_with_amount, char_at, char_before, ends_with_sign, find_words, is_apostrophe,
-  is_minus, joins_numbers,
+  Span, begins_with_amount, begins_with_superscript, char_at, char_before, ends_with_sign,
+  find_words, is_apostrophe, is_minus, joins_numbers,
 }
 import ./capitals { capitalized, recased }
 import ./joining { Lexicon }
@@ -223,6 +223,13 @@ fn Writer.add_gap(edit self, index: Int) {
   // Neither change may alter whether a dot or a dash reads as part of the next number.
   is_changed = gap.any(mark => @is_absorbed(mark) or @is_trimmed_bracket(mark))
   if is_changed and @may_alter(index) { @add_space() }
+
+  // A single mark joins no marker to a word, but it would join a bracket, as in "dogs’[a]".
+  if @selection.fates.get(index) == :replaced
+      and begins_with_superscript(@source.word(index))
+      and char_before(@text, @text.size) is some('\'' | '’') {
+    @add_space()
+  }
 }
 
 // Whether the last word so far would go on into word `index`, if these marks were copied between
@@ -336,8 +343,13 @@ fn Writer.add_quotation_mark(edit self, mark: Mark) {
   if mark.opens_pair() { @quote_depth += 1 }
 }
 
-// Whether a mark has a word or the outside of a bracket on both sides of it.
+// Whether a mark has a word or the outside of a bracket on both sides of it. A marker in
+// superscript doesn't count after a closing one.
 fn Writer.is_wedged(self, mark: Mark) -> Bool {
+  if mark.role is :closes(_) and begins_with_superscript(@source.text[mark.end()..]) {
+    return false
+  }
+
   touches_before =
     @source.words.get(mark.gap - 1)?.end == mark.at or char_before(@source.text, mark.at) == ']'
   touches_after =

@@ -1,5 +1,5 @@
 // A quotation mark before a footnote's marker closes its speech, whatever the shape of either.
-import quotetrim { Style, quote }
+import quotetrim { Style, Substitution, quote, span_of }
 import ./helpers { Request, trace_of, trim, warned }
 
 fn any_marks() -> (Str, Str) { each((`"`, `"`), ("'", "'"), ("‘", "’")) }
@@ -70,4 +70,11 @@ test "a marker may follow the marks of two speeches" {
   (ending, marker) = (each("", "."), each("[3]", "¹", "3"))
   expect trim("|He said {marks.0}it is {marks.1}safe{ending}{marks.2}{marks.3}{marker} Go.|")
     == "“He said ‘it is “safe{ending}”’{marker} Go.”"
+}
+
+test "a single mark stays beside its marker, but doesn't join a word to a bracket" {
+  source = "the {each("dogs’", "‘dogs’", "“dogs”")}¹ bowl"
+  expect trim("|{source}|").ends_with("dogs’¹ bowl”")
+  change = Substitution { span: span_of(source, "¹"), text: "a" }
+  expect quote(source, [span_of(source, source)], [change]).text.ends_with("dogs’ [a] bowl”")
 }

@@ -5,7 +5,7 @@ import ./punctuation { is_listed }
 import ./spelling { plain_spelling, without_ligatures }
 import ./words {
   Span, char_at, char_before, find_words, is_accent, is_alphanumeric, is_minus, is_numeral,
-  is_word_char,
+  is_superscript, is_word_char,
 }
 
 // It's plural if it has several numbers, as "[3, 5–7]" does.
@@ -39,6 +39,29 @@ pub fn find_markers(text: Str, abbreviations: [Text]) -> List<Marker> {
   markers
 }
 
+// If what begins at `start` looks like a marker, whatever is before it, returns where it ends. That
+// takes in some that no style drops, such as "[a]" and "ᵃ".
+pub fn apparent_marker_end(text: Str, start: Size) -> Size? {
+  c = try char_at(text, start)
+  after = start + c.utf8_size()
+  ends: List<Size> = if c == '[' {
+    (label, rest) = unicode.split_prefix_where(text[after..], next => {
+      is_alphanumeric(next) or is_separator(next) or next.is_space()
+    })
+
+    if label.is_empty() or not rest.starts_with("]") { return none }
+    [after + label.size + 1]
+  } else if unicode.category(c) is :modifier_letter {
+    [after]
+  } else if is_superscript(c) {
+    number_ends(text, start, is_superscript)
+  } else {
+    number_ends(text, start, unicode.is_digit)
+  }
+
+  ends.last_where(end => not has_alphanumeric_at(text, end))
+}
+
 fn Finder.bracketed(self, start: Size, follows_marker: Bool) -> Marker? {
   before = @text[..start]
   follows_word = @word_before(start)?.end == start
@@ -48,7 +71,7 @@ fn Finder.bracketed(self, start: Size, follows_marker: Bool) -> Marker? {
 
   ends = number_ends(@text, start + 1, unicode.is_digit)
   last = try ends.last()
-  if @text.get(last) != ']' or @has_alphanumeric_at(last + 1) { return none }
+  if @text.get(last) != ']' or has_alphanumeric_at(@text, last + 1) { return none }
 
   Marker { span: Span { start, end: last + 1 }, is_plural: ends.size > 1 }
 }
@@ -56,7 +79,7 @@ fn Finder.bracketed(self, start: Size, follows_marker: Bool) -> Marker? {
 fn Finder.raised(self, start: Size) -> Marker? {
   if not ends_with_closing(@text[..start]) and @three_letters_before(start) is none { return none }
   ends = number_ends(@text, start, is_superscript)
-  last = try ends.find_last_where(end => not @has_alphanumeric_at(end))
+  last = try ends.find_last_where(end => not has_alphanumeric_at(@text, end))
 
   Marker { span: Span { start, end: ends[last] }, is_plural: last > 0 }
 }
@@ -92,8 +115,8 @@ fn Finder.three_letters_before(self, at: Int) -> List<Char>? {
   if last.size == 3 and last.all(unicode.is_letter) { last.list() } else { none }
 }
 
-fn Finder.has_alphanumeric_at(self, at: Int) -> Bool {
-  char_at(@text, at) is some(c) and is_alphanumeric(c)
+fn has_alphanumeric_at(text: Str, at: Int) -> Bool {
+  char_at(text, at) is some(c) and is_alphanumeric(c)
 }
 
 // Reads numbers of one to three digits that are joined by commas or dashes, and returns their ends.
@@ -109,16 +132,16 @@ fn number_ends(text: Str, start: Size, is_digit: fn(Char) -> Bool) -> List<Size>
 
 fn separator_end(text: Str, at: Size) -> Size? {
   c = try char_at(text, at)
-  if c != ',' and not is_minus(c) and c is not '—' | '⁻' { return none }
+  if not is_separator(c) { return none }
   end = at + c.utf8_size()
   (spaces, _) = unicode.split_prefix_where(text[end..], next => c == ',' and is_blank(next))
 
   line_break_end(text, end) else (end + spaces.size)
 }
 
-fn is_blank(c: Char) -> Bool { c == '\t' or unicode.category(c) is :space_separator }
+fn is_separator(c: Char) -> Bool { c is ',' | '—' | '⁻' or is_minus(c) }
 
-fn is_superscript(c: Char) -> Bool { c is '⁰' | '¹' | '²' | '³' | '⁴'..='⁹' }
+fn is_blank(c: Char) -> Bool { c == '\t' or unicode.category(c) is :space_separator }
 
 // Whether a text ends with closing punctuation. Straight quotation marks go by what's before them.
 fn ends_with_closing(text: Str) -> Bool {

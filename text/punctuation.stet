@@ -1,8 +1,9 @@
 // Works out what each character between the words is doing, and which ones are pairs.
 import unicode
 import ./breaks { rejoined }
+import ./markers { apparent_marker_end }
 import ./spelling { without_ligatures }
-import ./words { Span, char_at, char_before, is_apostrophe, is_prime, is_word_char }
+import ./words { Span, char_at, char_before, is_apostrophe, is_minus, is_prime, is_word_char }
 
 pub type Pair = double_quote | single_quote | square | round | curly | guillemet | single_guillemet
 
@@ -89,6 +90,8 @@ fn likely_role(text: Str, at: Int, char: Char) -> Role {
     '»' => :closes(:guillemet)
     '‹' => :opens(:single_guillemet)
     '›' => :closes(:single_guillemet)
+    '"' if precedes_marker(text, at, char) => :closes(:double_quote)
+    '\'' | '’' if precedes_marker(text, at, char) => :closes(:single_quote)
     '"' | '“' | '”' | '„' => {
       if faces_forward(text, at, char) { :opens(:double_quote) } else { :closes(:double_quote) }
     }
@@ -111,7 +114,8 @@ fn role_of_stop(text: Str, at: Int, char: Char) -> Role {
     return :suffix
   }
 
-  letter = char_at(rest, if is_apostrophe(next) { next.utf8_size() } else { 0 }) else ' '
+  has_apostrophe = is_apostrophe(next) and not precedes_marker(text, at + 1, next)
+  letter = char_at(rest, if has_apostrophe { next.utf8_size() } else { 0 }) else ' '
 
   if char != '.' and unicode.is_lower(letter) { :other } else { :stop }
 }
@@ -126,6 +130,27 @@ fn faces_forward(text: Str, at: Int, char: Char) -> Bool {
   if next.is_space() { return false }
 
   follows_opening or is_word_char(next) or next is '(' | '['
+}
+
+// Whether a quotation mark comes between the end of a speech and a footnote's marker, as in
+// "safe."[3]. The numbers of said:"3 men" and 1990–’95 aren't markers.
+fn precedes_marker(text: Str, at: Size, char: Char) -> Bool {
+  start = at + char.utf8_size()
+  if apparent_marker_end(text, start) is none { return false }
+  previous = char_before_marks(text, at)
+  if previous.is_space() or previous is '(' | '[' | '{' | '“' | '‘' | '„' | '«' | '‹' {
+    return false
+  }
+
+  leads_number = previous is ':' | '/' | '—' or is_minus(previous)
+
+  not (leads_number and unicode.is_digit(char_at(text, start) else ' '))
+}
+
+// Looks back past any straight quotation marks.
+fn char_before_marks(text: Str, at: Int) -> Char {
+  (before, _) = unicode.split_suffix_where(text[..at], c => c is '"' | '\'')
+  char_before(before, before.size) else ' '
 }
 
 const elisions: List<Text> = ["tis", "twas", "twere", "twill", "em", "til", "cause", "bout", "n"]
@@ -216,8 +241,12 @@ fn match_pairs(text: Str, edit marks: [Mark], pair: Pair) {
 }
 
 // A straight mark between two spaces, or as in —"…, faces neither way. So it opens if there's
-// nothing to close.
+// nothing to close. So does the one in said,"3 men, which only seemed to have a marker after it.
 fn is_floating(text: Str, mark: Mark) -> Bool {
+  if mark.char is '"' | '\'' and faces_forward(text, mark.at, mark.char) {
+    return char_before_marks(text, mark.at) is not '.' | '?' | '!'
+  }
+
   previous = char_before(text, mark.at) else ' '
   rest = text[mark.end()..]
   leads_in = previous is '—' | '–' | '-' | ':' | '*' | '_' | '"' | '\''

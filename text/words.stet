@@ -152,8 +152,16 @@ fn is_joiner(text: Str, at: Int, c: Char) -> Bool {
 
   if c == '–' { return joins_range(text[..at], text[at + c.utf8_size()..]) }
   if c == '^' { return joins_power(text[..at], text[at + 1..]) }
+  if c is '\'' | '’' {
+    return not begins_with_superscript(text[at + c.utf8_size()..])
+  }
 
   c == '.' or is_hyphen(c) or is_apostrophe(c) or is_invisible_joiner(c)
+}
+
+// A single mark before such a word is no apostrophe inside one, as in ‘safe’¹.
+pub fn begins_with_superscript(text: Str) -> Bool {
+  char_at(text, 0) is some(first) and is_superscript(first)
 }
 
 // Whether a dash between these would make a range, as in "3–5", "5%–10%" and "$3–$5".
@@ -274,6 +282,8 @@ pub fn is_numeral(c: Char) -> Bool {
   if Int(c) < 128 { return c is '0'..='9' }
   unicode.category(c) is :decimal_number | :letter_number | :other_number
 }
+
+pub fn is_superscript(c: Char) -> Bool { c is '⁰' | '¹' | '²' | '³' | '⁴'..='⁹' }
 
 // Symbols count as words, since dropping one changes what was said.
 fn is_symbol(c: Char) -> Bool {
