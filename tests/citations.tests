@@ -51,3 +51,14 @@ test "for everything but negations, a short name still ends its sentence" {
       .map(warning => warning.concern)
     == [:hidden_omission]
 }
+
+test "a hyphen hides no abbreviation" {
+  expect warned("I do not think then-Sen. |Obama lied|.") == ["cut_negation not"]
+  expect warned("Nobody in Minneapolis-St. Paul says |the bridge is safe|.")
+    == ["cut_negation Nobody"]
+  expect trim("|You paid| then-Sen. Obama?", Style { ending: :full_stop }) == "“You paid?”"
+}
+
+test "a last part with no capital isn't read on its own" {
+  expect warned("It is not {each("next-gen", "Co-op", "plan-b")}. |He left|.").is_empty()
+}
