@@ -1,6 +1,6 @@
 // A period after what may be an abbreviation mustn't hide a negation from the rest of its sentence.
 import quotetrim { Style }
-import ./helpers { trace_of, trim, warned }
+import ./helpers { outcome, trace_of, trim, warned }
 
 test "a negation draws a warning from the far side of a citation" {
   (marked, text, negation) = each(
@@ -61,4 +61,20 @@ test "a hyphen hides no abbreviation" {
 
 test "a last part with no capital isn't read on its own" {
   expect warned("It is not {each("next-gen", "Co-op", "plan-b")}. |He left|.").is_empty()
+}
+
+test "a period after a capitalized last part is read as if that part stood alone" {
+  last =
+    each("Sen", "Prof", "Messrs", "Approx", "St", "J", "U.S", "Fed", "NASA", "Émile", "Jackson")
+  first = each("then-", "Lt-", "a-b-", "1990-", "ex\u{2010}", "ex\u{2011}", "1-\n", "ex-\n")
+  style = Style { ending: :full_stop, marks_ends: true, drops_footnotes: each(false, true) }
+  for layout in [
+    "I do not think #. |Obama lied|.",
+    "|You paid| #. Obama? |We left|.",
+    "You paid #. |Obama| too.",
+    "|You paid| #.12 now?",
+  ] {
+    expect outcome(layout.replace("#", first + last), style)
+      == outcome(layout.replace("#", last), style)
+  }
 }

@@ -1,6 +1,6 @@
 // A quotation mark before a footnote's marker closes its speech, whatever the shape of either.
 import quotetrim { Style, Substitution, quote, span_of }
-import ./helpers { Request, trace_of, trim, warned }
+import ./helpers { outcome, trim, warned }
 
 fn any_marks() -> (Str, Str) { each((`"`, `"`), ("'", "'"), ("‘", "’")) }
 
@@ -30,15 +30,6 @@ test "a year's apostrophe still closes nothing" {
   years = each("’95", "1990–’95", "(’95)", "the mid-’90s")
   expect trim("|He said ‘in {years} we won’ today.|", Style { is_block: true })
     == "He said “in {years} we won” today."
-}
-
-// Returns all that a caller is told of a request, with the check of its quotation.
-fn outcome(marked: Str, style: Style) -> List<Text> {
-  request = Request(marked)
-  quotation = quote(request.source, request.keep, style: style)
-  warnings = quotation.warnings + trace_of(request.source, quotation.text, style).warnings
-
-  warnings.map(warning => "{warning.concern.name}") + [quotation.text]
 }
 
 test "whatever is kept, any marks before any marker are read as curly double ones are" {

@@ -33,3 +33,12 @@ pub fn warned(marked: Str) -> List<Text> {
   expect trace_of(request.source, quotation.text).warnings == quotation.warnings
   quotation.warnings.map(warning => "{warning.concern.name} {warning.excerpt}")
 }
+
+// Returns the concerns of a quotation and of its check, and then its text.
+pub fn outcome(marked: Str, style: Style) -> List<Text> {
+  request = Request(marked)
+  quotation = quote(request.source, request.keep, style: style)
+  warnings = quotation.warnings + trace_of(request.source, quotation.text, style).warnings
+
+  warnings.map(warning => "{warning.concern.name}") + [quotation.text]
+}
