@@ -31,7 +31,7 @@
 - A sentence ends only at a stop, a space and a letter that isn't lowercase. It doesn't end at an initial, an abbreviation, an ellipsis or a bare paragraph break.
 - The marks in "[?]", "(!)", "et al.,", "Yahoo!'s" and "/?q=1" aren't stops, and nor is the dot of "Co.?".
 - For the negation warning, a sentence also goes on past ?” or !”, and takes in any quotation or aside that opens partway through it. That includes one that opens just after "Co." or "Smith."
-- README.md's rule for periods looks at the whole word, so it doesn't cover "O'Neil", "Co-op", "Cal.App" or "$12". A letter with its accents counts as one. Nothing may come between the word and the period, so "(Smith)." ends a sentence.
+- When a hyphenated word's last part begins with a capital, a period after it is read as if that part stood alone, even if the hyphen ends a line. Otherwise README.md's rule for periods looks at the whole word, so it doesn't cover "O'Neil", "Co-op", "Cal.App" or "$12". A letter with its accents counts as one. Nothing may come between the word and the period, so "(Smith)." ends a sentence.
 - A negation counts inside a longer word, as in "not-guilty", and with a footnote's marker on it, as in "not¹", "not12", "notᵃ" or "not[a]". Replacing one draws the warning, even if the new text is negative too.
 - A negation counts in any Unicode typeface, and when it's interrupted by brackets, invisible characters or a hyphen, as in "did[n't]" or a "with-out" that's broken across lines.
 - If a listed phrase runs past what may be the end of a sentence, as "no way" does in "No! — Way", a shorter entry before that stop gets its own warning.

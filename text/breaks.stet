@@ -1,6 +1,6 @@
 // Reads the line breaks that a printer leaves inside words, as in "un-⏎safe".
 import unicode
-import ./words { char_at, char_before, is_accent, is_hyphen, soft_hyphen }
+import ./words { char_at, char_before, is_accent, is_capital, is_hyphen, soft_hyphen }
 
 pub const blanks = ascii_set(" \t")
 const line_endings = ascii_set("\r\n")
@@ -42,6 +42,21 @@ pub fn rejoined(word: Str, write_doubtful: fn(Char) -> Char?) -> Text {
   joined
 }
 
+// Returns the "Sen" of "then-Sen", if a hyphenated word's last part begins with a capital. That
+// part may be broken too, as in "ex-Ap-⏎prox".
+pub fn capitalized_last_part(word: Str) -> Str? {
+  var head = word
+  loop {
+    (before, _) = unicode.split_suffix_where(head, c => not is_hyphen(c) or c == soft_hyphen)
+    hyphen = try char_before(before, before.size)
+    next_line = line_break_end(word, before.size)
+    part = word[(next_line else before.size)..]
+    if is_capital(try char_at(part, 0)) { return part }
+    if next_line is none { return none }
+    head = before[..before.size - hyphen.utf8_size()]
+  }
+}
+
 fn ends_with_letter(text: Str) -> Bool {
   (unaccented, _) = unicode.split_suffix_where(text, is_accent)
   char_before(unaccented, unaccented.size) is some(last) and unicode.is_letter(last)
@@ -52,3 +67,4 @@ fn begins_with_letter(text: Str) -> Bool {
 }
 
 expect rejoined("a-\nb\u{ad} \r\n\tc-\n1–\n2-d", _ => '?') == "a?bc-1–2-d"
+expect capitalized_last_part("A-ex-\nAp-\nprox") == "Ap-\nprox"

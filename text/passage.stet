@@ -1,8 +1,9 @@
 // A text that has been divided into words, punctuation and sentences.
 import unicode
+import ./breaks { capitalized_last_part }
 import ./punctuation { Mark, find_marks }
 import ./spelling { plain_spelling, settled }
-import ./words { Span, are_in_order, char_at, find_words, is_accent, is_hyphen }
+import ./words { Span, are_in_order, char_at, find_words, is_accent, is_capital, is_hyphen }
 
 // Some consecutive words, by their numbers, from `first` up to but not including `end`.
 pub data Run { first: Size, end: Size }
@@ -189,13 +190,13 @@ const max_abbreviation_letters = 6
 // No list has every abbreviation, so this goes by shape. It takes in "Fed" and "Bros", but "Smith"
 // too, which is why a quotation's text doesn't depend on it.
 fn may_be_abbreviation(word: Str) -> Bool {
-  spelling = settled(plain_spelling(word), "")
+  spelling = settled(plain_spelling(capitalized_last_part(word) else word), "")
   if spelling == "al" or spelling == "rel" { return true }
   letters = spelling.char_list().filter(c => not is_accent(c))
 
   1 <= letters.size <= max_abbreviation_letters
     and letters.all(unicode.is_letter)
-    and unicode.category(letters[0]) is :uppercase_letter | :titlecase_letter
+    and is_capital(letters[0])
 }
 
 // This takes in "2", "4.2" and "xiv", but the "12" of "May 12" too.

@@ -1,6 +1,6 @@
 // Works out what each character between the words is doing, and which ones are pairs.
 import unicode
-import ./breaks { rejoined }
+import ./breaks { capitalized_last_part, rejoined }
 import ./markers { apparent_marker_end }
 import ./spelling { without_ligatures }
 import ./words { Span, char_at, char_before, is_apostrophe, is_minus, is_prime, is_word_char }
@@ -189,18 +189,27 @@ fn find_asides(edit marks: [Mark]) {
   }
 }
 
-// Initials and words with no vowel, such as "Sgt", needn't be listed.
 fn is_abbreviation(printed: Str, listed: [Text]) -> Bool {
+  needs_no_listing(capitalized_last_part(printed) else printed) or is_listed(printed, listed)
+}
+
+// Initials and words with no vowel, such as "Sgt", are known by their shape.
+fn needs_no_listing(printed: Str) -> Bool {
   word = on_one_line(printed)
   last_part = word.cut_last('.').1 else word
   is_initial = last_part.char_list() is [letter] and unicode.is_letter(letter)
   has_no_vowel = word.bytes.all(byte => byte.is_letter() and not "aeiouy".has(byte.lower_ascii()))
 
-  is_initial or (has_no_vowel and word != word.upper_ascii()) or is_listed(word, listed)
+  is_initial or (has_no_vowel and word != word.upper_ascii())
 }
 
-// The list has no ligatures.
+// The list has no ligatures. It may have all of "then-Sen", or just "Sen".
 pub fn is_listed(printed: Str, listed: [Text]) -> Bool {
+  has_entry(printed, listed)
+    or (capitalized_last_part(printed) is some(part) and has_entry(part, listed))
+}
+
+fn has_entry(printed: Str, listed: [Text]) -> Bool {
   word = on_one_line(printed)
   listed.any(entry => unicode.equals_no_case(entry.trim_suffix("."), word))
 }

@@ -278,6 +278,8 @@ pub fn is_alphanumeric(c: Char) -> Bool {
   unicode.is_letter(c) or is_accent(c) or is_numeral(c)
 }
 
+pub fn is_capital(c: Char) -> Bool { unicode.category(c) is :uppercase_letter | :titlecase_letter }
+
 pub fn is_numeral(c: Char) -> Bool {
   if Int(c) < 128 { return c is '0'..='9' }
   unicode.category(c) is :decimal_number | :letter_number | :other_number
