@@ -18,6 +18,7 @@
 ## Other rules
 - A word is kept or cut whole. It includes its inner apostrophes and hyphens, and its signs and symbols, as in "can't", "non-violent" and "-3.5%".
 - A hyphen or an en dash directly before an amount is its minus sign, as in "-€5" and "–5", and every shape of minus matches the others. The prime of "6′" stays with its number.
+- A double mark after a digit or a fraction is inches, unless it closes a speech. A straight one closes a curly speech only if no other mark does. Inches that are typed as two single marks or primes keep both.
 - Outside README.md's ranges, an en dash that follows a word divides two words, as in "London–Paris" and "9 a.m.–5 p.m."
 - A digit in a list's number, a range or a power may be of any script. An amount is a number such as "5", ".5", "½" or "∞", perhaps after a currency such as "€" or "US$".
 - Words match whatever the shapes of their apostrophes and hyphens, as in "can´t", their ligatures, their invisible joiners or the encoding of their accents. A change of case with no brackets is a fault, even in the first word.

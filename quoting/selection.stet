@@ -123,7 +123,7 @@ fn Selection.substitute(edit self, source: Passage, substitution: Substitution, 
   if @fates[run.first..run.end].has(:omitted) { fail :not_kept(span) }
 
   if keeps_original {
-    if source.suffix(run.end - 1) is some(mark) { @absorbed.add(mark.at) }
+    for mark in source.suffix(run.end - 1) { @absorbed.add(mark.at) }
   } else {
     @absorbed.extend(replaced_marks(source, span, run))
     @fates[run.first..run.end].fill(:replaced)

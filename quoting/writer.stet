@@ -137,7 +137,7 @@ fn Writer.add_substitution(edit self, bracket: Bracket, opening: Opening) {
     @add_word(index, :as_written)
   }
 
-  if @source.suffix(bracket.run.end - 1) is some(mark) { @copy_mark(mark) }
+  for mark in @source.suffix(bracket.run.end - 1) { @copy_mark(mark) }
   @add_space()
   @add_bracket(bracket.text, until: bracket.run.end)
 }

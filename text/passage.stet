@@ -47,9 +47,9 @@ pub fn Passage.gaps(self, first: Int, last: Int) -> [Mark] {
   @marks[@gap_starts[first]..@gap_starts[last + 1]]
 }
 
-// Returns the apostrophe or the dot that's attached to the end of a word.
-pub fn Passage.suffix(self, word: Int) -> Mark? {
-  @gap(word + 1).first_where(mark => mark.role is :suffix)
+// Returns the apostrophe, the dot or the inch marks that are attached to the end of a word.
+pub fn Passage.suffix(self, word: Int) -> List<Mark> {
+  @gap(word + 1).filter(mark => mark.role is :suffix)
 }
 
 // Whether a gap is at an end of the text, or has a stop and a space before a likely first word.

@@ -3,7 +3,9 @@ import unicode
 import ./breaks { capitalized_last_part, rejoined }
 import ./markers { apparent_marker_end }
 import ./spelling { without_ligatures }
-import ./words { Span, char_at, char_before, is_apostrophe, is_minus, is_prime, is_word_char }
+import ./words {
+  Span, char_at, char_before, ends_with_number, is_apostrophe, is_minus, is_prime, is_word_char,
+}
 
 pub type Pair = double_quote | single_quote | square | round | curly | guillemet | single_guillemet
 
@@ -56,6 +58,7 @@ pub fn find_marks(text: Str, words: [Span], abbreviations: [Text]) -> List<Mark>
     if mark.partner_gap is none { mark.role = role_when_alone(text, words, mark) }
   }
 
+  find_doubled_primes(text, edit marks)
   find_asides(edit marks)
   marks
 }
@@ -177,6 +180,22 @@ fn find_dotted_ellipses(edit gap: [Mark]) {
   }
 }
 
+// Inches may be typed as 2'', and would be feet without their second mark.
+fn find_doubled_primes(text: Str, edit marks: [Mark]) {
+  for index in 1..marks.size {
+    first = marks[index - 1]
+    is_prime_of_number =
+      first.role is :suffix and is_apostrophe(first.char) and ends_with_number(text[..first.at])
+    edit second = marks[index]
+    if is_prime_of_number
+        and second.at == first.end()
+        and second.char == first.char
+        and second.partner_gap is none {
+      second.role = :suffix
+    }
+  }
+}
+
 // In a pair with no words, such as "[?]" or "(!)", a ? or a ! is a remark, and ends nothing.
 fn find_asides(edit marks: [Mark]) {
   var depth = 0
@@ -222,6 +241,9 @@ fn match_pairs(text: Str, edit marks: [Mark], pair: Pair) {
 
   // The last pair, while its closer may yet turn out to be the apostrophe in ‘the dogs’ bowl’.
   var doubtful: (Int, Int)? = none
+
+  // For a curly opener, the straight mark of 2" that closes it only if nothing else does.
+  var last_resorts = Map<Int, Int>()
   for index in 0..marks.size {
     if marks[index].role == :closes(pair) and open.is_empty() and is_floating(text, marks[index]) {
       marks[index].role = :opens(pair)
@@ -236,17 +258,33 @@ fn match_pairs(text: Str, edit marks: [Mark], pair: Pair) {
       }
     } else if marks[index].role == :closes(pair) {
       is_doubtful = may_be_suffix(text, marks[index])
+      if is_doubtful
+          and marks[index].char == '"'
+          and open.last() is some(last)
+          and marks[last].char == '“' {
+        _ = last_resorts.get_or_insert(last, index)
+        continue
+      }
+
       if open.is_empty() and not is_doubtful and doubtful is some((opener, closer)) {
         marks[closer].partner_gap = none
         open.push(opener)
       }
 
       opener = open.pop() else continue
-      marks[opener].partner_gap = marks[index].gap
-      marks[index].partner_gap = marks[opener].gap
+      pair_up(edit marks, opener, index)
       doubtful = if is_doubtful { (opener, index) } else { none }
     }
   }
+
+  for opener in open {
+    if last_resorts.get(opener) is some(closer) { pair_up(edit marks, opener, closer) }
+  }
+}
+
+fn pair_up(edit marks: [Mark], opener: Int, closer: Int) {
+  marks[opener].partner_gap = marks[closer].gap
+  marks[closer].partner_gap = marks[opener].gap
 }
 
 // A straight mark between two spaces, or as in —"…, faces neither way. So it opens if there's
@@ -275,7 +313,7 @@ fn may_be_suffix(text: Str, mark: Mark) -> Bool {
   before = text[..mark.at]
   match mark.role {
     :closes(:single_quote) => before.ends_with("s") or before.ends_with("in")
-    :closes(:double_quote) => before.bytes.last() is some('0'..='9')
+    :closes(:double_quote) => ends_with_number(before)
     else => false
   }
 }

@@ -211,6 +211,17 @@ fn ends_with_digit(text: Str) -> Bool {
   char_before(text, text.size) is some(last) and unicode.is_digit(last)
 }
 
+// Whether a text ends with a digit or a fraction, such as "½" or "¹/₁₆".
+pub fn ends_with_number(text: Str) -> Bool {
+  last = char_before(text, text.size) else return false
+  (above, below) = unicode.split_suffix_where(text, c => c is '₀'..='₉')
+
+  is_digit_or_fraction(last)
+    or (not below.is_empty() and char_before(above, above.size) is some('\u{2044}' | '/'))
+}
+
+fn is_digit_or_fraction(c: Char) -> Bool { unicode.is_digit(c) or c is '¼'..='¾' | '⅐'..='⅞' | '↉' }
+
 // Whether this is the period of "free.12", "free.¹" or "free.[a]", which is no part of a word.
 fn leads_footnote(text: Str, at: Int) -> Bool {
   next = char_at(text, at + 1) else return false
