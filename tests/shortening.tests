@@ -122,6 +122,14 @@ test "a range or a power is never cut" {
   expect written("3–5-year", "3–5-years") == "3–5-year[s]"
 }
 
+test "a number is never split, in either word" {
+  expect reword("|It cost $1,000,000 today.|", [("$1,000,000", "$1,000")])
+    == "“It cost [$1,000] today.”"
+  expect written("3.55%", "3.5") == "[3.5]"
+  expect written("100", "1000") == "[1000]"
+  expect written("1990", "1990s") == "1990[s]"
+}
+
 test "a shortened word is still replaced, for a warning or a refusal" {
   style = each(shortening, Style {})
   warnings = quoted("|We cannot go.|", [("cannot", "can")], style).warnings
