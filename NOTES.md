@@ -14,6 +14,7 @@
 11. Every span that I give or get refers to my original source.
 12. Taking the brackets out of a shortened word leaves the word that I asked for, apart from a capital that it was given.
 13. Shortening substitutions changes no punctuation and no warning of `quote`'s, and the same requests are refused.
+14. A number is never split by a bracket in a word, and never has its inches turned into feet.
 
 ## Other rules
 - A word is kept or cut whole. It includes its inner apostrophes and hyphens, and its signs and symbols, as in "can't", "non-violent" and "-3.5%".
@@ -22,7 +23,8 @@
 - Outside README.md's ranges, an en dash that follows a word divides two words, as in "London–Paris" and "9 a.m.–5 p.m."
 - A digit in a list's number, a range or a power may be of any script. An amount is a number such as "5", ".5", "½" or "∞", perhaps after a currency such as "€" or "US$".
 - Words match whatever the shapes of their apostrophes and hyphens, as in "can´t", their ligatures, their invisible joiners or the encoding of their accents. A change of case with no brackets is a fault, even in the first word.
-- One bracketed first letter can only change case, so "[s]he" doesn't quote "he". Other brackets in a word, as in "walk[ed]", stand for any letters, but for no part of a range or a power, so "3[]" doesn't quote "3–5" or "3-5".
+- One bracketed first letter can only change case, so "[s]he" doesn't quote "he". Other brackets in a word, as in "walk[ed]", stand for any characters, but for no part of a range or a power, so "3[]" doesn't quote "3–5" or "3-5".
+- For a bracket in a word, a number also takes in a leading point, a fraction such as "½", and a currency after its minus sign, as in "-$5". A hyphen after a letter, as in "COVID-19", is no minus sign, and digits in superscript are a number of their own.
 - A bracket counts as the mark for the words that it replaces. At either end of a quotation, or beside an ellipsis, the check reports it as an insertion. So if such a bracket is all that's left of a sentence, only `quote` can warn of that sentence's negations.
 - An ellipsis that omits nothing is no fault, since it may be the source's.
 - A quotation needs at least one word outside brackets, both to be made and to pass. A shortened word is enough to pass, but not to be made.

@@ -1,7 +1,7 @@
 // Brackets only the ending that a substitution changes, as in "walk[ed]".
 import unicode
 import ../text/spelling { is_same_spelling, plain_spelling, settled, stands_for }
-import ../text/words { find_words, is_accent, is_invisible_joiner, split_initial }
+import ../text/words { find_words, is_accent, is_invisible_joiner, split_initial, splits_number }
 import ./capitals { capitalized }
 import ./joining { Lexicon }
 
@@ -24,14 +24,16 @@ pub fn shortened(word: Str, original: Str, lexicon: Lexicon, gets_capital: Bool)
   }
 
   size = try stem_size(word, original, lexicon)
+  if splits_number(plain_spelling(word), plain_spelling(word[..size]).size) { return none }
   (initial, rest) = split_initial(word)
   first = if gets_capital { "[{capitalized(initial)}]" } else { "{initial}" }
   short = first + with_ending_bracketed(rest, at: size - initial.size)
   prove unbracketed(short) == unbracketed(first) + unbracketed(rest)
   prove unbracketed(word) == unbracketed(initial) + unbracketed(rest)
 
-  // The check would refuse "199[6]" for "1995", since only letters make a bracket part of a word.
-  // It would also refuse "1990[]" for "1990–95", which is half of a range.
+  // The check would refuse "judge['s]" for "judges", since only letters make a bracket part of a
+  // word. It would also refuse "1990[]" for "1990–95" or "1990.5", which splits a range or a
+  // number.
   if reads_as(short, original) { short } else { none }
 }
 

@@ -3,6 +3,7 @@ import unicode
 import ./breaks { has_line_break, rejoined }
 import ./words {
   is_apostrophe, is_invisible_joiner, is_minus, range_or_power_in, soft_hyphen, split_initial,
+  splits_number,
 }
 
 // In a plain spelling, this stands for a hyphen that may be the printer's, as in "un-⏎safe". It
@@ -114,10 +115,12 @@ fn cuts_range_or_power(quoted: Str, original: Str) -> Bool {
 
 fn is_alteration(quoted: Str, original: Str) -> Bool {
   // Readers take one bracketed first letter for a change of case, so "[n]one" can't quote "one".
-  (letter, rest) = split_bracketed_initial(quoted) else return fits_pattern(quoted, original)
+  (letter, rest) =
+    split_bracketed_initial(quoted) else return fits_pattern(quoted, original, from: 0)
   (initial, original_rest) = split_bracketed_initial(original) else split_initial(original)
 
-  differs_only_in_case(letter, initial) and fits_pattern(rest, original_rest)
+  differs_only_in_case(letter, initial)
+    and fits_pattern(rest, original, from: original.size - original_rest.size)
 }
 
 // Returns the "T" and the "he" of "[T]he".
@@ -133,17 +136,33 @@ pub fn differs_only_in_case(a: Str, b: Str) -> Bool { is_same_spelling(caseless(
 
 fn caseless(word: Str) -> Text { unicode.fold_simple(unicode.upper(unicode.nfd(word))) }
 
-// Each pair of brackets in `pattern` stands for any letters, or for none.
-fn fits_pattern(pattern: Str, original: Str) -> Bool {
+// Whether `pattern` fits a word from byte `from` on. Each pair of brackets stands for any
+// characters, or for none, but never for a part of a number.
+fn fits_pattern(pattern: Str, word: Str, from: Int) -> Bool {
   parts = pattern.split('[').map(part => part.cut(']').1 else part)
-  if parts.size == 1 { return after_prefix(original, pattern) == "" }
-  after_first = after_prefix(original, parts[0]) else return false
-  var rest = before_suffix(after_first, parts[parts.size - 1]) else return false
+  if parts.size == 1 { return after_prefix(word[from..], pattern) == "" }
+  after_first = after_prefix(word[from..], parts[0]) else return false
+  middle = before_suffix(after_first, parts[parts.size - 1]) else return false
+  var at = word.size - after_first.size
+  until = at + middle.size
+  if splits_number(word, at) or splits_number(word, until) { return false }
   for part in parts[1..parts.size - 1] {
-    if not part.is_empty() { rest = after_part(rest, part) else return false }
+    if not part.is_empty() { at = part_end(part, word, at, until) else return false }
   }
 
   true
+}
+
+// Returns the end of the first copy of `part` that's between two bytes of a word, and splits no
+// number.
+fn part_end(part: Str, word: Str, from: Int, until: Int) -> Int? {
+  for (offset, _) in unicode.char_indices(word[from..until]) {
+    rest = after_prefix(word[from + offset..until], part) else continue
+    end = until - rest.size
+    if not splits_number(word, from + offset) and not splits_number(word, end) { return end }
+  }
+
+  none
 }
 
 expect plain_spelling("cafe\u{301}’s\u{2011}do\u{ad}or") == "café's-door"

@@ -205,6 +205,32 @@ fn has_range_or_power(word: Str) -> Bool {
   false
 }
 
+// Whether byte `at` of a plain spelling is inside a number. That takes in its digits, its commas
+// and points, and its minus sign.
+pub fn splits_number(word: Str, at: Int) -> Bool {
+  (before, after) = (word[..at], word[at..])
+  last = char_before(word, at) else return false
+  if is_superscript(last) { return begins_with_superscript(after) }
+  if is_digit_or_fraction(last) {
+    return begins_with_digit(after.strip_prefix(",") else after.trim_prefix("."))
+  }
+
+  if last is ',' | '.' { return begins_with_digit(after) }
+
+  // A currency may come between the sign and the digits, as in "-US$5", and in any case, since the
+  // search for a fault folds it. The hyphen of "COVID-19" is no sign.
+  (signed, _) =
+    unicode.split_suffix_where(before, c => c is 'a'..='z' | 'A'..='Z' or is_currency(c))
+  lead = signed.strip_suffix("-") else return false
+
+  not is_alphanumeric(char_before(lead, lead.size) else ' ')
+    and begins_with_amount(word[signed.size..].upper_ascii())
+}
+
+fn begins_with_digit(text: Str) -> Bool {
+  char_at(text, 0) is some(first) and is_digit_or_fraction(first)
+}
+
 fn is_wording(c: Char) -> Bool { not is_numeral(c) and not is_symbol(c) }
 
 fn ends_with_digit(text: Str) -> Bool {
@@ -258,8 +284,7 @@ pub fn ends_with_sign(text: Str) -> Bool {
 // An amount is a number, perhaps after its currency, as in ".5", "€5" and "US$5".
 pub fn begins_with_amount(text: Str) -> Bool {
   (_, after_country) = unicode.split_prefix_where(text, c => c is 'A'..='Z')
-  (currency, rest) =
-    unicode.split_prefix_where(after_country, c => unicode.category(c) is :currency_symbol)
+  (currency, rest) = unicode.split_prefix_where(after_country, is_currency)
 
   begins_with_number(if currency.is_empty() { text } else { rest })
 }
@@ -297,6 +322,8 @@ pub fn is_numeral(c: Char) -> Bool {
 }
 
 pub fn is_superscript(c: Char) -> Bool { c is '⁰' | '¹' | '²' | '³' | '⁴'..='⁹' }
+
+fn is_currency(c: Char) -> Bool { unicode.category(c) is :currency_symbol }
 
 // Symbols count as words, since dropping one changes what was said.
 fn is_symbol(c: Char) -> Bool {
