@@ -92,3 +92,15 @@ test "the check warns of a remark that's added at a cut, unless it's in brackets
 test "a word's own exclamation mark serves as the period too" {
   expect trim("|We use Yahoo|!, a site.", full_stop) == "“We use Yahoo!”"
 }
+
+test "the check warns of a stop that's changed before dots" {
+  quotation = "“You took the money"
+    + each(". . . . He left.", ".... He left.", " . . . . He left.", ". . . .")
+    + "”"
+  expect is_repunctuated("You took the money yesterday? He left.", quotation)
+  expect trace_of("You took the money yesterday. He left.", quotation).warnings.is_empty()
+  expect trace_of(
+    "You took the money yesterday? He left.",
+    "“You took the money? . . . He left.”",
+  ).warnings.is_empty()
+}
