@@ -104,3 +104,32 @@ test "the check warns of a stop that's changed before dots" {
     "“You took the money? . . . He left.”",
   ).warnings.is_empty()
 }
+
+test "four dots draw the warnings that a period and … do, however they're spaced" {
+  source = "You met {each("Jackson", "Acme Inc.", "“Jackson”")}{each("", " today", " Dr. Roe")}{each(stops)} He left."
+  last = if source.contains("Acme") { "Acme Inc" } else { "Jackson" }
+  for head in ["You met", "You met {last}", "You met ‘{last}’", "You met [him]"] {
+    for tail in ["", " He left.", " [She] left."] {
+      for (dots, period) in [
+        (". . . .", ". …"),
+        ("....", ". …"),
+        (". ...", ". …"),
+        (".\u{a0}.\u{2009}.\n.", ". …"),
+        (" . . . .", " . …"),
+        (" ....", " . …"),
+        (". . . . .", ". . …"),
+        (" . . .", " …"),
+      ] {
+        expect trace_of(source, head + dots + tail).warnings
+          == trace_of(source, head + period + tail).warnings
+      }
+    }
+  }
+}
+
+test "the source's own four dots draw no warning" {
+  source =
+    "Did he go{each(". . . .", " . . . .", "....")}{each("? He did.", " or stay?", " Who knew?")}"
+  expect not is_repunctuated(source, source)
+  expect is_repunctuated("Did he go . . . .? He did.", "Did he go. . . . He did.")
+}
