@@ -27,6 +27,7 @@
 - For a bracket in a word, a number also takes in a leading point, a fraction such as "½", and a currency after its minus sign, as in "-$5". A hyphen after a letter, as in "COVID-19", is no minus sign, and digits in superscript are a number of their own.
 - A bracket counts as the mark for the words that it replaces. At either end of a quotation, or beside an ellipsis, the check reports it as an insertion. So if such a bracket is all that's left of a sentence, only `quote` can warn of that sentence's negations.
 - An ellipsis that omits nothing is no fault, since it may be the source's.
+- In a quotation that's checked, four dots or more are a period and an ellipsis, however they're spaced. The first may be an abbreviation's, and they're no change where the source has four too.
 - A quotation needs at least one word outside brackets, both to be made and to pass. A shortened word is enough to pass, but not to be made.
 - Each span has to hold a word. Substitutions can't overlap, cover words that aren't kept, swallow one mark of a pair, or have square brackets of their own.
 - A substitution takes an abbreviation's dot if its span covers that dot. So to replace a "U.S." that ends a sentence, leave the last dot out of the span.

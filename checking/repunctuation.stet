@@ -72,7 +72,13 @@ fn has_fair_stop(quoted: [Mark], source: Passage, gap: Int) -> Bool {
   follows_bracket = quoted.any(mark => mark.char == ']' and mark.end() == stop.at)
   nearby = source.gaps(gap, if follows_bracket { own.gap } else { gap })
 
+  // The source may have the four dots too.
+  is_copied = stop.char == '.'
+    and source.gap(gap).any(mark => mark.second_role is not none)
+    and (own.gap > gap or quoted.any(mark => mark.role is :stop and mark.char == own.char))
+
   stop.char == own.char
+    or is_copied
     or nearby.any(mark => mark.role is :suffix and mark.char == stop.char and mark.gap < own.gap)
 }
 
@@ -89,6 +95,7 @@ fn adds_remark(quoted: [Mark], original: [Mark]) -> Bool {
 // sentence's.
 fn first_stop(marks: [Mark]) -> Mark? {
   stop = try outside_brackets(marks)
+    .map(mark => mark.with_period_apart())
     .first_where(mark => mark.role is :stop or (mark.opens_pair() and mark.partner_gap != mark.gap))
   follows_cut = marks.any(mark => mark.role is :ellipsis and mark.gap < stop.gap)
 

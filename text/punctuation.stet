@@ -25,7 +25,19 @@ pub type Role =
 
 // A character outside any word. `gap` counts the words before it, so a pair encloses the words from
 // its opener's gap up to its closer's.
-pub data Mark { at: Size, char: Char, gap: Size, role: Role, partner_gap: Size? = none }
+pub data Mark {
+  at: Size,
+  char: Char,
+  gap: Size,
+  role: Role,
+  partner_gap: Size? = none,
+
+  // A dot that has three more after it is a stop or a suffix, as well as part of their ellipsis.
+  second_role: Role? = none,
+}
+
+// Reads four dots as a period and an ellipsis.
+pub fn Mark.with_period_apart(self) -> Mark { Mark { ..self, role: @second_role else @role } }
 
 pub fn Mark.end(self) -> Size { @at + @char.utf8_size() }
 
@@ -48,8 +60,12 @@ pub fn find_marks(text: Str, words: [Span], abbreviations: [Text]) -> List<Mark>
     }
 
     find_dotted_ellipses(edit marks[first..])
-    if gap > 0 and edit marks.get(first) is some(dot) and dot.char == '.' and dot.role is :stop {
-      if is_abbreviation(words[gap - 1].text_in(text), listed) { dot.role = :suffix }
+    if gap > 0
+        and edit marks.get(first) is some(dot)
+        and dot.char == '.'
+        and dot.with_period_apart().role is :stop
+        and is_abbreviation(words[gap - 1].text_in(text), listed) {
+      if dot.role is :stop { dot.role = :suffix } else { dot.second_role = :suffix }
     }
   }
 
@@ -170,9 +186,13 @@ fn find_dotted_ellipses(edit gap: [Mark]) {
   var start = 0
   for end in 0..gap.size + 1 {
     if gap.get(end) is some(mark) and (mark.char == '.' or mark.role is :space) { continue }
-    if gap[start..end].count(mark => mark.char == '.') >= 3 {
+    var dots_left = gap[start..end].count(mark => mark.char == '.')
+    if dots_left >= 3 {
       for edit mark in gap[start..end] {
-        if mark.char == '.' { mark.role = :ellipsis }
+        if mark.char != '.' { continue }
+        mark.role = :ellipsis
+        if dots_left > 3 { mark.second_role = :stop }
+        dots_left -= 1
       }
     }
 
