@@ -32,6 +32,10 @@ test "either note will do, unless the setting is off" {
   expect check(source, quotation) is :unfaithful(_)
 }
 
+test "a period may follow the note" {
+  expect verdict("“The court held” (footnote omitted).", "The court¹ held it.") == "faithful"
+}
+
 test "a note counts only at the end, and excuses nothing but markers" {
   expect verdict("“The court (footnote omitted) held”") == "“footnote” isn't in the source"
   expect verdict("“The court held safe.”{each("", any_note())}")
