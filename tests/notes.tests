@@ -14,8 +14,9 @@ fn verdict(quotation: Str, text: Str = source) -> Text {
 
 fn missing(marker: Str) -> Text { "the footnote marker “{marker}” was dropped, with no note" }
 
-fn any_note() -> Str {
-  each(" (footnote omitted)", " (footnotes omitted)", "\n(footnote omitted)\n")
+fn any_note() -> Text {
+  each(" (footnote omitted)", " (footnotes omitted)", "\n(footnote omitted)")
+    + each("", "\n", ".", ". ", " .")
 }
 
 test "a missing note is a fault, which names the first marker that it's due for" {
@@ -34,6 +35,14 @@ test "either note will do, unless the setting is off" {
 
 test "a period may follow the note" {
   expect verdict("“The court held” (footnote omitted).", "The court¹ held it.") == "faithful"
+}
+
+test "one period changes no verdict, trace or warning, and nothing else may follow the note" {
+  asked = "Did the court¹ hold it? It was not sold."
+  noted = each("“the court hold”", "“the court hold it.”", "“was . . . sold”", "“the hold”")
+    + each(" (footnote omitted)", " (footnotes omitted)")
+  expect check(asked, "{noted}.", dropping) == check(asked, noted, dropping)
+  expect check(asked, noted + each("..", ". .", "?", ",", ". It"), dropping) is :unfaithful(_)
 }
 
 test "a note counts only at the end, and excuses nothing but markers" {
