@@ -51,5 +51,5 @@
 - A word that's broken in a substitution's own text is joined up, and keeps a visible hyphen.
 - A marker's comma may have spaces after it, and its comma or dash may end a line. A ligature counts as its letters before a marker, and a straight quotation mark closes if it directly follows a word or closing punctuation.
 - A note is also due for a marker that goes from inside a quoted word, as in "court¹-ordered". A shortened word counts as a quoted one. An ellipsis or a bracket between two words that are neighbors in the source doesn't stand in for the note.
-- If a quotation fits the source in several ways, it needs a note only if all of them do. Only white space may follow the note.
+- If a quotation fits the source in several ways, it needs a note only if all of them do. Only white space and one period may follow the note, and that period is no part of the quotation.
 - When footnotes are dropped, a span that holds only a marker has no words, and a phrase's own markers are passed over too.

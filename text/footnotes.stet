@@ -47,9 +47,9 @@ pub fn Footnotes.due(self, places: [Int]) -> Marker? {
 const singular_note = "(footnote omitted)"
 const plural_note = "(footnotes omitted)"
 
-// If a quotation ends with a note, returns the rest of it.
+// If a quotation ends with a note, and perhaps a period, returns the rest of it.
 pub fn before_note(quotation: Str) -> Str? {
-  text = quotation.trim_end()
+  text = quotation.trim_end().trim_suffix(".").trim_end()
   rest = text.strip_suffix(singular_note) else try text.strip_suffix(plural_note)
 
   rest.trim_suffix(" ")
