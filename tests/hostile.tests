@@ -11,7 +11,7 @@ import ../text/words { find_words }
 const fragments: List<Text> = [
   "a|b|Go|not|dogs|tis|Dr|I|5|-5|¹|$|%|é|İ|ß|他|ʼ|\u{301}|ﬁ|or",
   " | | | |\n|\u{a0}|\u{ad}|\u{200d}",
-  "-\n|-\n|–\n|\u{ad}\n",
+  "-\n|-\n|–\n|\u{ad}\n|—\n|/\n",
   ".|. |,|;|:|?|!|-|—|/|...|…|´|–|\u{2011}|′|^",
   "[|[|]|]|[a]|[]|(|)|«|»|‹|›|\"|\"|'|“|”|‘|’",
 ].flat_map(row => row.split('|').map(fragment => "{fragment}"))

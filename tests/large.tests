@@ -25,6 +25,7 @@ test "so do long rows of breaks, ligatures and markers" {
     "or-\n",
     "[a]-\n",
     "-\n",
+    "a—\n",
     "a-\nb a-b ",
     "ﬁ",
     "[1]",
