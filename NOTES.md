@@ -47,6 +47,7 @@
 - A single mark never joins a number in superscript to a word, so "‘safe’¹" has the words of "“safe”¹".
 - A space is added where a change would otherwise run two words together.
 - The line break in a broken word is a line feed, a carriage return or the two together. The "and" or "or" that stops a hyphen from breaking a word may be in any case, but has to be a whole word, so "rock-⏎and-roll" is broken.
+- A dash or a slash at a line's end still follows its word directly after the word's own dot or apostrophe, as in "U.S.—⏎no". Spaces and tabs around the break go with it. The space stays if the next word would gain or lose a minus sign.
 - A broken word's spelling is looked up as a whole word. If it has several breaks, it takes the spelling with the most hyphens that fits, or else loses them all with one warning.
 - A word that's broken in a substitution's own text is joined up, and keeps a visible hyphen.
 - A marker's comma may have spaces after it, and its comma or dash may end a line. A ligature counts as its letters before a marker, and a straight quotation mark closes if it directly follows a word or closing punctuation.

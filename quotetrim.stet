@@ -112,8 +112,8 @@ pub fn quote(
 }
 
 // Returns the first copy of `phrase`, at or after byte `from`, that doesn't split a word. It sees
-// past broken words, ligatures and any markers that the style drops, and any run of white space
-// matches any other.
+// past broken words, a line break after a dash, ligatures and any markers that the style drops, and
+// any run of white space matches any other.
 pub fn span_of(source: Str, phrase: Str, from: Size = 0, style: Style = Style {}) -> Span
     fails Problem {
   page = Page(source, style)

@@ -1,13 +1,21 @@
 // Finds a phrase in a source, however either was broken into lines.
 import unicode
 import ../style { Style }
-import ../text/breaks { has_line_break }
+import ../text/breaks { has_line_break, line_break_end }
 import ../text/page { Page }
+import ../text/passage { Passage }
 import ../text/spelling { has_ligature, is_same_spelling, plain_spelling }
 import ../text/words { Span, char_at, char_before, find_words }
 import ./selection { splits_word }
 
-type Search { source: Str, words: [Span], phrase: Str, wanted: List<Word> }
+type Search {
+  source: Str,
+  words: [Span],
+  phrase: Str,
+  phrase_words: [Span],
+  wanted: List<Word>,
+  abbreviations: [Text],
+}
 
 // A word of the phrase. It's typeset if it's broken or has a ligature.
 data Word { span: Span, spelling: Text, is_typeset: Bool }
@@ -21,21 +29,23 @@ pub fn find_printed(page: Page, words: [Span], phrase: Str, from: Size, style: S
   // Out of context, what looks like a marker may be none, as in the "art.12" of "art.12(b)".
   var readings: List<Text> = [phrase, Page(phrase, style).text]
   readings.dedup()
-  copies =
-    readings.filter_map(reading => find_whole(page.text, words, reading, page.text_offset(from)))
+  copies = readings.filter_map(
+    reading => find_whole(page.text, words, reading, page.text_offset(from), style.abbreviations)
+  )
 
   page.printed_span(try copies.min_by(span => span.start))
 }
 
 // Returns the first copy of `phrase`, at or after byte `from`, that doesn't split a word.
-fn find_whole(source: Str, words: [Span], phrase: Str, from: Size) -> Span? {
+fn find_whole(source: Str, words: [Span], phrase: Str, from: Size, abbreviations: [Text]) -> Span? {
   if phrase.is_empty() { return none }
-  wanted = find_words(phrase).map(span => {
+  phrase_words = find_words(phrase)
+  wanted = phrase_words.map(span => {
     word = span.text_in(phrase)
     Word { span, spelling: plain_spelling(word), is_typeset: is_typeset(word) }
   })
 
-  search = Search { source, words, phrase, wanted }
+  search = Search { source, words, phrase, phrase_words, wanted, abbreviations }
   var start = from, next_word = words.partition_point(word => word.end <= from)
   while start < source.size {
     word = words.get(next_word) else Span { start: source.size, end: source.size }
@@ -72,7 +82,7 @@ fn Search.copy_at(self, start: Size) -> Span? {
       return if splits_word(@words, span) { none } else { span }
     }
 
-    at = @past_word(at, stop) else try @past_spaces(stop)
+    at = @past_word(at, stop) else @past_spaces(stop) else try @past_break(stop)
   }
 }
 
@@ -102,6 +112,26 @@ fn Search.past_spaces(self, stop: Position) -> Position? {
   is_run = has_begun or (end.source > stop.source and end.phrase > stop.phrase)
 
   if is_run and end != stop { end } else { none }
+}
+
+// If one text has a line break that stands for no space, as in "said—⏎no", returns where it ends.
+fn Search.past_break(self, stop: Position) -> Position? {
+  if @tight_break_end(@source, @words, stop.source) is some(end) {
+    return Position { ..stop, source: end }
+  }
+
+  Position { ..stop, phrase: try @tight_break_end(@phrase, @phrase_words, stop.phrase) }
+}
+
+// Only the two words around a gap's first break are read, since a search needs no other marks.
+fn Search.tight_break_end(self, text: Str, words: [Span], at: Size) -> Size? {
+  if line_break_end(text, at) is none { return none }
+  next = words.partition_point(word => word.end <= at)
+  (before, after) = (try words.get(next - 1), try words.get(next))
+  if has_line_break(text[before.end..at]) { return none }
+  found = try Passage(text[before.start..after.end], @abbreviations).tight_break(1, _ => true)
+
+  if before.start + found.start == at { before.start + found.end } else { none }
 }
 
 fn past_space(text: Str, at: Size) -> Size {

@@ -1,5 +1,5 @@
 fn found(text: Str, phrase: Str, from: Size) -> Span? {
-  find_whole(text, find_words(text), phrase, from)
+  find_whole(text, find_words(text), phrase, from, [])
 }
 
 test "a phrase is found only as whole words" {

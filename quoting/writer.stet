@@ -198,8 +198,16 @@ fn Writer.add_gap(edit self, index: Int) {
   last_space = gap.find_last_where(mark => mark.role is :space) else -1
   is_tight = not gap.any(mark => mark.role is :space or mark.char is '—' | '–' | ',')
   first_break = gap.find_where(mark => mark.char is '\r' | '\n')
+  tight_break = if @style.is_block {
+    none
+  } else {
+    @source.tight_break(index, mark => @is_shown(mark))
+  }
+
   var joins_lines = false
   for at, mark in gap {
+    if tight_break is some(span) and span.has(mark.at) { continue }
+
     // A block gives up a line break that would make one broken word of two, as in "pre-⏎[or]".
     if first_break == at {
       joins_lines = @style.is_block and @would_break_word(gap[at..], index)
@@ -245,7 +253,7 @@ fn Writer.would_break_word(self, marks: [Mark], index: Int) -> Bool {
   // The "[ed]" of "walk-⏎[ed]" is part of a word, which a letter can stand for here.
   is_continued = ending.starts_with("[") and index > 0 and has_line_break(@source.word(index - 1))
   last = if is_continued { "x{ending}" } else { "{ending}" }
-  shown = marks.filter(mark => not @is_absorbed(mark) and mark.role is not :reopens)
+  shown = marks.filter(mark => @is_shown(mark))
   word = if @selection.brackets.get(index) is some(bracket) and not bracket.keeps_original {
     @shortening(bracket, :as_written) else "[{bracket.text}]"
   } else {
@@ -273,6 +281,10 @@ fn Writer.is_shortened(self, index: Int) -> Bool {
 }
 
 fn Writer.is_absorbed(self, mark: Mark) -> Bool { @selection.absorbed.has(mark.at) }
+
+fn Writer.is_shown(self, mark: Mark) -> Bool {
+  not @is_absorbed(mark) and mark.role is not :reopens
+}
 
 fn Writer.add_mark(edit self, mark: Mark) {
   proved require is_copyable(mark, @source)

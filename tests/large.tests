@@ -76,3 +76,9 @@ test "rows of pairs take no longer than prose, whether they're kept, cut or repl
   expect trim("|x| {middle} |y|") == "“x … y”"
   expect check(middle, trim("|{middle}|")) is :faithful(_)
 }
+
+test "a search takes no longer for long rows of dashes at the ends of lines" {
+  (printed, clean) = ("a—\n".repeat(10_000) + "b", "a—".repeat(10_000) + "b")
+  expect spans_of(printed, [clean]).size == 1 and spans_of(clean, [printed]).size == 1
+  expect spans_of("a{"—\n".repeat(50_000)}b", ["—b"]) fails :not_found(_)
+}

@@ -1,6 +1,6 @@
 // A text that has been divided into words, punctuation and sentences.
 import unicode
-import ./breaks { capitalized_last_part }
+import ./breaks { capitalized_last_part, line_break_end }
 import ./punctuation { Mark, find_marks }
 import ./spelling { plain_spelling, settled }
 import ./words { Span, are_in_order, char_at, find_words, is_accent, is_capital, is_hyphen }
@@ -50,6 +50,26 @@ pub fn Passage.gaps(self, first: Int, last: Int) -> [Mark] {
 // Returns the apostrophe, the dot or the inch marks that are attached to the end of a word.
 pub fn Passage.suffix(self, word: Int) -> List<Mark> {
   @gap(word + 1).filter(mark => mark.role is :suffix)
+}
+
+// Returns a line break that stands for no space, as in "said—⏎no" and "and/⏎or". It has to leave
+// the two words as they are when it goes, along with any marks that aren't shown.
+pub fn Passage.tight_break(self, index: Int, is_shown: fn(Mark) -> Bool) -> Span? {
+  gap = @gap(index)
+  dash = try gap.first_where(mark => mark.role is not :suffix)
+  if dash.char is not '—' | '–' | '/' or index == 0 or index == @words.size { return none }
+  line_break = Span { start: dash.end(), end: try line_break_end(@text, dash.end()) }
+  if (try char_at(@text, line_break.end)).is_space() { return none }
+
+  between = gap.filter(mark => is_shown(mark) and not line_break.has(mark.at))
+  (first, second) = (@word(index - 1), @word(index))
+  joined = first + Text.from_chars(between.map(mark => mark.char)) + second
+
+  if find_words(joined).map(word => word.text_in(joined)) == [first, second] {
+    line_break
+  } else {
+    none
+  }
 }
 
 // Whether a gap is at an end of the text, or has a stop and a space before a likely first word.
