@@ -1,5 +1,5 @@
 // A question mark or an exclamation mark that may be another sentence's draws a warning.
-import quotetrim { Style, Warning, quote }
+import quotetrim { Ellipsis, Ending, Span, Style, Substitution, Warning, quote, span_of }
 import ./helpers { Request, outcome, trace_of }
 
 const full_stop = Style { ending: :full_stop }
@@ -54,4 +54,130 @@ test "a sentence's own mark draws no warning" {
     == ["“Did he take the money? . . . The board did.”"]
   expect outcome("|Did she move to the U.S.|? Why? |She needed work.|", Style {})
     == ["“Did she move to the U.S.? . . . She needed work.”"]
+}
+
+// The ways that a statement can end. Its last word may have a period of its own.
+table Close  | word: Str | rest: Str  | has_period: Bool {
+  plain      | "cash"    | "."        | true
+  listed     | "Inc"     | "."        | true
+  dotted     | "U.S"     | "."        | true
+  initial    | "I"       | "."        | true
+  hyphenated | "ex-Sen"  | "."        | true
+  four_dots  | "cash"    | ". . . ."  | true
+  far_dots   | "cash"    | " . . . ." | true
+  three_dots | "cash"    | "..."      | false
+  character  | "cash"    | " …"       | false
+}
+
+table Marker | text: Str {
+  absent     | ""
+  raised     | "¹"
+  bracketed  | "[3, 5–7]"
+  row        | "[2][3]"
+  plain      | "12"
+  star       | "*"
+}
+
+table Wrap | open: Str | close: Str {
+  bare     | ""        | ""
+  curly    | "“"       | "”"
+  straight | "'"       | "'"
+  aside    | "("       | ")"
+}
+
+table Start | text: Str {
+  capital   | " Who"
+  new_line  | "\nÉmile"
+  digit     | " 12 men"
+  quoted    | " “Who”"
+  dashed    | " — Who"
+}
+
+// How much of the statement is kept, and whether a bracket stands for the rest.
+type Extent = beginning | last_word | marker | reworded
+
+data Story { close: Close, wrap: Wrap, marker: Marker, start: Start, is_question: Bool }
+
+fn Story.marked(self, extent: Extent, keeps_more: Bool) -> Text {
+  // After an ellipsis, plain digits are no marker.
+  marker = if @marker is :plain and @close.rest != "." { "" } else { @marker.text }
+  (word, rest) = ("{@wrap.open}{@close.word}", "{@close.rest}{@wrap.close}{marker}")
+  other = "{@start.text} knew{if @is_question { "?" } else { "!" }}"
+  first = match extent {
+    :beginning => "|He took it| from {word}{rest}{other}"
+    :last_word => "|He took it from {word}|{rest}{other}"
+    :marker => "|He took it from {word}{rest}|{other}"
+    :reworded => "|He took it from {word}{rest}{other}|"
+  }
+
+  first + if keeps_more { " |We did|." } else { " We did." }
+}
+
+test "a statement never gets the next sentence's mark without a warning" (
+  stories: List<Story>,
+  extent: Extent,
+  keeps_more: Bool,
+  ellipsis: Ellipsis,
+  ending: Ending,
+  marks_ends: Bool,
+  drops_footnotes: Bool,
+) {
+  style = Style { ellipsis, ending, marks_ends, drops_footnotes }
+  for story in stories {
+    request = Request(story.marked(extent, keeps_more))
+    span = Span {
+      start: span_of(request.source, "from").start,
+      end: span_of(request.source, "knew").end,
+    }
+
+    changes: List<Substitution> = if extent is :reworded {
+      [Substitution { span, text: "then" }]
+    } else {
+      []
+    }
+
+    quotation = quote(request.source, request.keep, changes, style)
+    has_mark = quotation.text.has('?') or quotation.text.has('!')
+    if story.close.has_period and extent is :last_word | :marker { expect not has_mark }
+    if has_mark { expect concerns(quotation.warnings).has("guessed_stop") }
+
+    // Someone else's quotation may have the mark, with or without a period before it.
+    mark = if story.is_question { "?" } else { "!" }
+    for theirs in [
+      quotation.text,
+      "He took it{mark}",
+      "He took it.{mark}",
+      "He took it . . . .{mark}",
+    ] {
+      found = concerns(trace_of(request.source, theirs, style).warnings)
+      is_warned = found.has("guessed_stop") or found.has("changed_punctuation")
+      expect is_warned or not theirs.contains(mark)
+    }
+  }
+}
+
+test "a mark after a speech is doubtful just when the speech holds all that's kept of its sentence" {
+  (open, close) = each(("“", "”"), (`"`, `"`), ("‘", "’"), ("«", "»"))
+  (layout, is_doubtful) = each(
+    ("Did he say <|he left|>#", true),
+    ("Did he say <|he| left> today#", true),
+    ("Did he say <It rained. |We left|># |Yes|.", true),
+    ("|We won|. Did he say <|he left|># Yes. |Go|.", true),
+    ("|We won at Acme Inc|. Did he say <|he left|>#", true),
+    ("|We won.¹| Did he say <|he left|>#", true),
+    ("|<Safe># He laughed.|", true),
+    ("|Did he say <he left>#|", false),
+    ("|Did he say| <It rained. |We left|>#", false),
+    ("|Did he tell Acme Inc. <He left>#|", false),
+    ("Did he say <|he left> today|#", false),
+    ("|<Safe># he asked.|", false),
+    ("He said <|did he| go#>", false),
+    ("Did he (|go|)#", false),
+  )
+
+  request =
+    Request(layout.replace("<", open).replace(">", close).replace("#", each("?", "!", "?!")))
+  quotation = quote(request.source, request.keep, style: full_stop)
+  expect concerns(quotation.warnings) == if is_doubtful { ["guessed_stop"] } else { [] }
+  expect trace_of(request.source, quotation.text).warnings == quotation.warnings
 }
