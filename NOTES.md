@@ -15,6 +15,7 @@
 12. Taking the brackets out of a shortened word leaves the word that I asked for, apart from a capital that it was given.
 13. Shortening substitutions changes no punctuation and no warning of `quote`'s, and the same requests are refused.
 14. A number is never split by a bracket in a word, and never has its inches turned into feet.
+15. My statement never gets a question mark or an exclamation mark from what may be another sentence without a warning.
 
 ## Other rules
 - A word is kept or cut whole. It includes its inner apostrophes and hyphens, and its signs and symbols, as in "can't", "non-violent" and "-3.5%".
@@ -40,6 +41,9 @@
 - A negation counts in any Unicode typeface, and when it's interrupted by brackets, invisible characters or a hyphen, as in "did[n't]" or a "with-out" that's broken across lines.
 - If a listed phrase runs past what may be the end of a sentence, as "no way" does in "No! — Way", a shorter entry before that stop gets its own warning.
 - At a cut, commas and dashes go, while a semicolon, a colon or a comma between a kept word and speech stays. A sentence that's cut short gets its own stop back, in place of those, if a new sentence follows.
+- In README.md's rule for a doubtful stop, opening marks, dashes and bullets may also come between the period and the capital, and a letter with no case counts as a capital. A marker there is known by its shape alone, so "Inc.12" and "Inc.[a]" have one. A speech is any pair of quotation marks or guillemets.
+- A word's own period may be an abbreviation's, or the first of four dots. It ends the sentence even where the next word is kept too, if a space follows the doubtful mark, and it's put back if a substitution took it.
+- A `guessed_stop` warning's span is the doubtful mark and the word before it. Where the source's sentence surely ends first, `check` warns of changed punctuation instead, even if the quotation has that period before the mark.
 - After a cut, a word or a substitution that follows a finished sentence gets a capital. A word is lowered only at the start of a quotation, at the style's request, which can't tell a name from any other first word. "I", "NASA" and "iPhone" are never changed.
 - A cut leaves no pair of quotation marks, parentheses, brackets or braces half open, and a pair around the whole quotation is dropped.
 - The quotation mark that begins each further paragraph of a speech is dropped.

@@ -1,5 +1,6 @@
 // Reads a quotation as its reader would, and separates the source's words from the editor's marks.
 import ../text/passage { Passage }
+import ../text/punctuation { Mark }
 import ../text/spelling { plain_spelling }
 import ../text/words { Span, find_words }
 import ./placement { Link, Term }
@@ -64,6 +65,11 @@ fn link_of(notes: [Note]) -> Link {
 
 // Returns where a term is in the quotation.
 pub fn Reading.span_of(self, term: Int) -> Span { @passage.words[@word_numbers[term]] }
+
+// Returns the marks between a term and the next one, or the end.
+pub fn Reading.marks_after(self, term: Int) -> [Mark] {
+  @passage.gaps(@word_numbers[term] + 1, @word_numbers.get(term + 1) else @passage.words.size)
+}
 
 pub fn Reading.text_of(self, note: Note) -> Text {
   if note is :bracket(inside) { inside.text_in(@passage.text) } else { "" }

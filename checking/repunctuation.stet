@@ -1,18 +1,31 @@
 // Finds where a quotation has the source's words, but not its punctuation.
+import ../text/doubts { Doubts }
+import ../text/fates { Fate }
 import ../text/passage { Passage }
 import ../text/punctuation { Mark, gap_span }
 import ../text/words { Span }
-import ../warning/warnings { Warning, warning_at }
+import ../warning/warnings { Warning, stop_warning, warning_at }
 import ./reading { Reading }
 
-pub fn punctuation_warnings(source: Passage, reading: Reading, places: [Int]) -> List<Warning> {
+pub fn punctuation_warnings(
+  source: Passage,
+  reading: Reading,
+  places: [Int],
+  fates: [Fate],
+) -> List<Warning> {
+  doubts = Doubts(source, fates)
   var warnings = List<Warning>()
   for term, place in places {
-    if not is_fair_after(term, source, reading, places) {
+    if not is_fair_after(term, source, reading, places)
+        and not ends_at_own_period(reading.marks_after(term), source, place, doubts) {
       end = source.words.get(place + 1)?.end else source.text.size
       warnings.push(
         warning_at(source, Span { start: source.words[place].start, end }, :changed_punctuation)
       )
+    }
+
+    if doubtful_stop_after(term, source, reading, places, fates, doubts) is some(stop) {
+      warnings.push(stop_warning(source, stop))
     }
   }
 
@@ -22,15 +35,53 @@ pub fn punctuation_warnings(source: Passage, reading: Reading, places: [Int]) ->
 // Whether the punctuation between a term and the next is true to the source.
 fn is_fair_after(term: Int, source: Passage, reading: Reading, places: [Int]) -> Bool {
   gap = places[term] + 1
-  last_gap = reading.word_numbers.get(term + 1) else reading.passage.words.size
-  quoted = reading.passage.gaps(reading.word_numbers[term] + 1, last_gap)
+  quoted = reading.marks_after(term)
 
   match reading.terms.get(term + 1)?.link {
     some(:unmarked) => outline(quoted) == outline(source.gap(gap))
     some(:bracket) if places[term + 1] == gap =>
       outline(outside_brackets(quoted)) == outline(outside_brackets(source.gap(gap)))
-    else => has_fair_stop(quoted, source, gap) and not adds_remark(quoted, source.gap(gap))
+    else => has_fair_stop(quoted, source, gap)
+      and not adds_second_stop(quoted, source, gap)
+      and not adds_remark(quoted, source.gap(gap))
   }
+}
+
+// Whether the marks are the source's, but for doubtful stops that gave way to the word's period.
+fn ends_at_own_period(quoted: [Mark], source: Passage, word: Int, doubts: Doubts) -> Bool {
+  original = source.gap(word + 1)
+  stop = doubts.first_among(original, word) else return false
+
+  doubts.own_period(word + 1, stop) is not none
+    and outline(outside_brackets(quoted))
+      == outline(original.filter(mark => not mark.asks_or_exclaims()))
+}
+
+// If a term has a ? or a ! after it that's a doubtful one of the source's, returns the source's.
+fn doubtful_stop_after(
+  term: Int,
+  source: Passage,
+  reading: Reading,
+  places: [Int],
+  fates: [Fate],
+  doubts: Doubts,
+) -> Mark? {
+  quoted = reading.marks_after(term)
+  if not quoted.any(mark => mark.asks_or_exclaims()) { return none }
+  stop = try outside_brackets(quoted).first_where(mark => mark.asks_or_exclaims())
+
+  // A bracket before the stop may repeat the source's next words, as in "safe.[3]?".
+  last = min(places[term] + stop.gap - quoted[0].gap, (places.get(term + 1) else fates.size) - 1)
+  var word = places[term]
+  while word < last and fates[word + 1] is :kept { word += 1 }
+
+  var originals = source.gap(word + 1).filter(mark => mark.role is :stop and mark.char == stop.char)
+  if originals.is_empty() and reading.terms.get(term + 1)?.link != :unmarked {
+    own = try source.next_stop(word + 1)
+    if own.char == stop.char { originals.push(own) }
+  }
+
+  doubts.first_among(originals, word)
 }
 
 // Leaves out each pair of square brackets that's wholly among `marks`, and what it holds.
@@ -80,6 +131,15 @@ fn has_fair_stop(quoted: [Mark], source: Passage, gap: Int) -> Bool {
   stop.char == own.char
     or is_copied
     or nearby.any(mark => mark.role is :suffix and mark.char == stop.char and mark.gap < own.gap)
+}
+
+// Whether a word's period has a ? or a ! after it that its sentence doesn't end in.
+fn adds_second_stop(quoted: [Mark], source: Passage, gap: Int) -> Bool {
+  second = quoted.first_where(mark => mark.asks_or_exclaims()) else return false
+  if second.gap != quoted[0].gap or first_stop(quoted)?.char != '.' { return false }
+  ending = source.gap(source.next_stop(gap)?.gap else gap)
+
+  not ending.any(mark => mark.char == second.char)
 }
 
 // Whether a word is followed by something like "(?)" that the source doesn't have there.

@@ -119,7 +119,7 @@ pub fn retrace(
   verbatim = tracer.fates.map(fate => if fate is :replaced { Fate.omitted } else { fate })
   warnings = negation_warnings(source, tracer.fates, style.negations)
     + tracer.warnings
-    + punctuation_warnings(source, reading, places)
+    + punctuation_warnings(source, reading, places, tracer.fates)
 
   Trace {
     kept: stretches(verbatim).map(run => source.span(run)),

@@ -2,8 +2,9 @@
 import ../style { Style }
 import ../text/fates { Fate, stretches }
 import ../text/passage { Passage, Run }
+import ../text/punctuation { Mark }
 import ../warning/warnings {
-  Warning, hides_omission, negation_warnings, warning_at, warns_of_negations,
+  Warning, hides_omission, negation_warnings, stop_warning, warning_at, warns_of_negations,
 }
 import ./selection { Selection }
 
@@ -11,6 +12,7 @@ pub fn warnings_for(
   source: Passage,
   selection: Selection,
   guesses: [Int],
+  doubtful_stops: [Mark],
   style: Style,
 ) -> List<Warning> {
   claim warns_of_negations(result, source, selection.fates, style.negations)
@@ -33,6 +35,8 @@ pub fn warnings_for(
   for word in guesses {
     warnings.push(warning_at(source, source.words[word], :guessed_hyphen))
   }
+
+  for stop in doubtful_stops { warnings.push(stop_warning(source, stop)) }
 
   warnings.sorted_by(warning => warning.span.start)
 }

@@ -24,6 +24,7 @@ fn Writer.cut(edit self, omitted: Run) {
   var marks = @remnants(omitted)
   has_stop = marks.any(mark => mark.role is :stop)
   enters_pair = marks.any(mark => mark.gap == omitted.first and mark.opens_pair())
+  marks = @vetted(marks, omitted.first)
   needs_stop = @source.is_between_sentences(omitted.end) and not has_stop and not enters_pair
   if needs_stop {
     @restore_stop(edit marks, omitted.first, after: 0)
@@ -58,8 +59,9 @@ fn Writer.finish(edit self, end: Size) {
   claim all_are(:omitted, @selection.fates, @next_word, @source.words.size)
 
   var marks = @remnants(Run { first: end, end: @source.words.size })
-  marks.retain(mark => not leans_right(mark) and not (@style.ending is :run_on and is_period(mark)))
   has_stop = marks.any(mark => mark.role is :stop)
+  marks = @vetted(marks, end)
+  marks.retain(mark => not leans_right(mark) and not (@style.ending is :run_on and is_period(mark)))
   is_marked = @style.marks_ends and not @source.is_between_sentences(end)
   ellipsis_at: Int? = if is_marked { marks.count(mark => mark.gap == end) } else { none }
 
@@ -67,7 +69,7 @@ fn Writer.finish(edit self, end: Size) {
   if @style.ending is :full_stop and not has_stop {
     @restore_stop(edit marks, end, after: ellipsis_at else 0)
     goes_outside = not @style.periods_inside and not @style.is_block
-    if goes_outside and is_period(marks[marks.size - 1]) {
+    if goes_outside and marks.last() is some(last) and is_period(last) {
       marks.pop()
       has_period_outside = true
     }
@@ -80,16 +82,52 @@ fn Writer.finish(edit self, end: Size) {
 
 // Ends a sentence that was cut off at `gap` with its own stop, so that a question stays a question.
 // The stop goes somewhere after the first `after` marks.
-fn Writer.restore_stop(self, edit marks: List<Mark>, gap: Size, after: Int) {
+fn Writer.restore_stop(edit self, edit marks: List<Mark>, gap: Size, after: Int) {
   claim every mark in marks { (old marks).has(mark) or is_copyable(mark, @source) }
 
-  stop = @source.next_stop(gap) else Mark { at: @source.text.size, char: '.', gap, role: :stop }
+  next = @source.next_stop(gap) else Mark { at: @source.text.size, char: '.', gap, role: :stop }
+  [stop] = @vetted([next], gap) else return
   var at = max(after, marks.count(mark => mark.at < stop.at and not leans_right(mark)))
   if is_period(stop) and @style.periods_inside {
     while at > after and marks[at - 1].role is :closes(pair) and pair.is_quote() { at -= 1 }
   }
 
   marks.insert(at, stop)
+}
+
+// Returns what to write for some marks that are to follow the word before `gap`.
+fn Writer.vetted(edit self, marks: [Mark], gap: Size) -> List<Mark> {
+  claim every mark in result { marks.has(mark) or mark.char == '.' }
+
+  stop = @note_doubt(marks) else return marks.list()
+  @with_own_period(marks, stop, gap)
+}
+
+// Returns the first doubtful stop among some marks, and records it for a warning.
+fn Writer.note_doubt(edit self, marks: [Mark]) -> Mark? {
+  stop = try @doubts.first_among(marks, @last_shown)
+  @doubtful_stops.push(stop)
+  stop
+}
+
+// If the word before `gap` has a period, that ends its sentence in place of the doubtful stops.
+fn Writer.with_own_period(self, marks: [Mark], stop: Mark, gap: Size) -> List<Mark> {
+  claim every mark in result { marks.has(mark) or mark.char == '.' }
+
+  period = @doubts.own_period(gap, stop) else return marks.list()
+
+  // A doubt that's only about the words inside a bracket says nothing of that period.
+  if @doubts.first_among(marks, gap - 1) is none { return marks.list() }
+
+  // A period is lost if a substitution takes it, or if it's one of four dots at a cut.
+  is_cut = @selection.fates.get(period.gap) is none | some(:omitted)
+  is_lost = @is_absorbed(period)
+    or @selection.fates[period.gap - 1] is :omitted
+    or (is_cut and period.role is :ellipsis)
+
+  marks
+    .filter(mark => not mark.asks_or_exclaims() or mark.at < stop.at or (is_lost and mark == stop))
+    .map(mark => if mark == stop { Mark { ..stop, char: '.' } } else { mark })
 }
 
 // Returns the punctuation around and among the omitted words that the rest still needs.

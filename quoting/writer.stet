@@ -5,6 +5,7 @@ part cuts
 import unicode
 import ../style { Opening, Style }
 import ../text/breaks { blanks, has_line_break, is_dash, rejoined }
+import ../text/doubts { Doubts }
 import ../text/fates { Fate, all_are, is_stretch, stretches }
 import ../text/passage { Passage, Run }
 import ../text/punctuation { Mark }
@@ -21,22 +22,28 @@ import ./shortening { shortened }
 
 // `places` has the number in the source of each word that's outside brackets in `text`, shortened
 // ones included, and `guesses` has that of each word that lost a hyphen on a guess.
-pub data Draft { text: Text, places: List<Int>, guesses: List<Int> }
+// `doubtful_stops` were written, or gave way to a period, though they may be another sentence's.
+pub data Draft { text: Text, places: List<Int>, guesses: List<Int>, doubtful_stops: List<Mark> }
 
 type Writer {
   source: read Passage,
   selection: read Selection,
   style: read Style,
   lexicon: Lexicon,
+  doubts: Doubts,
 
   // For each gap, how many of the words before it aren't omitted.
   shown_before: List<Int>,
 
   // The first word that's yet to be written, replaced or cut.
   next_word: Size,
+
+  // The last word that was written, or the first of those that a bracket has just replaced.
+  last_shown: Int = 0,
   text: Text = "",
   places: List<Int> = [],
   guesses: List<Int> = [],
+  doubtful_stops: List<Mark> = [],
   quote_depth: Int = 0,
   bracket_depth: Int = 0,
 }
@@ -58,7 +65,8 @@ fn Writer.new(
   }
 
   lexicon = Lexicon(source, spellings)
-  Writer { source, selection, style, lexicon, shown_before, next_word: first_word }
+  doubts = Doubts(source, selection.fates)
+  Writer { source, selection, style, lexicon, doubts, shown_before, next_word: first_word }
 }
 
 pub fn write(source: Passage, selection: Selection, style: Style) -> Draft {
@@ -81,7 +89,12 @@ pub fn write(source: Passage, selection: Selection, style: Style) -> Draft {
   }
 
   writer.finish(runs[runs.size - 1].end)
-  Draft { text: writer.text, places: writer.places, guesses: writer.guesses }
+  Draft {
+    text: writer.text,
+    places: writer.places,
+    guesses: writer.guesses,
+    doubtful_stops: writer.doubtful_stops,
+  }
 }
 
 // A capital in the middle of a sentence is a name's, unless it begins someone's speech.
@@ -118,6 +131,7 @@ fn Writer.add_substitution(edit self, bracket: Bracket, opening: Opening) {
   proved require all_are(bracket.fate(), @selection.fates, bracket.run.first, bracket.run.end)
   claim @next_word == bracket.run.end
 
+  @last_shown = bracket.run.first
   if @shortening(bracket, opening) is some(word) {
     @add_piece(word, until: bracket.run.end)
     if @bracket_depth == 0 { @places.push(bracket.run.first) }
@@ -165,12 +179,12 @@ fn Writer.add_bracket(edit self, text: Str, until: Size) {
   hyphenated = wording.spellings().map(spelling => settled(spelling, "-"))
   var inner = Writer(wording, everything, @style, hyphenated, 0)
   inner.quote_depth = @quote_depth
-  inner.add_gap(0)
+  inner.add_marks(wording.gap(0), 0)
   for index in 0..wording.words.size {
     invariant inner.next_word == index
 
     inner.add_word(index, :as_written)
-    inner.add_gap(index + 1)
+    inner.add_marks(wording.gap(index + 1), index + 1)
   }
 
   @add_piece("[{inner.text}]", until)
@@ -183,6 +197,7 @@ fn Writer.add_word(edit self, index: Int, opening: Opening) {
   written = @lexicon.written(@source.word(index), keeps_breaks: @style.is_block)
   word = recased(written.text, opening)
   @add_piece(word, until: index + 1)
+  @last_shown = index
   if written.is_guess { @guesses.push(index) }
 
   // "[A]" has no letter left outside its brackets.
@@ -192,8 +207,22 @@ fn Writer.add_word(edit self, index: Int, opening: Opening) {
 }
 
 // Copies what's between two words that are both shown.
-fn Writer.add_gap(edit self, index: Int) {
+fn Writer.add_gap(edit self, index: Size) {
   gap = @source.gap(index)
+
+  // With no space after it, a doubtful stop stays, since it may be all that divides two words.
+  if @note_doubt(gap) is some(stop)
+      and gap.last_where(mark => mark.role is :space or mark.asks_or_exclaims())?.role == :space {
+    @add_marks(@with_own_period(gap, stop, index), index)
+  } else {
+    @add_marks(gap, index)
+  }
+}
+
+// Writes the marks that go before word `index`.
+fn Writer.add_marks(edit self, gap: [Mark], index: Int) {
+  proved require every mark in gap { is_copyable(mark, @source) }
+
   first_space = gap.find_where(mark => mark.role is :space) else gap.size
   last_space = gap.find_last_where(mark => mark.role is :space) else -1
   is_tight = not gap.any(mark => mark.role is :space or mark.char is '—' | '–' | ',')

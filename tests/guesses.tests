@@ -1,6 +1,6 @@
 // A question mark or an exclamation mark that may be another sentence's draws a warning.
 import quotetrim { Ellipsis, Ending, Span, Style, Substitution, Warning, quote, span_of }
-import ./helpers { Request, outcome, trace_of }
+import ./helpers { Request, outcome, trace_of, trim }
 
 const full_stop = Style { ending: :full_stop }
 
@@ -98,6 +98,8 @@ type Extent = beginning | last_word | marker | reworded
 
 data Story { close: Close, wrap: Wrap, marker: Marker, start: Start, is_question: Bool }
 
+type Stories = List<Story> where it.size <= 32
+
 fn Story.marked(self, extent: Extent, keeps_more: Bool) -> Text {
   // After an ellipsis, plain digits are no marker.
   marker = if @marker is :plain and @close.rest != "." { "" } else { @marker.text }
@@ -114,7 +116,7 @@ fn Story.marked(self, extent: Extent, keeps_more: Bool) -> Text {
 }
 
 test "a statement never gets the next sentence's mark without a warning" (
-  stories: List<Story>,
+  stories: Stories,
   extent: Extent,
   keeps_more: Bool,
   ellipsis: Ellipsis,
@@ -156,16 +158,25 @@ test "a statement never gets the next sentence's mark without a warning" (
   }
 }
 
+test "the check finds a doubtful mark after an ellipsis and the source's own brackets" {
+  expect outcome("|He took cash …[2][3]|\nÉmile knew!", full_stop)
+      .count(line => line == "guessed_stop")
+    == 2
+}
+
 test "a mark after a speech is doubtful just when the speech holds all that's kept of its sentence" {
   (open, close) = each(("“", "”"), (`"`, `"`), ("‘", "’"), ("«", "»"))
   (layout, is_doubtful) = each(
     ("Did he say <|he left|>#", true),
-    ("Did he say <|he| left> today#", true),
+    ("Did he say <|we| left> today#", true),
     ("Did he say <It rained. |We left|># |Yes|.", true),
     ("|We won|. Did he say <|he left|># Yes. |Go|.", true),
     ("|We won at Acme Inc|. Did he say <|he left|>#", true),
     ("|We won.¹| Did he say <|he left|>#", true),
-    ("|<Safe># He laughed.|", true),
+    ("|<Safe>#|", true),
+    ("<|Safe|> today# |He laughed|.", true),
+    ("Did he say <|Safe># He laughed|.", true),
+    ("|<Safe># He laughed.|", false),
     ("|Did he say <he left>#|", false),
     ("|Did he say| <It rained. |We left|>#", false),
     ("|Did he tell Acme Inc. <He left>#|", false),
@@ -180,4 +191,57 @@ test "a mark after a speech is doubtful just when the speech holds all that's ke
   quotation = quote(request.source, request.keep, style: full_stop)
   expect concerns(quotation.warnings) == if is_doubtful { ["guessed_stop"] } else { [] }
   expect trace_of(request.source, quotation.text).warnings == quotation.warnings
+}
+
+test "a word's own period ends its sentence wherever the word is followed" {
+  (marked, style, text) = each(
+    ("Did he say “|he left early.”? Yes|.", Style {}, "“‘he left early.’ Yes.”"),
+    ("Did he say “|he left the U.S|.”? Yes.", full_stop, "“he left the U.S.”"),
+    ("Did he say “|he left early|.”?! Yes.", Style {}, "“he left early.”"),
+    ("|So did I|. Why did he go?", Style { ..full_stop, periods_inside: false }, "“So did I.”"),
+    ("|So did I|. Why did he go?", Style { ..full_stop, marks_ends: true }, "“So did I. . . .”"),
+  )
+
+  expect outcome(marked, style) == ["guessed_stop", text]
+  expect trim("Did he say “|he left early|.”? Yes.", Style { ending: :run_on }) == "“he left early”"
+  expect trim("|It is| safe.|¹| Why is that?", full_stop) == "“It is . . . ¹.”"
+}
+
+test "a period that a substitution takes is put back" {
+  (text, keeps_original, expected) =
+    each(("States", false, "[States]."), ("sic", true, "U.S. [sic]."))
+  source = "She moved to the U.S. Why did she go?"
+  change = Substitution { span: span_of(source, "U.S."), text, keeps_original }
+  quotation = quote(source, [span_of(source, "to the U.S.")], [change], full_stop)
+  expect quotation.text == "“to the {expected}”"
+    and concerns(quotation.warnings) == ["guessed_stop"]
+}
+
+test "a doubt about the words that a bracket replaces changes no text" {
+  source = "Did he sue J. Roe Co.? He did."
+  change = Substitution { span: span_of(source, "J. Roe Co."), text: "them" }
+  quotation = quote(source, [span_of(source, source)], [change])
+  expect quotation.text == "“Did he sue [them]? He did.”"
+  expect quotation.warnings.map(warning => (warning.concern, warning.excerpt))
+    == [(:guessed_stop, "Co.?")]
+  expect trace_of(source, quotation.text).warnings.has(quotation.warnings[0])
+}
+
+test "a mark stays with the bracket for its own sentence, and in the editor's words" {
+  source = "She moved to the U.S. Why did she go?"
+  change = Substitution { span: span_of(source, "Why did she go"), text: "“Why.”? So" }
+  quotation = quote(source, [span_of(source, source)], [change])
+  expect quotation.text == "“She moved to the U.S. [‘Why.’? So]?”" and quotation.warnings.is_empty()
+}
+
+test "a dot casts no doubt unless white space and a capital or a digit follow it" {
+  rest = each(
+    "Mr. smith",
+    "Acme Co., Boston",
+    "Acme Co.; Boston",
+    "the U.S.Army",
+    "3.5 Men",
+    "it... or so",
+  )
+  expect outcome("|Did he ask| {rest}?", full_stop) == ["“Did he ask?”"]
 }

@@ -82,3 +82,10 @@ test "a search takes no longer for long rows of dashes at the ends of lines" {
   expect spans_of(printed, [clean]).size == 1 and spans_of(clean, [printed]).size == 1
   expect spans_of("a{"—\n".repeat(50_000)}b", ["—b"]) fails :not_found(_)
 }
+
+test "long rows of doubtful stops take no longer than prose" {
+  (row, count) = each(("|So| Mr. Roe? ", 10_000), ("Is “|it|”? ", 10_000))
+  expect warned(row.repeat(count) + "|Go|.").size == count
+  nested = "|So| {"a “".repeat(20_000)}|x{"”? X".repeat(20_000)}|"
+  expect trim(nested).ends_with("? X”")
+}

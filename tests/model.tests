@@ -229,8 +229,21 @@ fn Prose.is_about_two_stops(self, warning: Warning, replaced: [Choice]) -> Bool 
   false
 }
 
+// Whether a speech closes, or there's a period before a capital, between the last word that's shown
+// and the mark that ends a span.
+fn Prose.may_be_doubtful(self, span: Span) -> Bool {
+  last = @shown().last_where(word => word.end < span.end) else return false
+  between = @text[last.end..span.end]
+
+  between.contains("”") or between.cut('.').1?.contains("Wo") == true
+}
+
 fn negations_in(warnings: [Warning]) -> List<Span> {
   warnings.filter(warning => warning.concern is :cut_negation).map(warning => warning.span)
+}
+
+fn guesses_in(warnings: [Warning]) -> List<Span> {
+  warnings.filter(warning => warning.concern is :guessed_stop).map(warning => warning.span)
 }
 
 // Every pair is closed in order, and only the outermost quotation marks are double.
@@ -294,7 +307,10 @@ test "the check warns of the same negations in every style" (
   style = Style { ellipsis, ending, marks_ends, abbreviations }
   quotation = quote(prose.text, keep, style: style)
   warnings = trace_of(prose.text, quotation.text, style).warnings
+  expect guesses_in(quotation.warnings).all(span => prose.may_be_doubtful(span))
+  expect guesses_in(warnings).all(span => guesses_in(quotation.warnings).has(span))
   expect warnings
+      .filter(warning => warning.concern != :guessed_stop)
       .filter(warning => not prose.is_about_two_stops(warning, replaced: []))
       .map(warning => warning.span)
     == prose.cut_negations([:cut])

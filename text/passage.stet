@@ -92,7 +92,7 @@ pub fn Passage.spans_sentences(self, run: Run) -> Bool {
   false
 }
 
-fn may_begin_sentence(word: Str) -> Bool {
+pub fn may_begin_sentence(word: Str) -> Bool {
   initial = char_at(word.trim_prefix("["), 0) else return false
   unicode.is_letter(initial) and not unicode.is_lower(initial)
 }

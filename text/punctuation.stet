@@ -11,6 +11,8 @@ pub type Pair = double_quote | single_quote | square | round | curly | guillemet
 
 pub fn Pair.is_quote(self) -> Bool { self is :double_quote | :single_quote }
 
+pub fn Pair.is_speech(self) -> Bool { @is_quote() or self is :guillemet | :single_guillemet }
+
 pub type Role =
   | space
   | opens(Pair)
@@ -40,6 +42,8 @@ pub data Mark {
 pub fn Mark.with_period_apart(self) -> Mark { Mark { ..self, role: @second_role else @role } }
 
 pub fn Mark.end(self) -> Size { @at + @char.utf8_size() }
+
+pub fn Mark.asks_or_exclaims(self) -> Bool { @role is :stop and @char != '.' }
 
 pub fn Mark.opens_pair(self) -> Bool { @role is :opens(_) and @partner_gap is not none }
 

@@ -2,6 +2,7 @@
 import ../text/fates { Fate, covers }
 import ../text/page { Page }
 import ../text/passage { Passage, Run }
+import ../text/punctuation { Mark }
 import ../text/words { Span }
 import ./disguises { find_disguised }
 import ./negations { cut_negations, find_negations, is_negation }
@@ -13,6 +14,7 @@ pub table Concern     | message: Str {
   source_ellipsis     | "this ellipsis is the source's, but reads as an omission"
   source_brackets     | "the source already had brackets here, which a reader can't tell"
   guessed_hyphen      | "a hyphen at the end of a line was dropped, which is a guess"
+  guessed_stop        | "the stop was guessed, since this mark may be another sentence's"
 }
 
 // `span` is the part of the source to look at, and `excerpt` is what it says.
@@ -24,6 +26,15 @@ Warning is Shown {
 
 pub fn warning_at(source: Passage, span: Span, concern: Concern) -> Warning {
   Warning { concern, span, excerpt: span.text_in(source.text) }
+}
+
+// Points to a doubtful mark, along with the word before it.
+pub fn stop_warning(source: Passage, stop: Mark) -> Warning {
+  warning_at(
+    source,
+    Span { start: source.words[stop.gap - 1].start, end: stop.end() },
+    :guessed_stop,
+  )
 }
 
 // Turns a warning about a page's text into one about the page as it was printed.
