@@ -24,7 +24,6 @@ pub fn shortened(word: Str, original: Str, lexicon: Lexicon, gets_capital: Bool)
   }
 
   size = try stem_size(word, original, lexicon)
-  if splits_number(plain_spelling(word), plain_spelling(word[..size]).size) { return none }
   (initial, rest) = split_initial(word)
   first = if gets_capital { "[{capitalized(initial)}]" } else { "{initial}" }
   short = first + with_ending_bracketed(rest, at: size - initial.size)
@@ -65,6 +64,7 @@ fn stem_size(word: Str, original: Str, lexicon: Lexicon) -> Size? {
   spelling = plain_spelling(if joined.is_guess { original } else { joined.text })
   if is_same_spelling(plain_spelling(word), spelling) { return none }
   size = try shared_size(word, settled(spelling, "-"))
+  if splits_number(plain_spelling(word), plain_spelling(word[..size]).size) { return none }
 
   // "resign[ed]" would drop the hyphen of "re-⏎signs" on a guess, with no warning.
   drops_hyphen = shared_size(word, settled(spelling, "")) is some(longer) and longer > size
