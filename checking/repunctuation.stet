@@ -125,7 +125,7 @@ fn has_fair_stop(quoted: [Mark], source: Passage, gap: Int) -> Bool {
 
   // The source may have the four dots too.
   is_copied = stop.char == '.'
-    and source.gap(gap).any(mark => mark.second_role is not none)
+    and source.gap(gap).any(mark => mark.spare_dot != :absent)
     and (own.gap > gap or quoted.any(mark => mark.role is :stop and mark.char == own.char))
 
   stop.char == own.char

@@ -227,7 +227,7 @@ fn Writer.add_marks(edit self, gap: [Mark], index: Int) {
   last_space = gap.find_last_where(mark => mark.role is :space) else -1
   is_tight = not gap.any(mark => mark.role is :space or mark.char is '—' | '–' | ',')
   first_break = gap.find_where(mark => mark.char is '\r' | '\n')
-  tight_break = if @style.is_block {
+  tight_break = if @style.is_block or first_break is none {
     none
   } else {
     @source.tight_break(index, mark => @is_shown(mark))

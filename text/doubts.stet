@@ -24,7 +24,9 @@ pub fn Doubts.new(source: Passage, fates: [Fate]) -> Doubts {
   is_shown = fates.map(fate => fate != :omitted)
   var starts = List<Start>(), has_lead = List<Bool>(), is_led = false
   for word in 0..fates.size {
-    starts.extend(source.gap(word).filter_map(mark => start_after(mark, source)))
+    for mark in source.gap(word) {
+      if mark.char is '.' | '…' and start_after(mark, source) is some(start) { starts.push(start) }
+    }
 
     // Between two words that are shown, the dot of "Mr. Smith" is taken to end nothing.
     if is_led {
@@ -40,7 +42,6 @@ pub fn Doubts.new(source: Passage, fates: [Fate]) -> Doubts {
 }
 
 fn start_after(dot: Mark, source: Passage) -> Start? {
-  if dot.char is not '.' | '…' { return none }
   var at = dot.end()
   while char_at(source.text, at) is some(c) and not c.is_space() {
     if apparent_marker_end(source.text, at) is some(end) {
@@ -56,7 +57,10 @@ fn start_after(dot: Mark, source: Passage) -> Start? {
   first = try char_at(source.text, at)
   if not unicode.is_digit(first) and not may_begin_sentence(source.text[at..]) { return none }
 
-  Start { word: source.words.partition_point(word => word.end <= at), dot_gap: dot.gap }
+  Start {
+    word: dot.gap + (try source.words[dot.gap..].find_where(word => word.end > at)),
+    dot_gap: dot.gap,
+  }
 }
 
 // Whether this may come between one sentence's stop and the next one's first word.

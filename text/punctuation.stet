@@ -33,13 +33,20 @@ pub data Mark {
   gap: Size,
   role: Role,
   partner_gap: Size? = none,
-
-  // A dot that has three more after it is a stop or a suffix, as well as part of their ellipsis.
-  second_role: Role? = none,
+  spare_dot: SpareDot = :absent,
 }
 
+// A dot that has three more after it is a stop or a suffix, as well as part of their ellipsis.
+pub type SpareDot = absent | stop | suffix
+
 // Reads four dots as a period and an ellipsis.
-pub fn Mark.with_period_apart(self) -> Mark { Mark { ..self, role: @second_role else @role } }
+pub fn Mark.with_period_apart(self) -> Mark {
+  match @spare_dot {
+    :absent => self
+    :stop => Mark { ..self, role: :stop }
+    :suffix => Mark { ..self, role: :suffix }
+  }
+}
 
 pub fn Mark.end(self) -> Size { @at + @char.utf8_size() }
 
@@ -69,16 +76,19 @@ pub fn find_marks(text: Str, words: [Span], abbreviations: [Text]) -> List<Mark>
         and dot.char == '.'
         and dot.with_period_apart().role is :stop
         and is_abbreviation(words[gap - 1].text_in(text), listed) {
-      if dot.role is :stop { dot.role = :suffix } else { dot.second_role = :suffix }
+      if dot.role is :stop { dot.role = :suffix } else { dot.spare_dot = :suffix }
     }
   }
 
   for pair in Pair.all { match_pairs(text, edit marks, pair) }
+  var suffix_end = -1
   for edit mark in marks {
-    if mark.partner_gap is none { mark.role = role_when_alone(text, words, mark) }
+    if mark.partner_gap is not none { continue }
+    is_doubled = mark.at == suffix_end and doubles_prime(text, mark)
+    mark.role = if is_doubled { :suffix } else { role_when_alone(text, words, mark) }
+    if mark.role is :suffix { suffix_end = mark.end() }
   }
 
-  find_doubled_primes(text, edit marks)
   find_asides(edit marks)
   marks
 }
@@ -195,28 +205,12 @@ fn find_dotted_ellipses(edit gap: [Mark]) {
       for edit mark in gap[start..end] {
         if mark.char != '.' { continue }
         mark.role = :ellipsis
-        if dots_left > 3 { mark.second_role = :stop }
+        if dots_left > 3 { mark.spare_dot = :stop }
         dots_left -= 1
       }
     }
 
     start = end + 1
-  }
-}
-
-// Inches may be typed as 2'', and would be feet without their second mark.
-fn find_doubled_primes(text: Str, edit marks: [Mark]) {
-  for index in 1..marks.size {
-    first = marks[index - 1]
-    is_prime_of_number =
-      first.role is :suffix and is_apostrophe(first.char) and ends_with_number(text[..first.at])
-    edit second = marks[index]
-    if is_prime_of_number
-        and second.at == first.end()
-        and second.char == first.char
-        and second.partner_gap is none {
-      second.role = :suffix
-    }
   }
 }
 
@@ -349,4 +343,10 @@ fn role_when_alone(text: Str, words: [Span], mark: Mark) -> Role {
   gap = gap_span(text, words, mark.gap)
 
   if mark.at == gap.start { :suffix } else if mark.end() == gap.end { :prefix } else { :other }
+}
+
+// Inches may be typed as 2'', and would be feet without their second mark.
+fn doubles_prime(text: Str, mark: Mark) -> Bool {
+  number = text[..mark.at].strip_suffix("{mark.char}") else return false
+  is_apostrophe(mark.char) and ends_with_number(number)
 }
