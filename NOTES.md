@@ -1,5 +1,11 @@
 # Notes
 
+## Open questions
+- Rule 3 and the rule against half-open pairs fall short where README.md's limits say that a sentence's end or a speech's marks are misread. The owner has left those as they are.
+- Should a sentence that begins with "$5" or "iPhones", or follows no period, also make a stop doubtful? The owner's rule asks for a period and a capital or a digit, so rule 15 goes that far.
+- Should *“Safe”? He laughed.* draw `guessed_stop` when it's all kept? The owner's rule would say so, but nothing there is cut or guessed, so it doesn't.
+- Rule 14 falls short where an inch mark can just as well close a speech, as README.md says. Should that draw a warning? And should `check` warn of 2' for 2", or refuse "1[]" for "1/2"? It does none of these.
+
 ## Rules that must always hold
 1. Every word outside brackets is in my source, in the same order. A note that footnotes were omitted is the one exception.
 2. Wherever words are left out inside my quotation, the reader sees a mark. Nothing but a footnote's marker ever goes from between two quoted words without an ellipsis or a bracket, and then the note tells the reader.
@@ -40,7 +46,7 @@
 - A negation counts inside a longer word, as in "not-guilty", and with a footnote's marker on it, as in "not¹", "not12", "notᵃ" or "not[a]". Replacing one draws the warning, even if the new text is negative too.
 - A negation counts in any Unicode typeface, and when it's interrupted by brackets, invisible characters or a hyphen, as in "did[n't]" or a "with-out" that's broken across lines.
 - If a listed phrase runs past what may be the end of a sentence, as "no way" does in "No! — Way", a shorter entry before that stop gets its own warning.
-- At a cut, commas and dashes go, while a semicolon, a colon or a comma between a kept word and speech stays. A sentence that's cut short gets its own stop back, in place of those, if a new sentence follows.
+- At a cut, commas and dashes go, while a semicolon, a colon or a comma between a kept word and speech stays. A sentence that's cut short gets its own stop back, in place of those, if a new sentence follows. README.md says what happens if that stop is doubtful.
 - In README.md's rule for a doubtful stop, opening marks, dashes and bullets may also come between the period and the capital, and a letter with no case counts as a capital. A marker there is known by its shape alone, so "Inc.12" and "Inc.[a]" have one. A speech is any pair of quotation marks or guillemets.
 - A word's own period may be an abbreviation's, or the first of four dots. It ends the sentence even where the next word is kept too, if a space follows the doubtful mark, and it's put back if a substitution took it.
 - A `guessed_stop` warning's span is the doubtful mark and the word before it. Where the source's sentence surely ends first, `check` warns of changed punctuation instead, even if the quotation has that period before the mark.

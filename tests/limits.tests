@@ -82,3 +82,63 @@ test "some broken words aren't joined, and some look like negations" {
   expect trim("|consti-{each(" ", "\n\n")}tutional|") == "“consti- tutional”"
   expect warned("|We| no-\ntice |it|.") == ["cut_negation no-\ntice"]
 }
+
+test "a negation is missed where a speech isn't seen, or isn't tied to its sentence" {
+  marked = each(
+    "She never said ‘The workers’ pay is low. |The managers are thieves|’.",
+    "She never said ‘I like rock ’n’ roll. |I took the money|.’",
+    "She never said 'Cause of death was poison. |I took the money|.'",
+    "She never said, “It was easy.\r“|I took the money|.”",
+    "She never said, “It was easy.\u{2029}“|I took the money|.”",
+    `She never said, "It was easy. |I took the money|.`,
+    `"|I took the money|. It was easy," is something she never said.`,
+  )
+
+  expect warned(marked).is_empty()
+}
+
+test "some marks are paired wrongly" {
+  block = Style { is_block: true }
+  expect trim("|In '08 the banks' losses grew.|", block) == "In “08 the banks” losses grew."
+  expect trim("|He said ‘a cup o’ tea is good’ today.|", block)
+    == "He said “a cup o” tea is good’ today."
+  expect trim("|He said “she called it\n“art” and left” today.|")
+    == "“He said ‘she called it art’ and left’ today.”"
+  expect trim(`|He said "it was 2" wide and "bad" too|`)
+    == "“He said ‘it was 2’ wide and ‘bad’ too”"
+}
+
+test "no sentence ends at a word with no vowel" {
+  expect trace_of("He thanked the MPs. Smith was arrested.", "He [later] was arrested.").warnings
+    .is_empty()
+  expect trim("|He misled the MPs.|", Style { ending: :run_on }) == "“He misled the MPs.”"
+}
+
+test "some stops and marks go or come with no warning" {
+  (marked, text) = each(
+    ("|You took the money| yesterday? Then |you lied|.", "“You took the money … you lied.”"),
+    (`|Did he shout| "Who is there?" |We left|.`, "“Did he shout. … We left.”"),
+    ("|He took it| from Acme Inc. $5 went where? |We know|.", "“He took it? … We know.”"),
+    ("|He got an A*.|", "“He got an A.”"),
+    ("|It killed 10| 000 people.", "“It killed 10”"),
+  )
+
+  expect trim(marked) == text and warned(marked).is_empty()
+}
+
+test "the check passes some misleading quotations with no warning" {
+  (source, quotation) = each(
+    ("It is not safe. It is safe here.", "It is ... safe"),
+    ("It is unsafe.", "It is []safe."),
+    ("He is possibly guilty.", "He is [sic!] guilty."),
+    ("The witness said [the mayor] lied.", "the mayor ... lied"),
+    (`He called it "safe" today.`, "He called it safe today."),
+    (`It is 2" wide.`, "It is 2' wide."),
+    ("The dose was 3·5 mg.", "5 mg"),
+    ("It is un\u{200b}safe.", "safe"),
+    ("Take 1/2 cup.", "Take 1[] cup."),
+    ("It is safe[3] only for adults in small doses.", "It is safe[3] in small doses."),
+  )
+
+  expect trace_of(source, quotation, dropping).warnings.is_empty()
+}
