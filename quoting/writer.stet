@@ -235,7 +235,7 @@ fn Writer.add_marks(edit self, gap: [Mark], index: Int) {
 
   var joins_lines = false
   for at, mark in gap {
-    if tight_break is some(span) and span.has(mark.at) { continue }
+    if tight_break is some(span) and span.start <= mark.at < span.end { continue }
 
     // A block gives up a line break that would make one broken word of two, as in "pre-⏎[or]".
     if first_break == at {

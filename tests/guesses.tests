@@ -29,6 +29,24 @@ test "the check passes a quotation that has a doubtful mark, with the warning" {
   expect concerns(trace_of(source, "“He took the money?”").warnings) == ["guessed_stop"]
 }
 
+test "the check gives the warning for a doubtful mark after the word's own period" {
+  (source, quotation) = each(
+    (
+      "She moved to the U.S. Why did she go? She needed work.",
+      "“She moved to the U.S.? . . . She needed work.”",
+    ),
+    ("It is safe.¹ Why is that?", "“It is safe.¹?”"),
+    ("It is safe.[3] Why is that?", "“It is safe.[3]?”"),
+    ("He took the money. . . . Who knew?", "“He took the money?”"),
+  )
+
+  expect concerns(trace_of(source, quotation).warnings) == ["guessed_stop"]
+
+  // The dot of ".?" is no stop, so this one also lacks the source's period.
+  expect concerns(trace_of("Did he say “he left early.”? Yes.", "“he left early.?”").warnings)
+    == ["changed_punctuation", "guessed_stop"]
+}
+
 test "the last word's own period ends the sentence in place of a doubtful mark" {
   (marked, style, text) = each(
     (

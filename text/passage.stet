@@ -61,7 +61,8 @@ pub fn Passage.tight_break(self, index: Int, is_shown: fn(Mark) -> Bool) -> Span
   line_break = Span { start: dash.end(), end: try line_break_end(@text, dash.end()) }
   if (try char_at(@text, line_break.end)).is_space() { return none }
 
-  between = gap.filter(mark => is_shown(mark) and not line_break.has(mark.at))
+  between =
+    gap.filter(mark => is_shown(mark) and not (line_break.start <= mark.at < line_break.end))
   (first, second) = (@word(index - 1), @word(index))
   joined = first + Text.from_chars(between.map(mark => mark.char)) + second
 

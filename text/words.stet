@@ -16,8 +16,6 @@ pub fn Span.text_in(self, text: Str) -> Str {
   text[@start..@end]
 }
 
-pub fn Span.has(self, at: Int) -> Bool { @start <= at < @end }
-
 pub spec fn Span.holds(self, inner: Span) -> Bool { @start <= inner.start and inner.end <= @end }
 
 // No word is empty, and each ends before any later one starts.
