@@ -119,11 +119,14 @@ fn Writer.with_own_period(self, marks: [Mark], stop: Mark, gap: Size) -> List<Ma
   // A doubt that's only about the words inside a bracket says nothing of that period.
   if @doubts.first_among(marks, gap - 1) is none { return marks.list() }
 
-  // A period is lost if a substitution takes it, or if it's one of four dots at a cut.
+  // The period is written anew if it went with its word. So it is at a cut, if it's one of four
+  // dots or has a bracket after it, as in "U.S. [sic]".
   is_cut = @selection.fates.get(period.gap) is none | some(:omitted)
-  is_lost = @is_absorbed(period)
-    or @selection.fates[period.gap - 1] is :omitted
-    or (is_cut and period.role is :ellipsis)
+  is_lost = match @selection.fates[period.gap - 1] {
+    :omitted => true
+    :replaced if @is_absorbed(period) => true
+    else => is_cut and (period.role is :ellipsis or @is_absorbed(period))
+  }
 
   marks
     .filter(mark => not mark.asks_or_exclaims() or mark.at < stop.at or (is_lost and mark == stop))

@@ -235,6 +235,15 @@ test "a period that a substitution takes is put back" {
     and concerns(quotation.warnings) == ["guessed_stop"]
 }
 
+test "a period before an insertion isn't written twice between two kept words" {
+  source = "Did he say “in the U.S.”? Yes."
+  change = Substitution { span: span_of(source, "U.S"), text: "sic", keeps_original: true }
+  quotation = quote(source, [span_of(source, "in the U.S.”? Yes")], [change])
+  expect quotation.text == "“‘in the U.S. [sic]’ Yes.”"
+  expect concerns(quotation.warnings) == ["guessed_stop"]
+  expect trace_of(source, quotation.text).warnings.is_empty()
+}
+
 test "a doubt about the words that a bracket replaces changes no text" {
   source = "Did he sue J. Roe Co.? He did."
   change = Substitution { span: span_of(source, "J. Roe Co."), text: "them" }
