@@ -272,3 +272,7 @@ test "a dot casts no doubt unless white space and a capital or a digit follow it
   )
   expect outcome("|Did he ask| {rest}?", full_stop) == ["“Did he ask?”"]
 }
+
+test "a period that begins the source is no word's own" {
+  expect outcome(".|¹| Why?", full_stop) == ["guessed_stop", "guessed_stop", "“¹?”"]
+}

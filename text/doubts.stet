@@ -108,6 +108,7 @@ fn Doubts.speech_end(self, word: Int, stop: Mark) -> Size? {
 pub fn Doubts.own_period(self, gap: Size, stop: Mark) -> Mark? {
   start = @starts.get(@starts.partition_point(other => other.word < gap))
   dot_gap = if start is some(next) and next.word == gap { next.dot_gap } else { gap }
+  if dot_gap == 0 { return none }
 
   @source.gap(dot_gap).first_where(mark => {
     mark.char == '.' and mark.with_period_apart().role is :stop | :suffix and mark.at < stop.at
