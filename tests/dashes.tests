@@ -60,3 +60,13 @@ test "a mark that goes doesn't let two numbers run together" {
     shortens_substitutions: true,
   }).text == "“take 1/ 500[s]”"
 }
+
+test "a dropped marker before the dash, and a shortened word after it, leave no space either" {
+  source = "They said¹—\nwalks home."
+  style = Style { drops_footnotes: true, shortens_substitutions: true }
+  change = Substitution { span: span_of(source, "walks"), text: "walked" }
+  quotation = quote(source, [Span { start: 0, end: source.size }], [change], style)
+  expect quotation.text == "“They said—walk[ed] home.” (footnote omitted)"
+  expect quotation.warnings.is_empty()
+  expect span_of(source, "said—walks", style: style).text_in(source) == "said¹—\nwalks"
+}

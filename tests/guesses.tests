@@ -276,3 +276,19 @@ test "a dot casts no doubt unless white space and a capital or a digit follow it
 test "a period that begins the source is no word's own" {
   expect outcome(".|¹| Why?", full_stop) == ["guessed_stop", "guessed_stop", "“¹?”"]
 }
+
+test "the warning's span takes in a marker that was dropped" {
+  request = Request(`Was it "|safe|"[2]? Yes`)
+  quotation = quote(request.source, request.keep, style: Style { drops_footnotes: true })
+  expect quotation.text == "“safe?”"
+  expect quotation.warnings
+    == [Warning { concern: :guessed_stop, span: Span { start: 8, end: 17 }, excerpt: `safe"[2]?` }]
+}
+
+test "a word's own period draws the warning only if the style looks for a stop" {
+  ending = each(Ending.all)
+  request = Request("|She moved to the U.S.| Why did she go?")
+  quotation = quote(request.source, request.keep, style: Style { ending })
+  expect quotation.text == "“She moved to the U.S.”"
+  expect concerns(quotation.warnings) == if ending is :full_stop { ["guessed_stop"] } else { [] }
+}

@@ -98,3 +98,13 @@ test "a trace and a fault refer to the printed source" {
     check(source, "held Sales", dropping) else panic("it was passed")
   expect gap.omitted.text_in(source) == "it safe.[2][3] It was sold"
 }
+
+test "a cut negation draws its warning whether the marker is noted or kept" {
+  text = "He did not go home.¹ We left."
+  quotation =
+    each("“He did . . . go home. We left” (footnote omitted).", "“He did . . . go home.¹ We left.”")
+  expect trace_of(text, quotation, dropping).warnings
+      .map(warning => (warning.concern, warning.excerpt))
+    == [(:cut_negation, "not")]
+  expect verdict("“He did . . . go home. We left.”", text) == missing("¹")
+}

@@ -1,5 +1,5 @@
 import quotetrim { Style }
-import ./helpers { trim }
+import ./helpers { outcome, trim }
 
 test "commas and dashes go with the words that were cut" {
   expect trim("|The plan,| an odd one|—failed|") == "“The plan … failed”"
@@ -38,6 +38,13 @@ test "a restored stop goes outside parentheses, and inside quotation marks by th
   expect trim("|He asked “is it odd| to you?” |Bye|") == "“He asked ‘is it odd?’ … Bye”"
 }
 
+test "so it does in a block" {
+  block = Style { is_block: true, ending: :full_stop }
+  marked = `|It is "odd"| to me.`
+  expect outcome(marked, block) == ["It is “odd.”"]
+  expect outcome(marked, Style { ..block, periods_inside: false }) == ["It is “odd”."]
+}
+
 test "the style chooses how a quotation ends" {
   expect trim("|We won| at last.") == "“We won”"
   expect trim("|We won| at last.", Style { ending: :full_stop }) == "“We won.”"
@@ -50,6 +57,14 @@ test "a style may mark the ends, where they fall inside a sentence" {
   style = Style { marks_ends: true, ending: :full_stop }
   expect trim("So |we won| at last.", style) == "“. . . we won . . . .”"
   expect trim("It rained. |We won|. They left.", style) == "“We won.”"
+}
+
+test "marked ends go with the style's ending, ellipsis and opening" {
+  marked = "So |we won| at last."
+  expect outcome(marked, Style { marks_ends: true, ending: :run_on }) == ["“. . . we won . . .”"]
+
+  style = Style { marks_ends: true, ending: :full_stop, ellipsis: :bracketed, opening: :capital }
+  expect outcome(marked, style) == ["“[…] [W]e won […].”"]
 }
 
 test "a word that now begins a sentence gets a bracketed capital" {

@@ -88,3 +88,18 @@ test "the check warns of changed punctuation, but not of a change of house style
     each("“Let’s eat, Grandma — ‘now.’ You”", "Let's eat.", "You cooked it?", "eat … it all?")
   expect trace_of(source, restyled).warnings.is_empty()
 }
+
+test "warnings of different kinds come in the source's order" {
+  request = Request("|It is| not |un-\nsafe [here] today| at Acme Inc. Why?")
+  quotation = quote(request.source, request.keep, style: Style { ending: :full_stop })
+  expect quotation.text == "“It is . . . unsafe [here] today?”"
+  expect quotation.warnings.map(warning => (warning.concern, warning.excerpt)) == [
+    (:cut_negation, "not"),
+    (:guessed_hyphen, "un-\nsafe"),
+    (:source_brackets, "here"),
+    (:guessed_stop, "Why?"),
+  ]
+
+  expect trace_of(request.source, quotation.text).warnings
+    == [quotation.warnings[0], quotation.warnings[3]]
+}
