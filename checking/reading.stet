@@ -43,7 +43,7 @@ pub fn Reading.new(quotation: Str, abbreviations: [Text]) -> Reading {
           inside = Span { start: bracket_start, end: mark.at }
           pending.push(if is_ellipsis { :ellipsis } else { :bracket(inside) })
         }
-        :ellipsis => if depth == 0 { pending.push(:ellipsis) } else { has_ellipsis = true }
+        :ellipsis(_) => if depth == 0 { pending.push(:ellipsis) } else { has_ellipsis = true }
         else => {}
       }
     }

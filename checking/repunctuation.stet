@@ -125,7 +125,7 @@ fn has_fair_stop(quoted: [Mark], source: Passage, gap: Int) -> Bool {
 
   // The source may have the four dots too.
   is_copied = stop.char == '.'
-    and source.gap(gap).any(mark => mark.spare_dot != :absent)
+    and source.gap(gap).any(mark => mark.role is :ellipsis(:also_stop | :also_suffix))
     and (own.gap > gap or quoted.any(mark => mark.role is :stop and mark.char == own.char))
 
   stop.char == own.char
@@ -154,10 +154,12 @@ fn adds_remark(quoted: [Mark], original: [Mark]) -> Bool {
 // A stop that's in a new quotation or aside, or in a later gap than an ellipsis, may be another
 // sentence's.
 fn first_stop(marks: [Mark]) -> Mark? {
-  stop = try outside_brackets(marks)
-    .map(mark => mark.with_period_apart())
-    .first_where(mark => mark.role is :stop or (mark.opens_pair() and mark.partner_gap != mark.gap))
-  follows_cut = marks.any(mark => mark.role is :ellipsis and mark.gap < stop.gap)
+  stop = try outside_brackets(marks).first_where(mark => {
+    mark.role is :stop | :ellipsis(:also_stop)
+      or (mark.opens_pair() and mark.partner_gap != mark.gap)
+  })
+
+  follows_cut = marks.any(mark => mark.role is :ellipsis(_) and mark.gap < stop.gap)
 
   if stop.opens_pair() or follows_cut { none } else { stop }
 }

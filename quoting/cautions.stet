@@ -46,7 +46,7 @@ fn around_ellipses(source: Passage, fates: [Fate]) -> List<Run> {
   var runs = List<Run>()
   for gap in 1..fates.size {
     if not fates[gap - 1..gap + 1].has(:omitted)
-        and source.gap(gap).any(mark => mark.role is :ellipsis) {
+        and source.gap(gap).any(mark => mark.role is :ellipsis(_)) {
       runs.push(Run { first: gap - 1, end: gap + 1 })
     }
   }

@@ -125,7 +125,7 @@ fn Writer.with_own_period(self, marks: [Mark], stop: Mark, gap: Size) -> List<Ma
   is_lost = match @selection.fates[period.gap - 1] {
     :omitted => true
     :replaced if @is_absorbed(period) => true
-    else => is_cut and (period.role is :ellipsis or @is_absorbed(period))
+    else => is_cut and (period.role is :ellipsis(_) or @is_absorbed(period))
   }
 
   marks
@@ -141,7 +141,7 @@ fn Writer.remnants(self, omitted: Run) -> List<Mark> {
     :opens(_) | :closes(_) => @survives(mark)
     :suffix | :stop => mark.gap == omitted.first
     :prefix => mark.gap == omitted.end
-    :space | :reopens | :pause | :ellipsis | :other => false
+    :space | :reopens | :pause | :ellipsis(_) | :other => false
   })
 }
 

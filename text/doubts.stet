@@ -111,6 +111,8 @@ pub fn Doubts.own_period(self, gap: Size, stop: Mark) -> Mark? {
   if dot_gap == 0 { return none }
 
   @source.gap(dot_gap).first_where(mark => {
-    mark.char == '.' and mark.with_period_apart().role is :stop | :suffix and mark.at < stop.at
+    mark.char == '.'
+      and mark.role is :stop | :suffix | :ellipsis(:also_stop | :also_suffix)
+      and mark.at < stop.at
   })
 }

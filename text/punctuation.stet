@@ -17,36 +17,21 @@ pub type Role =
   | space
   | opens(Pair)
   | closes(Pair)
-  | reopens   // The quotation mark that begins each further paragraph of a long speech.
-  | stop      // A period, a question mark or an exclamation mark.
-  | pause     // A semicolon or a colon.
-  | ellipsis  // The character, or each of three or more dots.
-  | prefix    // It belongs to the next word, like the apostrophe of 'tis.
-  | suffix    // It belongs to the word before, like the dot of Dr.
+  | reopens  // The quotation mark that begins each further paragraph of a long speech.
+  | stop     // A period, a question mark or an exclamation mark.
+  | pause    // A semicolon or a colon.
+  | prefix   // It belongs to the next word, like the apostrophe of 'tis.
+  | suffix   // It belongs to the word before, like the dot of Dr.
+  | ellipsis(EllipsisPart)
   | other
+
+// An ellipsis is the character, or three or more dots. A dot that has three more after it is a stop
+// or a suffix too, as the first of "left. . . ." and of "Inc. . . ." are.
+pub type EllipsisPart = plain | also_stop | also_suffix
 
 // A character outside any word. `gap` counts the words before it, so a pair encloses the words from
 // its opener's gap up to its closer's.
-pub data Mark {
-  at: Size,
-  char: Char,
-  gap: Size,
-  role: Role,
-  partner_gap: Size? = none,
-  spare_dot: SpareDot = :absent,
-}
-
-// A dot that has three more after it is a stop or a suffix, as well as part of their ellipsis.
-pub type SpareDot = absent | stop | suffix
-
-// Reads four dots as a period and an ellipsis.
-pub fn Mark.with_period_apart(self) -> Mark {
-  match @spare_dot {
-    :absent => self
-    :stop => Mark { ..self, role: :stop }
-    :suffix => Mark { ..self, role: :suffix }
-  }
-}
+pub data Mark { at: Size, char: Char, gap: Size, role: Role, partner_gap: Size? = none }
 
 pub fn Mark.end(self) -> Size { @at + @char.utf8_size() }
 
@@ -74,9 +59,9 @@ pub fn find_marks(text: Str, words: [Span], abbreviations: [Text]) -> List<Mark>
     if gap > 0
         and edit marks.get(first) is some(dot)
         and dot.char == '.'
-        and dot.with_period_apart().role is :stop
+        and dot.role is :stop | :ellipsis(:also_stop)
         and is_abbreviation(words[gap - 1].text_in(text), listed) {
-      if dot.role is :stop { dot.role = :suffix } else { dot.spare_dot = :suffix }
+      dot.role = if dot.role is :stop { :suffix } else { :ellipsis(:also_suffix) }
     }
   }
 
@@ -112,7 +97,7 @@ fn likely_role(text: Str, at: Int, char: Char) -> Role {
   match char {
     '.' | '?' | '!' => role_of_stop(text, at, char)
     ';' | ':' => :pause
-    '…' => :ellipsis
+    '…' => :ellipsis(:plain)
     '[' => :opens(:square)
     ']' => :closes(:square)
     '(' => :opens(:round)
@@ -204,8 +189,7 @@ fn find_dotted_ellipses(edit gap: [Mark]) {
     if dots_left >= 3 {
       for edit mark in gap[start..end] {
         if mark.char != '.' { continue }
-        mark.role = :ellipsis
-        if dots_left > 3 { mark.spare_dot = :stop }
+        mark.role = :ellipsis(if dots_left > 3 { :also_stop } else { :plain })
         dots_left -= 1
       }
     }

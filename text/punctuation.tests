@@ -12,7 +12,7 @@ fn roles(text: Str) -> Text {
       :closes(_) if mark.closes_pair() => '>'
       :prefix | :suffix => '^'
       :stop => 'S'
-      :ellipsis => 'E'
+      :ellipsis(_) => 'E'
       :reopens => 'R'
       else => mark.char
     })
