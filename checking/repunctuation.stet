@@ -16,8 +16,7 @@ pub fn punctuation_warnings(
   doubts = Doubts(source, fates)
   var warnings = List<Warning>()
   for term, place in places {
-    if not is_fair_after(term, source, reading, places)
-        and not ends_at_own_period(reading.marks_after(term), source, place, doubts) {
+    if not is_fair_after(term, source, reading, places, doubts) {
       end = source.words.get(place + 1)?.end else source.text.size
       warnings.push(
         warning_at(source, Span { start: source.words[place].start, end }, :changed_punctuation)
@@ -33,11 +32,16 @@ pub fn punctuation_warnings(
 }
 
 // Whether the punctuation between a term and the next is true to the source.
-fn is_fair_after(term: Int, source: Passage, reading: Reading, places: [Int]) -> Bool {
+fn is_fair_after(
+  term: Int,
+  source: Passage,
+  reading: Reading,
+  places: [Int],
+  doubts: Doubts,
+) -> Bool {
   gap = places[term] + 1
   quoted = reading.marks_after(term)
-
-  match reading.terms.get(term + 1)?.link {
+  agrees = match reading.terms.get(term + 1)?.link {
     some(:unmarked) => outline(quoted) == outline(source.gap(gap))
     some(:bracket) if places[term + 1] == gap =>
       outline(outside_brackets(quoted)) == outline(outside_brackets(source.gap(gap)))
@@ -45,16 +49,10 @@ fn is_fair_after(term: Int, source: Passage, reading: Reading, places: [Int]) ->
       and not adds_second_stop(quoted, source, gap)
       and not adds_remark(quoted, source.gap(gap))
   }
-}
 
-// Whether the marks are the source's, but for doubtful stops that gave way to the word's period.
-fn ends_at_own_period(quoted: [Mark], source: Passage, word: Int, doubts: Doubts) -> Bool {
-  original = source.gap(word + 1)
-  stop = doubts.first_among(original, word) else return false
-
-  doubts.own_period(word + 1, stop) is not none
-    and outline(outside_brackets(quoted))
-      == outline(original.filter(mark => not mark.asks_or_exclaims()))
+  agrees
+    or (doubts.ending_at_own_period(gap) is some(ending)
+      and outline(outside_brackets(quoted)) == outline(ending))
 }
 
 // If a term has a ? or a ! after it that's a doubtful one of the source's, returns the source's.

@@ -11,8 +11,8 @@ import ./selection { Selection }
 pub fn warnings_for(
   source: Passage,
   selection: Selection,
-  guesses: [Int],
-  doubtful_stops: [Mark],
+  guessed_hyphens: [Int],
+  guessed_stops: [Mark],
   style: Style,
 ) -> List<Warning> {
   claim warns_of_negations(result, source, selection.fates, style.negations)
@@ -32,11 +32,11 @@ pub fn warnings_for(
     warnings.push(warning_at(source, source.span(run), :source_brackets))
   }
 
-  for word in guesses {
+  for word in guessed_hyphens {
     warnings.push(warning_at(source, source.words[word], :guessed_hyphen))
   }
 
-  for stop in doubtful_stops { warnings.push(stop_warning(source, stop)) }
+  for stop in guessed_stops { warnings.push(stop_warning(source, stop)) }
 
   warnings.sorted_by(warning => warning.span.start)
 }

@@ -21,10 +21,10 @@ fn Writer.cut(edit self, omitted: Run) {
   proved require all_are(:omitted, @selection.fates, @next_word, omitted.end)
   claim @next_word == omitted.end
 
-  var marks = @remnants(omitted)
-  has_stop = marks.any(mark => mark.role is :stop)
-  enters_pair = marks.any(mark => mark.gap == omitted.first and mark.opens_pair())
-  marks = @vetted(marks, omitted.first)
+  remnants = @remnants(omitted)
+  has_stop = ends_sentence(remnants)
+  enters_pair = remnants.any(mark => mark.gap == omitted.first and mark.opens_pair())
+  var marks = @settle_and_warn(remnants, omitted.first)
   needs_stop = @source.is_between_sentences(omitted.end) and not has_stop and not enters_pair
   if needs_stop {
     @restore_stop(edit marks, omitted.first, after: 0)
@@ -58,15 +58,14 @@ fn Writer.finish(edit self, end: Size) {
   proved require all_are(:omitted, @selection.fates, @next_word, @source.words.size)
   claim all_are(:omitted, @selection.fates, @next_word, @source.words.size)
 
-  var marks = @remnants(Run { first: end, end: @source.words.size })
-  has_stop = marks.any(mark => mark.role is :stop)
-  marks = @vetted(marks, end)
+  remnants = @remnants(Run { first: end, end: @source.words.size })
+  var marks = @settle_and_warn(remnants, end)
   marks.retain(mark => not leans_right(mark) and not (@style.ending is :run_on and is_period(mark)))
   is_marked = @style.marks_ends and not @source.is_between_sentences(end)
   ellipsis_at: Int? = if is_marked { marks.count(mark => mark.gap == end) } else { none }
 
   var has_period_outside = false
-  if @style.ending is :full_stop and not has_stop {
+  if @style.ending is :full_stop and not ends_sentence(remnants) {
     @restore_stop(edit marks, end, after: ellipsis_at else 0)
     goes_outside = not @style.periods_inside and not @style.is_block
     if goes_outside and marks.last() is some(last) and is_period(last) {
@@ -86,51 +85,13 @@ fn Writer.restore_stop(edit self, edit marks: List<Mark>, gap: Size, after: Int)
   claim every mark in marks { (old marks).has(mark) or is_copyable(mark, @source) }
 
   next = @source.next_stop(gap) else Mark { at: @source.text.size, char: '.', gap, role: :stop }
-  [stop] = @vetted([next], gap) else return
+  [stop] = @settle_and_warn([next], gap) else return
   var at = max(after, marks.count(mark => mark.at < stop.at and not leans_right(mark)))
   if is_period(stop) and @style.periods_inside {
     while at > after and marks[at - 1].role is :closes(pair) and pair.is_quote() { at -= 1 }
   }
 
   marks.insert(at, stop)
-}
-
-// Returns what to write for some marks that are to follow the word before `gap`.
-fn Writer.vetted(edit self, marks: [Mark], gap: Size) -> List<Mark> {
-  claim every mark in result { marks.has(mark) or mark.char == '.' }
-
-  stop = @note_doubt(marks) else return marks.list()
-  @with_own_period(marks, stop, gap)
-}
-
-// Returns the first doubtful stop among some marks, and records it for a warning.
-fn Writer.note_doubt(edit self, marks: [Mark]) -> Mark? {
-  stop = try @doubts.first_among(marks, @last_shown)
-  @doubtful_stops.push(stop)
-  stop
-}
-
-// If the word before `gap` has a period, that ends its sentence in place of the doubtful stops.
-fn Writer.with_own_period(self, marks: [Mark], stop: Mark, gap: Size) -> List<Mark> {
-  claim every mark in result { marks.has(mark) or mark.char == '.' }
-
-  period = @doubts.own_period(gap, stop) else return marks.list()
-
-  // A doubt that's only about the words inside a bracket says nothing of that period.
-  if @doubts.first_among(marks, gap - 1) is none { return marks.list() }
-
-  // The period is written anew if it went with its word. So it is at a cut, if it's one of four
-  // dots or has a bracket after it, as in "U.S. [sic]".
-  is_cut = @selection.fates.get(period.gap) is none | some(:omitted)
-  is_lost = match @selection.fates[period.gap - 1] {
-    :omitted => true
-    :replaced if @is_absorbed(period) => true
-    else => is_cut and (period.role is :ellipsis(_) or @is_absorbed(period))
-  }
-
-  marks
-    .filter(mark => not mark.asks_or_exclaims() or mark.at < stop.at or (is_lost and mark == stop))
-    .map(mark => if mark == stop { Mark { ..stop, char: '.' } } else { mark })
 }
 
 // Returns the punctuation around and among the omitted words that the rest still needs.
@@ -144,6 +105,10 @@ fn Writer.remnants(self, omitted: Run) -> List<Mark> {
     :space | :reopens | :pause | :ellipsis(_) | :other => false
   })
 }
+
+// Whether a cut leaves its sentence a stop. Ask this before a doubt is settled, since a stop that
+// gives way to the period of "U.S." is gone then, and the sentence still needs no other.
+fn ends_sentence(remnants: [Mark]) -> Bool { remnants.any(mark => mark.role is :stop) }
 
 // Writes the marks after a word, with an ellipsis after the first `ellipsis_at` of them. Returns
 // true if the last thing written belongs with the next word.

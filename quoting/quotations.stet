@@ -59,7 +59,7 @@ pub fn quote_passage(
     panic("the quotation doesn't read back as the words that were chosen")
   }
 
-  warnings = warnings_for(source, chosen, draft.guesses, draft.doubtful_stops, style)
+  warnings = warnings_for(source, chosen, draft.guessed_hyphens, draft.guessed_stops, style)
   Placed { quotation: Quotation { text: draft.text, warnings }, places: draft.places }
 }
 

@@ -20,10 +20,18 @@ import ./layout { accounts_for, is_layout, is_piece, is_punctuation, may_be_quot
 import ./selection { Bracket, Selection }
 import ./shortening { shortened }
 
-// `places` has the number in the source of each word that's outside brackets in `text`, shortened
-// ones included, and `guesses` has that of each word that lost a hyphen on a guess.
-// `doubtful_stops` were written, or gave way to a period, though they may be another sentence's.
-pub data Draft { text: Text, places: List<Int>, guesses: List<Int>, doubtful_stops: List<Mark> }
+pub data Draft {
+  text: Text,
+
+  // The number in the source of each word that's outside brackets, shortened ones included.
+  places: List<Int>,
+
+  // The number of each word that lost a hyphen on a guess.
+  guessed_hyphens: List<Int>,
+
+  // The doubtful stops that were written, or gave way to a period.
+  guessed_stops: List<Mark>,
+}
 
 type Writer {
   source: read Passage,
@@ -42,8 +50,8 @@ type Writer {
   last_shown: Int = 0,
   text: Text = "",
   places: List<Int> = [],
-  guesses: List<Int> = [],
-  doubtful_stops: List<Mark> = [],
+  guessed_hyphens: List<Int> = [],
+  guessed_stops: List<Mark> = [],
   quote_depth: Int = 0,
   bracket_depth: Int = 0,
 }
@@ -92,8 +100,8 @@ pub fn write(source: Passage, selection: Selection, style: Style) -> Draft {
   Draft {
     text: writer.text,
     places: writer.places,
-    guesses: writer.guesses,
-    doubtful_stops: writer.doubtful_stops,
+    guessed_hyphens: writer.guessed_hyphens,
+    guessed_stops: writer.guessed_stops,
   }
 }
 
@@ -198,7 +206,7 @@ fn Writer.add_word(edit self, index: Int, opening: Opening) {
   word = recased(written.text, opening)
   @add_piece(word, until: index + 1)
   @last_shown = index
-  if written.is_guess { @guesses.push(index) }
+  if written.is_guess { @guessed_hyphens.push(index) }
 
   // "[A]" has no letter left outside its brackets.
   if @bracket_depth == 0 and (word == written.text or not word.ends_with("]")) {
@@ -210,13 +218,19 @@ fn Writer.add_word(edit self, index: Int, opening: Opening) {
 fn Writer.add_gap(edit self, index: Size) {
   gap = @source.gap(index)
 
-  // With no space after it, a doubtful stop stays, since it may be all that divides two words.
-  if @note_doubt(gap) is some(stop)
-      and gap.last_where(mark => mark.role is :space or mark.asks_or_exclaims())?.role == :space {
-    @add_marks(@with_own_period(gap, stop, index), index)
-  } else {
-    @add_marks(gap, index)
-  }
+  // Most gaps have no stop to doubt, and are spared a copy.
+  if not gap.any(mark => mark.asks_or_exclaims()) { return @add_marks(gap, index) }
+  @add_marks(@settle_and_warn(gap, index), index)
+}
+
+// Returns what to write for some marks that are to follow the word before `gap`. If they have a
+// doubtful stop, it's recorded for a warning, whether it's written or not.
+fn Writer.settle_and_warn(edit self, marks: [Mark], gap: Size) -> List<Mark> {
+  claim every mark in result { marks.has(mark) or mark.char == '.' }
+
+  doubt = @doubts.find(marks, gap, @last_shown) else return marks.list()
+  @guessed_stops.push(doubt.stop)
+  @doubts.settled(doubt, marks, gap, @selection.absorbed)
 }
 
 // Writes the marks that go before word `index`.

@@ -242,7 +242,7 @@ fn negations_in(warnings: [Warning]) -> List<Span> {
   warnings.filter(warning => warning.concern is :cut_negation).map(warning => warning.span)
 }
 
-fn guesses_in(warnings: [Warning]) -> List<Span> {
+fn guessed_stops_in(warnings: [Warning]) -> List<Span> {
   warnings.filter(warning => warning.concern is :guessed_stop).map(warning => warning.span)
 }
 
@@ -307,8 +307,8 @@ test "the check warns of the same negations in every style" (
   style = Style { ellipsis, ending, marks_ends, abbreviations }
   quotation = quote(prose.text, keep, style: style)
   warnings = trace_of(prose.text, quotation.text, style).warnings
-  expect guesses_in(quotation.warnings).all(span => prose.may_be_doubtful(span))
-  expect guesses_in(warnings).all(span => guesses_in(quotation.warnings).has(span))
+  expect guessed_stops_in(quotation.warnings).all(span => prose.may_be_doubtful(span))
+  expect guessed_stops_in(warnings).all(span => guessed_stops_in(quotation.warnings).has(span))
   expect warnings
       .filter(warning => warning.concern != :guessed_stop)
       .filter(warning => not prose.is_about_two_stops(warning, replaced: []))

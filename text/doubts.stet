@@ -1,5 +1,6 @@
-// Finds the question marks and exclamation marks that may belong to another sentence than the last
-// word that's shown before them. README.md has the rule.
+// The rule for a doubtful stop, which is a ? or a ! that may belong to another sentence than the
+// last word that's shown before it. This says which stops are doubtful, when the word's own period
+// ends the sentence instead, and what a quotation then has. README.md gives the rule in words.
 import unicode
 import ./fates { Fate }
 import ./markers { apparent_marker_end }
@@ -11,17 +12,19 @@ import ./words { char_at, is_word_char }
 // words between the two are a footnote's marker.
 data Start { word: Size, dot_gap: Size }
 
+// A doubtful stop, and the period that may end the sentence in its place.
+pub data Doubt { stop: Mark, own_period: Mark? }
+
 pub type Doubts {
   source: read Passage,
+  fates: [Fate],
   starts: List<Start>,
 
-  // For each word, whether it's shown, and whether an earlier word of its sentence is.
-  is_shown: List<Bool>,
+  // For each word, whether an earlier word of its sentence is shown.
   has_lead: List<Bool>,
 }
 
 pub fn Doubts.new(source: Passage, fates: [Fate]) -> Doubts {
-  is_shown = fates.map(fate => fate != :omitted)
   var starts = List<Start>(), has_lead = List<Bool>(), is_led = false
   for word in 0..fates.size {
     for mark in source.gap(word) {
@@ -30,15 +33,20 @@ pub fn Doubts.new(source: Passage, fates: [Fate]) -> Doubts {
 
     // Between two words that are shown, the dot of "Mr. Smith" is taken to end nothing.
     if is_led {
-      may_begin = starts.last()?.word == word and not (is_shown[word - 1] and is_shown[word])
+      may_begin = starts.last()?.word == word and not are_both_shown(fates, word)
       is_led = not may_begin and not source.is_between_sentences(word)
     }
 
     has_lead.push(is_led)
-    is_led = is_led or is_shown[word]
+    is_led = is_led or fates[word] != :omitted
   }
 
-  Doubts { source, starts, is_shown, has_lead }
+  Doubts { source, fates, starts, has_lead }
+}
+
+// Whether a gap has a word that's shown on each side.
+fn are_both_shown(fates: [Fate], gap: Int) -> Bool {
+  fates[gap - 1] != :omitted and fates.get(gap) is some(:kept | :replaced)
 }
 
 fn start_after(dot: Mark, source: Passage) -> Start? {
@@ -72,10 +80,16 @@ fn may_stand_between(c: Char) -> Bool {
 // from one gap.
 pub fn Doubts.first_among(self, marks: [Mark], word: Int) -> Mark? {
   last = try marks.last_where(mark => mark.asks_or_exclaims())
-  start = @starts.get(@starts.partition_point(other => other.word <= word))
-  from = if start is some(next) and next.word < last.gap { 0 } else { try @speech_end(word, last) }
+  if @has_start_between(word, last) { return marks.first_where(mark => mark.asks_or_exclaims()) }
+  speech_end = try @speech_end(word, last)
 
-  marks.first_where(mark => mark.asks_or_exclaims() and mark.at >= from)
+  marks.first_where(mark => mark.asks_or_exclaims() and mark.at >= speech_end)
+}
+
+// Whether a new sentence may begin after `word` and before a stop.
+fn Doubts.has_start_between(self, word: Int, stop: Mark) -> Bool {
+  @starts.get(@starts.partition_point(start => start.word <= word)) is some(next)
+    and next.word < stop.gap
 }
 
 // If a speech holds `word` and all else that's shown of a stop's sentence, and closes before that
@@ -93,7 +107,7 @@ fn Doubts.speech_end(self, word: Int, stop: Mark) -> Size? {
   if @has_lead[opener_gap] { return none }
 
   // The sentence has more to it in “Safe”? he asked, and is copied whole in “Safe”? He laughed.
-  if @is_shown[stop.gap - 1] and @is_shown.get(stop.gap) == true {
+  if are_both_shown(@fates, stop.gap) {
     goes_on = unicode.is_lower(char_at(@source.word(stop.gap), 0) else ' ')
     if goes_on or (closer.gap == stop.gap and @source.is_between_sentences(opener_gap)) {
       return none
@@ -103,9 +117,20 @@ fn Doubts.speech_end(self, word: Int, stop: Mark) -> Size? {
   closer.end()
 }
 
-// Returns the period that ends a sentence in place of a doubtful stop. It's that of the word before
-// `gap`, or of the word whose marker that is.
-pub fn Doubts.own_period(self, gap: Size, stop: Mark) -> Mark? {
+// Returns the doubt about some marks that are to follow the word before `gap`. If a bracket
+// replaces that word, `last_shown` is the first that it replaces, and otherwise it's the word
+// itself.
+pub fn Doubts.find(self, marks: [Mark], gap: Size, last_shown: Int) -> Doubt? {
+  stop = try @first_among(marks, last_shown)
+
+  // A doubt that's only about the words inside a bracket says nothing of the last one's period.
+  is_inside_bracket = last_shown != gap - 1 and @first_among(marks, gap - 1) is none
+
+  Doubt { stop, own_period: if is_inside_bracket { none } else { @period_before(gap, stop) } }
+}
+
+// Returns the period of the word before `gap`, or of the word whose marker that is.
+fn Doubts.period_before(self, gap: Size, stop: Mark) -> Mark? {
   start = @starts.get(@starts.partition_point(other => other.word < gap))
   dot_gap = if start is some(next) and next.word == gap { next.dot_gap } else { gap }
   if dot_gap == 0 { return none }
@@ -115,4 +140,50 @@ pub fn Doubts.own_period(self, gap: Size, stop: Mark) -> Mark? {
       and mark.role is :stop | :suffix | :ellipsis(:also_stop | :also_suffix)
       and mark.at < stop.at
   })
+}
+
+// Returns what `quote` writes for the marks that a doubt was found among. If there's an own period,
+// the doubtful stops give way to it. `absorbed` has the offsets of the marks that substitutions
+// took.
+pub fn Doubts.settled(
+  self,
+  doubt: Doubt,
+  marks: [Mark],
+  gap: Size,
+  absorbed: Set<Int>,
+) -> List<Mark> {
+  claim every mark in result { marks.has(mark) or mark.char == '.' }
+
+  period = doubt.own_period else return marks.list()
+
+  // With no space after it, a doubtful stop may be all that divides two words.
+  last = marks.last_where(mark => mark.role is :space or mark.asks_or_exclaims())
+  if are_both_shown(@fates, gap) and last?.role != :space { return marks.list() }
+
+  stop = doubt.stop
+  is_lost = @is_lost(period, is_absorbed: absorbed.has(period.at))
+
+  marks
+    .filter(mark => not mark.asks_or_exclaims() or mark.at < stop.at or (is_lost and mark == stop))
+    .map(mark => if mark == stop { Mark { ..stop, char: '.' } } else { mark })
+}
+
+// A period has to be written anew if it went with its word. So it does at a cut, if it's one of
+// four dots or has a bracket after it, as in "U.S. [sic]".
+fn Doubts.is_lost(self, period: Mark, is_absorbed: Bool) -> Bool {
+  is_cut = @fates.get(period.gap) is none | some(:omitted)
+  match @fates[period.gap - 1] {
+    :omitted => true
+    :replaced if is_absorbed => true
+    else => is_cut and (period.role is :ellipsis(_) or is_absorbed)
+  }
+}
+
+// If the word before a gap may end its sentence with its own period, returns the marks that `check`
+// accepts there besides the source's. They have no ? or ! at all.
+pub fn Doubts.ending_at_own_period(self, gap: Size) -> List<Mark>? {
+  marks = @source.gap(gap)
+  if @find(marks, gap, last_shown: gap - 1)?.own_period is none { return none }
+
+  marks.filter(mark => not mark.asks_or_exclaims())
 }
