@@ -106,6 +106,12 @@ fn Writer.remnants(self, omitted: Run) -> List<Mark> {
   })
 }
 
+// A pair outlives a cut if it still sets some of the quotation apart from the rest. Both of its
+// marks get the same answer, which is what keeps the quotation balanced.
+fn Writer.survives(self, mark: Mark) -> Bool {
+  0 < @shown_inside(mark) < @shown_before[@source.words.size]
+}
+
 // Whether a cut leaves its sentence a stop. Ask this before a doubt is settled, since a stop that
 // gives way to the period of "U.S." is gone then, and the sentence still needs no other.
 fn ends_sentence(remnants: [Mark]) -> Bool { remnants.any(mark => mark.role is :stop) }

@@ -116,20 +116,20 @@ fn Search.past_spaces(self, stop: Position) -> Position? {
 
 // If one text has a line break that stands for no space, as in "said—⏎no", returns where it ends.
 fn Search.past_break(self, stop: Position) -> Position? {
-  if @tight_break_end(@source, @words, stop.source) is some(end) {
+  if @spaceless_break_end(@source, @words, stop.source) is some(end) {
     return Position { ..stop, source: end }
   }
 
-  Position { ..stop, phrase: try @tight_break_end(@phrase, @phrase_words, stop.phrase) }
+  Position { ..stop, phrase: try @spaceless_break_end(@phrase, @phrase_words, stop.phrase) }
 }
 
 // Only the two words around a gap's first break are read, since a search needs no other marks.
-fn Search.tight_break_end(self, text: Str, words: [Span], at: Size) -> Size? {
+fn Search.spaceless_break_end(self, text: Str, words: [Span], at: Size) -> Size? {
   if line_break_end(text, at) is none { return none }
   next = words.partition_point(word => word.end <= at)
   (before, after) = (try words.get(next - 1), try words.get(next))
   if has_line_break(text[before.end..at]) { return none }
-  found = try Passage(text[before.start..after.end], @abbreviations).tight_break(1, _ => true)
+  found = try Passage(text[before.start..after.end], @abbreviations).spaceless_break(1, _ => true)
 
   if before.start + found.start == at { before.start + found.end } else { none }
 }

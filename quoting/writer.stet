@@ -1,6 +1,6 @@
 // Writes out the chosen words, with their punctuation renested and every cut marked.
 
-part cuts
+part cuts, gaps, spacing
 
 import unicode
 import ../style { Opening, Style }
@@ -214,134 +214,10 @@ fn Writer.add_word(edit self, index: Int, opening: Opening) {
   }
 }
 
-// Copies what's between two words that are both shown.
-fn Writer.add_gap(edit self, index: Size) {
-  gap = @source.gap(index)
-
-  // Most gaps have no stop to doubt, and are spared a copy.
-  if not gap.any(mark => mark.asks_or_exclaims()) { return @add_marks(gap, index) }
-  @add_marks(@settle_and_warn(gap, index), index)
-}
-
-// Returns what to write for some marks that are to follow the word before `gap`. If they have a
-// doubtful stop, it's recorded for a warning, whether it's written or not.
-fn Writer.settle_and_warn(edit self, marks: [Mark], gap: Size) -> List<Mark> {
-  claim every mark in result { marks.has(mark) or mark.char == '.' }
-
-  doubt = @doubts.find(marks, gap, @last_shown) else return marks.list()
-  @guessed_stops.push(doubt.stop)
-  @doubts.settled(doubt, marks, gap, @selection.absorbed)
-}
-
-// Writes the marks that go before word `index`.
-fn Writer.add_marks(edit self, gap: [Mark], index: Int) {
-  proved require every mark in gap { is_copyable(mark, @source) }
-
-  first_space = gap.find_where(mark => mark.role is :space) else gap.size
-  last_space = gap.find_last_where(mark => mark.role is :space) else -1
-  is_tight = not gap.any(mark => mark.role is :space or mark.char is '—' | '–' | ',')
-  first_break = gap.find_where(mark => mark.char is '\r' | '\n')
-  tight_break = if @style.is_block or first_break is none {
-    none
-  } else {
-    @source.tight_break(index, mark => @is_shown(mark))
-  }
-
-  var joins_lines = false
-  for at, mark in gap {
-    if tight_break is some(span) and span.start <= mark.at < span.end { continue }
-
-    // A block gives up a line break that would make one broken word of two, as in "pre-⏎[or]".
-    if first_break == at {
-      joins_lines = @style.is_block and @would_break_word(gap[at..], index)
-    }
-
-    if joins_lines and mark.role is :space {
-      @add_space()
-      continue
-    }
-
-    // A substitution that takes the parentheses of "f(x)" mustn't become part of the "f".
-    if is_tight and @is_absorbed(mark) { @add_space() }
-
-    // Trimming "walk[ed and ran]" to "walk[ed]" would turn the source's aside into part of a word.
-    is_trimmed = @is_trimmed_bracket(mark)
-    if is_trimmed and mark.opens_pair() and at < first_space { @add_space() }
-    @add_mark(mark)
-    if is_trimmed and mark.closes_pair() and at > last_space { @add_space() }
-  }
-
-  // Neither change may alter whether a dot or a dash reads as part of the next number.
-  is_changed = gap.any(mark => @is_absorbed(mark) or @is_trimmed_bracket(mark))
-  if is_changed and @may_alter(index) { @add_space() }
-
-  // A single mark joins no marker to a word, but it would join a bracket, as in "dogs’[a]".
-  if @selection.fates.get(index) == :replaced
-      and begins_with_superscript(@source.word(index))
-      and char_before(@text, @text.size) is some('\'' | '’') {
-    @add_space()
-  }
-}
-
-// Whether the last word so far would go on into word `index`, if these marks were copied between
-// them.
-fn Writer.would_break_word(self, marks: [Mark], index: Int) -> Bool {
-  line = @text.trim_end_chars(blanks)
-  if index == @source.words.size or not is_dash(char_before(line, line.size) else ' ') {
-    return false
-  }
-
-  (_, ending) = unicode.split_suffix_where(line, c => not c.is_space())
-
-  // The "[ed]" of "walk-⏎[ed]" is part of a word, which a letter can stand for here.
-  is_continued = ending.starts_with("[") and index > 0 and has_line_break(@source.word(index - 1))
-  last = if is_continued { "x{ending}" } else { "{ending}" }
-  shown = marks.filter(mark => @is_shown(mark))
-  word = if @selection.brackets.get(index) is some(bracket) and not bracket.keeps_original {
-    @shortening(bracket, :as_written) else "[{bracket.text}]"
-  } else {
-    "{@source.word(index)}"
-  }
-
-  is_enclosed = marks.any(mark => mark.char == '[' and @shown_inside(mark) == 1)
-  next = Text.from_chars(shown.map(mark => mark.char)) + word + if is_enclosed { "]" } else { "" }
-
-  find_words(last + next).any(span => span.start < last.size < span.end)
-}
-
-// Whether a word might read as another if it directly followed the text so far.
-fn Writer.may_alter(self, index: Int) -> Bool {
-  word = if index < @source.words.size { @source.word(index) } else { "" }
-
-  @text.bytes.last() is some('.' | '-' | ']')
-    or is_minus(char_at(word, 0) else ' ')
-    or (ends_with_sign(@text) and begins_with_amount(word))
-    or (joins_numbers(@text, word) and @is_shortened(index))
-}
-
-fn Writer.is_shortened(self, index: Int) -> Bool {
-  @selection.brackets.get(index) is some(bracket) and @shortening(bracket, :as_written) is not none
-}
-
 fn Writer.is_absorbed(self, mark: Mark) -> Bool { @selection.absorbed.has(mark.at) }
 
 fn Writer.is_shown(self, mark: Mark) -> Bool {
   not @is_absorbed(mark) and mark.role is not :reopens
-}
-
-fn Writer.add_mark(edit self, mark: Mark) {
-  proved require is_copyable(mark, @source)
-
-  if @is_absorbed(mark) { return }
-  match mark.role {
-    :space if not @style.is_block and mark.char != '\u{a0}' => @add_space()
-    :opens(pair) | :closes(pair) if pair.is_quote() => @add_quotation_mark(mark)
-    :reopens => {}
-    else => @copy_mark(mark)
-  }
-
-  if mark.role is :opens(:square) and mark.opens_pair() { @bracket_depth += 1 }
-  if mark.role is :closes(:square) and mark.closes_pair() { @bracket_depth -= 1 }
 }
 
 fn Writer.add_space(edit self) {
@@ -374,70 +250,8 @@ spec fn is_copyable(mark: Mark, source: Passage) -> Bool {
   source.marks.has(mark) or mark.char == '.'
 }
 
-// A mark's shape comes from how deep it is in the quotation, whatever shape it had in the source.
-fn Writer.add_quotation_mark(edit self, mark: Mark) {
-  if mark.closes_pair() { @quote_depth -= 1 }
-  level = if @style.is_block { @quote_depth } else { @quote_depth + 1 }
-  marks = @style.marks
-  (open, close) = if level % 2 == 0 {
-    (marks.open, marks.close)
-  } else {
-    (marks.inner_open, marks.inner_close)
-  }
-
-  // Between two words, a single mark would read as an apostrophe, and join them.
-  needs_space = close.char_list().all(is_apostrophe) and @is_wedged(mark)
-  if mark.role is :opens(_) {
-    if needs_space { @add_punctuation(" ") }
-    @add_punctuation(open)
-  } else {
-    @add_punctuation(close)
-    if needs_space { @add_punctuation(" ") }
-  }
-
-  if mark.opens_pair() { @quote_depth += 1 }
-}
-
-// Whether a mark has a word or the outside of a bracket on both sides of it. A marker in
-// superscript doesn't count after a closing one.
-fn Writer.is_wedged(self, mark: Mark) -> Bool {
-  if mark.role is :closes(_) and begins_with_superscript(@source.text[mark.end()..]) {
-    return false
-  }
-
-  touches_before =
-    @source.words.get(mark.gap - 1)?.end == mark.at or char_before(@source.text, mark.at) == ']'
-  touches_after =
-    @source.words.get(mark.gap)?.start == mark.end() or char_at(@source.text, mark.end()) == '['
-  fates = @selection.fates.slice(mark.gap - 1, mark.gap + 1) else return false
-
-  touches_before and touches_after and not fates.has(:omitted)
-}
-
 // Returns how many of the words that a mark's pair encloses are shown.
 fn Writer.shown_inside(self, mark: Mark) -> Int {
   partner = mark.partner_gap else return 0
   (@shown_before[partner] - @shown_before[mark.gap]).abs()
-}
-
-// Whether this is a square bracket of the source's that now shows one word, and once held more, if
-// only a line break.
-fn Writer.is_trimmed_bracket(self, mark: Mark) -> Bool {
-  partner = mark.partner_gap else return false
-  if mark.role is not :opens(:square) | :closes(:square) or @shown_inside(mark) != 1 {
-    return false
-  }
-
-  word = @source.words[min(mark.gap, partner)]
-  is_whole = char_before(@source.text, word.start) == '[' and char_at(@source.text, word.end) == ']'
-
-  is_joined = not @style.is_block and has_line_break(word.text_in(@source.text))
-
-  (partner - mark.gap).abs() > 1 or not is_whole or is_joined
-}
-
-// A pair outlives a cut if it still sets some of the quotation apart from the rest. Both of its
-// marks get the same answer, which is what keeps the quotation balanced.
-fn Writer.survives(self, mark: Mark) -> Bool {
-  0 < @shown_inside(mark) < @shown_before[@source.words.size]
 }

@@ -54,7 +54,7 @@ pub fn Passage.suffix(self, word: Int) -> List<Mark> {
 
 // Returns a line break that stands for no space, as in "said—⏎no" and "and/⏎or". It has to leave
 // the two words as they are when it goes, along with any marks that aren't shown.
-pub fn Passage.tight_break(self, index: Int, is_shown: fn(Mark) -> Bool) -> Span? {
+pub fn Passage.spaceless_break(self, index: Int, is_shown: fn(Mark) -> Bool) -> Span? {
   gap = @gap(index)
   dash = try gap.first_where(mark => mark.role is not :suffix)
   if dash.char is not '—' | '–' | '/' or index == 0 or index == @words.size { return none }
