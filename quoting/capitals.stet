@@ -1,8 +1,9 @@
 // Changes the case of a word's first letter.
 import unicode
 import ../style { Opening }
+import ../text/characters { split_initial }
 import ../text/spelling { plain_spelling, stands_for }
-import ../text/words { find_words, split_initial }
+import ../text/words { find_words }
 
 // Returns the word with its first letter in brackets if that has to change.
 pub fn recased(word: Str, opening: Opening) -> Text {

@@ -2,10 +2,11 @@
 import unicode
 import ../style { Style }
 import ../text/breaks { has_line_break, line_break_end }
+import ../text/characters { char_at, char_before }
 import ../text/page { Page }
 import ../text/passage { Passage }
 import ../text/spelling { has_ligature, is_same_spelling, plain_spelling }
-import ../text/words { Span, char_at, char_before, find_words }
+import ../text/words { Span, find_words }
 import ./selection { splits_word }
 
 type Search {

@@ -5,14 +5,14 @@ part cuts, gaps, spacing
 import unicode
 import ../style { Opening, Style }
 import ../text/breaks { blanks, has_line_break, is_dash, rejoined }
+import ../text/characters { char_at, char_before, is_apostrophe, is_minus }
 import ../text/doubts { Doubts }
 import ../text/fates { Fate, all_are, is_stretch, stretches }
 import ../text/passage { Passage, Run }
 import ../text/punctuation { Mark }
 import ../text/spelling { settled, without_ligatures }
 import ../text/words {
-  Span, begins_with_amount, begins_with_superscript, char_at, char_before, ends_with_sign,
-  find_words, is_apostrophe, is_minus, joins_numbers,
+  Span, begins_with_amount, begins_with_superscript, ends_with_sign, find_words, joins_numbers,
 }
 import ./capitals { capitalized, recased }
 import ./joining { Lexicon }

@@ -1,6 +1,6 @@
 // Reads the line breaks that a printer leaves inside words, as in "un-⏎safe".
 import unicode
-import ./words { char_at, char_before, is_accent, is_capital, is_hyphen, soft_hyphen }
+import ./characters { char_at, char_before, is_accent, is_capital, is_hyphen, soft_hyphen }
 
 pub const blanks = ascii_set(" \t")
 const line_endings = ascii_set("\r\n")

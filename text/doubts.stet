@@ -2,11 +2,11 @@
 // last word that's shown before it. This says which stops are doubtful, when the word's own period
 // ends the sentence instead, and what a quotation then has. README.md gives the rule in words.
 import unicode
+import ./characters { char_at, is_word_char }
 import ./fates { Fate }
 import ./markers { apparent_marker_end }
 import ./passage { Passage, may_begin_sentence }
 import ./punctuation { Mark }
-import ./words { char_at, is_word_char }
 
 // A word that may begin a sentence, and the gap that has the period or the ellipsis before it. Any
 // words between the two are a footnote's marker.

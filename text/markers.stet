@@ -1,12 +1,13 @@
 // Finds the markers of footnotes, as in "safe.[3]", "court¹" and "safe.12".
 import unicode
 import ./breaks { line_break_end }
+import ./characters {
+  char_at, char_before, is_accent, is_alphanumeric, is_minus, is_numeral, is_superscript,
+  is_word_char,
+}
 import ./punctuation { is_listed }
 import ./spelling { plain_spelling, without_ligatures }
-import ./words {
-  Span, char_at, char_before, find_words, is_accent, is_alphanumeric, is_minus, is_numeral,
-  is_superscript, is_word_char,
-}
+import ./words { Span, find_words }
 
 // It's plural if it has several numbers, as "[3, 5–7]" does.
 pub data Marker { span: Span, is_plural: Bool }

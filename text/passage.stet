@@ -1,9 +1,10 @@
 // A text that has been divided into words, punctuation and sentences.
 import unicode
 import ./breaks { capitalized_last_part, line_break_end }
+import ./characters { char_at, is_accent, is_capital, is_hyphen }
 import ./punctuation { Mark, find_marks }
 import ./spelling { plain_spelling, settled }
-import ./words { Span, are_in_order, char_at, find_words, is_accent, is_capital, is_hyphen }
+import ./words { Span, are_in_order, find_words }
 
 // Some consecutive words, by their numbers, from `first` up to but not including `end`.
 pub data Run { first: Size, end: Size }

@@ -1,11 +1,10 @@
 // Works out what each character between the words is doing, and which ones are pairs.
 import unicode
 import ./breaks { capitalized_last_part, rejoined }
+import ./characters { char_at, char_before, is_apostrophe, is_minus, is_prime, is_word_char }
 import ./markers { apparent_marker_end }
 import ./spelling { without_ligatures }
-import ./words {
-  Span, char_at, char_before, ends_with_number, is_apostrophe, is_minus, is_prime, is_word_char,
-}
+import ./words { Span, ends_with_number }
 
 pub type Pair = double_quote | single_quote | square | round | curly | guillemet | single_guillemet
 

@@ -1,10 +1,8 @@
 // Says when a quoted word is the same as a word of the source.
 import unicode
 import ./breaks { has_line_break, rejoined }
-import ./words {
-  is_apostrophe, is_invisible_joiner, is_minus, range_or_power_in, soft_hyphen, split_initial,
-  splits_number,
-}
+import ./characters { is_apostrophe, is_invisible_joiner, is_minus, soft_hyphen, split_initial }
+import ./words { range_or_power_in, splits_number }
 
 // In a plain spelling, this stands for a hyphen that may be the printer's, as in "un-⏎safe". It
 // matches a hyphen or nothing.

@@ -5,6 +5,11 @@
 // each. So is a word that's broken across lines.
 import unicode
 import ./breaks { is_dash, line_break_end }
+import ./characters {
+  char_at, char_before, is_accent, is_alphanumeric, is_apostrophe, is_currency,
+  is_digit_or_fraction, is_hyphen, is_invisible_joiner, is_minus, is_numeral, is_prime,
+  is_superscript, is_symbol, is_word_char, soft_hyphen,
+}
 
 // A part of a text, in UTF-8 bytes, from `start` up to but not including `end`.
 pub data Span { start: Size, end: Size }
@@ -111,6 +116,7 @@ fn resumption_after_sign(text: Str, end: Int, joiner: Char) -> Int? {
   at = end + joiner.utf8_size()
   sign = try char_at(text, at)
   if not is_hyphen(sign) or sign == soft_hyphen or sign == joiner { return none }
+
   next = try line_break_end(text, at + sign.utf8_size())
   joins = if joiner == '^' {
     joins_power(text[..end], text[next..]) and begins_with_number(text[next..])
@@ -246,8 +252,6 @@ pub fn ends_with_number(text: Str) -> Bool {
     or (not below.is_empty() and char_before(above, above.size) is some('\u{2044}' | '/'))
 }
 
-fn is_digit_or_fraction(c: Char) -> Bool { unicode.is_digit(c) or c is '¼'..='¾' | '⅐'..='⅞' | '↉' }
-
 // Whether this is the period of "free.12", "free.¹" or "free.[a]", which is no part of a word.
 fn leads_footnote(text: Str, at: Int) -> Bool {
   next = char_at(text, at + 1) else return false
@@ -306,67 +310,3 @@ fn bracketed_letters_end(text: Str, at: Int) -> Int? {
 }
 
 fn has_digit_at(text: Str, at: Int) -> Bool { text.get(at) is some(byte) and byte.is_digit() }
-
-pub fn is_word_char(c: Char) -> Bool { is_alphanumeric(c) or is_symbol(c) }
-
-pub fn is_alphanumeric(c: Char) -> Bool {
-  if Int(c) < 128 { return c is 'a'..='z' | 'A'..='Z' | '0'..='9' }
-  unicode.is_letter(c) or is_accent(c) or is_numeral(c)
-}
-
-pub fn is_capital(c: Char) -> Bool { unicode.category(c) is :uppercase_letter | :titlecase_letter }
-
-pub fn is_numeral(c: Char) -> Bool {
-  if Int(c) < 128 { return c is '0'..='9' }
-  unicode.category(c) is :decimal_number | :letter_number | :other_number
-}
-
-pub fn is_superscript(c: Char) -> Bool { c is '⁰' | '¹' | '²' | '³' | '⁴'..='⁹' }
-
-fn is_currency(c: Char) -> Bool { unicode.category(c) is :currency_symbol }
-
-// Symbols count as words, since dropping one changes what was said.
-fn is_symbol(c: Char) -> Bool {
-  c is '%' | '‰' | '&' | '#' | '@' | '§' | '¶'
-    or c is '\u{1f3fb}'..='\u{1f3ff}'  // These are the skin tones of emoji.
-    or unicode.category(c) is :math_symbol | :currency_symbol | :other_symbol
-}
-
-pub fn is_accent(c: Char) -> Bool {
-  unicode.category(c) is :nonspacing_mark | :spacing_mark | :enclosing_mark
-}
-
-pub const soft_hyphen: Char = '\u{ad}'
-
-pub fn is_hyphen(c: Char) -> Bool { c is '-' | '\u{2010}' | '\u{2011}' or c == soft_hyphen }
-
-// Whether a minus sign is ever set as this character.
-pub fn is_minus(c: Char) -> Bool { c is '-' | '\u{2010}'..='\u{2013}' | '−' }
-
-pub fn is_prime(c: Char) -> Bool { c is '′' | '\u{2033}' | '‴' }
-
-// Inside a word, an accent or a prime is often typed for one.
-pub fn is_apostrophe(c: Char) -> Bool { c is '\'' | '’' | '‘' | '‛' | '´' | '`' | '′' | '\u{ff07}' }
-
-pub fn is_invisible_joiner(c: Char) -> Bool {
-  c is '\u{200c}' | '\u{200d}' | '\u{2060}' or c == soft_hyphen
-}
-
-// Returns a word's first character along with its accents, and then the rest of the word.
-pub fn split_initial(word: Str) -> (Str, Str) {
-  var after_first = word
-  _ = after_first.next_char()
-  (_, rest) = unicode.split_prefix_where(after_first, is_accent)
-
-  (word[..word.size - rest.size], rest)
-}
-
-pub fn char_at(text: Str, at: Int) -> Char? {
-  var rest = text[at..]
-  rest.next_char()
-}
-
-pub fn char_before(text: Str, at: Int) -> Char? {
-  var before = text[..at]
-  before.next_back()
-}

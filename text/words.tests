@@ -1,3 +1,5 @@
+import ./characters { is_word_char }
+
 fn split(text: Str) -> Text { find_words(text).map(word => word.text_in(text)).join("|") }
 
 test "spaces and punctuation divide words" {

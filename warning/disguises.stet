@@ -1,9 +1,9 @@
 // Finds the negations that typesetting has changed, as in "ne-⏎ver", "did[n't]", "notᵃ" and "𝐧𝐨𝐭".
 // Those needn't begin and end where words do, so this search goes letter by letter.
 import unicode
+import ../text/characters { is_accent, is_hyphen, is_numeral, is_word_char, soft_hyphen }
 import ../text/passage { Passage, Run }
 import ../text/punctuation { gap_span }
-import ../text/words { is_accent, is_hyphen, is_numeral, is_word_char, soft_hyphen }
 
 // What's between two characters. A bracket may be inside a word, as in "neve[r]", or at its end, as
 // in "not[a]". Nothing shows which, so a doubtful seam counts as either of the others.

@@ -1,9 +1,9 @@
 // Finds the negations that a quotation leaves out of the sentences that it draws on.
 import unicode
+import ../text/characters { is_alphanumeric, is_numeral, is_word_char }
 import ../text/fates { Fate, covers }
 import ../text/passage { Run }
 import ../text/spelling { plain_spelling }
-import ../text/words { is_alphanumeric, is_numeral, is_word_char }
 
 // Returns the negations that lose a word from a sentence of which the reader is shown something.
 pub fn cut_negations(negations: [Run], sentences: [Run], fates: [Fate]) -> List<Run> {
@@ -206,6 +206,7 @@ fn parts_of(text: Str) -> List<Text> {
     if c is '[' | ']' { continue }
     if is_word_char(c) {
       if not (is_open and is_alphanumeric(c) and is_numeral(c) == is_number) { parts.push("") }
+
       parts[parts.size - 1].push_char(unicode.fold_char(c))
     }
 
