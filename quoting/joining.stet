@@ -1,12 +1,13 @@
 // Spells a printed word as a quotation has it, with no ligatures, and joined up if it was broken.
 import unicode
 import ../text/breaks { has_line_break, rejoined }
+import ../text/numbers { begins_with_amount }
 import ../text/passage { Passage }
 import ../text/spelling {
   doubtful_hyphen, has_doubt, has_ligature, is_same_spelling, plain_spelling, settled,
   without_ligatures,
 }
-import ../text/words { Span, begins_with_amount, find_words }
+import ../text/words { Span, find_words }
 
 // The unbroken spellings that can show whether a hyphen is the printer's. They're in one case, and
 // are grouped by how they read with no hyphens.

@@ -1,8 +1,9 @@
 // Brackets only the ending that a substitution changes, as in "walk[ed]".
 import unicode
 import ../text/characters { is_accent, is_invisible_joiner, split_initial }
+import ../text/numbers { splits_number }
 import ../text/spelling { is_same_spelling, plain_spelling, settled, stands_for }
-import ../text/words { find_words, splits_number }
+import ../text/words { find_words }
 import ./capitals { capitalized }
 import ./joining { Lexicon }
 

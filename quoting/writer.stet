@@ -8,12 +8,13 @@ import ../text/breaks { blanks, has_line_break, is_dash, rejoined }
 import ../text/characters { char_at, char_before, is_apostrophe, is_minus }
 import ../text/doubts { Doubts }
 import ../text/fates { Fate, all_are, is_stretch, stretches }
+import ../text/numbers {
+  begins_with_amount, begins_with_superscript, ends_with_sign, joins_numbers,
+}
 import ../text/passage { Passage, Run }
 import ../text/punctuation { Mark }
 import ../text/spelling { settled, without_ligatures }
-import ../text/words {
-  Span, begins_with_amount, begins_with_superscript, ends_with_sign, find_words, joins_numbers,
-}
+import ../text/words { Span, find_words }
 import ./capitals { capitalized, recased }
 import ./joining { Lexicon }
 import ./layout { accounts_for, is_layout, is_piece, is_punctuation, may_be_quoted }

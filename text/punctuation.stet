@@ -3,8 +3,9 @@ import unicode
 import ./breaks { capitalized_last_part, rejoined }
 import ./characters { char_at, char_before, is_apostrophe, is_minus, is_prime, is_word_char }
 import ./markers { apparent_marker_end }
+import ./numbers { ends_with_measurement }
 import ./spelling { without_ligatures }
-import ./words { Span, ends_with_number }
+import ./words { Span }
 
 pub type Pair = double_quote | single_quote | square | round | curly | guillemet | single_guillemet
 
@@ -314,7 +315,7 @@ fn may_be_suffix(text: Str, mark: Mark) -> Bool {
   before = text[..mark.at]
   match mark.role {
     :closes(:single_quote) => before.ends_with("s") or before.ends_with("in")
-    :closes(:double_quote) => ends_with_number(before)
+    :closes(:double_quote) => ends_with_measurement(before)
     else => false
   }
 }
@@ -331,5 +332,5 @@ fn role_when_alone(text: Str, words: [Span], mark: Mark) -> Role {
 // Inches may be typed as 2'', and would be feet without their second mark.
 fn doubles_prime(text: Str, mark: Mark) -> Bool {
   number = text[..mark.at].strip_suffix("{mark.char}") else return false
-  is_apostrophe(mark.char) and ends_with_number(number)
+  is_apostrophe(mark.char) and ends_with_measurement(number)
 }

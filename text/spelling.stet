@@ -2,7 +2,7 @@
 import unicode
 import ./breaks { has_line_break, rejoined }
 import ./characters { is_apostrophe, is_invisible_joiner, is_minus, soft_hyphen, split_initial }
-import ./words { range_or_power_in, splits_number }
+import ./numbers { range_or_power_in, splits_number }
 
 // In a plain spelling, this stands for a hyphen that may be the printer's, as in "un-⏎safe". It
 // matches a hyphen or nothing.
