@@ -1,4 +1,5 @@
 // Finds where a quotation has the source's words, but not its punctuation.
+import ../text/characters { is_visible_hyphen_or_dash }
 import ../text/doubts { Doubts }
 import ../text/fates { Fate }
 import ../text/passage { Passage }
@@ -103,8 +104,11 @@ fn outline(gap: [Mark]) -> List<Char> {
   for mark in gap {
     if mark.role is :space or mark.char is '\'' | '‘' | '’' | '"' | '“' | '”' | '„' { continue }
 
-    is_dash = mark.char is '-' | '\u{2010}'..='\u{2015}'
-    if not is_dash { chars.push(mark.char) } else if chars.last() != '-' { chars.push('-') }
+    if not is_visible_hyphen_or_dash(mark.char) {
+      chars.push(mark.char)
+    } else if chars.last() != '-' {
+      chars.push('-')
+    }
   }
 
   chars

@@ -4,7 +4,7 @@ import ../text/breaks { has_line_break, rejoined }
 import ../text/numbers { begins_with_amount }
 import ../text/passage { Passage }
 import ../text/spelling {
-  doubtful_hyphen, has_doubt, has_ligature, is_same_spelling, plain_spelling, settled,
+  doubtful_hyphen, has_doubtful_hyphen, has_ligature, is_same_spelling, plain_spelling, settled,
   without_ligatures,
 }
 import ../text/words { Span, find_words }
@@ -67,10 +67,10 @@ pub spec fn is_respelling(written: Str, word: Str) -> Bool {
 fn Lexicon.joined(self, word: Str) -> Written {
   spelling = folded(word)
   known = @best_match(spelling)
-    else return Written { text: rejoined(word, _ => none), is_guess: has_doubt(spelling) }
+    else return Written { text: rejoined(word, _ => none), is_guess: has_doubtful_hyphen(spelling) }
 
   // Between the doubtful hyphens, the two spellings are the same.
-  parts = spelling.split_text("{doubtful_hyphen}")
+  parts = spelling.split_text(doubtful_hyphen)
   var part = 0, at = 0
   text = rejoined(word, hyphen => {
     at += parts[part].size

@@ -77,8 +77,9 @@ fn Writer.would_read_as_apostrophe(self, mark: Mark, close: Str) -> Bool {
 // Whether the last word so far would go on into word `index`, if these marks were copied between
 // them.
 fn Writer.would_break_word(self, marks: [Mark], index: Int) -> Bool {
-  line = @text.trim_end_chars(blanks)
-  if index == @source.words.size or not is_dash(char_before(line, line.size) else ' ') {
+  line = @text.trim_end_chars(spaces_and_tabs)
+  if index == @source.words.size
+      or not is_hyphen_or_en_dash(char_before(line, line.size) else ' ') {
     return false
   }
 

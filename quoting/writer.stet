@@ -4,8 +4,10 @@ part cuts, gaps, spacing
 
 import unicode
 import ../style { Opening, Style }
-import ../text/breaks { blanks, has_line_break, is_dash, rejoined }
-import ../text/characters { char_at, char_before, is_apostrophe, is_minus }
+import ../text/breaks { has_line_break, rejoined }
+import ../text/characters {
+  char_at, char_before, is_apostrophe, is_hyphen_or_en_dash, is_minus, spaces_and_tabs,
+}
 import ../text/doubts { Doubts }
 import ../text/fates { Fate, all_are, is_stretch, stretches }
 import ../text/numbers {

@@ -1,22 +1,21 @@
 // Reads the line breaks that a printer leaves inside words, as in "un-⏎safe".
 import unicode
-import ./characters { char_at, char_before, is_accent, is_capital, is_hyphen, soft_hyphen }
+import ./characters {
+  char_at, char_before, is_accent, is_capital, is_hyphen, is_hyphen_or_en_dash, soft_hyphen,
+  spaces_and_tabs,
+}
 
-pub const blanks = ascii_set(" \t")
 const line_endings = ascii_set("\r\n")
 
 pub fn has_line_break(text: Str) -> Bool { text.bytes.find_in(line_endings) is not none }
 
-// Whether a word can be broken at this character.
-pub fn is_dash(c: Char) -> Bool { is_hyphen(c) or c == '–' }
-
 // If a line ends at `at`, apart from spaces and tabs, returns where the next one's text begins.
 pub fn line_break_end(text: Str, at: Int) -> Int? {
-  rest = text[at..].trim_start_chars(blanks)
+  rest = text[at..].trim_start_chars(spaces_and_tabs)
   next_line =
     rest.strip_prefix("\r\n") else rest.strip_prefix("\n") else try rest.strip_prefix("\r")
 
-  text.size - next_line.trim_start_chars(blanks).size
+  text.size - next_line.trim_start_chars(spaces_and_tabs).size
 }
 
 // Returns a word on one line. A soft hyphen goes with its break, and any other dash stays, except
@@ -27,7 +26,7 @@ pub fn rejoined(word: Str, write_doubtful: fn(Char) -> Char?) -> Text {
   var joined = "", at = 0
   while char_at(word, at) is some(c) {
     end = at + c.utf8_size()
-    next_line = if is_dash(c) { line_break_end(word, end) } else { none }
+    next_line = if is_hyphen_or_en_dash(c) { line_break_end(word, end) } else { none }
     if next_line is none {
       joined.push_char(c)
     } else if c != soft_hyphen and next_line is some(next) {

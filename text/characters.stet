@@ -39,6 +39,12 @@ pub const soft_hyphen: Char = '\u{ad}'
 
 pub fn is_hyphen(c: Char) -> Bool { c is '-' | '\u{2010}' | '\u{2011}' or c == soft_hyphen }
 
+// A word can be broken at one of these, but never at an em dash.
+pub fn is_hyphen_or_en_dash(c: Char) -> Bool { is_hyphen(c) or c == '–' }
+
+// This takes in the em dash and every hyphen but the soft one.
+pub fn is_visible_hyphen_or_dash(c: Char) -> Bool { c is '-' | '\u{2010}'..='\u{2015}' }
+
 // Whether a minus sign is ever set as this character.
 pub fn is_minus(c: Char) -> Bool { c is '-' | '\u{2010}'..='\u{2013}' | '−' }
 
@@ -49,6 +55,13 @@ pub fn is_apostrophe(c: Char) -> Bool { c is '\'' | '’' | '‘' | '‛' | '´'
 
 pub fn is_invisible_joiner(c: Char) -> Bool {
   c is '\u{200c}' | '\u{200d}' | '\u{2060}' or c == soft_hyphen
+}
+
+pub const spaces_and_tabs = ascii_set(" \t")
+
+// This takes in `spaces_and_tabs`, and spaces of other kinds, such as the no-break one.
+pub fn is_space_within_line(c: Char) -> Bool {
+  c == '\t' or unicode.category(c) is :space_separator
 }
 
 // Returns a word's first character along with its accents, and then the rest of the word.

@@ -2,8 +2,8 @@
 import unicode
 import ./breaks { line_break_end }
 import ./characters {
-  char_at, char_before, is_accent, is_alphanumeric, is_minus, is_numeral, is_superscript,
-  is_word_char,
+  char_at, char_before, is_accent, is_alphanumeric, is_minus, is_numeral, is_space_within_line,
+  is_superscript, is_word_char,
 }
 import ./punctuation { is_listed }
 import ./spelling { plain_spelling, without_ligatures }
@@ -135,14 +135,13 @@ fn separator_end(text: Str, at: Size) -> Size? {
   c = try char_at(text, at)
   if not is_separator(c) { return none }
   end = at + c.utf8_size()
-  (spaces, _) = unicode.split_prefix_where(text[end..], next => c == ',' and is_blank(next))
+  (spaces, _) =
+    unicode.split_prefix_where(text[end..], next => c == ',' and is_space_within_line(next))
 
   line_break_end(text, end) else (end + spaces.size)
 }
 
 fn is_separator(c: Char) -> Bool { c is ',' | '—' | '⁻' or is_minus(c) }
-
-fn is_blank(c: Char) -> Bool { c == '\t' or unicode.category(c) is :space_separator }
 
 // Whether a text ends with closing punctuation. Straight quotation marks go by what's before them.
 fn ends_with_closing(text: Str) -> Bool {

@@ -1,7 +1,9 @@
 // Works out what each character between the words is doing, and which ones are pairs.
 import unicode
 import ./breaks { capitalized_last_part, rejoined }
-import ./characters { char_at, char_before, is_apostrophe, is_minus, is_prime, is_word_char }
+import ./characters {
+  char_at, char_before, is_apostrophe, is_minus, is_prime, is_word_char, spaces_and_tabs,
+}
 import ./markers { apparent_marker_end }
 import ./numbers { ends_with_measurement }
 import ./spelling { without_ligatures }
@@ -304,10 +306,8 @@ fn is_floating(text: Str, mark: Mark) -> Bool {
   (mark.char == '"' and previous.is_space()) or (mark.char is '"' | '\'' and leads_in)
 }
 
-const indentation = ascii_set(" \t")
-
 fn begins_line(text: Str, at: Int) -> Bool {
-  text[..at].trim_end_chars(indentation).ends_with("\n")
+  text[..at].trim_end_chars(spaces_and_tabs).ends_with("\n")
 }
 
 // Whether a closing mark could just as well be the end of dogs', goin' or 5".

@@ -6,7 +6,7 @@ import ./numbers { range_or_power_in, splits_number }
 
 // In a plain spelling, this stands for a hyphen that may be the printer's, as in "un-⏎safe". It
 // matches a hyphen or nothing.
-pub const doubtful_hyphen: Char = soft_hyphen
+pub const doubtful_hyphen: Text = "{soft_hyphen}"
 
 // Returns a word without the differences that typesetting makes, which are the shapes of its
 // apostrophes, hyphens and minus signs, its ligatures, its invisible joiners and how its accents
@@ -15,7 +15,7 @@ pub fn plain_spelling(word: Str) -> Text {
   if not has_line_break(word) { return plain_line(word) }
 
   // No word has a NUL, so that can hold the place of each doubtful hyphen.
-  rejoined(word, _ => '\0').split('\0').map(part => plain_line(part)).join("{doubtful_hyphen}")
+  rejoined(word, _ => '\0').split('\0').map(part => plain_line(part)).join(doubtful_hyphen)
 }
 
 fn plain_line(word: Str) -> Text {
@@ -47,17 +47,20 @@ pub fn without_ligatures(text: Str) -> Text {
 }
 
 // Returns a plain spelling with `hyphen` in place of each doubtful one.
-pub fn settled(spelling: Str, hyphen: Str) -> Text { spelling.replace("\u{ad}", hyphen) }
+pub fn settled(spelling: Str, hyphen: Str) -> Text { spelling.replace(doubtful_hyphen, hyphen) }
 
-pub fn has_doubt(spelling: Str) -> Bool { spelling.contains("\u{ad}") }
+pub fn has_doubtful_hyphen(spelling: Str) -> Bool { spelling.contains(doubtful_hyphen) }
 
 // Whether two plain spellings differ only where one of them has a doubtful hyphen.
 pub fn is_same_spelling(a: Str, b: Str) -> Bool {
   claim if a == b { result }
-  claim if not has_doubt(a) and not has_doubt(b) { result == (a == b) }
+  claim if not has_doubtful_hyphen(a) and not has_doubtful_hyphen(b) { result == (a == b) }
 
   // A doubtful hyphen is never first, so most words are told apart by one byte.
-  a == b or (a.get(0) == b.get(0) and (has_doubt(a) or has_doubt(b)) and after_prefix(a, b) == "")
+  a == b
+    or (a.get(0) == b.get(0)
+      and (has_doubtful_hyphen(a) or has_doubtful_hyphen(b))
+      and after_prefix(a, b) == "")
 }
 
 // If `text` begins with `prefix`, apart from doubtful hyphens, returns the rest of it.
@@ -68,11 +71,11 @@ fn after_prefix(text: Str, prefix: Str) -> Str? {
     rest = rest[common..]
     wanted = wanted[common..]
     if wanted.is_empty() { return rest }
-    if rest.strip_prefix("\u{ad}") is some(after) {
+    if rest.strip_prefix(doubtful_hyphen) is some(after) {
       rest = after
       wanted = wanted.trim_prefix("-")
     } else {
-      wanted = try wanted.strip_prefix("\u{ad}")
+      wanted = try wanted.strip_prefix(doubtful_hyphen)
       rest = rest.trim_prefix("-")
     }
   }
@@ -87,7 +90,10 @@ fn backward(text: Str) -> Text { Text.from_chars(text.char_list().reversed()) }
 
 // Returns what follows the first copy of `part` in `text`, apart from doubtful hyphens.
 fn after_part(text: Str, part: Str) -> Str? {
-  if not has_doubt(part) and not has_doubt(text) { return text.cut_text(part).1 }
+  if not has_doubtful_hyphen(part) and not has_doubtful_hyphen(text) {
+    return text.cut_text(part).1
+  }
+
   for (at, _) in unicode.char_indices(text) {
     if after_prefix(text[at..], part) is some(rest) { return rest }
   }

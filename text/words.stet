@@ -4,10 +4,10 @@
 // meaning if it were left behind: "can't", "non-violent", "-3.5%", "3–5" and "[T]he" are one word
 // each. So is a word that's broken across lines.
 import unicode
-import ./breaks { is_dash, line_break_end }
+import ./breaks { line_break_end }
 import ./characters {
-  char_at, char_before, is_accent, is_apostrophe, is_hyphen, is_invisible_joiner, is_word_char,
-  soft_hyphen,
+  char_at, char_before, is_accent, is_apostrophe, is_hyphen, is_hyphen_or_en_dash,
+  is_invisible_joiner, is_word_char, soft_hyphen,
 }
 import ./numbers {
   begins_with_amount, begins_with_superscript, begins_with_unsigned_number, has_ascii_digit_at,
@@ -103,7 +103,12 @@ fn resumption(text: Str, end: Int) -> Int? {
 
   c = try char_at(text, end)
   if c.is_space() { return none }
-  dash_break = if is_dash(c) { line_break_end(text, end + c.utf8_size()) } else { none }
+  dash_break = if is_hyphen_or_en_dash(c) {
+    line_break_end(text, end + c.utf8_size())
+  } else {
+    none
+  }
+
   next = dash_break else return resumption_after_sign(text, end, c)
 
   // A second hyphen would make a pause of the two, and not the sign of "-5".
