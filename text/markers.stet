@@ -1,26 +1,21 @@
 // Finds the markers of footnotes, as in "safe.[3]", "court¹" and "safe.12".
 import unicode
+import ./abbreviations { Abbreviations }
 import ./breaks { line_break_end }
 import ./characters {
   char_at, char_before, is_accent, is_alphanumeric, is_minus, is_numeral, is_space_within_line,
   is_superscript, is_word_char,
 }
-import ./punctuation { is_listed }
-import ./spelling { plain_spelling, without_ligatures }
+import ./spelling { plain_spelling }
 import ./words { Span, find_words }
 
 // It's plural if it has several numbers, as "[3, 5–7]" does.
 pub data Marker { span: Span, is_plural: Bool }
 
-type Finder { text: Str, words: List<Span>, abbreviations: List<Text> }
+type Finder { text: Str, words: List<Span>, abbreviations: Abbreviations }
 
 pub fn find_markers(text: Str, abbreviations: [Text]) -> List<Marker> {
-  finder = Finder {
-    text,
-    words: find_words(text),
-    abbreviations: abbreviations.map(entry => without_ligatures(entry)),
-  }
-
+  finder = Finder { text, words: find_words(text), abbreviations: Abbreviations(abbreviations) }
   var markers = List<Marker>(), at: Size = 0
   while char_at(text, at) is some(c) {
     found = if c == '[' {
@@ -91,7 +86,7 @@ fn Finder.plain(self, start: Size) -> Marker? {
   word_end = unquoted.size - 1
   if not (try @three_letters_before(word_end)).all(unicode.is_lower) { return none }
   word = (try @word_before(word_end)).text_in(@text)
-  if unquoted.ends_with(".") and is_listed(word, @abbreviations) { return none }
+  if unquoted.ends_with(".") and @abbreviations.lists(word) { return none }
 
   ends = number_ends(@text, start, unicode.is_digit)
   end = try ends.last()

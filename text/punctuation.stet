@@ -1,12 +1,11 @@
 // Works out what each character between the words is doing, and which ones are pairs.
 import unicode
-import ./breaks { capitalized_last_part, rejoined }
+import ./abbreviations { Abbreviations }
 import ./characters {
   char_at, char_before, is_apostrophe, is_minus, is_prime, is_word_char, spaces_and_tabs,
 }
 import ./markers { apparent_marker_end }
 import ./numbers { ends_with_measurement }
-import ./spelling { without_ligatures }
 import ./words { Span }
 
 pub type Pair = double_quote | single_quote | square | round | curly | guillemet | single_guillemet
@@ -44,10 +43,10 @@ pub fn Mark.opens_pair(self) -> Bool { @role is :opens(_) and @partner_gap is no
 pub fn Mark.closes_pair(self) -> Bool { @role is :closes(_) and @partner_gap is not none }
 
 // Returns a Mark for every character of `text` that's outside `words`.
-pub fn find_marks(text: Str, words: [Span], abbreviations: [Text]) -> List<Mark> {
+pub fn find_marks(text: Str, words: [Span], listed: [Text]) -> List<Mark> {
   require are_in_order_within(text, words)
 
-  listed = abbreviations.map(entry => without_ligatures(entry))
+  abbreviations = Abbreviations(listed)
   var marks = List<Mark>()
   for gap in 0..words.size + 1 {
     first = marks.size
@@ -62,7 +61,7 @@ pub fn find_marks(text: Str, words: [Span], abbreviations: [Text]) -> List<Mark>
         and edit marks.get(first) is some(dot)
         and dot.char == '.'
         and dot.role is :stop | :ellipsis(:also_stop)
-        and is_abbreviation(words[gap - 1].text_in(text), listed) {
+        and abbreviations.recognizes(words[gap - 1].text_in(text)) {
       dot.role = if dot.role is :stop { :suffix } else { :ellipsis(:also_suffix) }
     }
   }
@@ -211,33 +210,6 @@ fn find_asides(edit marks: [Mark]) {
     if depth > 0 and mark.char is '?' | '!' { mark.role = :other }
   }
 }
-
-fn is_abbreviation(printed: Str, listed: [Text]) -> Bool {
-  needs_no_listing(capitalized_last_part(printed) else printed) or is_listed(printed, listed)
-}
-
-// Initials and words with no vowel, such as "Sgt", are known by their shape.
-fn needs_no_listing(printed: Str) -> Bool {
-  word = on_one_line(printed)
-  last_part = word.cut_last('.').1 else word
-  is_initial = last_part.char_list() is [letter] and unicode.is_letter(letter)
-  has_no_vowel = word.bytes.all(byte => byte.is_letter() and not "aeiouy".has(byte.lower_ascii()))
-
-  is_initial or (has_no_vowel and word != word.upper_ascii())
-}
-
-// The list has no ligatures. It may have all of "then-Sen", or just "Sen".
-pub fn is_listed(printed: Str, listed: [Text]) -> Bool {
-  has_entry(printed, listed)
-    or (capitalized_last_part(printed) is some(part) and has_entry(part, listed))
-}
-
-fn has_entry(printed: Str, listed: [Text]) -> Bool {
-  word = on_one_line(printed)
-  listed.any(entry => unicode.equals_no_case(entry.trim_suffix("."), word))
-}
-
-fn on_one_line(word: Str) -> Text { without_ligatures(rejoined(word, _ => none)) }
 
 // Each kind is matched on its own, so that a stray quotation mark can't upset the brackets.
 fn match_pairs(text: Str, edit marks: [Mark], pair: Pair) {
