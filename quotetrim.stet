@@ -7,7 +7,9 @@ import ./checking/faults
 import ./checking/placement { is_placement, tightest }
 import ./checking/reading { Reading }
 import ./checking/tracing { warns_of_missing_negations }
-import ./checking/verdicts { check_page, check_text, fits, fits_with_no_note }
+import ./checking/verdicts {
+  check_dropping_footnotes, check_page, check_text, fits, fits_with_no_note,
+}
 import ./quoting/layout { is_layout, may_be_quoted }
 import ./quoting/phrases { find_printed }
 import ./quoting/problems
@@ -172,13 +174,9 @@ pub fn check(source: Str, quotation: Str, style: Style = Style {}) -> Verdict {
     }
   }
 
-  if not style.drops_footnotes { return check_text(source, quotation, style) }
-  printed = Page(source, style)
-  quoted = before_note(quotation) else return check_page(printed, quotation, has_note: false, style)
-  verdict = check_page(printed, quoted, has_note: true, style)
-  if verdict is :faithful(_) { return verdict }
+  if style.drops_footnotes {
+    return check_dropping_footnotes(Page(source, style), quotation, style)
+  }
 
-  // The note's words may be the source's own, and all that's quoted.
-  whole = check_page(printed, quotation, has_note: true, style)
-  if whole is :faithful(_) { whole } else { verdict }
+  check_text(source, quotation, style)
 }

@@ -1,6 +1,14 @@
 // Decides whether a quotation is faithful to a source, with or without the source's footnotes.
+//
+// If the style drops footnotes, the quotation is tried in this order, and the first fit is traced:
+// 1. against the source without its markers, at its tightest fit, unless a note is missing there;
+// 2. against the source as it was printed, since it may have kept the markers; and
+// 3. against the source without its markers, at the tightest fit that needs no note.
+// A note at its end is set aside for that. If nothing fits, it's tried again with the note's words
+// as part of it.
 import ../style { Style }
-import ../text/footnotes { Footnotes }
+import ../text/footnotes { Footnotes, before_note }
+import ../text/markers { Marker }
 import ../text/page { Page }
 import ../text/passage { Passage }
 import ../warning/warnings { Warning, printed_warning }
@@ -19,6 +27,35 @@ pub spec fn fits_with_no_note(words: [Text], terms: [Term], footnotes: Footnotes
   terms.size > 0 and any places: List<Int> { is_allowed(words, terms, footnotes, places) }
 }
 
+// A quotation that has words outside brackets, laid against one text of its source.
+type Comparison {
+  source: Passage,
+  spellings: List<Text>,
+  reading: Reading,
+
+  // The tightest placement, and whether there's another.
+  places: List<Int>?,
+  is_ambiguous: Bool,
+}
+
+// Returns none if nothing is quoted.
+fn compare(text: Str, quotation: Str, style: Style) -> Comparison? {
+  reading = Reading(quotation, style.abbreviations)
+  if reading.terms.is_empty() { return none }
+  source = Passage(text, style.abbreviations)
+  spellings = source.spellings()
+  places = tightest(spellings, reading.terms)
+  is_ambiguous = places is some(found) and has_rival(spellings, reading.terms, found)
+
+  Comparison { source, spellings, reading, places, is_ambiguous }
+}
+
+fn Comparison.trace_at(self, places: [Int], style: Style) -> Trace {
+  retrace(@source, @reading, places, @is_ambiguous, style)
+}
+
+fn Comparison.fault(self) -> Fault { find_fault(@source, @spellings, @reading) }
+
 // Checks a quotation against a source just as it stands.
 pub fn check_text(source: Str, quotation: Str, style: Style) -> Verdict {
   spec divided = Passage(source, style.abbreviations)
@@ -31,17 +68,24 @@ pub fn check_text(source: Str, quotation: Str, style: Style) -> Verdict {
       and warns_of_missing_negations(found.warnings, divided, as_read, places, style.negations)
   }
 
-  passage = Passage(source, style.abbreviations)
-  reading = Reading(quotation, style.abbreviations)
-  if reading.terms.is_empty() { return :unfaithful(:nothing_quoted) }
-  spellings = passage.spellings()
-  places = tightest(spellings, reading.terms)
-    else return :unfaithful(find_fault(passage, spellings, reading))
+  comparison = compare(source, quotation, style) else return :unfaithful(:nothing_quoted)
+  places = comparison.places else return :unfaithful(comparison.fault())
 
-  :faithful(retrace(passage, reading, places, has_rival(spellings, reading.terms, places), style))
+  :faithful(comparison.trace_at(places, style))
 }
 
-// Checks a quotation against a page without its markers, or else as it was printed.
+// Checks a quotation that may end with a note, in a style that drops footnotes.
+pub fn check_dropping_footnotes(page: Page, quotation: Str, style: Style) -> Verdict {
+  quoted = before_note(quotation) else return check_page(page, quotation, has_note: false, style)
+  verdict = check_page(page, quoted, has_note: true, style)
+  if verdict is :faithful(_) { return verdict }
+
+  // The note's words may be the source's own, and all that's quoted.
+  whole = check_page(page, quotation, has_note: true, style)
+  if whole is :faithful(_) { whole } else { verdict }
+}
+
+// Tries a quotation against a page in the three ways that are listed above.
 pub fn check_page(page: Page, quotation: Str, has_note: Bool, style: Style) -> Verdict {
   spec divided = Passage(page.text, style.abbreviations)
   spec bare = divided.spellings()
@@ -68,35 +112,38 @@ pub fn check_page(page: Page, quotation: Str, has_note: Bool, style: Style) -> V
       }
   }
 
-  passage = Passage(page.text, style.abbreviations)
-  reading = Reading(quotation, style.abbreviations)
-  if reading.terms.is_empty() { return :unfaithful(:nothing_quoted) }
-  spellings = passage.spellings()
-  places = tightest(spellings, reading.terms) else {
-    verdict = check_text(page.printed, quotation, style)
-    :unfaithful(other) = verdict else return verdict
+  unmarked = compare(page.text, quotation, style) else return :unfaithful(:nothing_quoted)
+  var unnoted: Marker? = none
 
-    // The reading that gets further is likelier to be the one that was meant.
-    fault = printed_fault(find_fault(passage, spellings, reading), page)
-    return :unfaithful(if progress(other) > progress(fault) { other } else { fault })
+  // 1. It dropped the markers, and has any note that's due.
+  if unmarked.places is some(places) {
+    if not has_note { unnoted = page.footnotes(unmarked.source.words).due(places) }
+    if unnoted is none {
+      return :faithful(printed_trace(unmarked.trace_at(places, style), page))
+    }
   }
 
-  is_ambiguous = has_rival(spellings, reading.terms, places)
-  footnotes = page.footnotes(passage.words)
-  unnoted = if has_note { none } else { footnotes.due(places) }
-  marker = unnoted else return :faithful(
-    printed_trace(retrace(passage, reading, places, is_ambiguous, style), page)
-  )
-
-  // No note is missing if the quotation kept the markers, or may come from somewhere else.
-  if check_text(page.printed, quotation, style) is :faithful(found) {
-    return :faithful(Trace { ..found, is_ambiguous: found.is_ambiguous or is_ambiguous })
+  // 2. It kept the markers.
+  fault_as_printed = match check_text(page.printed, quotation, style) {
+    :unfaithful(fault) => fault
+    :faithful(found) =>
+      return :faithful(Trace { ..found, is_ambiguous: found.is_ambiguous or unmarked.is_ambiguous })
   }
 
-  elsewhere = tightest(spellings, reading.terms, avoided: footnotes) else {
+  // If it lacks more than a note, the text that it follows further is likelier to have been meant.
+  marker = unnoted else {
+    fault = printed_fault(unmarked.fault(), page)
+    return :unfaithful(
+      if progress(fault_as_printed) > progress(fault) { fault_as_printed } else { fault }
+    )
+  }
+
+  // 3. It comes from somewhere else, where no note is due.
+  footnotes = page.footnotes(unmarked.source.words)
+  elsewhere = tightest(unmarked.spellings, unmarked.reading.terms, avoided: footnotes) else {
     text = marker.span.text_in(page.printed)
     return :unfaithful(:missing_note(DroppedMarker { text, span: marker.span }))
   }
 
-  :faithful(printed_trace(retrace(passage, reading, elsewhere, is_ambiguous, style), page))
+  :faithful(printed_trace(unmarked.trace_at(elsewhere, style), page))
 }
