@@ -5,8 +5,9 @@ import ../text/spelling { plain_spelling }
 import ../text/words { Span, find_words }
 import ./placement { Link, Term }
 
-// A mark of the editor's. A bracket's span is what it holds, and "[...]" is an ellipsis.
-pub type Note = ellipsis | bracket(Span)
+// What shows a reader that the editor changed something. A bracket's span is what it holds, and
+// "[...]" is an ellipsis.
+pub type EditorMark = ellipsis | bracket(Span)
 
 pub data Reading {
   passage: Passage,
@@ -17,14 +18,14 @@ pub data Reading {
   // Each term's number among all the words of `passage`.
   word_numbers: List<Size>,
 
-  // The notes before each term, and then those after the last one.
-  notes: List<List<Note>>,
+  // The editor's marks before each term, and then those after the last one.
+  editor_marks: List<List<EditorMark>>,
 }
 
 pub fn Reading.new(quotation: Str, abbreviations: [Text]) -> Reading {
   passage = Passage(quotation, abbreviations)
-  var terms = List<Term>(), word_numbers = List<Size>(), notes = List<List<Note>>()
-  var pending = List<Note>(), depth = 0, bracket_start: Size = 0, has_ellipsis = false
+  var terms = List<Term>(), word_numbers = List<Size>(), editor_marks = List<List<EditorMark>>()
+  var pending = List<EditorMark>(), depth = 0, bracket_start: Size = 0, has_ellipsis = false
   for gap in 0..passage.words.size + 1 {
     for mark in passage.gap(gap) {
       match mark.role {
@@ -51,16 +52,22 @@ pub fn Reading.new(quotation: Str, abbreviations: [Text]) -> Reading {
     if depth == 0 and gap < passage.words.size {
       terms.push(Term { spelling: plain_spelling(passage.word(gap)), link: link_of(pending) })
       word_numbers.push(gap)
-      notes.push(pending.take())
+      editor_marks.push(pending.take())
     }
   }
 
-  notes.push(pending)
-  Reading { passage, terms, word_numbers, notes }
+  editor_marks.push(pending)
+  Reading { passage, terms, word_numbers, editor_marks }
 }
 
-fn link_of(notes: [Note]) -> Link {
-  if notes.is_empty() { :unmarked } else if notes.has(:ellipsis) { :ellipsis } else { :bracket }
+fn link_of(editor_marks: [EditorMark]) -> Link {
+  if editor_marks.is_empty() {
+    :unmarked
+  } else if editor_marks.has(:ellipsis) {
+    :ellipsis
+  } else {
+    :bracket
+  }
 }
 
 // Returns where a term is in the quotation.
@@ -71,11 +78,11 @@ pub fn Reading.marks_after(self, term: Int) -> [Mark] {
   @passage.gaps(@word_numbers[term] + 1, @word_numbers.get(term + 1) else @passage.words.size)
 }
 
-pub fn Reading.text_of(self, note: Note) -> Text {
-  if note is :bracket(inside) { inside.text_in(@passage.text) } else { "" }
+pub fn Reading.text_of(self, editor_mark: EditorMark) -> Text {
+  if editor_mark is :bracket(inside) { inside.text_in(@passage.text) } else { "" }
 }
 
-pub fn Reading.words_of(self, note: Note) -> List<Text> {
-  text = @text_of(note)
+pub fn Reading.words_of(self, editor_mark: EditorMark) -> List<Text> {
+  text = @text_of(editor_mark)
   find_words(text).map(word => plain_spelling(word.text_in(text)))
 }

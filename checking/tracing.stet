@@ -9,7 +9,7 @@ import ../warning/warnings {
   Warning, has_negation_warning, hides_omission, negates, negation_warnings, printed_warning,
   warning_at,
 }
-import ./reading { Note, Reading }
+import ./reading { EditorMark, Reading }
 import ./repunctuation { punctuation_warnings }
 
 pub type ChangeKind = omission | substitution | insertion | capital
@@ -81,9 +81,9 @@ spec fn is_repeated(word: Int, source: Passage, reading: Reading, places: [Int])
 spec fn is_written_at(word: Int, quoted: Text, reading: Reading, places: [Int]) -> Bool {
   opaque
   (any index, term in reading.terms { places.get(index) == word and term.spelling == quoted })
-    or any index, notes in reading.notes {
+    or any index, marks in reading.editor_marks {
       (places.get(index - 1) else -1) < word < (places.get(index) else word + 1)
-        and any note in notes { reading.words_of(note).has(quoted) }
+        and any mark in marks { reading.words_of(mark).has(quoted) }
     }
 }
 
@@ -154,66 +154,67 @@ spec fn omits_no_more(before: [Fate], after: [Fate]) -> Bool {
     and every word, fate in after { fate != :omitted or before[word] is :omitted }
 }
 
-// Accounts for the notes before a term, and for the source's words that were skipped there.
+// Accounts for the editor's marks before a term, and for the source's words that were skipped
+// there.
 fn Tracer.explain_gap(edit self, term: Int) {
   claim omits_no_more(old @fates, @fates)
 
   before = @places.get(term - 1)
   after = @places.get(term)
   var skipped = Run { first: (before else -1) + 1, end: after else @source.words.size }
-  var notes = @reading.notes[term][..]
+  var marks = @reading.editor_marks[term][..]
 
   // A bracket that only repeats the source is the source's own, or a changed capital, as in "[A]".
-  while before is not none and notes.first() is some(note) {
+  while before is not none and marks.first() is some(mark) {
     invariant omits_no_more(old @fates, @fates)
-    invariant every left in notes { @reading.notes[term].has(left) }
+    invariant every left in marks { @reading.editor_marks[term].has(left) }
 
-    echo = @reading.words_of(note)
+    echo = @reading.words_of(mark)
     if echo.size > skipped.end - skipped.first or not @explain_echo(echo, skipped.first) { break }
     skipped.first += echo.size
-    notes = notes[1..]
+    marks = marks[1..]
   }
 
-  while after is not none and notes.last() is some(note) {
+  while after is not none and marks.last() is some(mark) {
     invariant omits_no_more(old @fates, @fates)
-    invariant every left in notes { @reading.notes[term].has(left) }
+    invariant every left in marks { @reading.editor_marks[term].has(left) }
 
-    echo = @reading.words_of(note)
+    echo = @reading.words_of(mark)
     if echo.size > skipped.end - skipped.first or not @explain_echo(echo, skipped.end - echo.size) {
       break
     }
 
     skipped.end -= echo.size
-    notes = notes[..notes.size - 1]
+    marks = marks[..marks.size - 1]
   }
 
   // Nothing shows how much a bracket at either end replaces, so it counts as an insertion.
   if before is none {
-    @add_insertions(notes, @source.words[skipped.end].start)
+    @add_insertions(marks, @source.words[skipped.end].start)
   } else if after is none or skipped.first == skipped.end {
-    @add_insertions(notes, @source.words[skipped.first - 1].end)
+    @add_insertions(marks, @source.words[skipped.first - 1].end)
   } else {
-    @explain_skip(notes, skipped)
+    @explain_skip(marks, skipped)
   }
 }
 
-fn Tracer.explain_skip(edit self, notes: [Note], skipped: Run) {
+fn Tracer.explain_skip(edit self, marks: [EditorMark], skipped: Run) {
   span = @source.span(skipped)
-  ellipsis = notes.find(:ellipsis)
-  text = notes.map(note => @reading.text_of(note)).join(" ")
-  if ellipsis is none and (notes.is_empty() or hides_omission(@source, skipped, text)) {
+  ellipsis = marks.find(:ellipsis)
+  text = marks.map(mark => @reading.text_of(mark)).join(" ")
+  if ellipsis is none and (marks.is_empty() or hides_omission(@source, skipped, text)) {
     @warnings.push(warning_at(@source, span, :hidden_omission))
   }
 
-  if ellipsis is none and not notes.is_empty() {
+  if ellipsis is none and not marks.is_empty() {
     @fates[skipped.first..skipped.end].fill(:replaced)
     @changes.push(Change { kind: :substitution, span, text })
     return
   }
 
-  @add_insertions(notes[..ellipsis else 0], span.start)
+  @add_insertions(marks[..ellipsis else 0], span.start)
   @changes.push(Change { kind: :omission, span })
-  @add_insertions(notes[ellipsis else 0..], span.end)
+  @add_insertions(marks[ellipsis else 0..], span.end)
 }
 
 // Returns false, and records nothing, unless `echo` is the source's words from `first` on.
@@ -232,13 +233,13 @@ fn Tracer.explain_echo(edit self, echo: [Text], first: Int) -> Bool {
   not echo.is_empty()
 }
 
-fn Tracer.add_insertions(edit self, notes: [Note], at: Size) {
-  for note in notes {
-    if note is :bracket(_) {
+fn Tracer.add_insertions(edit self, marks: [EditorMark], at: Size) {
+  for mark in marks {
+    if mark is :bracket(_) {
       @changes.push(Change {
         kind: :insertion,
         span: Span { start: at, end: at },
-        text: @reading.text_of(note),
+        text: @reading.text_of(mark),
       })
     }
   }
