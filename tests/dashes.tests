@@ -26,7 +26,7 @@ test "a text that's broken after a dash or a slash is quoted and searched as the
   line_break = any_line_break()
   for after in ["no", "No", "“no”", "(no)", "[n]o", "ﬁt"] {
     (clean, printed) = ("So {before}{after} more", "So {before}{line_break}{after} more")
-    expect outcome("|{printed}|", Style {}) == outcome("|{clean}|", Style {})
+    expect outcome("|{printed}|") == outcome("|{clean}|")
     expect span_of(printed, clean) == Span { start: 0, end: printed.size }
     expect span_of(clean, printed) == Span { start: 0, end: clean.size }
     expect trim("|{printed}|", Style { is_block: true }).contains(line_break)

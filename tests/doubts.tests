@@ -1,10 +1,8 @@
 // A question mark or an exclamation mark that may be another sentence's draws a warning.
 import quotetrim { Ellipsis, Ending, Span, Style, Substitution, Warning, quote, span_of }
-import ./helpers { Request, outcome, trace_of, trim }
+import ./helpers { Outcome, Request, concerns, outcome, trace_of, trim }
 
 const full_stop = Style { ending: :full_stop }
-
-fn concerns(warnings: [Warning]) -> List<Text> { warnings.map(warning => "{warning.concern.name}") }
 
 test "a doubtful mark is used with a warning, which its check gives too" {
   (marked, text) = each(
@@ -21,12 +19,13 @@ test "a doubtful mark is used with a warning, which its check gives too" {
     ("Did he say “|he left early|”? Yes.", "“he left early?”"),
   )
 
-  expect outcome(marked, full_stop) == ["guessed_stop", "guessed_stop", text]
+  expect outcome(marked, full_stop)
+    == Outcome { text, from_quote: [:guessed_stop], from_check: [:guessed_stop] }
 }
 
 test "the check passes a quotation that has a doubtful mark, with the warning" {
   source = "He took the money from Acme Inc. Who knew? The board did."
-  expect concerns(trace_of(source, "“He took the money?”").warnings) == ["guessed_stop"]
+  expect concerns(trace_of(source, "“He took the money?”").warnings) == [:guessed_stop]
 }
 
 test "the check gives the warning for a doubtful mark after the word's own period" {
@@ -40,11 +39,11 @@ test "the check gives the warning for a doubtful mark after the word's own perio
     ("He took the money. . . . Who knew?", "“He took the money?”"),
   )
 
-  expect concerns(trace_of(source, quotation).warnings) == ["guessed_stop"]
+  expect concerns(trace_of(source, quotation).warnings) == [:guessed_stop]
 
   // The dot of ".?" is no stop, so this one also lacks the source's period.
   expect concerns(trace_of("Did he say “he left early.”? Yes.", "“he left early.?”").warnings)
-    == ["changed_punctuation", "guessed_stop"]
+    == [:changed_punctuation, :guessed_stop]
 }
 
 test "the last word's own period ends the sentence in place of a doubtful mark" {
@@ -64,14 +63,14 @@ test "the last word's own period ends the sentence in place of a doubtful mark" 
     ("Did he say “|he left early|.”? Yes.", Style {}, "“he left early.”"),
   )
 
-  expect outcome(marked, style) == ["guessed_stop", text]
+  expect outcome(marked, style) == Outcome { text, from_quote: [:guessed_stop] }
 }
 
 test "a sentence's own mark draws no warning" {
-  expect outcome("|Did he take the money| from Smith? |The board did|.", Style {})
-    == ["“Did he take the money? . . . The board did.”"]
-  expect outcome("|Did she move to the U.S.|? Why? |She needed work.|", Style {})
-    == ["“Did she move to the U.S.? . . . She needed work.”"]
+  expect outcome("|Did he take the money| from Smith? |The board did|.")
+    == Outcome { text: "“Did he take the money? . . . The board did.”" }
+  expect outcome("|Did she move to the U.S.|? Why? |She needed work.|")
+    == Outcome { text: "“Did she move to the U.S.? . . . She needed work.”" }
 }
 
 // The ways that a statement can end. Its last word may have a period of its own.
@@ -159,7 +158,7 @@ test "a statement never gets the next sentence's mark without a warning" (
     quotation = quote(request.source, request.keep, changes, style)
     has_mark = quotation.text.has('?') or quotation.text.has('!')
     if story.close.has_period and extent is :last_word | :marker { expect not has_mark }
-    if has_mark { expect concerns(quotation.warnings).has("guessed_stop") }
+    if has_mark { expect concerns(quotation.warnings).has(:guessed_stop) }
 
     // Someone else's quotation may have the mark, with or without a period before it.
     mark = if story.is_question { "?" } else { "!" }
@@ -170,16 +169,16 @@ test "a statement never gets the next sentence's mark without a warning" (
       "He took it . . . .{mark}",
     ] {
       found = concerns(trace_of(request.source, theirs, style).warnings)
-      is_warned = found.has("guessed_stop") or found.has("changed_punctuation")
+      is_warned = found.has(:guessed_stop) or found.has(:changed_punctuation)
       expect is_warned or not theirs.contains(mark)
     }
   }
 }
 
 test "the check finds a doubtful mark after an ellipsis and the source's own brackets" {
-  expect outcome("|He took cash …[2][3]|\nÉmile knew!", full_stop)
-      .count(line => line == "guessed_stop")
-    == 2
+  found = outcome("|He took cash …[2][3]|\nÉmile knew!", full_stop)
+  expect found.from_quote.count(concern => concern is :guessed_stop) == 1
+  expect found.from_check.count(concern => concern is :guessed_stop) == 1
 }
 
 test "a mark after a speech is doubtful just when the speech holds all that's kept of its sentence" {
@@ -207,7 +206,7 @@ test "a mark after a speech is doubtful just when the speech holds all that's ke
   request =
     Request(layout.replace("<", open).replace(">", close).replace("#", each("?", "!", "?!")))
   quotation = quote(request.source, request.keep, style: full_stop)
-  expect concerns(quotation.warnings) == if is_doubtful { ["guessed_stop"] } else { [] }
+  expect concerns(quotation.warnings) == if is_doubtful { [:guessed_stop] } else { [] }
   expect trace_of(request.source, quotation.text).warnings == quotation.warnings
 }
 
@@ -220,7 +219,7 @@ test "a word's own period ends its sentence wherever the word is followed" {
     ("|So did I|. Why did he go?", Style { ..full_stop, marks_ends: true }, "“So did I. . . .”"),
   )
 
-  expect outcome(marked, style) == ["guessed_stop", text]
+  expect outcome(marked, style) == Outcome { text, from_quote: [:guessed_stop] }
   expect trim("Did he say “|he left early|.”? Yes.", Style { ending: :run_on }) == "“he left early”"
   expect trim("|It is| safe.|¹| Why is that?", full_stop) == "“It is . . . ¹.”"
 }
@@ -231,8 +230,7 @@ test "a period that a substitution takes is put back" {
   source = "She moved to the U.S. Why did she go?"
   change = Substitution { span: span_of(source, "U.S."), text, keeps_original }
   quotation = quote(source, [span_of(source, "to the U.S.")], [change], full_stop)
-  expect quotation.text == "“to the {expected}”"
-    and concerns(quotation.warnings) == ["guessed_stop"]
+  expect quotation.text == "“to the {expected}”" and concerns(quotation.warnings) == [:guessed_stop]
 }
 
 test "a period before an insertion isn't written twice between two kept words" {
@@ -240,7 +238,7 @@ test "a period before an insertion isn't written twice between two kept words" {
   change = Substitution { span: span_of(source, "U.S"), text: "sic", keeps_original: true }
   quotation = quote(source, [span_of(source, "in the U.S.”? Yes")], [change])
   expect quotation.text == "“‘in the U.S. [sic]’ Yes.”"
-  expect concerns(quotation.warnings) == ["guessed_stop"]
+  expect concerns(quotation.warnings) == [:guessed_stop]
   expect trace_of(source, quotation.text).warnings.is_empty()
 }
 
@@ -270,11 +268,12 @@ test "a dot casts no doubt unless white space and a capital or a digit follow it
     "3.5 Men",
     "it... or so",
   )
-  expect outcome("|Did he ask| {rest}?", full_stop) == ["“Did he ask?”"]
+  expect outcome("|Did he ask| {rest}?", full_stop) == Outcome { text: "“Did he ask?”" }
 }
 
 test "a period that begins the source is no word's own" {
-  expect outcome(".|¹| Why?", full_stop) == ["guessed_stop", "guessed_stop", "“¹?”"]
+  expect outcome(".|¹| Why?", full_stop)
+    == Outcome { text: "“¹?”", from_quote: [:guessed_stop], from_check: [:guessed_stop] }
 }
 
 test "the warning's span takes in a marker that was dropped" {
@@ -290,5 +289,5 @@ test "a word's own period draws the warning only if the style looks for a stop" 
   request = Request("|She moved to the U.S.| Why did she go?")
   quotation = quote(request.source, request.keep, style: Style { ending })
   expect quotation.text == "“She moved to the U.S.”"
-  expect concerns(quotation.warnings) == if ending is :full_stop { ["guessed_stop"] } else { [] }
+  expect concerns(quotation.warnings) == if ending is :full_stop { [:guessed_stop] } else { [] }
 }

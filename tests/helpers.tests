@@ -1,4 +1,4 @@
-import quotetrim { Span, Style, Trace, check, quote }
+import quotetrim { Concern, Span, Style, Trace, Warning, check, quote }
 
 // A request that's written out by hand. The parts to keep are between bars, as in "a |b| c".
 pub data Request { source: Text = "", keep: List<Span> = [] }
@@ -34,11 +34,17 @@ pub fn warned(marked: Str) -> List<Text> {
   quotation.warnings.map(warning => "{warning.concern.name} {warning.excerpt}")
 }
 
-// Returns the concerns of a quotation and of its check, and then its text.
-pub fn outcome(marked: Str, style: Style) -> List<Text> {
+// A quotation's text, with the concerns that `quote` had, and those that `check` has about it.
+pub data Outcome { text: Text, from_quote: List<Concern> = [], from_check: List<Concern> = [] }
+
+pub fn outcome(marked: Str, style: Style = Style {}) -> Outcome {
   request = Request(marked)
   quotation = quote(request.source, request.keep, style: style)
-  warnings = quotation.warnings + trace_of(request.source, quotation.text, style).warnings
-
-  warnings.map(warning => "{warning.concern.name}") + [quotation.text]
+  Outcome {
+    text: quotation.text,
+    from_quote: concerns(quotation.warnings),
+    from_check: concerns(trace_of(request.source, quotation.text, style).warnings),
+  }
 }
+
+pub fn concerns(warnings: [Warning]) -> List<Concern> { warnings.map(warning => warning.concern) }

@@ -1,5 +1,5 @@
 import quotetrim { Style }
-import ./helpers { outcome, trim }
+import ./helpers { Outcome, outcome, trim }
 
 test "commas and dashes go with the words that were cut" {
   expect trim("|The plan,| an odd one|—failed|") == "“The plan … failed”"
@@ -41,8 +41,9 @@ test "a restored stop goes outside parentheses, and inside quotation marks by th
 test "so it does in a block" {
   block = Style { is_block: true, ending: :full_stop }
   marked = `|It is "odd"| to me.`
-  expect outcome(marked, block) == ["It is “odd.”"]
-  expect outcome(marked, Style { ..block, periods_inside: false }) == ["It is “odd”."]
+  expect outcome(marked, block) == Outcome { text: "It is “odd.”" }
+  expect outcome(marked, Style { ..block, periods_inside: false })
+    == Outcome { text: "It is “odd”." }
 }
 
 test "the style chooses how a quotation ends" {
@@ -61,10 +62,11 @@ test "a style may mark the ends, where they fall inside a sentence" {
 
 test "marked ends go with the style's ending, ellipsis and opening" {
   marked = "So |we won| at last."
-  expect outcome(marked, Style { marks_ends: true, ending: :run_on }) == ["“. . . we won . . .”"]
+  expect outcome(marked, Style { marks_ends: true, ending: :run_on })
+    == Outcome { text: "“. . . we won . . .”" }
 
   style = Style { marks_ends: true, ending: :full_stop, ellipsis: :bracketed, opening: :capital }
-  expect outcome(marked, style) == ["“[…] [W]e won […].”"]
+  expect outcome(marked, style) == Outcome { text: "“[…] [W]e won […].”" }
 }
 
 test "a word that now begins a sentence gets a bracketed capital" {
