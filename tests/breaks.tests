@@ -1,14 +1,12 @@
 // A word that's broken across lines is one word, and the check takes either spelling of it.
 import quotetrim { Style, check }
-import ./helpers { trace_of, trim, warned }
+import ./helpers { any_line_break, trace_of, trim, warned }
 
 fn passes_cleanly(source: Str, quotation: Str) -> Bool {
   check(source, quotation) is :faithful(found)
     and found.warnings.is_empty()
     and found.changes.is_empty()
 }
-
-fn any_line_break() -> Str { each("\n", "\r\n  ", "\r", " \t\n\t ") }
 
 test "a broken word is kept or cut whole" {
   start = "The drug is un" + each("-", "\u{2010}", "\u{2011}", "\u{ad}") + any_line_break()

@@ -1,13 +1,7 @@
 import quotetrim { check }
+import ./helpers { verdict }
 
 const source = "The plan, which he drafted, isn’t cheap. It saves $5 a day."
-
-fn verdict(quotation: Str) -> Text {
-  match check(source, quotation) {
-    :faithful(_) => "faithful"
-    :unfaithful(fault) => "{fault}"
-  }
-}
 
 test "a quotation may use any style of mark" {
   quotation = each(
@@ -20,23 +14,24 @@ test "a quotation may use any style of mark" {
     "… isn’t cheap. . . . [A] day [sic] …",
   )
 
-  expect verdict(quotation) == "faithful"
+  expect verdict(source, quotation) == "faithful"
 }
 
 test "a misquotation is refused, with the word at fault" {
-  expect verdict("The plan . . . is cheap") == "“is” isn't in the source"
-  expect verdict("It saves 5 a day") == "“5” isn't in the source"
-  expect verdict("It saves . . . the plan") == "“the” isn't at this point in the source"
-  expect verdict("plan . . . plan") == "“plan” isn't at this point in the source"
-  expect verdict("The plan saves") == "words are left out before “saves”, with no mark"
-  expect verdict("Saves $5") == "the case of “Saves” was changed, with no brackets"
-  expect verdict(each("", "“…”", "[It is free]")) == "the quotation has no words outside brackets"
+  expect verdict(source, "The plan . . . is cheap") == "“is” isn't in the source"
+  expect verdict(source, "It saves 5 a day") == "“5” isn't in the source"
+  expect verdict(source, "It saves . . . the plan") == "“the” isn't at this point in the source"
+  expect verdict(source, "plan . . . plan") == "“plan” isn't at this point in the source"
+  expect verdict(source, "The plan saves") == "words are left out before “saves”, with no mark"
+  expect verdict(source, "Saves $5") == "the case of “Saves” was changed, with no brackets"
+  expect verdict(source, each("", "“…”", "[It is free]"))
+    == "the quotation has no words outside brackets"
 }
 
 test "only an ellipsis or a whole bracket marks an omission" {
   mark = each(". ", ".. ", " — ", " [ ", " ] ", " () ")
-  expect verdict("plan{mark}saves") == "words are left out before “saves”, with no mark"
-  expect verdict("plan [S]aves") == "words are left out before “[S]aves”, with no mark"
+  expect verdict(source, "plan{mark}saves") == "words are left out before “saves”, with no mark"
+  expect verdict(source, "plan [S]aves") == "words are left out before “[S]aves”, with no mark"
 }
 
 test "an unmarked omission says where it is in both texts" {

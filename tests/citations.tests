@@ -1,6 +1,6 @@
 // A period after what may be an abbreviation mustn't hide a negation from the rest of its sentence.
 import quotetrim { Style }
-import ./helpers { outcome, trace_of, trim, warned }
+import ./helpers { concerns, outcome, trace_of, trim, warned }
 
 test "a negation draws a warning from the far side of a citation" {
   (marked, text, negation) = each(
@@ -47,8 +47,7 @@ test "for everything but negations, a short name still ends its sentence" {
   expect trim("|I saw Smith|. Then |we left|.") == "“I saw Smith. … [W]e left.”"
   expect trim("I saw Smith. |He left|.", Style { marks_ends: true, opening: :lowercase })
     == "“[h]e left.”"
-  expect trace_of("I saw Smith. He left early.", "I saw [he] left").warnings
-      .map(warning => warning.concern)
+  expect concerns(trace_of("I saw Smith. He left early.", "I saw [he] left").warnings)
     == [:hidden_omission]
 }
 

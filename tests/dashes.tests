@@ -1,6 +1,6 @@
 // A line that ends in a dash or a slash leaves no space that the author didn't write.
 import quotetrim { Span, Style, Substitution, quote, span_of }
-import ./helpers { outcome, trim }
+import ./helpers { any_line_break, outcome, trim }
 
 test "a dash or a slash at a line's end gains no space" {
   expect trim("|He said—\nno.|") == "“He said—no.”"
@@ -18,8 +18,6 @@ test "a spaced dash, two numbers and a block keep their white space" {
   expect trim("|Take 1/\n2 cup.|") == "“Take 1/ 2 cup.”"
   expect trim("|He said—\nno.|", Style { is_block: true }) == "He said—\nno."
 }
-
-fn any_line_break() -> Str { each("\n", "\r\n", "\r", " \n\t ") }
 
 test "a text that's broken after a dash or a slash is quoted and searched as the unbroken one is" {
   before = each("said", "café", "U.S.", "dogs’", "walk[ed]", "5") + each("—", "–", "/")

@@ -1,22 +1,22 @@
 // A style can drop the markers of footnotes from a quotation, which then says so.
 import quotetrim { Span, Style, Substitution, quote, span_of, spans_of }
-import ./helpers { Request, trace_of, trim }
+import ./helpers { Request, dropping, trace_of, trim }
 
-const dropping = Style { drops_footnotes: true }
 const source = "The court¹ held it safe.[2][3] It was sold.12 Sales rose."
 const everything = Span { start: 0, end: source.size }
 
-fn quoted(keep: [Span], substitutions: [Substitution] = [], style: Style = dropping) -> Text {
-  quotation = quote(source, keep, substitutions, style)
+// Quotes from `source`. Neither call may have anything to warn of.
+fn unwarned_text(keep: [Span], substitutions: [Substitution] = []) -> Text {
+  quotation = quote(source, keep, substitutions, dropping)
   expect quotation.warnings.is_empty()
-  expect trace_of(source, quotation.text, style).warnings.is_empty()
+  expect trace_of(source, quotation.text, dropping).warnings.is_empty()
   quotation.text
 }
 
-fn keeping(phrases: [Str]) -> Text { quoted(spans_of(source, phrases, dropping)) }
+fn keeping(phrases: [Str]) -> Text { unwarned_text(spans_of(source, phrases, dropping)) }
 
 test "markers are dropped, with a note for those between two quoted words" {
-  expect quoted([everything])
+  expect unwarned_text([everything])
     == "“The court held it safe. It was sold. Sales rose.” (footnotes omitted)"
   expect keeping(["It was sold", "Sales rose"]) == "“It was sold. Sales rose.” (footnote omitted)"
   expect keeping(["It was sold"]) == "“It was sold.”"
@@ -29,8 +29,8 @@ test "with the setting off, every marker is copied" {
 
 test "it makes no difference how much of a marker a span covers" {
   keep = [Span { start: 20, end: each(24..=32) }, Span { start: each(24..=32), end: 34 }]
-  expect quoted(keep) == "“safe. It” (footnotes omitted)"
-  expect quoted([Span { start: 4, end: each(9, 11) }]) == "“court”"
+  expect unwarned_text(keep) == "“safe. It” (footnotes omitted)"
+  expect unwarned_text([Span { start: 4, end: each(9, 11) }]) == "“court”"
 }
 
 test "the note is plural for several numbers, and follows the whole quotation" {
@@ -48,8 +48,8 @@ test "the note is plural for several numbers, and follows the whole quotation" {
 test "no note is due unless both words are outside brackets" {
   (court, keep) =
     (span_of(source, "court", style: dropping), spans_of(source, ["The court held"], dropping))
-  expect quoted(keep, [Substitution { span: court, text: "judge" }]) == "“The [judge] held”"
-  expect quoted(keep, [Substitution { span: court, text: "sic", keeps_original: true }])
+  expect unwarned_text(keep, [Substitution { span: court, text: "judge" }]) == "“The [judge] held”"
+  expect unwarned_text(keep, [Substitution { span: court, text: "sic", keeps_original: true }])
     == "“The court [sic] held” (footnote omitted)"
   expect trim("|It [was¹ then²] sold|", dropping) == "“It [was then] sold”"
 }
@@ -76,15 +76,15 @@ test "a negation's warning goes by the source without its markers, and has its p
 }
 
 test "a problem names the span that was given" {
-  expect quoted([Span { start: 4, end: 10 }]) fails :bad_span(Span { start: 4, end: 10 })
-  expect quoted([Span { start: 32, end: 59 }]) fails :bad_span(Span { start: 32, end: 59 })
-  expect quoted([Span { start: 29, end: 27 }]) fails :bad_span(Span { start: 29, end: 27 })
-  expect quoted([Span { start: 9, end: 14 }]) fails :splits_word(Span { start: 9, end: 14 })
-  expect quoted([Span { start: 9, end: 11 }]) fails :has_no_words(Span { start: 9, end: 11 })
+  expect unwarned_text([Span { start: 4, end: 10 }]) fails :bad_span(Span { start: 4, end: 10 })
+  expect unwarned_text([Span { start: 32, end: 59 }]) fails :bad_span(Span { start: 32, end: 59 })
+  expect unwarned_text([Span { start: 29, end: 27 }]) fails :bad_span(Span { start: 29, end: 27 })
+  expect unwarned_text([Span { start: 9, end: 14 }]) fails :splits_word(Span { start: 9, end: 14 })
+  expect unwarned_text([Span { start: 9, end: 11 }]) fails :has_no_words(Span { start: 9, end: 11 })
 
   changes = [9, 11].map(end => Substitution { span: Span { start: 4, end }, text: "judge" })
-  expect quoted([everything], changes) fails :overlaps(Span { start: 4, end: 11 })
-  expect quoted([Span { start: 0, end: 3 }], changes[1..]) fails :not_kept(Span {
+  expect unwarned_text([everything], changes) fails :overlaps(Span { start: 4, end: 11 })
+  expect unwarned_text([Span { start: 0, end: 3 }], changes[1..]) fails :not_kept(Span {
     start: 4,
     end: 11,
   })

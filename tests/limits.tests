@@ -1,6 +1,6 @@
 // The limits that README.md gives, which the owner has accepted.
 import quotetrim { Style, check, english_abbreviations }
-import ./helpers { trace_of, trim, warned }
+import ./helpers { concerns, dropping, trace_of, trim, warned }
 
 test "some negations are still missed" {
   marked = each(
@@ -43,14 +43,12 @@ test "the check goes by the first of two stops, unless that's a listed abbreviat
   source = "Was it (Smith et al.)? Ask."
   listing = Style { abbreviations: ["al"] }
   expect trim("Was it (|Smith et al|.)? Ask.") == "“Smith et al.?”"
-  expect trace_of(source, "“Smith et al.?”").warnings.map(warning => warning.concern)
-    == [:changed_punctuation]
+  expect concerns(trace_of(source, "“Smith et al.?”").warnings) == [:changed_punctuation]
   expect trace_of(source, "“Smith et al.?”", listing).warnings.is_empty()
 }
 
 test "the check takes a dot that a bracket leaves behind for the first of two stops" {
-  expect trace_of("Was it Acme Co.?", "Was it [the firm].?").warnings
-      .map(warning => warning.concern)
+  expect concerns(trace_of("Was it Acme Co.?", "Was it [the firm].?").warnings)
     == [:changed_punctuation]
   expect trace_of("Was it Acme Co.?", "Was it [the firm]?").warnings.is_empty()
 }
@@ -61,8 +59,6 @@ test "the check refuses some of a typesetter's differences" {
 }
 
 test "asterisks aren't part of a word" { expect trim("|Oh f|*** it") == "“Oh f”" }
-
-const dropping = Style { drops_footnotes: true }
 
 test "some numbers are taken for footnotes" {
   (printed, quoted) = each(("metres³", "metres"), ("items[0]", "items"), ("art.5", "art."))

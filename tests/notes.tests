@@ -1,16 +1,8 @@
 // When footnotes are dropped, the check asks for a note wherever one is due.
-import quotetrim { DroppedMarker, Span, Style, check }
-import ./helpers { trace_of }
+import quotetrim { DroppedMarker, Span, check }
+import ./helpers { dropping, trace_of, verdict }
 
-const dropping = Style { drops_footnotes: true }
 const source = "The court¹ held it safe.[2][3] It was sold.12 Sales rose."
-
-fn verdict(quotation: Str, text: Str = source) -> Text {
-  match check(text, quotation, dropping) {
-    :faithful(_) => "faithful"
-    :unfaithful(fault) => "{fault}"
-  }
-}
 
 fn missing(marker: Str) -> Text { "the footnote marker “{marker}” was dropped, with no note" }
 
@@ -22,9 +14,9 @@ fn any_note() -> Text {
 test "a missing note is a fault, which names the first marker that it's due for" {
   expect check(source, "“The court held it safe.”", dropping)
     == :unfaithful(:missing_note(DroppedMarker { text: "¹", span: Span { start: 9, end: 11 } }))
-  expect verdict("“court . . . safe. It was sold. Sales”") == missing("[2]")
-  expect verdict("sold. Sales") == missing("12")
-  expect verdict("a court-led plan", "a court¹-led plan") == missing("¹")
+  expect verdict(source, "“court . . . safe. It was sold. Sales”", dropping) == missing("[2]")
+  expect verdict(source, "sold. Sales", dropping) == missing("12")
+  expect verdict("a court¹-led plan", "a court-led plan", dropping) == missing("¹")
 }
 
 test "either note will do, unless the setting is off" {
@@ -34,7 +26,8 @@ test "either note will do, unless the setting is off" {
 }
 
 test "a period may follow the note" {
-  expect verdict("“The court held” (footnote omitted).", "The court¹ held it.") == "faithful"
+  expect verdict("The court¹ held it.", "“The court held” (footnote omitted).", dropping)
+    == "faithful"
 }
 
 test "one period changes no verdict, trace or warning, and nothing else may follow the note" {
@@ -46,10 +39,11 @@ test "one period changes no verdict, trace or warning, and nothing else may foll
 }
 
 test "a note counts only at the end, and excuses nothing but markers" {
-  expect verdict("“The court (footnote omitted) held”") == "“footnote” isn't in the source"
-  expect verdict("“The court held safe.”{each("", any_note())}")
+  expect verdict(source, "“The court (footnote omitted) held”", dropping)
+    == "“footnote” isn't in the source"
+  expect verdict(source, "“The court held safe.”{each("", any_note())}", dropping)
     == "words are left out before “safe”, with no mark"
-  expect verdict(any_note()) == "the quotation has no words outside brackets"
+  expect verdict(source, any_note(), dropping) == "the quotation has no words outside brackets"
 }
 
 test "no note is due for a marker that's kept, or is at an end or a cut, but one may be given" {
@@ -62,11 +56,11 @@ test "no note is due for a marker that's kept, or is at an end or a cut, but one
     source,
   )
 
-  expect verdict(quotation + each("", any_note())) == "faithful"
+  expect verdict(source, quotation + each("", any_note()), dropping) == "faithful"
 }
 
 test "a mark between two neighbors doesn't stand in for the note" {
-  expect verdict("The court {each(". . .", "[sic]")} held") == missing("¹")
+  expect verdict(source, "The court {each(". . .", "[sic]")} held", dropping) == missing("¹")
 }
 
 test "a quotation needs no note if it fits anywhere without one" {
@@ -76,13 +70,16 @@ test "a quotation needs no note if it fits anywhere without one" {
 }
 
 test "a note's words may be the source's own" {
-  expect verdict("[So] (footnote omitted)", "It is so (footnote omitted¹)") == "faithful"
+  expect verdict("It is so (footnote omitted¹)", "[So] (footnote omitted)", dropping) == "faithful"
 }
 
 test "a quotation that keeps its markers is told of its own fault" {
-  expect verdict("The court¹ held safe") == "words are left out before “safe”, with no mark"
-  expect verdict("The court¹ held it safe. It") == "words are left out before “It”, with no mark"
-  expect verdict("the court¹ held") == "the case of “the” was changed, with no brackets"
+  expect verdict(source, "The court¹ held safe", dropping)
+    == "words are left out before “safe”, with no mark"
+  expect verdict(source, "The court¹ held it safe. It", dropping)
+    == "words are left out before “It”, with no mark"
+  expect verdict(source, "the court¹ held", dropping)
+    == "the case of “the” was changed, with no brackets"
 }
 
 test "a trace and a fault refer to the printed source" {
@@ -106,5 +103,5 @@ test "a cut negation draws its warning whether the marker is noted or kept" {
   expect trace_of(text, quotation, dropping).warnings
       .map(warning => (warning.concern, warning.excerpt))
     == [(:cut_negation, "not")]
-  expect verdict("“He did . . . go home. We left.”", text) == missing("¹")
+  expect verdict(text, "“He did . . . go home. We left.”", dropping) == missing("¹")
 }

@@ -1,8 +1,7 @@
 // A bracket in a word stands for all of a number or for none of it.
-import quotetrim { Span, Style, Substitution, check, quote, span_of }
+import quotetrim { Span, Style, Substitution, quote, span_of }
 import ../text/words { find_words }
-
-fn passes(source: Str, quotation: Str) -> Bool { check(source, quotation) is :faithful(_) }
+import ./helpers { passes }
 
 test "the check refuses a bracket that stands for a part of a number" {
   expect not passes("It cost $1,000,000 today.", "“It cost $1[] today.”")

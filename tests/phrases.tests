@@ -1,5 +1,6 @@
 // A phrase is found however it and the source are typeset.
 import quotetrim { Span, Style, quote, span_of, spans_of }
+import ./helpers { dropping }
 
 fn found(source: Str, phrase: Str) -> Text { span_of(source, phrase).text_in(source) }
 
@@ -50,8 +51,6 @@ test "any other difference still hides a phrase" {
     each("it", "can't", "can’t [T]he", "The", "Final", "fi"),
   ) fails :not_found(_)
 }
-
-const dropping = Style { drops_footnotes: true }
 
 test "a phrase is found past markers only if the style drops them" {
   source = "It is ne-\nver¹ safe.[2] It was sold."

@@ -70,7 +70,7 @@ fn Prose.kept(self, plan: Plan) -> List<Span> {
 
 fn Prose.number_at(self, span: Span) -> Int { @words.find(span) else panic("it's one word's span") }
 
-fn Prose.warned(self, warnings: [Warning]) -> List<Text> {
+fn Prose.by_word(self, warnings: [Warning]) -> List<Text> {
   warnings.map(warning => "{warning.concern.name} {@number_at(warning.span)}")
 }
 
@@ -100,11 +100,11 @@ test "a printed page is quoted, checked and searched as its clean text is" (
   }
 
   expect quotation.text == expected.text + note
-  expect page.warned(quotation.warnings) == clean.warned(expected.warnings)
+  expect page.by_word(quotation.warnings) == clean.by_word(expected.warnings)
 
   found = trace_of(page.text, quotation.text, style)
   if found.is_ambiguous { return }
-  expect page.warned(found.warnings) == clean.warned(trace_of(clean.text, expected.text).warnings)
+  expect page.by_word(found.warnings) == clean.by_word(trace_of(clean.text, expected.text).warnings)
   if due.first() is some(first) {
     :unfaithful(:missing_note(marker)) =
       check(page.text, expected.text, style) else panic("it wasn't missed")

@@ -1,6 +1,6 @@
 // A range or a power is kept or cut whole.
 import quotetrim { Span, Style, Substitution, check, quote, span_of }
-import ./helpers { trace_of, trim, warned }
+import ./helpers { passes, trace_of, trim, warned }
 
 test "half of a range or a power can't be quoted" {
   marked = each(
@@ -61,8 +61,6 @@ fn any_power() -> Text {
 fn any_figure() -> Text {
   if each(true, false) { any_range() } else { any_power() }
 }
-
-fn passes(source: Str, quotation: Str) -> Bool { check(source, quotation) is :faithful(_) }
 
 test "no call takes a part of a range or a power, wherever it's divided" {
   figure = any_figure()

@@ -1,28 +1,8 @@
 // A style can have a substitution bracket only the ending that it changes.
-import quotetrim { Opening, Problem, Quotation, Style, Substitution, quote, span_of }
-import ./helpers { Request, trace_of }
+import quotetrim { Opening, Problem, Style }
+import ./helpers { concerns, quote_with_changes, reword, trace_of }
 
 const shortening = Style { shortens_substitutions: true }
-
-// Each change is a phrase and its new text. Text that begins with + is added after the phrase.
-fn quoted(marked: Str, changes: [(Str, Str)], style: Style = shortening) -> Quotation {
-  request = Request(marked)
-  substitutions = changes.map(((phrase, text)) => Substitution {
-    span: span_of(request.source, phrase, style: style),
-    text: text.trim_prefix("+"),
-    keeps_original: text.starts_with("+"),
-  })
-
-  quotation = quote(request.source, request.keep, substitutions, style)
-  _ = trace_of(request.source, quotation.text, style)
-  quotation
-}
-
-fn reword(marked: Str, changes: [(Str, Str)], style: Style = shortening) -> Text {
-  quotation = quoted(marked, changes, style)
-  expect quotation.warnings.is_empty()
-  quotation.text
-}
 
 // Returns what's written for one word that's replaced in the middle of a sentence.
 fn written(original: Str, text: Str, style: Style = shortening) -> Text {
@@ -31,17 +11,17 @@ fn written(original: Str, text: Str, style: Style = shortening) -> Text {
 }
 
 test "only the ending that was changed is in brackets, if the style asks for that" {
-  expect reword("|She walks home.|", [("walks", "walked")]) == "“She walk[ed] home.”"
+  expect reword("|She walks home.|", [("walks", "walked")], shortening) == "“She walk[ed] home.”"
   expect reword("|She walks home.|", [("walks", "walked")], Style {}) == "“She [walked] home.”"
-  expect reword("|The judges agree that he tries.|", [
-    ("judges", "judge"),
-    ("agree", "agreed"),
-    ("tries", "tried"),
-  ]) == "“The judge[] agree[d] that he trie[d].”"
+  expect reword(
+    "|The judges agree that he tries.|",
+    [("judges", "judge"), ("agree", "agreed"), ("tries", "tried")],
+    shortening,
+  ) == "“The judge[] agree[d] that he trie[d].”"
 }
 
 test "the two words have to share three characters" {
-  expect reword("|They deny that they try.|", [("deny", "denied"), ("try", "tried")])
+  expect reword("|They deny that they try.|", [("deny", "denied"), ("try", "tried")], shortening)
     == "“They den[ied] that they [tried].”"
   expect written(each("été", "e\u{301}te\u{301}"), "e\u{301}tais") == "[e\u{301}tais]"
   expect written("a\u{ad}ts", "a\u{ad}te") == "[a\u{ad}te]"
@@ -64,7 +44,7 @@ test "any other substitution is written as it is with the setting off" {
 test "a capital gets brackets of its own" {
   capital = Style { ..shortening, opening: :capital }
   expect reword("She |walks home|.", [("walks", "walked")], capital) == "“[W]alk[ed] home.”"
-  expect reword("|It rained|. Then he |walks home|.", [("walks", "walked")])
+  expect reword("|It rained|. Then he |walks home|.", [("walks", "walked")], shortening)
     == "“It rained. . . . [W]alk[ed] home.”"
   expect reword("Her |élans end|", [("élans", "e\u{301}lan")], capital) == "“[E\u{301}]lan[] end”"
 }
@@ -84,18 +64,19 @@ test "a shortened word's case changes only where the whole bracket's would" {
 }
 
 test "a shortened word may come before a cut or end the quotation" {
-  expect reword("|She walks| slowly |home|.", [("walks", "walked")]) == "“She walk[ed] . . . home.”"
+  expect reword("|She walks| slowly |home|.", [("walks", "walked")], shortening)
+    == "“She walk[ed] . . . home.”"
   stopped = Style { ..shortening, ending: :full_stop }
   expect reword("|She walks| slowly home.", [("walks", "walked")], stopped) == "“She walk[ed].”"
 }
 
 test "a ligature counts as its letters, and a letter with its accents as one character" {
-  expect reword("|Acme ﬁles suit.|", [("ﬁles", "filed")]) == "“Acme file[d] suit.”"
+  expect reword("|Acme ﬁles suit.|", [("ﬁles", "filed")], shortening) == "“Acme file[d] suit.”"
   expect written("files", "ﬁled") == "file[d]"
   expect written("stafe", "staﬀ") == "staf[f]"
 
   cafes = each("cafés", "cafe\u{301}s")
-  expect reword("|The {cafes} shut.|", [(cafes, "cafe")]) == "“The caf[e] shut.”"
+  expect reword("|The {cafes} shut.|", [(cafes, "cafe")], shortening) == "“The caf[e] shut.”"
   cafe = each("café", "cafe\u{301}")
   expect written(cafes, cafe) == "{cafe}[]"
   expect written("cafe", cafe) == "caf[{cafe[3..]}]"
@@ -123,7 +104,7 @@ test "a range or a power is never cut" {
 }
 
 test "a number is never split, in either word" {
-  expect reword("|It cost $1,000,000 today.|", [("$1,000,000", "$1,000")])
+  expect reword("|It cost $1,000,000 today.|", [("$1,000,000", "$1,000")], shortening)
     == "“It cost [$1,000] today.”"
   expect written("3.55%", "3.5") == "[3.5]"
   expect written("100", "1000") == "[1000]"
@@ -132,18 +113,22 @@ test "a number is never split, in either word" {
 
 test "a shortened word is still replaced, for a warning or a refusal" {
   style = each(shortening, Style {})
-  warnings = quoted("|We cannot go.|", [("cannot", "can")], style).warnings
+  warnings = quote_with_changes("|We cannot go.|", [("cannot", "can")], style).warnings
   expect warnings.map(warning => (warning.concern, warning.excerpt)) == [(:cut_negation, "cannot")]
-  expect quoted("She |walks| home.", [("walks", "walked")], style) fails Problem.nothing_quoted
+  expect quote_with_changes(
+    "She |walks| home.",
+    [("walks", "walked")],
+    style,
+  ) fails Problem.nothing_quoted
 }
 
 test "a shortened word takes the marks that its span covers, and may be in the source's brackets" {
   expect written("“walks”", "walked") == "walk[ed]"
   expect written("Corp.", "Corporation") == "Corp[oration]"
-  expect trace_of("Acme Corp. left", "Acme Corp[oration] left").warnings
-      .map(warning => warning.concern)
+  expect concerns(trace_of("Acme Corp. left", "Acme Corp[oration] left").warnings)
     == [:changed_punctuation]
-  expect quoted("|She [walks on] home|", [("walks", "walked")]).text == "“She [walk[ed] on] home”"
+  expect quote_with_changes("|She [walks on] home|", [("walks", "walked")], shortening).text
+    == "“She [walk[ed] on] home”"
 }
 
 test "a broken word is compared as it would be joined up" {
@@ -151,7 +136,7 @@ test "a broken word is compared as it would be joined up" {
   expect written("walk-\ning", "walking") == "[walking]"
   expect written("consti\u{ad}\ntutes", "constituted") == "constitute[d]"
   expect written("3–\n5-year", "3–5-years") == "3–5-year[s]"
-  expect reword("|re-\nsigns, as he resigns|", [("re-\nsigns", "resigned")])
+  expect reword("|re-\nsigns, as he resigns|", [("re-\nsigns", "resigned")], shortening)
     == "“resign[ed], as he resigns”"
 
   listed = Style { ..shortening, spellings: ["over-rides", "resigns"] }
@@ -178,7 +163,7 @@ test "no hyphen goes from a broken word on a guess" {
 }
 
 test "a marker that goes from beside a shortened word, or from inside it, needs the note" {
-  dropping = Style { ..shortening, drops_footnotes: true }
+  style = Style { ..shortening, drops_footnotes: true }
   (marked, text, expected) = each(
     ("|She walks¹ home.|", "walked", "“She walk[ed] home.” (footnote omitted)"),
     ("|She¹ walks[2] home.|", "walked", "“She walk[ed] home.” (footnotes omitted)"),
@@ -186,16 +171,16 @@ test "a marker that goes from beside a shortened word, or from inside it, needs 
     ("|She walks|¹ slowly |home|.", "walked", "“She walk[ed] . . . home.”"),
   )
 
-  expect reword(marked, [("walks", text)], dropping) == expected
-  expect reword("|We court¹-martial him|", [("court-martial", "court-martialed")], dropping)
+  expect reword(marked, [("walks", text)], style) == expected
+  expect reword("|We court¹-martial him|", [("court-martial", "court-martialed")], style)
     == "“We court-martial[ed] him” (footnote omitted)"
 }
 
 test "a shortened word doesn't run into the word before it" {
   joiner = each("–", ",")
-  expect reword("|so 3{joiner}(500)|", [("(500)", "500s")]) == "“so 3{joiner} 500[s]”"
-  expect reword("|so 3{joiner}(500)|", [("(500)", "600s")]) == "“so 3{joiner}[600s]”"
-  expect reword("|so{joiner}(500)|", [("(500)", "500s")]) == "“so{joiner}500[s]”"
+  expect reword("|so 3{joiner}(500)|", [("(500)", "500s")], shortening) == "“so 3{joiner} 500[s]”"
+  expect reword("|so 3{joiner}(500)|", [("(500)", "600s")], shortening) == "“so 3{joiner}[600s]”"
+  expect reword("|so{joiner}(500)|", [("(500)", "500s")], shortening) == "“so{joiner}500[s]”"
 
   block = Style { ..shortening, is_block: true }
   expect reword("|pre-\n(1990)|", [("(1990)", "1990s")], block) == "pre- 1990[s]"
@@ -241,6 +226,8 @@ test "any two words of letters are shortened just when they share enough" (
     "{typed(word[..size])}[{typed(word[size..])}]"
   }
 
-  expect quoted("|{source} go|", [(source, typed(word))], Style { ..shortening, opening }).text
-    == "“{expected} go”"
+  expect quote_with_changes("|{source} go|", [(source, typed(word))], Style {
+    ..shortening,
+    opening,
+  }).text == "“{expected} go”"
 }

@@ -1,17 +1,5 @@
-import quotetrim { Style, Substitution, quote, span_of }
-import ./helpers { Request }
-
-// Each change is a phrase and its new text. Text that begins with + is added after the phrase.
-fn reword(marked: Str, changes: [(Str, Str)]) -> Text {
-  request = Request(marked)
-  substitutions = changes.map(((phrase, text)) => Substitution {
-    span: span_of(request.source, phrase),
-    text: text.trim_prefix("+"),
-    keeps_original: text.starts_with("+"),
-  })
-
-  quote(request.source, request.keep, substitutions, Style { ellipsis: :character }).text
-}
+import quotetrim { Problem }
+import ./helpers { reword }
 
 test "a substitution replaces words, and leaves the punctuation around them" {
   expect reword("|So he, too, signed that one.|", [("that one.", "the bill"), ("he", " Ortiz ")])
@@ -45,7 +33,7 @@ test "a substitution that can't be shown honestly is refused" {
   expect reword(marked, [("Then he", "Ortiz")]) fails :not_kept(_)
   expect reword(marked, [("said", "wrote"), ("he said", "it read")]) fails :overlaps(_)
   expect reword(marked, [("said “no", "gave")]) fails :splits_pair(_)
-  expect reword(marked, [("he said “no thanks”", "he agreed")]) fails :nothing_quoted
+  expect reword(marked, [("he said “no thanks”", "he agreed")]) fails Problem.nothing_quoted
 }
 
 test "a substitution that begins a sentence gets a capital, unless it's spelled without one" {

@@ -1,5 +1,5 @@
 import quotetrim { ChangeKind }
-import ./helpers { trace_of }
+import ./helpers { described, trace_of }
 
 const source = "The mayor says he cannot, for now, sign a bill [or two]. It is late."
 
@@ -7,10 +7,6 @@ fn changes(quotation: Str) -> List<Text> {
   trace_of(source, quotation).changes.map(change => {
     "{change.kind.name} {change.span.text_in(source)}>{change.text}"
   })
-}
-
-fn warned(quotation: Str) -> List<Text> {
-  trace_of(source, quotation).warnings.map(warning => warning.excerpt)
 }
 
 test "a trace has the parts that were kept, and each change" {
@@ -29,7 +25,7 @@ test "a trace has the parts that were kept, and each change" {
 test "a bracket that repeats the source is the source's" {
   expect changes("[A] bill [or two]") == ["capital a>A"]
   expect changes("bill [or two]. It").is_empty()
-  expect warned("he [cannot], for now").is_empty()
+  expect trace_of(source, "he [cannot], for now").warnings.is_empty()
   expect trace_of("It is not true that he did not go", "It is [not] … go").warnings
       .map(warning => warning.span.start)
     == [27]
@@ -43,8 +39,8 @@ test "a bracket at an end, or beside an ellipsis, is an insertion" {
 test "a negation draws a warning however it was removed" {
   quotation =
     each("he … sign a bill", "sign a bill", "he can[], for now", "he [will] sign", "he [] sign")
-  expect warned(quotation) == ["cannot"]
-  expect warned(each("he cannot … sign", "It is late.")).is_empty()
+  expect described(trace_of(source, quotation).warnings) == ["cut_negation cannot"]
+  expect trace_of(source, each("he cannot … sign", "It is late.")).warnings.is_empty()
 }
 
 test "a quotation that fits twice is traced to the tighter fit" {

@@ -1,27 +1,23 @@
 import quotetrim { Style, Substitution, english_negations, quote, span_of }
-import ./helpers { Request, trace_of }
-
-fn warned(marked: Str, style: Style = Style {}) -> List<Text> {
-  request = Request(marked)
-  quote(request.source, request.keep, style: style).warnings.map(warning => warning.excerpt)
-}
+import ./helpers { Request, concerns, described, trace_of, warned }
 
 test "a negation draws a warning, wherever in a kept sentence it's cut from" {
-  expect warned("|It is| not |safe|.") == ["not"]
-  expect warned("NOBODY says |it is safe|.") == ["NOBODY"]
-  expect warned("|It is safe|, isn’t it? Not |now|, no.") == ["isn’t", "Not", "no"]
-  expect warned("I never met Dr. |Roe|.") == ["never"]
-  expect warned("He never said “Go home. |Stay there|.”") == ["never"]
+  expect warned("|It is| not |safe|.") == ["cut_negation not"]
+  expect warned("NOBODY says |it is safe|.") == ["cut_negation NOBODY"]
+  expect warned("|It is safe|, isn’t it? Not |now|, no.")
+    == ["cut_negation isn’t", "cut_negation Not", "cut_negation no"]
+  expect warned("I never met Dr. |Roe|.") == ["cut_negation never"]
+  expect warned("He never said “Go home. |Stay there|.”") == ["cut_negation never"]
 }
 
 test "a negation is found inside a longer word" {
   word = each("not-guilty", "nobody's", "shouldn't've", "[N]ot", "<i>not<", "ne\u{ad}ver")
-  expect warned("|a| {word} |plea|") == [word]
+  expect warned("|a| {word} |plea|") == ["cut_negation {word}"]
 }
 
 test "a word with brackets is read both with them passed over and with them dividing it" {
   word = each("neve[r]", "no[t]", "[N]ot[a]", "is[not]", "not[ed]")
-  expect warned("|a| {word} |plea|") == [word]
+  expect warned("|a| {word} |plea|") == ["cut_negation {word}"]
 }
 
 test "there's no warning if the negation is kept, or its whole sentence is cut" {
@@ -32,17 +28,21 @@ test "there's no warning if the negation is kept, or its whole sentence is cut" 
 
 test "a style lists its own words and phrases" {
   style = Style { negations: english_negations + ["Far from", "≠", ""] }
-  expect warned("|It is| far |from safe|, a≠b", style) == ["far from", "a≠b"]
-  expect warned("|It is| far from¹ |safe|, far from[a] it", style) == ["far from¹", "far from[a]"]
+  expect warned("|It is| far |from safe|, a≠b", style)
+    == ["cut_negation far from", "cut_negation a≠b"]
+  expect warned("|It is| far from¹ |safe|, far from[a] it", style)
+    == ["cut_negation far from¹", "cut_negation far from[a]"]
   expect warned("|It is| far away, |from me|", style).is_empty()
-  expect warned("|Es ist| nicht not |gut|", Style { negations: ["nicht"] }) == ["nicht"]
+  expect warned("|Es ist| nicht not |gut|", Style { negations: ["nicht"] })
+    == ["cut_negation nicht"]
 }
 
 test "a phrase that runs past a doubtful stop doesn't take a shorter negation's warning" {
   style = Style { negations: ["no", "no way"] }
   stop = each("! ", "! — ", ". ")
-  expect warned("|He said| No{stop}Way later he left.", style) == ["No", "No{stop}Way"]
-  expect warned("|He said| no way.", style) == ["no way"]
+  expect warned("|He said| No{stop}Way later he left.", style)
+    == ["cut_negation No", "cut_negation No{stop}Way"]
+  expect warned("|He said| no way.", style) == ["cut_negation no way"]
 }
 
 test "a negation that's replaced has been cut, even if its whole sentence is replaced" {
@@ -59,7 +59,7 @@ test "a negation that's replaced has been cut, even if its whole sentence is rep
 test "the source's own ellipses and brackets are pointed out, if they're kept" {
   request = Request("|Well... [T]he cat [a big one] sat|... on [it]")
   warnings = quote(request.source, request.keep).warnings
-  expect warnings.map(warning => "{warning.concern.name} {warning.excerpt}")
+  expect described(warnings)
     == ["source_ellipsis Well... [T]he", "source_brackets [T]he", "source_brackets a big one"]
 }
 
@@ -71,7 +71,7 @@ test "a bracket that does an ellipsis's job draws a warning" {
     "is [almost] innocent",
     "innocent. [Yet] Doe",
   )
-  expect trace_of(source, quotation).warnings.map(warning => warning.concern) == [:hidden_omission]
+  expect concerns(trace_of(source, quotation).warnings) == [:hidden_omission]
 
   wide = Substitution { span: span_of(source, "innocent. So"), text: "so" }
   expect quote(source, [span_of(source, source)], [wide]).warnings[0].concern == :hidden_omission
@@ -81,8 +81,7 @@ test "a bracket that does an ellipsis's job draws a warning" {
 test "the check warns of changed punctuation, but not of a change of house style" {
   source = "Let's eat, Grandma--\"now\". You cooked it all?"
   changed = each("Let's eat Grandma", "Let's eat?", "You cooked it all", "You cooked it.")
-  expect trace_of(source, changed).warnings.map(warning => warning.concern)
-    == [:changed_punctuation]
+  expect concerns(trace_of(source, changed).warnings) == [:changed_punctuation]
 
   restyled =
     each("“Let’s eat, Grandma — ‘now.’ You”", "Let's eat.", "You cooked it?", "eat … it all?")
