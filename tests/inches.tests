@@ -54,3 +54,5 @@ test "straight inches don't close a curly speech, unless nothing else does" {
     == "“He said ‘it was {size} wide {quoted} Go”"
   expect trim(`|He said “in 1984" and “then” too|`) == "“He said ‘in 1984’ and ‘then’ too”"
 }
+
+test "feet and inches keep their marks" { expect trim("|He is 6′| tall.") == "“He is 6′”" }

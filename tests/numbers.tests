@@ -1,7 +1,7 @@
-// A bracket in a word stands for all of a number or for none of it.
-import quotetrim { Span, Style, Substitution, quote, span_of }
+// A number keeps its sign and its unit, and a bracket in a word stands for all of it or for none.
+import quotetrim { Span, Style, Substitution, check, quote, span_of }
 import ../text/words { find_words }
-import ./helpers { passes }
+import ./helpers { passes, trace_of, trim }
 
 test "the check refuses a bracket that stands for a part of a number" {
   expect not passes("It cost $1,000,000 today.", "“It cost $1[] today.”")
@@ -74,4 +74,32 @@ test "a substitution is shortened only if the two words have the same number" {
   is_shortened = before.0 == after.0 and original != text and (before.1, after.1) != ("s", "%")
   expect quotation.text
     == if is_shortened { "“so {after.0}[{after.1}] then”" } else { "“so [{text}] then”" }
+}
+
+test "a loss isn't quoted as a gain" {
+  amount = each("-€5", "–5", "-$.50", "-½")
+  expect trim("It was |{amount} in all|.") == "“{amount} in all.”"
+}
+
+const minus_signs: List<Text> = ["-", "\u{2010}", "\u{2011}", "‒", "–", "−"]
+
+test "a negative amount keeps its sign at every cut, and is never taken for the positive one" {
+  amount = each("", "$", "€", "£", "₹", "US$") + each("5", "1,000.5", ".50", "½", "٥", "∞")
+  loss = each(minus_signs) + amount
+  expect trim("|{loss}| in all") == "“{loss}”"
+  expect trim("|Net| profit: |{loss}|") == "“Net …: {loss}”"
+  expect trim("|Net| profit (|{loss}|)") == "“Net … ({loss})”"
+  expect check("It was {loss}", amount) is :unfaithful(:not_in_source(_))
+  expect check("It was {amount}", "“{loss}”") is :unfaithful(:not_in_source(_))
+  for sign in minus_signs { expect trace_of(loss, sign + amount).changes.is_empty() }
+}
+
+test "the dash of a range or a pause isn't a sign" {
+  before = each("3 – ", "3—", "3--", "3 a.m.–", "(3)–", "[3]–", "3′–", "May–")
+  expect trim("{before}|5 more|") == "“5 more”"
+}
+
+test "a number keeps its unit at every cut" {
+  unit = each("%", "°", "'", "\"", "′", "\u{2033}", "‴")
+  expect trim("|It is 6{unit}| long |and 2{unit}| wide") == "“It is 6{unit} … and 2{unit}”"
 }

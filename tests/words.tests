@@ -17,33 +17,3 @@ test "no shape of joiner divides a word, and each matches the others" {
     expect found.changes.is_empty() and found.warnings.is_empty()
   }
 }
-
-test "a loss isn't quoted as a gain" {
-  amount = each("-€5", "–5", "-$.50", "-½")
-  expect trim("It was |{amount} in all|.") == "“{amount} in all.”"
-}
-
-test "feet and inches keep their marks" { expect trim("|He is 6′| tall.") == "“He is 6′”" }
-
-const minus_signs: List<Text> = hyphens + ["‒", "–", "−"]
-
-test "a negative amount keeps its sign at every cut, and is never taken for the positive one" {
-  amount = each("", "$", "€", "£", "₹", "US$") + each("5", "1,000.5", ".50", "½", "٥", "∞")
-  loss = each(minus_signs) + amount
-  expect trim("|{loss}| in all") == "“{loss}”"
-  expect trim("|Net| profit: |{loss}|") == "“Net …: {loss}”"
-  expect trim("|Net| profit (|{loss}|)") == "“Net … ({loss})”"
-  expect check("It was {loss}", amount) is :unfaithful(:not_in_source(_))
-  expect check("It was {amount}", "“{loss}”") is :unfaithful(:not_in_source(_))
-  for sign in minus_signs { expect trace_of(loss, sign + amount).changes.is_empty() }
-}
-
-test "the dash of a range or a pause isn't a sign" {
-  before = each("3 – ", "3—", "3--", "3 a.m.–", "(3)–", "[3]–", "3′–", "May–")
-  expect trim("{before}|5 more|") == "“5 more”"
-}
-
-test "a number keeps its unit at every cut" {
-  unit = each("%", "°", "'", "\"", "′", "\u{2033}", "‴")
-  expect trim("|It is 6{unit}| long |and 2{unit}| wide") == "“It is 6{unit} … and 2{unit}”"
-}

@@ -1,4 +1,5 @@
-// A period after what may be an abbreviation mustn't hide a negation from the rest of its sentence.
+// Where a sentence ends. The stop of an abbreviation, a list's number or an aside mustn't hide a
+// negation from the rest of its sentence.
 import quotetrim { Style }
 import ./helpers { concerns, outcome, trace_of, trim, warned }
 
@@ -76,4 +77,43 @@ test "a period after a capitalized last part is read as if that part stood alone
     expect outcome(layout.replace("#", first + last), style)
       == outcome(layout.replace("#", last), style)
   }
+}
+
+test "a negation draws a warning from the far side of a list's numbers" {
+  (a, b, c) = each(("1", "2", "3"), ("i", "ii", "iii"), ("4.1", "4.2", "4.3"))
+  space = each(" ", "\n")
+  marked = "The tenant shall not:"
+    + "{space}{a}. Keep pets;{space}{b}. |Sublet the unit|; or{space}{c}. Smoke."
+  expect trim(marked, Style {}) == "“Sublet the unit”"
+  expect warned(marked) == ["cut_negation not"]
+}
+
+test "items that end in periods are one sentence, and what follows them is another" {
+  list = "The court did not find:\n1. That he lied.\n2. "
+  item = list + "|That he stole|. He went free."
+  expect trim(item, Style {}) == "“That he stole.”"
+  expect warned(item) == ["cut_negation not"]
+
+  after = list + "That he stole. |He went free|."
+  expect trim(after, Style {}) == "“He went free.”"
+  expect warned(after).is_empty()
+}
+
+test "a sentence that really ends in a number draws a needless warning, if a list could have it" {
+  ending = each("on May 12", "in 2019", "bill 120", "$12")
+  marked = "He did not pay {ending}. |He left|."
+  expect trim(marked, Style {}) == "“He left.”"
+  expect warned(marked) == if ending == "on May 12" { ["cut_negation not"] } else { [] }
+}
+
+test "a negation draws a warning from the far side of an aside" {
+  aside = each(" — why care? — ", " – why care? – ", " -- good grief! -- ", "—why care?—")
+  marked = "I do not think{aside}|Jackson lied|."
+  expect trim(marked, Style {}) == "“Jackson lied.”"
+  expect warned(marked) == ["cut_negation not"]
+}
+
+test "a question with no dash after it still ends a sentence, and so does a period with one" {
+  first = each("Why not ask?", "I did not go. —")
+  expect warned("{first} |Jackson lied|.").is_empty()
 }
