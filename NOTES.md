@@ -16,7 +16,7 @@
 ### Words and numbers
 - A word is kept or cut whole. It includes its inner apostrophes and hyphens, and its signs and symbols, as in "can't", "non-violent", "-3.5%" and "6′".
 - Words match whatever the shapes of their apostrophes, hyphens and minus signs, as in "can´t", their invisible joiners or the encoding of their accents. A change of case with no brackets is a fault, even in the first word.
-- An amount is a number such as "5", ".5", "½" or "∞", perhaps after a currency such as "€" or "US$". A hyphen or an en dash directly before one is its minus sign, as in "-€5" and "–5", unless it follows a word, as in "COVID-19" and "9 a.m.–5 p.m."
+- An amount is a number such as "5", ".5", "½" or "∞", perhaps after a currency such as "€" or "US$". A hyphen or an en dash directly before one is its minus sign, as in "-€5" and "–5". A hyphen after a letter, as in "COVID-19", is none, and nor is an en dash that follows a word.
 - A digit in a list's number, a range or a power may be of any script.
 - One bracketed first letter can only change case, so "[s]he" doesn't quote "he". Other brackets in a word, as in "walk[ed]", stand for any characters but a part of a number, a range or a power, so "3[]" doesn't quote "3-5". There a number also takes in a leading point, a fraction such as "½", and a currency after its minus sign, as in "-$5". Digits in superscript are a number of their own.
 
